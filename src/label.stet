@@ -1,0 +1,38 @@
+// The volume and the issue number, as a masthead prints them.
+
+pub const max_number = 999_999_999
+
+pub type Number = Int where 0 <= it <= max_number
+
+// A double issue, such as no. 51-52, has a `last` that's above its `number`.
+pub data Label { volume: Number?, number: Number, last: Number } where number <= last
+
+Label is Shown {
+  fn text(self) -> Text {
+    numbers = if @last == @number { "no. {@number}" } else { "no. {@number}-{@last}" }
+    if @volume is some(volume) { "vol. {volume} {numbers}" } else { numbers }
+  }
+}
+
+pub fn Label.new(volume: Number?, number: Number) -> Label {
+  Label { volume, number, last: number }
+}
+
+pub fn read_number(text: Str) -> Number? { Number.of(try text.parse_digits(10)) }
+
+// Reads an issue number such as 51, or a double issue's, such as 51-52 or 51/52.
+pub fn Label.read(volume: Number?, text: Str) -> Label? {
+  (first, second) = if text.has('/') { text.cut('/') } else { text.cut('-') }
+  number = try read_number(first)
+  last = try read_number(second else first)
+  if last < number { return none }
+  Label { volume, number, last }
+}
+
+pub fn Label.sort_key(self) -> (Int, Int, Int) { (@volume else -1, @number, @last) }
+
+expect Label.read(3, "51") == Label(3, 51)
+expect Label.read(none, "51/52") == Label { volume: none, number: 51, last: 52 }
+expect Label.read(3, each("", "5a", "-5", "52-51", "1-2-3", "1000000000")) is none
+expect "{Label { volume: 3, number: 51, last: 52 }}" == "vol. 3 no. 51-52"
+expect "{Label(none, 7)}" == "no. 7"

@@ -1,0 +1,107 @@
+// Reads the library's listing, which has a row for each scanned page, and gathers it into issues.
+import csv
+import ./days { Day, read_day }
+import ./label { Label, Number, max_number, read_number }
+
+pub type Page = Int where 1 <= it <= max_number
+
+pub data Issue {
+  date: Text,         // as it was typed
+  day: Day?,          // none if `date` isn't a real date
+  label: Label?,      // none if the listing gives no issue number
+  pages: List<Page>,  // in order, with no repeats
+  line: Int,          // the first line of the listing that names it
+}
+
+// A supplement has no Label, so it can't be mistaken for a step in the numbering.
+pub data Supplement { date: Text, day: Day?, name: Text, pages: List<Page>, line: Int }
+
+// Both lists are in order of date, whatever the order of the rows was.
+pub data Listing { issues: List<Issue>, supplements: List<Supplement> }
+
+pub data Invalid { line: Int, reason: Text }
+
+type Part = regular(Label?) | supplement(name: Text)
+data Row { date: Text, part: Part, page: Page, line: Int }
+
+pub fn read(text: Str) -> Listing {
+  rows = read_rows(text) catch csv.ParseError(e) {
+    fail Invalid { line: e.line, reason: "{e.kind.message()}" }
+  }
+
+  listing = gather(rows)
+  if not listing.issues.any(issue => issue.day is not none and issue.label is not none) {
+    fail Invalid {
+      line: rows.first()?.line else 1,
+      reason: "no regular issue has both a number and a date written as YYYY-MM-DD",
+    }
+  }
+
+  listing
+}
+
+fn read_rows(text: Str) -> List<Row> {
+  var reader = csv.named_reader(text, csv.guess_separator(text))
+  reader.rename_columns(name => name.trim().lower_ascii())
+  for name in ["date", "volume", "issue", "page"] {
+    if not reader.names.has(name) { fail Invalid { line: 1, reason: "there's no {name} column" } }
+  }
+
+  var rows = List<Row>()
+  while reader.next() {
+    if not reader.row.all(cell => cell.is_blank()) { rows.push(read_row(reader)) }
+  }
+
+  rows
+}
+
+// The `kind` column is the only one that can be absent here, and then it reads as blank.
+fn cell(reader: csv.Reader, column: Str) -> Text { (reader.get(column) else "").trim() }
+
+fn bad_cell(reader: csv.Reader, column: Str, expected: Str) -> Invalid {
+  Invalid { line: reader.line, reason: "{column} \"{cell(reader, column)}\" isn't {expected}" }
+}
+
+fn read_row(reader: csv.Reader) -> Row {
+  part: Part = match cell(reader, "kind").lower_ascii() {
+    "" | "regular" => :regular(read_label(reader))
+    "supplement" => :supplement(cell(reader, "issue"))
+    else => fail bad_cell(reader, "kind", "regular, supplement or blank")
+  }
+
+  page = read_page(cell(reader, "page"))
+    else fail bad_cell(reader, "page", "a number from 1 to {max_number.with_commas()}")
+  Row { date: cell(reader, "date"), part, page, line: reader.line }
+}
+
+fn read_page(text: Str) -> Page? { Page.of(try read_number(text)) }
+
+fn read_label(reader: csv.Reader) -> Label? {
+  expected = "a number from 0 to {max_number.with_commas()}"
+  var volume: Number? = none
+  if cell(reader, "volume") != "" {
+    volume = read_number(cell(reader, "volume")) else fail bad_cell(reader, "volume", expected)
+  }
+
+  if cell(reader, "issue") == "" { return none }
+  Label.read(volume, cell(reader, "issue"))
+    else fail bad_cell(reader, "issue", "{expected}, or a range such as 51-52")
+}
+
+fn gather(rows: [Row]) -> Listing {
+  var issues = List<Issue>(), supplements = List<Supplement>()
+  for (date, part), group in rows.group_by(row => (row.date, row.part)) {
+    var pages = group.map(row => row.page).sorted()
+    pages.dedup()
+    day = read_day(date)
+    line = group[0].line
+    match part {
+      :regular(label) => issues.push(Issue { date, day, label, pages, line })
+      :supplement(name) => supplements.push(Supplement { date, day, name, pages, line })
+    }
+  }
+
+  issues.sort_by(issue => (issue.date[..], issue.label?.sort_key() else (-1, -1, -1)))
+  supplements.sort_by(supplement => (supplement.date[..], supplement.name[..]))
+  Listing { issues, supplements }
+}

@@ -1,0 +1,44 @@
+const header = "date,volume,issue,page,kind\n"
+
+test "pages are gathered into issues, in order of date" {
+  listing =
+    read("{header}1900-01-02,1,2,1,\n1900-01-01,1,1,2,\n1900-01-01,1,1,1,\n1900-01-01,1,1,2,")
+  expect listing.issues.map(issue => issue.label) == [Label(1, 1), Label(1, 2)]
+  expect listing.issues[0].pages == [1, 2]
+  expect listing.issues[0].line == 3
+}
+
+test "a supplement is kept apart, whatever number it bears" {
+  listing =
+    read("{header}1900-01-01,1,1,1,\n1900-01-01,1,1,5,Supplement\n1900-01-01,?,A,1,supplement")
+  expect listing.issues.map(issue => issue.pages) == [[1]]
+  expect listing.supplements.map(supplement => supplement.name) == ["1", "A"]
+}
+
+test "columns are found by name, in a spreadsheet's export too" {
+  listing = read("\u{feff}Page;File; Issue;Date;Volume\r\n1;a.tif; 7 ;1900-01-01;\r\n;;;;\r\n")
+  expect listing.issues.map(issue => issue.label) == [Label(none, 7)]
+}
+
+test "an impossible date and an unread number are kept for the checker" {
+  listing = read("{header}1900-01-01,1,1,1,\n1900-02-30,1,2,1,\n1900-03-01,1,,1,")
+  expect listing.issues[1].day is none
+  expect listing.issues[2].label is none
+}
+
+test "a bad row is refused, with its line" {
+  row = each(
+    "1900-01-02,x,2,1,",
+    "1900-01-02,1,2a,1,",
+    "1900-01-02,1,2,0,",
+    "1900-01-02,1,2,99999999999999999999,",
+    "1900-01-02,1,2,1,extra",
+    "1900-01-02,1,2",
+  )
+  expect read("{header}1900-01-01,1,1,1,\n{row}\n") fails Invalid { line: 3, .. }
+}
+
+test "a listing with nothing to learn from is refused" {
+  expect read(each("", "date,volume,issue\n", header)) fails Invalid { line: 1, .. }
+  expect read("{header}01/02/1900,1,1,1,") fails Invalid { line: 2, .. }
+}
