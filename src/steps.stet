@@ -1,0 +1,90 @@
+// What the numbers say about the time between one regular issue and the next. Every count of lost
+// issues comes from `read_step`.
+import ./label { Label }
+
+// Two months is taken as the shortest time that a whole volume could fill.
+const shortest_volume_days = 60
+
+// A smaller fall in the numbers of one volume is a slip, even if it lands on no. 1.
+const smallest_restart = 10
+
+// A paper without volumes may have restarted its numbers, unseen, in a silence this long.
+const long_silence_days = 300
+
+// A point where the numbering turns over.
+pub type Turn =
+  | restart            // a new volume, whose numbers begin again
+  | carry_on           // a new volume, whose numbers go on
+  | restart_in_volume  // the numbers begin again, with no new volume
+
+// How far a masthead is from the one that was expected. Positive is too high.
+pub data Slip { volumes: Int, numbers: Int }
+
+pub data Step {
+  lost: Size,
+  is_conclusive: Bool,  // whether the numbers show that nothing more than `lost` is missing
+  turn: Turn?,
+  slip: Slip?,
+}
+
+// `room` is the number of publishing days that lie between the two issues, and `days` is the time
+// from one to the other.
+pub fn read_step(before: Label, after: Label, room: Size, days: Size) -> Step {
+  spec missing = after.number - before.last - 1
+  spec is_one_volume = before.volume is not none and before.volume == after.volume
+
+  // Unbroken numbers mean that nothing was lost, however many dates were skipped.
+  claim if missing == 0 { result.lost == 0 and result.is_conclusive }
+
+  // An issue that counts on from the one before isn't a slip, even if both carry an earlier one.
+  claim if missing == 0 and before.volume == after.volume { result.slip is none }
+
+  // Missing numbers that have days to hold them are lost issues. Any others are a slip.
+  claim if is_one_volume and 0 < missing <= room { result.lost == missing and result.slip is none }
+  claim if is_one_volume and missing > room { result.slip is not none }
+
+  // Nobody is sent to look for more issues than there were days or numbers for.
+  claim result.lost <= room
+  claim result.lost <= max(missing, 0) or result.lost < after.number
+
+  volumes = volumes_passed(before, after)
+  restarts = is_restart(before, after, room, days)
+  jump = if restarts { max(after.number - 1, 0) } else { after.number - before.last - 1 }
+
+  // A jump that's far beyond the room says nothing about the empty days.
+  lost = if 0 <= jump <= 2 * room { min(jump, room) } else { 0 }
+  is_volume_slip = volumes < 0 or (volumes > 1 and days < (volumes - 1) * shortest_volume_days)
+  slip = Slip {
+    volumes: if not is_volume_slip { 0 } else if restarts { volumes - 1 } else { volumes },
+    numbers: jump - lost,
+  }
+
+  Step {
+    lost,
+    is_conclusive: not restarts and slip.numbers == 0,
+    turn: turn_of(volumes, restarts, is_volume_slip),
+    slip: if slip.volumes == 0 and slip.numbers == 0 { none } else { slip },
+  }
+}
+
+fn volumes_passed(before: Label, after: Label) -> Int {
+  if before.volume is some(first) and after.volume is some(second) { second - first } else { 0 }
+}
+
+// Where the numbers could have begun again, this takes the reading that best fits the empty days.
+fn is_restart(before: Label, after: Label, room: Size, days: Size) -> Bool {
+  if_continued = after.number - before.last - 1
+  if_restarted = after.number - 1
+  is_possible = volumes_passed(before, after) != 0
+    or (if_restarted <= room and if_continued <= -smallest_restart)
+    or (if_restarted <= room and after.volume is none and days >= long_silence_days)
+  if_continued != 0 and is_possible and (if_restarted - room).abs() < (if_continued - room).abs()
+}
+
+fn turn_of(volumes: Int, restarts: Bool, is_volume_slip: Bool) -> Turn? {
+  if restarts {
+    return if volumes == 0 { :restart_in_volume } else { :restart }
+  }
+
+  if volumes > 0 and not is_volume_slip { :carry_on } else { none }
+}
