@@ -1,4 +1,5 @@
 // The volume and the issue number, as a masthead prints them.
+import ./days { Day }
 
 pub const max_number = 999_999_999
 
@@ -6,6 +7,9 @@ pub type Number = Int where 0 <= it <= max_number
 
 // A double issue, such as no. 51-52, has a `last` that's above its `number`.
 pub data Label { volume: Number?, number: Number, last: Number } where number <= last
+
+// An issue's place in both time and the numbering.
+pub data Mark { day: Day, label: Label }
 
 Label is Shown {
   fn text(self) -> Text {

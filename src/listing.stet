@@ -1,7 +1,7 @@
 // Reads the library's listing, which has a row for each scanned page, and gathers it into issues.
 import csv
 import ./days { Day, read_day }
-import ./label { Label, Number, max_number, read_number }
+import ./label { Label, Mark, Number, max_number, read_number }
 
 pub type Page = Int where 1 <= it <= max_number
 
@@ -24,13 +24,15 @@ pub data Invalid { line: Int, reason: Text }
 type Part = regular(Label?) | supplement(name: Text)
 data Row { date: Text, part: Part, page: Page, line: Int }
 
+pub fn Issue.mark(self) -> Mark? { Mark { day: try @day, label: try @label } }
+
 pub fn read(text: Str) -> Listing {
   rows = read_rows(text) catch csv.ParseError(e) {
     fail Invalid { line: e.line, reason: "{e.kind.message()}" }
   }
 
   listing = gather(rows)
-  if not listing.issues.any(issue => issue.day is not none and issue.label is not none) {
+  if not listing.issues.any(issue => issue.mark() is not none) {
     fail Invalid {
       line: rows.first()?.line else 1,
       reason: "no regular issue has both a number and a date written as YYYY-MM-DD",

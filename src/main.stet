@@ -3,6 +3,8 @@ import cli
 import io
 import system
 import ./listing
+import ./report
+import ./survey
 
 // Finds the lost issues, missing pages and doubtful dates in a scanned newspaper.
 data Options {
@@ -23,7 +25,7 @@ fn main() -> u8 {
 
   text = input.utf8() else return report_error(2, "the listing isn't UTF-8 text")
   scanned = listing.read(text) catch e { return report_error(2, "line {e.line}: {e.reason}") }
-  output = "{scanned.issues.size.with_noun("regular issue")}\n"
+  output = report.as_text(survey.of(scanned))
   io.with_stdout(add => add(output)) catch e {
     return report_error(3, "the report is incomplete: {e}")
   }

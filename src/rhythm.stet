@@ -1,0 +1,154 @@
+// Learns which weekdays the paper appeared on in each period.
+import ./days { Day, weekday, weekday_names }
+import ./label { Mark }
+
+pub type Rhythm =
+  | weekly(weekdays: u8)     // bit 0 is Monday
+  | fortnightly(phase: Int)  // each day whose number leaves this remainder when divided by 14
+  | irregular                // any day could have an issue
+
+// The rhythm holds from `start` until the next period's. `first` and `last` are issues' dates.
+pub data Period { rhythm: Rhythm, start: Int, first: Day, last: Day }
+
+// The first period also covers all earlier days, and the last one all later days.
+pub type Schedule {
+  pub readonly periods: List<Period>,
+  offsets: List<Int>,  // these make each period's count of days go on from the one before
+}
+
+// What it costs a rhythm to explain each thing. The cheapest account of the whole run wins, so it
+// takes about two months of a new weekday to make a period, and three of a dropped one.
+const change_cost = 30
+const off_day_cost = 10
+const slip_cost = 10
+const irregular_cost = 9
+const skip_cost = 6
+const loss_cost = 5
+
+// Simpler rhythms come first, and so win ties.
+const rhythms: List<Rhythm> = all_rhythms()
+
+fn all_rhythms() -> List<Rhythm> {
+  var weekdays = List.filled_by(127, index => u8(index + 1))
+  weekdays.sort_by(bits => bits.count_ones())
+  var all = weekdays.map(bits => Rhythm.weekly(bits))
+  for phase in 0..14 { all.push(:fortnightly(phase)) }
+  all.push(:irregular)
+  all
+}
+
+Rhythm is Shown {
+  fn text(self) -> Text {
+    match self {
+      :weekly(weekdays) => {
+        var names = List<Text>()
+        for index, name in weekday_names {
+          if ((weekdays >> index) & 1) == 1 { names.push(name) }
+        }
+
+        names.join(" ")
+      }
+      :fortnightly(phase) => "every other {weekday_names[weekday(phase)]}"
+      :irregular => "no fixed weekday"
+    }
+  }
+}
+
+// Counts the publishing days before `day` from an arbitrary origin, so only differences matter.
+fn Rhythm.count_before(self, day: Int) -> Int {
+  match self {
+    :weekly(weekdays) => {
+      this_week = Int(weekdays) & ((1 << weekday(day)) - 1)
+      (day - weekday(day)).floor_div(7) * weekdays.count_ones() + this_week.count_ones()
+    }
+    :fortnightly(phase) => (day - phase - 1).floor_div(14)
+    :irregular => day
+  }
+}
+
+fn Rhythm.has(self, day: Int) -> Bool { @count_before(day + 1) > @count_before(day) }
+
+// The numbers count as well as the dates. If every Saturday's scan is lost, they still show that
+// the paper appeared on Saturdays.
+fn Rhythm.cost(self, before: Mark?, after: Mark) -> Int {
+  if self is :irregular { return irregular_cost }
+  date_cost = if @has(after.day) { 0 } else { off_day_cost }
+  previous = before else return date_cost
+  missing = after.label.number - previous.label.last - 1
+  if not (0 <= missing < after.day - previous.day) { return date_cost }
+
+  spare = @count_before(after.day) - @count_before(previous.day + 1) - missing
+  if spare < 0 { return date_cost + slip_cost }
+  date_cost + if missing == 0 { min(spare, 2) * skip_cost } else { loss_cost + min(spare, 3) }
+}
+
+// The cheapest account so far whose last period has this rhythm and begins at the mark `since`.
+data Account { rhythm: Rhythm, cost: Int, since: Int }
+
+// `marks` are in order of date.
+pub fn learn(marks: [Mark]) -> Schedule {
+  require not marks.is_empty()
+
+  var accounts = rhythms.map(rhythm => Account { rhythm, cost: 0, since: 0 })
+  var best = List<Account>()  // the cheapest account of the marks up to each one
+  for index, mark in marks {
+    for edit account in accounts {
+      if best.last() is some(leader) and leader.cost + change_cost < account.cost {
+        account.cost = leader.cost + change_cost
+        account.since = index
+      }
+
+      account.cost += account.rhythm.cost(marks.get(index - 1), mark)
+    }
+
+    best.push(accounts.min_by(account => account.cost) else panic("there are rhythms"))
+  }
+
+  var periods = List<Period>(), end = marks.size
+  while end > 0 {
+    Account { rhythm, since, .. } = best[end - 1]
+    start = if since == 0 { marks[0].day } else { marks[since - 1].day + 1 }
+    periods.push(Period { rhythm, start, first: marks[since].day, last: marks[end - 1].day })
+    end = since
+  }
+
+  Schedule(periods.reversed())
+}
+
+fn Schedule.new(take periods: List<Period>) -> Schedule {
+  var offsets: List<Int> = [0]
+  for index in 1..periods.size {
+    start = periods[index].start
+    so_far = offsets[index - 1] + periods[index - 1].rhythm.count_before(start)
+    offsets.push(so_far - periods[index].rhythm.count_before(start))
+  }
+
+  Schedule { periods, offsets }
+}
+
+fn Schedule.period_index(self, day: Int) -> Int {
+  @periods[1..].partition_point(period => period.start <= day)
+}
+
+pub fn Schedule.rhythm_on(self, day: Int) -> Rhythm { @periods[@period_index(day)].rhythm }
+
+pub fn Schedule.is_due(self, day: Int) -> Bool { @rhythm_on(day).has(day) }
+
+fn Schedule.count_before(self, day: Int) -> Int {
+  index = @period_index(day)
+  @offsets[index] + @periods[index].rhythm.count_before(day)
+}
+
+// Counts the publishing days that are after `first` and before `last`.
+pub fn Schedule.count_between(self, first: Day, last: Day) -> Size {
+  if last <= first { 0 } else { @count_before(last) - @count_before(first + 1) }
+}
+
+pub fn Schedule.days_between(self, first: Day, last: Day) -> List<Day> {
+  var due = List<Day>()
+  for day in first + 1..last {
+    if @is_due(day) { due.push(day) }
+  }
+
+  due
+}
