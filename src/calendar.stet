@@ -1,0 +1,58 @@
+// When the paper was due: its weekdays in each period, and its usual holidays.
+import ./days { Day }
+import ./holidays { Holidays, Sighting }
+import ./label { Mark }
+import ./rhythm { Schedule }
+import ./steps { Step, read_step }
+
+// More empty days in a row than this are a suspension, and not a holiday.
+const longest_holiday = 7
+
+pub data Calendar { schedule: Schedule, holidays: Holidays }
+
+// `marks` are in order of date.
+pub fn without_holidays(marks: [Mark]) -> Calendar {
+  Calendar { schedule: rhythm.learn(marks), holidays: Holidays([]) }
+}
+
+pub fn learn(marks: [Mark]) -> Calendar {
+  plain = without_holidays(marks)
+  var sightings = marks.map(mark => Sighting { day: mark.day, was_skipped: false })
+  for index in 1..marks.size {
+    for day in plain.days_off(marks[index - 1], marks[index]) {
+      sightings.push(Sighting { day, was_skipped: true })
+    }
+  }
+
+  Calendar { schedule: plain.schedule, holidays: Holidays(sightings) }
+}
+
+// The days between two neighboring issues, if they look like a holiday.
+fn Calendar.days_off(self, before: Mark, after: Mark) -> List<Day> {
+  step = @step(before, after)
+  is_short = @schedule.count_between(before.day, after.day) <= longest_holiday
+  if not is_short or step.lost > 0 or step.slip is not none { return [] }
+  @schedule.days_between(before.day, after.day).filter(day => @has_fixed_days(day))
+}
+
+pub fn Calendar.has_fixed_days(self, day: Day) -> Bool {
+  @schedule.rhythm_on(day) is not :irregular
+}
+
+pub fn Calendar.is_holiday(self, day: Day) -> Bool { @holidays.on(day) is not none }
+
+// How many issues could have appeared between two days. A printer who jumps a number over Christmas
+// has more likely slipped than published, so holidays alone make no room. In a longer gap they do,
+// since there the numbers are the better witness.
+pub fn Calendar.room_between(self, first: Day, last: Day) -> Size {
+  count = @schedule.count_between(first, last)
+  is_holiday = 0 < count <= longest_holiday
+    and @schedule.days_between(first, last).all(day => @is_holiday(day))
+  if is_holiday { 0 } else { count }
+}
+
+pub fn Calendar.step(self, before: Mark, after: Mark) -> Step {
+  require before.day <= after.day
+
+  read_step(before.label, after.label, @room_between(before.day, after.day), after.day - before.day)
+}
