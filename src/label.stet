@@ -33,6 +33,11 @@ pub fn Label.read(volume: Number?, text: Str) -> Label? {
   Label { volume, number, last }
 }
 
+// How far the volume advances. It's 0 if either label has none.
+pub fn Label.volumes_to(self, later: Label) -> Int {
+  if @volume is some(first) and later.volume is some(second) { second - first } else { 0 }
+}
+
 pub fn Label.sort_key(self) -> (Int, Int, Int) { (@volume else -1, @number, @last) }
 
 expect Label.read(3, "51") == Label(3, 51)

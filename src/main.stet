@@ -9,6 +9,7 @@ import ./survey
 // Finds the lost issues, missing pages and doubtful dates in a scanned newspaper.
 data Options {
   file: cli.FileOrDash?,  // a CSV listing with the columns date, volume, issue and page
+  all: Bool,              // also list what needs no action, such as skipped dates
 }
 
 Options is cli.Cli { file as "FILE" }
@@ -25,7 +26,7 @@ fn main() -> u8 {
 
   text = input.utf8() else return report_error(2, "the listing isn't UTF-8 text")
   scanned = listing.read(text) catch e { return report_error(2, "line {e.line}: {e.reason}") }
-  output = report.as_text(survey.of(scanned))
+  output = report.as_text(survey.of(scanned), options.all)
   io.with_stdout(add => add(output)) catch e {
     return report_error(3, "the report is incomplete: {e}")
   }

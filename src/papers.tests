@@ -1,6 +1,8 @@
 // Made-up newspapers, for the other tests to damage.
-import ./days { Day, read_day, weekday, weekday_names }
+import ./days { Day, date_of, read_day, weekday, weekday_names }
 import ./label { Label, Mark }
+import ./listing
+import ./survey { Survey }
 
 pub const six_days = "Mon Tue Wed Thu Fri Sat"
 
@@ -19,4 +21,76 @@ pub fn run_of(weekdays: Str, first: Str, last: Str) -> List<Day> {
 // One volume, numbered from 1.
 pub fn numbered(due: [Day]) -> List<Mark> {
   List.filled_by(due.size, index => Mark { day: due[index], label: Label(1, index + 1) })
+}
+
+// An issue or a supplement, as the listing will have it.
+pub data Scan {
+  date: Text,
+  volume: Int?,
+  number: Int?,
+  pages: List<Int> = [1, 2, 3, 4],
+  kind: Text = "",
+}
+
+pub data Paper { scans: List<Scan> }
+
+pub type Numbering = restarting | continuous | no_volumes
+
+// A paper with a volume for each year, and nothing wrong with it.
+pub fn Paper.new(due: [Day], numbering: Numbering = :restarting) -> Paper {
+  var scans = List<Scan>(), number = 0
+  for index, each_day in due {
+    year = date_of(each_day).year
+    is_new_year = index > 0 and year != date_of(due[index - 1]).year
+    number = if is_new_year and numbering != :continuous { 1 } else { number + 1 }
+    volume: Int? = if numbering == :no_volumes { none } else { year - date_of(due[0]).year + 1 }
+    scans.push(Scan { date: "{date_of(each_day)}", volume, number })
+  }
+
+  Paper { scans }
+}
+
+// Six days a week from 1900 to 1903, apart from the dates that end in one of `days_off`.
+pub fn daily(days_off: [Str] = [], numbering: Numbering = :restarting) -> Paper {
+  due = run_of(six_days, "1900-01-01", "1903-12-31")
+  Paper(due.filter(it => not days_off.any(end => "{date_of(it)}".ends_with(end))), numbering)
+}
+
+pub fn Paper.on(self, date: Str) -> edit Scan {
+  @scans[@scans.find_where(scan => scan.date == date) else panic("no issue on {date}")]
+}
+
+pub fn Paper.lose(edit self, first: Str, last: Str? = none) {
+  @scans.retain(scan => not (first <= scan.date <= (last else first)))
+}
+
+pub fn Paper.rows(self) -> List<Text> {
+  var rows = List<Text>()
+  for scan in @scans {
+    start = "{scan.date},{blank_or(scan.volume)},{blank_or(scan.number)}"
+    for page in scan.pages { rows.push("{start},{page},{scan.kind}") }
+  }
+
+  rows
+}
+
+fn blank_or(number: Int?) -> Text {
+  if number is some(it) { "{it}" } else { "" }
+}
+
+pub fn survey_of(rows: [Text]) -> Survey {
+  scanned = listing.read("date,volume,issue,page,kind\n{rows.join("\n")}") catch e {
+    panic("{e.reason}")
+  }
+
+  survey.of(scanned)
+}
+
+pub fn Paper.survey(self) -> Survey { survey_of(@rows()) }
+
+// The findings that call for action, with a question mark on those that are only possible.
+pub fn Paper.findings(self) -> List<Text> {
+  @survey().findings.filter(found => not found.kind.is_routine).map(found => {
+    "{found.date} {found.summary}{if found.confidence is :possible { "?" } else { "" }}"
+  })
 }

@@ -1,14 +1,37 @@
 // Lays a survey out for people to read.
+import printf
 import ./days { date_of }
+import ./finding { Finding, Kind }
 import ./survey { Survey }
 
-pub fn as_text(survey: Survey) -> Text {
+pub fn as_text(survey: Survey, shows_routine: Bool) -> Text {
   var out = "{survey.issue_count.with_noun("regular issue")} and "
-  out += "{survey.supplement_count.with_noun("supplement")} scanned.\n"
+  out += "{survey.supplement_count.with_noun("supplement")} scanned, "
+  out += "{survey.lost_count().with_noun("issue")} lost.\n"
   out += "\nPublishing days\n"
   for period in survey.periods {
     out += "  {date_of(period.first)} to {date_of(period.last)}  {period.rhythm}\n"
   }
 
+  for kind in Kind.all {
+    findings = survey.findings.filter(found => found.kind == kind)
+    if findings.is_empty() { continue }
+    out += "\n{kind.heading} ({findings.size.with_commas()})"
+    if kind.is_routine and not shows_routine {
+      out += ": use --all to list them\n"
+      continue
+    }
+
+    out += "\n"
+    for found in findings { out += describe(found) }
+  }
+
   out
+}
+
+// A finding can quote the listing, which mustn't be able to drive the terminal.
+fn describe(found: Finding) -> Text {
+  var lines: List<Text> = ["  {found.date}  {found.summary} [{found.confidence.name}]"]
+  for reason in found.evidence { lines.push("      - {reason}") }
+  lines.map(line => printf.replace_control_chars(line)).join("\n") + "\n"
 }

@@ -47,7 +47,7 @@ pub fn read_step(before: Label, after: Label, room: Size, days: Size) -> Step {
   claim result.lost <= room
   claim result.lost <= max(missing, 0) or result.lost < after.number
 
-  volumes = volumes_passed(before, after)
+  volumes = before.volumes_to(after)
   restarts = is_restart(before, after, room, days)
   jump = if restarts { max(after.number - 1, 0) } else { after.number - before.last - 1 }
 
@@ -67,15 +67,11 @@ pub fn read_step(before: Label, after: Label, room: Size, days: Size) -> Step {
   }
 }
 
-fn volumes_passed(before: Label, after: Label) -> Int {
-  if before.volume is some(first) and after.volume is some(second) { second - first } else { 0 }
-}
-
 // Where the numbers could have begun again, this takes the reading that best fits the empty days.
 fn is_restart(before: Label, after: Label, room: Size, days: Size) -> Bool {
   if_continued = after.number - before.last - 1
   if_restarted = after.number - 1
-  is_possible = volumes_passed(before, after) != 0
+  is_possible = before.volumes_to(after) != 0
     or (if_restarted <= room and if_continued <= -smallest_restart)
     or (if_restarted <= room and after.volume is none and days >= long_silence_days)
   if_continued != 0 and is_possible and (if_restarted - room).abs() < (if_continued - room).abs()

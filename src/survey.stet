@@ -1,15 +1,33 @@
 // The whole check, from a listing to what was learned and found.
 import ./calendar
+import ./finding { Finding }
+import ./gaps
 import ./listing { Listing }
 import ./rhythm { Period }
+import ./sequence
 
-pub data Survey { issue_count: Size, supplement_count: Size, periods: List<Period> }
+pub data Survey {
+  issue_count: Size,
+  supplement_count: Size,
+  periods: List<Period>,
+  findings: List<Finding>,  // in order of kind, and then of date
+}
 
 pub fn of(listing: Listing) -> Survey {
-  learned = calendar.learn(listing.issues.filter_map(issue => issue.mark()))
+  entries = listing.issues.filter_map(issue => sequence.as_listed(issue))
+  learned = calendar.learn(entries.map(entry => entry.mark))
+  var findings = List<Finding>()
+  for index in 1..entries.size {
+    findings.append(gaps.between(learned, entries[index - 1], entries[index]))
+  }
+
+  findings.sort_by(found => (Int(found.kind), found.date[..]))
   Survey {
-    issue_count: listing.issues.size,
+    issue_count: entries.size,
     supplement_count: listing.supplements.size,
     periods: learned.schedule.periods,
+    findings,
   }
 }
+
+pub fn Survey.lost_count(self) -> Int { @findings.sum(found => found.lost) }

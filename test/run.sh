@@ -20,7 +20,7 @@ expect_text() {
 
 printf 'date,volume,issue,page\n1900-01-01,1,1,1\n1900-01-02,1,2,1\n1900-01-04,1,4,1\n' > in
 expect_exit 0 "$PROGRAM" in
-expect_text out '3 regular issues'
+expect_text out '1 issue lost: vol. 1 no. 3'
 
 expect_exit 2 "$PROGRAM" missing
 expect_text err 'no such file or folder'

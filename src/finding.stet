@@ -1,0 +1,20 @@
+// One thing for the preservation team to look at.
+
+// A routine finding needs no action, and is listed only on request.
+pub table Kind | heading: Str    | is_routine: Bool {
+  gap          | "Gaps"          | false
+  skipped_date | "Skipped dates" | true
+}
+
+pub type Confidence = likely | possible
+
+pub type Evidence = List<Text> where not it.is_empty()
+
+pub data Finding {
+  kind: Kind,
+  date: Text,  // the date in the listing, or the first one that a gap may be on
+  confidence: Confidence,
+  summary: Text,
+  evidence: Evidence,
+  lost: Size = 0,  // the number of issues that it counts as lost
+}

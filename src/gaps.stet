@@ -1,0 +1,152 @@
+// Accounts for the publishing days that have no issue: lost, skipped or in doubt.
+import ./calendar { Calendar }
+import ./days { Day, date_of, show_day }
+import ./finding { Finding }
+import ./label { Label }
+import ./sequence { Entry }
+import ./steps { Step }
+
+// Evidence gives a longer run of days by its two ends.
+const most_days_named = 4
+
+// The time between two neighboring issues.
+data Stretch {
+  before: read Entry,
+  after: read Entry,
+  step: Step,
+  empty: List<Day>,  // the publishing days in it
+  open: List<Day>,   // those of them that aren't usual holidays
+}
+
+pub fn between(calendar: Calendar, before: Entry, after: Entry) -> List<Finding> {
+  // A skipped date with unbroken issue numbers is never counted as a lost issue, or called a gap.
+  claim if after.mark.label.number == before.mark.label.last + 1 {
+    every found in result { found.lost == 0 and found.kind is :skipped_date }
+  }
+
+  step = sequence.step(calendar, before, after)
+  empty = calendar.schedule.days_between(before.mark.day, after.mark.day)
+  open = empty.filter(day => not calendar.is_holiday(day))
+  stretch = Stretch { before, after, step, empty, open }
+  if step.lost == 0 and (step.is_conclusive or open.is_empty()) {
+    days = empty.filter(day => calendar.has_fixed_days(day))
+    return if days.is_empty() { [] } else { [stretch.skipped(calendar, days)] }
+  }
+
+  var found = List<Finding>()
+  if stretch.doubtful(calendar) is some(doubt) { found.push(doubt) }
+  if step.lost > 0 { found.push(stretch.loss(calendar)) }
+  found
+}
+
+fn Stretch.restarts(self) -> Bool { @step.turn is some(:restart | :restart_in_volume) }
+
+fn Stretch.neighbors(self) -> Text { "{@before} is followed by {@after}" }
+
+// The days that the lost issues may have appeared on. A volume's first issues come just before the
+// first one that survives.
+fn Stretch.loss_days(self, calendar: Calendar) -> List<Day> {
+  days = if @open.size >= @step.lost { @open[..] } else { @empty[..] }
+  is_dated = @restarts() and calendar.has_fixed_days(@after.mark.day)
+  if is_dated { days.last_items(@step.lost) } else { days }
+}
+
+fn Stretch.loss(self, calendar: Calendar) -> Finding {
+  days = @loss_days(calendar)
+  var evidence: List<Text> = [@neighbors(), due_on(calendar, days)]
+  if days.size > @step.lost and calendar.has_fixed_days(days[0]) {
+    evidence.push("the numbers leave room for issues on only {@step.lost} of those days")
+  }
+
+  if days.size < @empty.size and not @restarts() {
+    evidence.push("that leaves out {(@empty.size - days.size).with_noun("usual holiday")}")
+  }
+
+  if @step.slip is not none {
+    evidence.push("the numbering also slips here, so the count may be off")
+  }
+
+  Finding {
+    kind: :gap,
+    date: "{date_of(days[0])}",
+    confidence: if @step.slip is none { :likely } else { :possible },
+    summary: "{@step.lost.with_noun("issue")} lost: {@lost_labels()}",
+    evidence,
+    lost: @step.lost,
+  }
+}
+
+fn Stretch.lost_labels(self) -> Text {
+  (before, after) = (@before.mark.label, @after.mark.label)
+  first = if @restarts() { 1 } else { before.last + 1 }
+
+  // If the numbers carry on into a new volume, the lost ones could be in either.
+  volume = if @restarts() or before.volume == after.volume { after.volume } else { none }
+  start = "{Label(volume, first)}"
+  if @step.lost == 1 { start } else { "{start} to {first + @step.lost - 1}" }
+}
+
+// The empty days that the numbers can't speak for. They aren't counted as lost.
+fn Stretch.doubtful(self, calendar: Calendar) -> Finding? {
+  if @step.is_conclusive { return none }
+  end = if @step.lost == 0 { @after.mark.day } else { @loss_days(calendar)[0] }
+  days = @open.filter(day => day < end and calendar.has_fixed_days(day))
+  skips_volume = @step.slip is none and @before.mark.label.volumes_to(@after.mark.label) > 1
+  if days.is_empty() and not skips_volume { return none }
+
+  var evidence: List<Text> = [@neighbors()]
+  if not days.is_empty() { evidence.push(due_on(calendar, days)) }
+  evidence.push(
+    if @restarts() {
+      "the numbers restart, so they can't show how many issues came before"
+    } else {
+      "the numbering slips here, so it can't show whether the paper appeared"
+    }
+  )
+  if skips_volume { evidence.push("a whole volume is absent") }
+  Finding {
+    kind: :gap,
+    date: "{date_of(days.first() else @before.mark.day)}",
+    confidence: :possible,
+    summary: if days.is_empty() {
+      "a volume may be lost"
+    } else {
+      "up to {days.size.with_noun("issue")} may be lost after {@before.mark.label}"
+    },
+    evidence,
+  }
+}
+
+fn Stretch.skipped(self, calendar: Calendar, days: [Day]) -> Finding {
+  var evidence: List<Text> = [@neighbors(), due_on(calendar, days)]
+  if @step.is_conclusive { evidence.push("the numbers are unbroken") }
+  for day in days.first_items(most_days_named) {
+    if calendar.holidays.on(day) is some(occasion) {
+      evidence.push("in nearby years the paper also skipped {occasion}")
+    }
+  }
+
+  Finding {
+    kind: :skipped_date,
+    date: "{date_of(days[0])}",
+    confidence: :likely,
+    summary: "{days.size.with_noun("day")} off{if @open.is_empty() { ", as usual" } else { "" }}",
+    evidence,
+  }
+}
+
+fn due_on(calendar: Calendar, days: [Day]) -> Text {
+  (first, last) = (days[0], days[days.size - 1])
+  span = "from {show_day(first)} to {show_day(last)}"
+  if not calendar.has_fixed_days(first) {
+    return "with no fixed weekday, it could be any day {span}"
+  }
+
+  named = if days.size <= most_days_named {
+    days.map(day => show_day(day)).join(", ")
+  } else {
+    "{days.size.with_noun("day")} {span}"
+  }
+
+  "the paper ({calendar.schedule.rhythm_on(first)}) was due on {named}"
+}

@@ -1,0 +1,59 @@
+import ./papers { Numbering, Paper, daily, day }
+
+test "holidays, odd days off and a suspension aren't lost issues" {
+  paper = daily(["12-25", "01-01", "1901-03-05"], each(Numbering.all))
+  expect paper.findings() == []
+
+  var due = papers.run_of("Thu", "1900-01-01", "1900-12-31")
+  due.remove_range(10, 30)
+  expect Paper(due).survey().findings.map(found => found.summary) == ["20 days off"]
+}
+
+test "missing numbers are lost issues, with their dates" {
+  var paper = daily()
+  paper.lose("1900-01-10")
+  paper.lose("1901-02-01", "1901-02-28")
+  expect paper.findings()
+    == ["1900-01-10 1 issue lost: vol. 1 no. 9", "1901-02-01 24 issues lost: vol. 2 no. 28 to 51"]
+  expect paper.survey().lost_count() == 25
+}
+
+test "a loss beside a holiday is dated to the other day" {
+  var paper = daily(["12-25"])
+  paper.lose("1901-12-26")
+  expect paper.findings() == ["1901-12-26 1 issue lost: vol. 2 no. 308"]
+}
+
+test "a loss beside an odd day off could be on either" {
+  var paper = daily(["1900-01-10"])
+  paper.lose("1900-01-11")
+  expect paper.survey().findings[0].evidence == [
+    "vol. 1 no. 8 of Tue 1900-01-09 (line 30) is followed by vol. 1 no. 10 of Fri 1900-01-12 (line 34)",
+    "the paper (Mon Tue Wed Thu Fri Sat) was due on Wed 1900-01-10, Thu 1900-01-11",
+    "the numbers leave room for issues on only 1 of those days",
+  ]
+}
+
+test "across a restart, only the new volume's numbers count as lost" {
+  var paper = daily()
+  paper.lose("1901-12-30", "1902-01-02")
+  expect paper.findings() == [
+    "1901-12-30 up to 2 issues may be lost after vol. 2 no. 311?",
+    "1902-01-01 2 issues lost: vol. 3 no. 1 to 2",
+  ]
+  expect paper.survey().lost_count() == 2
+}
+
+test "a whole lost volume is counted if the numbers carry on, and listed if they don't" {
+  var continuous = daily(numbering: :continuous), restarting = daily()
+  continuous.lose("1901-01-01", "1901-12-31")
+  restarting.lose("1901-01-01", "1901-12-31")
+  expect continuous.findings() == ["1901-01-01 313 issues lost: no. 314 to 626"]
+  expect restarting.findings() == ["1901-01-01 up to 313 issues may be lost after vol. 1 no. 313?"]
+}
+
+test "a paper with no fixed weekday has only the gaps that its numbers show" {
+  var paper = Paper(List.filled_by(40, n => Day(day("1900-01-01") + n * 30)))
+  paper.lose("1900-03-02")
+  expect paper.survey().findings.map(found => found.summary) == ["1 issue lost: vol. 1 no. 3"]
+}
