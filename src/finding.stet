@@ -1,9 +1,11 @@
 // One thing for the preservation team to look at.
 
 // A routine finding needs no action, and is listed only on request.
-pub table Kind | heading: Str    | is_routine: Bool {
-  gap          | "Gaps"          | false
-  skipped_date | "Skipped dates" | true
+pub table Kind | heading: Str         | is_routine: Bool {
+  gap          | "Gaps"               | false
+  slip         | "Numbering slips"    | false
+  misprint     | "Misprinted numbers" | false
+  skipped_date | "Skipped dates"      | true
 }
 
 pub type Confidence = likely | possible

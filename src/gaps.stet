@@ -39,15 +39,13 @@ pub fn between(calendar: Calendar, before: Entry, after: Entry) -> List<Finding>
   found
 }
 
-fn Stretch.restarts(self) -> Bool { @step.turn is some(:restart | :restart_in_volume) }
-
 fn Stretch.neighbors(self) -> Text { "{@before} is followed by {@after}" }
 
 // The days that the lost issues may have appeared on. A volume's first issues come just before the
 // first one that survives.
 fn Stretch.loss_days(self, calendar: Calendar) -> List<Day> {
   days = if @open.size >= @step.lost { @open[..] } else { @empty[..] }
-  is_dated = @restarts() and calendar.has_fixed_days(@after.mark.day)
+  is_dated = @step.restarts() and calendar.has_fixed_days(@after.mark.day)
   if is_dated { days.last_items(@step.lost) } else { days }
 }
 
@@ -58,7 +56,7 @@ fn Stretch.loss(self, calendar: Calendar) -> Finding {
     evidence.push("the numbers leave room for issues on only {@step.lost} of those days")
   }
 
-  if days.size < @empty.size and not @restarts() {
+  if days.size < @empty.size and not @step.restarts() {
     evidence.push("that leaves out {(@empty.size - days.size).with_noun("usual holiday")}")
   }
 
@@ -78,10 +76,10 @@ fn Stretch.loss(self, calendar: Calendar) -> Finding {
 
 fn Stretch.lost_labels(self) -> Text {
   (before, after) = (@before.mark.label, @after.mark.label)
-  first = if @restarts() { 1 } else { before.last + 1 }
+  first = if @step.restarts() { 1 } else { before.last + 1 }
 
   // If the numbers carry on into a new volume, the lost ones could be in either.
-  volume = if @restarts() or before.volume == after.volume { after.volume } else { none }
+  volume = if @step.restarts() or before.volume == after.volume { after.volume } else { none }
   start = "{Label(volume, first)}"
   if @step.lost == 1 { start } else { "{start} to {first + @step.lost - 1}" }
 }
@@ -97,7 +95,7 @@ fn Stretch.doubtful(self, calendar: Calendar) -> Finding? {
   var evidence: List<Text> = [@neighbors()]
   if not days.is_empty() { evidence.push(due_on(calendar, days)) }
   evidence.push(
-    if @restarts() {
+    if @step.restarts() {
       "the numbers restart, so they can't show how many issues came before"
     } else {
       "the numbering slips here, so it can't show whether the paper appeared"

@@ -64,6 +64,15 @@ pub fn Paper.lose(edit self, first: Str, last: Str? = none) {
   @scans.retain(scan => not (first <= scan.date <= (last else first)))
 }
 
+// Moves the printed numbers of the issues from `first` to `last`.
+pub fn Paper.slip(edit self, first: Str, last: Str, numbers: Int = 0, volumes: Int = 0) {
+  for edit scan in @scans {
+    if not (first <= scan.date <= last) { continue }
+    scan.number = scan.number.map(number => number + numbers)
+    scan.volume = scan.volume.map(volume => volume + volumes)
+  }
+}
+
 pub fn Paper.rows(self) -> List<Text> {
   var rows = List<Text>()
   for scan in @scans {

@@ -2,6 +2,7 @@
 import printf
 import ./days { date_of }
 import ./finding { Finding, Kind }
+import ./steps { Turn }
 import ./survey { Survey }
 
 pub fn as_text(survey: Survey, shows_routine: Bool) -> Text {
@@ -11,6 +12,13 @@ pub fn as_text(survey: Survey, shows_routine: Bool) -> Text {
   out += "\nPublishing days\n"
   for period in survey.periods {
     out += "  {date_of(period.first)} to {date_of(period.last)}  {period.rhythm}\n"
+  }
+
+  out += "\nNumbering\n"
+  if survey.customs.is_empty() { out += "  no regular new volume or restart was seen\n" }
+  for custom in survey.customs {
+    out += "  {date_of(custom.first)} to {date_of(custom.last)}  {describe_turn(custom.turn)}"
+    out += " ({custom.count.with_noun("time")})\n"
   }
 
   for kind in Kind.all {
@@ -27,6 +35,12 @@ pub fn as_text(survey: Survey, shows_routine: Bool) -> Text {
   }
 
   out
+}
+
+table describe_turn(turn: Turn) -> Str {
+  :restart           => "the numbers restart with each volume"
+  :carry_on          => "the numbers carry on into each new volume"
+  :restart_in_volume => "the numbers restart on their own"
 }
 
 // A finding can quote the listing, which mustn't be able to drive the terminal.

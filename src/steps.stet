@@ -20,12 +20,27 @@ pub type Turn =
 // How far a masthead is from the one that was expected. Positive is too high.
 pub data Slip { volumes: Int, numbers: Int }
 
+Slip is Shown {
+  fn text(self) -> Text {
+    var parts = List<Text>()
+    for (name, by) in [("volume", @volumes), ("number", @numbers)] {
+      if by != 0 {
+        parts.push("the {name} is {by.abs()} too {if by > 0 { "high" } else { "low" }}")
+      }
+    }
+
+    parts.join(" and ")
+  }
+}
+
 pub data Step {
   lost: Size,
   is_conclusive: Bool,  // whether the numbers show that nothing more than `lost` is missing
   turn: Turn?,
   slip: Slip?,
 }
+
+pub fn Step.restarts(self) -> Bool { @turn is some(:restart | :restart_in_volume) }
 
 // `room` is the number of publishing days that lie between the two issues, and `days` is the time
 // from one to the other.

@@ -1,0 +1,70 @@
+import ./papers { daily }
+
+test "a slip that's carried forward is reported once, where it began" {
+  var paper = daily(["12-25"], :continuous)
+  paper.slip("1900-03-01", "1903-12-31", -1)
+  expect paper.findings()
+    == ["1900-03-01 vol. 1 no. 51: the number is 1 too low, carried through 1,197 issues"]
+}
+
+test "putting a slip right isn't a second slip, or a loss" {
+  var paper = daily()
+  by = each(-20, -1, 1, 100)
+  paper.slip("1900-03-01", "1900-03-31", by)
+  [found] = paper.survey().findings else panic("expected one finding")
+  expect found.kind == :slip and found.date == "1900-03-01" and found.lost == 0
+  expect found.evidence[2].contains("put right at vol. 1 no. 79 of Mon 1900-04-02")
+}
+
+test "a restart ends a slip, so the opposite slip in the next volume is its own" {
+  var paper = daily()
+  paper.slip("1900-12-01", "1900-12-31", 1)
+  paper.slip("1901-12-02", "1901-12-31", -1)
+  expect paper.findings() == [
+    "1900-12-01 vol. 1 no. 289: the number is 1 too high, carried through 26 issues",
+    "1901-12-02 vol. 2 no. 287: the number is 1 too low, carried through 26 issues",
+  ]
+}
+
+test "a loss during a slip is still found" {
+  var paper = daily()
+  paper.slip("1900-12-01", "1900-12-31", 100)
+  paper.lose("1900-12-10")
+  expect paper.findings() == [
+    "1900-12-10 1 issue lost: vol. 1 no. 395",
+    "1900-12-01 vol. 1 no. 388: the number is 100 too high, carried through 25 issues",
+  ]
+}
+
+test "a wrong volume is one slip" {
+  var paper = daily(numbering: each(:restarting, :continuous))
+  paper.slip("1901-03-01", "1901-03-31", volumes: each(-1, 1, 5))
+  expect paper.survey().findings.map(found => (found.kind, found.date)) == [(:slip, "1901-03-01")]
+}
+
+test "a printer who forgets the new volume, or the restart, has slipped once" {
+  var old_volume = daily(), old_numbers = daily()
+  old_volume.slip("1902-01-01", "1902-01-10", volumes: -1)
+  old_numbers.slip("1902-01-01", "1902-01-10", 313)
+  expect old_volume.findings() == [
+    "1902-01-01 vol. 2 no. 1: the numbers restart without a new volume, carried through 9 issues",
+  ]
+  expect old_numbers.findings() == [
+    "1902-01-01 vol. 3 no. 314: a new volume begins, and the numbers carry on, carried through 9 issues",
+  ]
+}
+
+test "a change of custom is learned, and isn't a slip" {
+  var paper = daily(numbering: :continuous)
+  paper.slip("1903-01-01", "1903-12-31", -939)
+  expect paper.findings() == []
+  expect paper.survey().customs.map(it => (it.turn, it.count)) == [(:carry_on, 2), (:restart, 1)]
+}
+
+test "volumes and numbers may turn at different times of year" {
+  var paper = daily()
+  for year in 1900..=1903 { paper.slip("{year}-01-01", "{year}-03-31", volumes: -1) }
+  expect paper.findings() == []
+  expect paper.survey().customs.map(it => (it.turn, it.count))
+    == [(:carry_on, 4), (:restart_in_volume, 3)]
+}
