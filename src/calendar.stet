@@ -56,3 +56,9 @@ pub fn Calendar.step(self, before: Mark, after: Mark) -> Step {
 
   read_step(before.label, after.label, @room_between(before.day, after.day), after.day - before.day)
 }
+
+// Whether a step needs a mistake to explain it.
+pub fn Calendar.is_fault(self, before: Mark, after: Mark) -> Bool {
+  step = @step(before, after)
+  step.slip is not none or (step.turn == :restart_in_volume and after.label.volume is not none)
+}

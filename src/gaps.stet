@@ -20,7 +20,7 @@ data Stretch {
 
 pub fn between(calendar: Calendar, before: Entry, after: Entry) -> List<Finding> {
   // A skipped date with unbroken issue numbers is never counted as a lost issue, or called a gap.
-  claim if after.mark.label.number == before.mark.label.last + 1 {
+  claim if sequence.are_unbroken(before, after) {
     every found in result { found.lost == 0 and found.kind is :skipped_date }
   }
 

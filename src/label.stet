@@ -22,6 +22,16 @@ pub fn Label.new(volume: Number?, number: Number) -> Label {
   Label { volume, number, last: number }
 }
 
+pub fn Label.checked(volume: Number?, number: Int) -> Label? {
+  Label(volume, try Number.of(number))
+}
+
+pub fn Label.next(self) -> Label? { Label.checked(@volume, @last + 1) }
+
+pub fn Label.is_just_before(self, other: Label) -> Bool {
+  @volume == other.volume and @last + 1 == other.number
+}
+
 pub fn read_number(text: Str) -> Number? { Number.of(try text.parse_digits(10)) }
 
 // Reads an issue number such as 51, or a double issue's, such as 51-52 or 51/52.

@@ -17,11 +17,28 @@ Entry is Shown {
   }
 }
 
+pub fn learn_calendar(entries: [Entry]) -> Calendar {
+  calendar.learn(entries.map(entry => entry.mark))
+}
+
+// The numbers count on by one, either as they were printed or as they were corrected.
+pub spec fn are_unbroken(before: Entry, after: Entry) -> Bool {
+  after.mark.label.number == before.mark.label.last + 1
+    or (before.issue.label is some(first)
+      and after.issue.label is some(second)
+      and second.number == first.last + 1)
+}
+
 // The step from one entry to the next.
 pub fn step(calendar: Calendar, before: Entry, after: Entry) -> Step {
-  claim if after.mark.label.number == before.mark.label.last + 1 {
-    result.lost == 0 and result.is_conclusive
+  claim if are_unbroken(before, after) { result.lost == 0 and result.is_conclusive }
+
+  corrected = calendar.step(before.mark, after.mark)
+
+  // No correction may open a gap between two numbers that were printed in a row.
+  if before.issue.label is some(first) and first.last + 1 == after.issue.label?.number {
+    return Step { ..corrected, lost: 0, is_conclusive: true }
   }
 
-  calendar.step(before.mark, after.mark)
+  corrected
 }

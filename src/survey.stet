@@ -1,9 +1,10 @@
-// The whole check, from a listing to what was learned and found.
-import ./calendar
+// The whole check, from a listing to what was calendar and found.
+import ./corrections
 import ./finding { Finding }
 import ./gaps
 import ./listing { Listing }
 import ./numbering { Custom }
+import ./placing { Placed }
 import ./rhythm { Period }
 import ./sequence
 import ./slips
@@ -17,21 +18,21 @@ pub data Survey {
 }
 
 pub fn of(listing: Listing) -> Survey {
-  entries = listing.issues.filter_map(issue => sequence.as_listed(issue))
-  learned = calendar.learn(entries.map(entry => entry.mark))
+  placed = placing.place(listing.issues)
+  Placed { calendar, entries, .. } = placed
   steps =
-    List.filled_by(entries.size - 1, at => sequence.step(learned, entries[at], entries[at + 1]))
+    List.filled_by(entries.size - 1, at => sequence.step(calendar, entries[at], entries[at + 1]))
   turnovers = numbering.turnovers(entries, steps)
-  var findings = slips.find(learned, entries, steps, turnovers)
+  var findings = slips.find(calendar, entries, steps, turnovers) + corrections.find(placed)
   for index in 1..entries.size {
-    findings.append(gaps.between(learned, entries[index - 1], entries[index]))
+    findings.append(gaps.between(calendar, entries[index - 1], entries[index]))
   }
 
   findings.sort_by(found => (Int(found.kind), found.date[..]))
   Survey {
-    issue_count: entries.size,
+    issue_count: entries.size + placed.unplaced.size,
     supplement_count: listing.supplements.size,
-    periods: learned.schedule.periods,
+    periods: calendar.schedule.periods,
     customs: numbering.customs(turnovers),
     findings,
   }

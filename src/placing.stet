@@ -1,0 +1,106 @@
+// Finds each issue's place in the sequence, deciding whether to believe its date or its number.
+import ./calendar { Calendar }
+import ./chain
+import ./days { Day, date_of }
+import ./label { Label, Mark }
+import ./listing { Issue }
+import ./sequence { Entry }
+import ./slots { Slot }
+
+pub data Placed {
+  calendar: Calendar,
+  entries: List<Entry>,  // in order of their marks' days
+  unplaced: List<Issue>,
+}
+
+// `issues` are in order of date, and at least one has a mark.
+pub fn place(issues: [Issue]) -> Placed {
+  marks = issues.filter_map(issue => issue.mark())
+  is_chained = chain.select(calendar.without_holidays(marks), marks)
+  var entries = List<Entry>(), strays = List<Issue>(), index = 0
+  for issue in issues {
+    entry = sequence.as_listed(issue) else {
+      strays.push(issue)
+      continue
+    }
+
+    if is_chained[index] { entries.push(entry) } else { strays.push(issue) }
+    index += 1
+  }
+
+  // Strays before the chain are placed from the chain outward, so that each has a neighbor.
+  early = strays.find_where(stray => stray.date >= entries[0].issue.date) else strays.size
+  strays[..early].reverse()
+
+  var placed = Placed { calendar: sequence.learn_calendar(entries), entries, unplaced: [] }
+  for at, stray in strays {
+    if placed.find_mark(stray, strays.get(at + 1)?.mark()) is some(mark) {
+      position = slots.around(placed.entries, mark.day).at
+      placed.entries.insert(position, Entry { issue: stray, mark })
+    } else {
+      placed.unplaced.push(stray)
+    }
+  }
+
+  placed.calendar = sequence.learn_calendar(placed.entries)
+  placed
+}
+
+// Tries the explanations of a stray, from the likeliest to the least.
+fn Placed.find_mark(self, stray: Issue, next_stray: Mark?) -> Mark? {
+  day = try stray.day
+  slot = slots.around(@entries, day)
+  is_free = slot.is_free(@calendar, day)
+  listed = stray.mark() else {
+    return if is_free { @renumbered(slot, day, none) } else { none }
+  }
+
+  added_faults = slot.added_faults(@calendar, listed)
+  if added_faults <= 0 { return listed }
+  if not is_free { return none }
+
+  // Renumbering an issue that counts on from its neighbor could turn a skipped date into a loss.
+  if slot.continues(listed.label) { return listed }
+
+  // Strays that agree with each other are one slip, carried forward.
+  if next_stray is some(next) and @agree(slot, listed, next) { return listed }
+  if @renumbered(slot, day, listed.label) is some(mark) { return mark }
+  if added_faults == 1 { listed } else { none }
+}
+
+fn Placed.agree(self, slot: Slot, stray: Mark, other: Mark) -> Bool {
+  if not slot.is_free(@calendar, other.day) or other.day == stray.day { return false }
+  (first, second) = if stray.day < other.day { (stray, other) } else { (other, stray) }
+  step = @calendar.step(first, second)
+  step.slip is none and step.turn is none
+}
+
+// The label that an issue of this day should have had, if its neighbors leave one for it.
+fn Placed.renumbered(self, slot: Slot, day: Day, printed: Label?) -> Mark? {
+  if not slot.is_near(day) { return none }
+  var labels = List<Label?>()
+  if printed is some(label) {
+    for neighbor in slot.neighbors() {
+      labels.push(Label { ..label, volume: neighbor.label.volume })
+    }
+  }
+
+  labels.append(@expected_labels(slot, day))
+  labels
+    .filter_map(label => label.map(it => Mark { day, label: it }))
+    .first_where(mark => slot.added_faults(@calendar, mark) <= 0)
+}
+
+// The lowest number that fits comes first, which leaves the most for the strays that follow.
+fn Placed.expected_labels(self, slot: Slot, day: Day) -> List<Label?> {
+  after = slot.after else return [slot.before?.label.next()]
+  before = slot.before else return [Label.checked(after.label.volume, after.label.number - 1)]
+  counted_back = after.label.number - 1 - @calendar.room_between(day, after.day)
+  year = date_of(day).year
+  is_in_new_year = date_of(before.day).year < year and year == date_of(after.day).year
+  if @calendar.step(before, after).restarts() and (counted_back >= 1 or is_in_new_year) {
+    return [Label.checked(after.label.volume, max(counted_back, 1)), before.label.next()]
+  }
+
+  [before.label.next(), Label.checked(after.label.volume, counted_back)]
+}

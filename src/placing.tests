@@ -1,0 +1,70 @@
+import ./papers { Scan, daily }
+
+test "a misprinted number is neither a gap nor a slip" {
+  var paper = daily()
+  number = each(1, 51, 53, 25, 520)
+  paper.on("1900-03-01").number = number
+  expect paper.findings() == ["1900-03-01 vol. 1 no. {number} should be vol. 1 no. 52"]
+}
+
+test "so is a misprinted volume" {
+  var paper = daily()
+  volume = each(1, 3, 8)
+  paper.on("1901-03-01").volume = volume
+  expect paper.findings() == ["1901-03-01 vol. {volume} no. 52 should be vol. 2 no. 52"]
+}
+
+test "the first and last issues of the run, and of a volume, can be misprinted" {
+  var paper = daily()
+  for date in ["1900-01-01", "1900-12-31", "1902-01-01", "1903-12-31"] {
+    paper.on(date).number = 777
+  }
+
+  expect paper.findings() == [
+    "1900-01-01 vol. 1 no. 777 should be vol. 1 no. 1?",
+    "1900-12-31 vol. 1 no. 777 should be vol. 1 no. 313",
+    "1902-01-01 vol. 3 no. 777 should be vol. 3 no. 1",
+    "1903-12-31 vol. 4 no. 777 should be vol. 4 no. 313?",
+  ]
+}
+
+test "a misprint beside a loss hides neither" {
+  var paper = daily()
+  paper.on("1900-03-01").number = 25
+  paper.lose("1900-03-02")
+  expect paper.findings() == [
+    "1900-03-02 1 issue lost: vol. 1 no. 53",
+    "1900-03-01 vol. 1 no. 25 should be vol. 1 no. 52",
+  ]
+}
+
+test "a slip of just two issues is still reported once" {
+  var paper = daily()
+  paper.slip("1900-03-01", "1900-03-02", each(-10, -1, 1, 2, 10))
+  expect paper.survey().findings.map(found => (found.kind, found.date)) == [(:slip, "1900-03-01")]
+}
+
+test "a slip beside a skipped date doesn't make it a loss" {
+  var paper = daily(["1900-03-07"])
+  start = each("1900-03-06", "1900-03-09")
+  paper.slip(start, "1900-12-31", 1)
+  expect paper.survey().findings.map(found => (found.kind, found.date))
+    == [(:slip, start), (:skipped_date, "1900-03-07")]
+}
+
+test "issues whose numbers weren't read take the free ones" {
+  var paper = daily(["1900-01-03", "1901-03-06", "1902-01-03"])
+  for edit scan in paper.scans {
+    if ["1900-01", "1901-03", "1902-01", "1903-12"].has(scan.date[..7]) { scan.number = none }
+  }
+
+  expect paper.findings() == []
+  expect paper.survey().findings.count(found => found.kind == :unnumbered) == 104
+}
+
+test "a second scan under another date doesn't disturb the count" {
+  var paper = daily()
+  date = each("1900-03-04", "1900-06-01")
+  paper.scans.push(Scan { ..paper.on("1900-03-03"), date })
+  expect paper.findings() == ["{date} vol. 1 no. 54 fits nowhere in the sequence?"]
+}
