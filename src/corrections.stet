@@ -1,14 +1,17 @@
 // Reports each issue whose place in the sequence isn't the one that the listing gives it.
-import ./days { show_day }
+import ./days { date_of, show_day }
 import ./finding { Finding }
 import ./listing { Issue }
 import ./placing { Placed }
 import ./slots
+import ./typos
 
 pub fn find(placed: Placed) -> List<Finding> {
   var findings = placed.unplaced.map(issue => unplaced(placed, issue))
   for at, entry in placed.entries {
     if entry.issue.label != entry.mark.label { findings.push(renumbered(placed, at)) }
+    if entry.issue.day != entry.mark.day { findings.push(redated(placed, at)) }
+    if is_extra(placed, at) { findings.push(extra(placed, at)) }
   }
 
   findings
@@ -37,14 +40,62 @@ fn renumbered(placed: Placed, at: Int) -> Finding {
   }
 }
 
+fn redated(placed: Placed, at: Int) -> Finding {
+  entry = placed.entries[at]
+  likeness = typos.of_dates(entry.issue.date, entry.mark.day)
+  var evidence: List<Text> = [objection(placed, entry.issue)]
+  evidence.append(surroundings(placed, at - 1, at + 1).map(line => "by its number {line}"))
+  evidence.push("{show_day(entry.mark.day)} is a publishing day with no other issue")
+  evidence.push(likeness.reason)
+
+  // An issue that's in sequence under its listed date may really have come out early or late.
+  slot = slots.of_entry(placed.entries, at)
+  could_be_true = entry.issue.day is some(day) and slot.encloses(day)
+  Finding {
+    kind: :doubtful_date,
+    date: entry.issue.date,
+    confidence: if could_be_true or likeness is :unlike { :possible } else { :likely },
+    summary: "{entry.mark.label} should be dated {date_of(entry.mark.day)}",
+    evidence,
+  }
+}
+
+// Why the date in the listing isn't believed.
+fn objection(placed: Placed, issue: Issue) -> Text {
+  day = issue.day else return "\"{issue.date}\" (line {issue.line}) isn't a date"
+  listed = "{show_day(day)} (line {issue.line})"
+  if placed.entries.get(slots.around(placed.entries, day).at - 1) is some(other)
+      and other.mark.day == day {
+    return "{listed} is also the date of {other.mark.label}"
+  }
+
+  if not placed.calendar.schedule.is_due(day) { return "{listed} isn't a publishing day" }
+  "the numbering doesn't point to {listed}"
+}
+
+fn is_extra(placed: Placed, at: Int) -> Bool {
+  day = placed.entries[at].mark.day
+  not placed.calendar.schedule.is_due(day) or placed.entries.get(at - 1)?.mark.day == day
+}
+
+fn extra(placed: Placed, at: Int) -> Finding {
+  entry = placed.entries[at]
+  var evidence = surroundings(placed, at - 1, at + 1)
+  evidence.push("no ordinary publishing day is free for it")
+  Finding {
+    kind: :extra,
+    date: "{date_of(entry.mark.day)}",
+    confidence: :likely,
+    summary: "{entry.mark.label} (line {entry.issue.line}) appeared outside the usual rhythm",
+    evidence,
+  }
+}
+
 fn unplaced(placed: Placed, issue: Issue) -> Finding {
-  var evidence = List<Text>()
+  var evidence: List<Text> = [objection(placed, issue)]
   if issue.day is some(day) {
     at = slots.around(placed.entries, day).at
-    evidence.append(surroundings(placed, at - 1, at))
-    evidence.push("no number is free for an issue of {show_day(day)} (line {issue.line})")
-  } else {
-    evidence.push("\"{issue.date}\" (line {issue.line}) isn't a date")
+    evidence.append(surroundings(placed, at - 1, at).map(line => "by its date {line}"))
   }
 
   if placed.entries.first_where(entry => entry.mark.label == issue.label) is some(twin) {

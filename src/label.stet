@@ -28,8 +28,9 @@ pub fn Label.checked(volume: Number?, number: Int) -> Label? {
 
 pub fn Label.next(self) -> Label? { Label.checked(@volume, @last + 1) }
 
-pub fn Label.is_just_before(self, other: Label) -> Bool {
-  @volume == other.volume and @last + 1 == other.number
+// Whether `later` is one of the next `count` issues of the same volume.
+pub fn Label.is_within(self, count: Int, later: Label) -> Bool {
+  @volume == later.volume and 0 < later.number - @last <= count
 }
 
 pub fn read_number(text: Str) -> Number? { Number.of(try text.parse_digits(10)) }

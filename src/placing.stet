@@ -4,8 +4,10 @@ import ./chain
 import ./days { Day, date_of }
 import ./label { Label, Mark }
 import ./listing { Issue }
+import ./redating { Home }
 import ./sequence { Entry }
 import ./slots { Slot }
+import ./typos
 
 pub data Placed {
   calendar: Calendar,
@@ -28,6 +30,9 @@ pub fn place(issues: [Issue]) -> Placed {
     index += 1
   }
 
+  strays.append(redating.take_misdated_runs(edit entries))
+  strays.sort_by(stray => stray.date[..])
+
   // Strays before the chain are placed from the chain outward, so that each has a neighbor.
   early = strays.find_where(stray => stray.date >= entries[0].issue.date) else strays.size
   strays[..early].reverse()
@@ -43,12 +48,30 @@ pub fn place(issues: [Issue]) -> Placed {
   }
 
   placed.calendar = sequence.learn_calendar(placed.entries)
+  for at in 0..placed.entries.size {
+    if placed.better_date(at) is some(mark) { placed.entries[at].mark = mark }
+  }
+
   placed
+}
+
+// An issue can be in sequence and still misdated: on the wrong weekday, on its neighbor's date, or
+// alone and far beyond an end of the run. If no publishing day is free for it, it's an extra.
+fn Placed.better_date(self, at: Int) -> Mark? {
+  entry = @entries[at]
+  slot = slots.of_entry(@entries, at)
+  if slot.neighbors().is_empty() { return none }
+  day = entry.mark.day
+  if slot.is_free(@calendar, day) and not slot.is_remote(day) { return none }
+
+  home = try redating.home_in(@calendar, slot, entry.issue.date, entry.mark.label)
+  if home.is_holiday or (slot.is_at_an_end() and home.likeness is :unlike) { return none }
+  home.mark
 }
 
 // Tries the explanations of a stray, from the likeliest to the least.
 fn Placed.find_mark(self, stray: Issue, next_stray: Mark?) -> Mark? {
-  day = try stray.day
+  day = stray.day else return @find_home(stray)?.mark
   slot = slots.around(@entries, day)
   is_free = slot.is_free(@calendar, day)
   listed = stray.mark() else {
@@ -56,16 +79,30 @@ fn Placed.find_mark(self, stray: Issue, next_stray: Mark?) -> Mark? {
   }
 
   added_faults = slot.added_faults(@calendar, listed)
-  if added_faults <= 0 { return listed }
-  if not is_free { return none }
+  if added_faults <= 0 {
+    // Far from any other issue, almost any number fits, so that's no reason to believe the date.
+    home = if slot.is_near(day) { none } else { @find_home(stray) }
+    return if home is some(it) and it.likeness is not :unlike { it.mark } else { listed }
+  }
+
+  if not is_free { return @find_home(stray)?.mark }
 
   // Renumbering an issue that counts on from its neighbor could turn a skipped date into a loss.
   if slot.continues(listed.label) { return listed }
 
+  // Either the number or the date is wrong. The one that looks like a typo takes the blame.
+  renumbered = @renumbered(slot, day, listed.label)
+  is_misprint = renumbered is some(mark) and typos.labels_look_alike(listed.label, mark.label)
+  home = if is_misprint { none } else { @find_home(stray) }
+  if home is some(it) and it.likeness is not :unlike { return it.mark }
+
   // Strays that agree with each other are one slip, carried forward.
   if next_stray is some(next) and @agree(slot, listed, next) { return listed }
-  if @renumbered(slot, day, listed.label) is some(mark) { return mark }
-  if added_faults == 1 { listed } else { none }
+  renumbered else home?.mark else if added_faults == 1 { listed } else { none }
+}
+
+fn Placed.find_home(self, stray: Issue) -> Home? {
+  redating.find_home(@calendar, @entries, stray.date, try stray.label)
 }
 
 fn Placed.agree(self, slot: Slot, stray: Mark, other: Mark) -> Bool {
@@ -77,7 +114,7 @@ fn Placed.agree(self, slot: Slot, stray: Mark, other: Mark) -> Bool {
 
 // The label that an issue of this day should have had, if its neighbors leave one for it.
 fn Placed.renumbered(self, slot: Slot, day: Day, printed: Label?) -> Mark? {
-  if not slot.is_near(day) { return none }
+  if slot.is_remote(day) { return none }
   var labels = List<Label?>()
   if printed is some(label) {
     for neighbor in slot.neighbors() {

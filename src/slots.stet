@@ -4,7 +4,7 @@ import ./days { Day }
 import ./label { Label, Mark }
 import ./sequence { Entry }
 
-// Beyond an end of the sequence, an issue further off than this can't be judged by its neighbor.
+// A neighbor that's further off than this says little about an issue.
 const nearby_days = 62
 
 // `at` is the position that an issue in this slot would have. A slot at an end has one neighbor.
@@ -12,6 +12,11 @@ pub data Slot { at: Int, before: Mark?, after: Mark? }
 
 pub fn at(entries: [Entry], position: Int) -> Slot {
   Slot { at: position, before: entries.get(position - 1)?.mark, after: entries.get(position)?.mark }
+}
+
+// The slot that an entry would leave if it were taken out.
+pub fn of_entry(entries: [Entry], position: Int) -> Slot {
+  Slot { ..at(entries, position), after: entries.get(position + 1)?.mark }
 }
 
 pub fn around(entries: [Entry], day: Day) -> Slot {
@@ -22,18 +27,66 @@ pub fn Slot.neighbors(self) -> List<Mark> { [@before, @after].filter_map(mark =>
 
 // Whether this is a publishing day in the slot, and so one that has no issue yet.
 pub fn Slot.is_free(self, calendar: Calendar, day: Day) -> Bool {
-  (@before?.day else day - 1) < day < (@after?.day else day + 1) and calendar.schedule.is_due(day)
+  @encloses(day) and calendar.schedule.is_due(day)
+}
+
+pub fn Slot.encloses(self, day: Day) -> Bool {
+  (@before?.day else day - 1) < day < (@after?.day else day + 1)
+}
+
+pub fn Slot.free_days(self, calendar: Calendar) -> List<Day> {
+  (first, last) = @bounds()
+  calendar.schedule.days_between(first, last)
+}
+
+pub fn Slot.is_at_an_end(self) -> Bool { @before is none or @after is none }
+
+// The days that enclose the slot. An open end stops short where the calendar does.
+fn Slot.bounds(self) -> (Day, Day) {
+  match (@before, @after) {
+    (some(before), some(after)) => (before.day, after.day)
+    (some(before), none) => (before.day, Day.of(before.day + nearby_days) else before.day)
+    (none, some(after)) => (Day.of(after.day - nearby_days) else after.day, after.day)
+    (none, none) => panic("a sequence isn't empty")
+  }
+}
+
+// A quick test that rules out most slots: the label has to be within reach of a neighbor's.
+pub fn Slot.could_hold(self, label: Label) -> Bool {
+  (first, last) = @bounds()
+  days = last - first - 1
+  if days <= 0 { return false }
+  (@before is some(before) and before.label.is_within(days, label))
+    or (@after is some(after) and label.is_within(days, after.label))
+    or @spans_volume_of(label)
+}
+
+fn Slot.spans_volume_of(self, label: Label) -> Bool {
+  (some(before), some(after)) = (@before, @after) else return false
+  before.label.volumes_to(label) > 0 and label.volumes_to(after.label) > 0
+}
+
+pub fn Slot.is_plain_gap(self, calendar: Calendar) -> Bool {
+  not @is_at_an_end() and faults(calendar, @before, @after) == 0
+}
+
+// Whether the sequence ends here, has a fault, or is silent for over a year.
+pub fn Slot.is_break(self, calendar: Calendar) -> Bool {
+  (first, last) = @bounds()
+  not @is_plain_gap(calendar) or last - first > 366
 }
 
 pub fn Slot.is_near(self, day: Day) -> Bool {
-  [neighbor] = @neighbors() else return true
-  (neighbor.day - day).abs() <= nearby_days
+  @neighbors().any(neighbor => (neighbor.day - day).abs() <= nearby_days)
 }
+
+// Whether this day is far out beyond an end of the sequence.
+pub fn Slot.is_remote(self, day: Day) -> Bool { @is_at_an_end() and not @is_near(day) }
 
 // Whether the numbers would be unbroken between this label and one of the neighbors.
 pub fn Slot.continues(self, label: Label) -> Bool {
-  (@before is some(before) and before.label.is_just_before(label))
-    or (@after is some(after) and label.is_just_before(after.label))
+  (@before is some(before) and before.label.is_within(1, label))
+    or (@after is some(after) and label.is_within(1, after.label))
 }
 
 // How many more faults the numbering would have with this mark in the slot. With none, it fits.

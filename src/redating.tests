@@ -1,0 +1,110 @@
+import ./days { Day }
+import ./papers { Numbering, Paper, daily, day, run_of, six_days }
+
+test "an issue under a mistyped date isn't lost" {
+  numbering = each(Numbering.all)
+  var paper = daily(numbering: numbering)
+  typed = each("1902-03-12", "1901-08-12", "1901-12-03", "1091-03-12", "9901-03-12", "1901-03-42")
+  paper.on("1901-03-12").date = typed
+
+  // With no volume to tell them apart, its rows are now exact copies of those of 1902's no. 61.
+  if numbering == :no_volumes and typed == "1902-03-12" {
+    expect paper.findings() == ["1901-03-12 1 issue lost: no. 61"]
+    return
+  }
+
+  [found] = paper.findings() else panic("expected one finding, and not {paper.findings()}")
+  expect found.starts_with(typed) and found.ends_with("should be dated 1901-03-12")
+}
+
+test "the evidence says what's wrong with the date, and what's right with the other" {
+  var paper = daily()
+  paper.on("1900-01-10").date = "1900-07-10"
+  expect paper.survey().findings[0].evidence == [
+    "Tue 1900-07-10 (line 34) is also the date of vol. 1 no. 164",
+    "by its number it comes after vol. 1 no. 8 of Tue 1900-01-09 (line 30)",
+    "by its number it comes before vol. 1 no. 10 of Thu 1900-01-11 (line 38)",
+    "Wed 1900-01-10 is a publishing day with no other issue",
+    "the two dates are one keystroke apart",
+  ]
+}
+
+test "a date that's nothing like the true one is only possibly corrected" {
+  var paper = daily()
+  typed = each("1902-07-06", "unknown")
+  paper.on("1901-03-12").date = typed
+  expect paper.findings() == ["{typed} vol. 2 no. 61 should be dated 1901-03-12?"]
+}
+
+test "the first and last issues of the run, and of a volume, can be misdated" {
+  var paper = daily()
+  date = each("1900-01-01", "1900-12-31", "1901-01-01", "1903-12-31")
+  paper.on(date).date = "1902{date[4..]}"
+  [found] = paper.findings() else panic("expected one finding, and not {paper.findings()}")
+  expect found.ends_with("should be dated {date}")
+}
+
+test "a January typed with last year's date is put back" {
+  var paper = daily()
+  for edit scan in paper.scans { scan.date = scan.date.replace("1902-01", "1901-01") }
+  expect paper.findings().size == 27
+  expect paper.findings().all(found => found.ends_with("should be dated 1902{found[4..10]}"))
+}
+
+test "a misdated issue doesn't hide the lost one whose date it has" {
+  var paper = daily()
+  paper.lose("1901-08-13")
+  paper.on("1901-03-13").date = "1901-08-13"
+  expect paper.findings() == [
+    "1901-08-13 1 issue lost: vol. 2 no. 193",
+    "1901-08-13 vol. 2 no. 62 should be dated 1901-03-13",
+  ]
+}
+
+test "nor does a misprint hide the lost issue whose number it has" {
+  var paper = daily()
+  paper.lose("1900-01-29")
+  paper.on("1900-03-01").number = 25
+  expect paper.findings() == [
+    "1900-01-29 1 issue lost: vol. 1 no. 25",
+    "1900-03-01 vol. 1 no. 25 should be vol. 1 no. 52",
+  ]
+}
+
+test "a date that's a day or two out is doubted, though its number is in sequence" {
+  var weekly = Paper(run_of("Thu", "1900-01-01", "1900-12-31")), paper = daily()
+  weekly.on("1900-03-15").date = "1900-03-13"
+  expect weekly.findings() == ["1900-03-13 vol. 1 no. 11 should be dated 1900-03-15?"]
+
+  typed = each("1900-03-14", "1900-03-16")
+  paper.on("1900-03-15").date = typed
+  expect paper.findings() == ["{typed} vol. 1 no. 64 should be dated 1900-03-15"]
+}
+
+test "a numbered extra isn't misdated" {
+  extra = each("1900-03-04", "1900-03-05")
+  paper = Paper((run_of(six_days, "1900-01-01", "1900-12-31") + [day(extra)]).sorted())
+  expect paper.survey().findings.map(found => (found.kind, found.date)) == [(:extra, extra)]
+}
+
+test "nor is an issue that was moved for a usual holiday" {
+  due = run_of("Fri", "1900-01-01", "1903-12-31")
+  good_fridays = ["1900-04-13", "1901-04-05", "1902-03-28", "1903-04-10"].map(date => day(date))
+  expect Paper(due.map(it => if good_fridays.has(it) { Day(it - 1) } else { it })).findings() == []
+}
+
+test "the last issue isn't believed if it's years after the one before" {
+  var paper = daily()
+  paper.on("1903-12-31").date = "1930-12-31"
+  expect paper.survey().findings.map(found => found.summary)
+    == ["vol. 4 no. 313 should be dated 1903-12-31"]
+}
+
+test "a whole month typed outside the run is put back" {
+  var paper = daily()
+  month = each("1091-03", "1910-03")
+  for edit scan in paper.scans { scan.date = scan.date.replace("1901-03", month) }
+  expect paper.survey().findings.size == 26
+  expect paper.findings().all(found => found.ends_with("should be dated 1901{found[4..10]}"))
+  expect paper.survey().periods.size == 1
+}
