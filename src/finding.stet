@@ -3,6 +3,7 @@
 // A routine finding needs no action, and is listed only on request.
 pub table Kind  | heading: Str              | is_routine: Bool {
   gap           | "Gaps"                    | false
+  missing_pages | "Missing pages"           | false
   doubtful_date | "Doubtful dates"          | false
   slip          | "Numbering slips"         | false
   misprint      | "Misprinted numbers"      | false

@@ -4,6 +4,7 @@ import ./finding { Finding }
 import ./gaps
 import ./listing { Listing }
 import ./numbering { Custom }
+import ./pages
 import ./placing { Placed }
 import ./rhythm { Period }
 import ./sequence
@@ -24,6 +25,7 @@ pub fn of(listing: Listing) -> Survey {
     List.filled_by(entries.size - 1, at => sequence.step(calendar, entries[at], entries[at + 1]))
   turnovers = numbering.turnovers(entries, steps)
   var findings = slips.find(calendar, entries, steps, turnovers) + corrections.find(placed)
+  findings.append(pages.find(placed, steps, listing.supplements))
   for index in 1..entries.size {
     findings.append(gaps.between(calendar, entries[index - 1], entries[index]))
   }

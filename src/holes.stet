@@ -1,0 +1,47 @@
+// The page numbers that a list leaves out.
+import ./listing { Page }
+
+// A run of consecutive pages.
+pub data Span { first: Int, last: Int }
+
+Span is Shown {
+  fn text(self) -> Text {
+    if @first == @last { "{@first}" } else { "{@first}-{@last}" }
+  }
+}
+
+// The runs of pages from `from` to `to` that aren't in `pages`.
+pub fn find(pages: [Page], from: Page, to: Page) -> List<Span> {
+  // A page that was scanned is never called missing.
+  claim every hole in result {
+    from <= hole.first <= hole.last <= to
+      and every page in pages { page < hole.first or hole.last < page }
+  }
+
+  // Every other page in the range is.
+  claim every page: Page {
+    if from <= page <= to and not pages.has(page) {
+      any hole in result { hole.first <= page <= hole.last }
+    }
+  }
+
+  var holes = List<Span>(), next: Int = from
+  sorted = pages.sorted()
+  for at, page in sorted {
+    invariant from <= next and every done in sorted[..at] { done < next }
+    invariant every hole in holes {
+      from <= hole.first <= hole.last <= to
+        and every held in sorted { held < hole.first or hole.last < held }
+    }
+
+    if page > to { break }
+    if page > next { holes.push(Span { first: next, last: page - 1 }) }
+    next = max(next, page + 1)
+  }
+
+  if next <= to { holes.push(Span { first: next, last: to }) }
+  holes
+}
+
+expect find([6, 2, 3, 3, 12], 1, 8).map(hole => "{hole}") == ["1", "4-5", "7-8"]
+expect find([1, 2], 1, 2) == []
