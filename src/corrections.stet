@@ -1,8 +1,10 @@
 // Reports each issue whose place in the sequence isn't the one that the listing gives it.
 import ./days { date_of, show_day }
 import ./finding { Finding }
+import ./holes
 import ./listing { Issue }
 import ./placing { Placed }
+import ./sequence { Entry }
 import ./slots
 import ./typos
 
@@ -12,6 +14,7 @@ pub fn find(placed: Placed) -> List<Finding> {
     if entry.issue.label != entry.mark.label { findings.push(renumbered(placed, at)) }
     if entry.issue.day != entry.mark.day { findings.push(redated(placed, at)) }
     if is_extra(placed, at) { findings.push(extra(placed, at)) }
+    findings.append(entry.issue.fragments.filter_map(fragment => misfiled(fragment, entry)))
   }
 
   findings
@@ -71,6 +74,27 @@ fn objection(placed: Placed, issue: Issue) -> Text {
 
   if not placed.calendar.schedule.is_due(day) { return "{listed} isn't a publishing day" }
   "the numbering doesn't point to {listed}"
+}
+
+// A fragment may turn out to have been right, or just to have had its number left blank.
+fn misfiled(fragment: Issue, host: Entry) -> Finding? {
+  is_misdated = fragment.day != host.mark.day
+  if not is_misdated and (fragment.label else host.mark.label) == host.mark.label { return none }
+  pages = holes.name(holes.spans_of(fragment.pages))
+  Finding {
+    kind: if is_misdated { :doubtful_date } else { :misprint },
+    date: fragment.date,
+    confidence: :likely,
+    summary: if is_misdated {
+      "{pages} of {host.mark.label} should be dated {date_of(host.mark.day)}"
+    } else {
+      "{pages} of {fragment.name()} should be in {host.mark.label}"
+    },
+    evidence: [
+      "the listing has only {pages} under this date and number (line {fragment.line})",
+      "{host} has no other {pages}",
+    ],
+  }
 }
 
 fn is_extra(placed: Placed, at: Int) -> Bool {

@@ -10,6 +10,25 @@ Span is Shown {
   }
 }
 
+// `pages` are in order.
+pub fn spans_of(pages: [Page]) -> List<Span> {
+  var spans = List<Span>()
+  for page in pages {
+    if edit spans.last() is some(span) and span.last + 1 >= page {
+      span.last = page
+    } else {
+      spans.push(Span { first: page, last: page })
+    }
+  }
+
+  spans
+}
+
+pub fn name(spans: [Span]) -> Text {
+  is_one = spans is [span] and span.first == span.last
+  "{if is_one { "page" } else { "pages" }} {spans.map(span => "{span}").join(", ")}"
+}
+
 // The runs of pages from `from` to `to` that aren't in `pages`.
 pub fn find(pages: [Page], from: Page, to: Page) -> List<Span> {
   // A page that was scanned is never called missing.

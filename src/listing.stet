@@ -6,11 +6,12 @@ import ./label { Label, Mark, Number, max_number, read_number }
 pub type Page = Int where 1 <= it <= max_number
 
 pub data Issue {
-  date: Text,         // as it was typed
-  day: Day?,          // none if `date` isn't a real date
-  label: Label?,      // none if the listing gives no issue number
-  pages: List<Page>,  // in order, with no repeats
-  line: Int,          // the first line of the listing that names it
+  date: Text,                   // as it was typed
+  day: Day?,                    // none if `date` isn't a real date
+  label: Label?,                // none if the listing gives no issue number
+  pages: List<Page>,            // in order, with no repeats
+  line: Int,                    // the first line of the listing that names it
+  fragments: List<Issue> = [],  // some of its pages, as listed under another date or number
 }
 
 // A supplement has no Label, so it can't be mistaken for a step in the numbering.

@@ -177,21 +177,7 @@ fn nearest(entries: [Entry], at: Int, is_peer: fn(Entry) -> Bool) -> List<Int> {
 }
 
 fn scanned(pages: [Page], line: Int) -> Text {
-  var runs = List<Span>()
-  for page in pages {
-    if edit runs.last() is some(run) and run.last + 1 >= page {
-      run.last = page
-    } else {
-      runs.push(Span { first: page, last: page })
-    }
-  }
-
-  "the listing has {name_pages(runs)} (from line {line})"
-}
-
-fn name_pages(runs: [Span]) -> Text {
-  is_one = runs is [run] and run.first == run.last
-  "{if is_one { "page" } else { "pages" }} {runs.map(run => "{run}").join(", ")}"
+  "the listing has {holes.name(holes.spans_of(pages))} (from line {line})"
 }
 
 fn finding(
@@ -205,7 +191,7 @@ fn finding(
     kind: :missing_pages,
     date,
     confidence,
-    summary: "{name} lacks {name_pages(missing)}",
+    summary: "{name} lacks {holes.name(missing)}",
     evidence,
   }
 }

@@ -1,6 +1,7 @@
 // The whole check, from a listing to what was calendar and found.
 import ./corrections
 import ./finding { Finding }
+import ./fragments
 import ./gaps
 import ./listing { Listing }
 import ./numbering { Custom }
@@ -19,7 +20,7 @@ pub data Survey {
 }
 
 pub fn of(listing: Listing) -> Survey {
-  placed = placing.place(listing.issues)
+  placed = placing.place(fragments.rejoin(listing.issues))
   Placed { calendar, entries, .. } = placed
   steps =
     List.filled_by(entries.size - 1, at => sequence.step(calendar, entries[at], entries[at + 1]))

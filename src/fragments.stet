@@ -1,0 +1,53 @@
+// One page's date or number can be wrong while the rest of its issue's are right. Left alone, it
+// would be a phantom issue and a missing page, so it's joined to the issue that lacks it.
+import ./listing { Issue }
+import ./typos { Likeness }
+
+// Keeps the issues in order.
+pub fn rejoin(listed: [Issue]) -> List<Issue> {
+  var issues = copy listed
+  positions = List.filled_by(listed.size, at => at)
+  by_label = positions.group_by(at => listed[at].label)
+  by_date = positions.group_by(at => listed[at].date)
+  var joined = Set<Int>()
+
+  // The fullest go first, so that an issue that has taken in a fragment never becomes one.
+  for at in positions.sorted_by(it => weight(listed[it])).reversed() {
+    fragment = listed[at]
+    same_label: List<Int> = if fragment.label is none { [] } else { by_label[fragment.label] }
+    hosts = (same_label + by_date[fragment.date]).filter(other => {
+      weight(listed[other]) > weight(fragment)
+        and not joined.has(other)
+        and completes(fragment, issues[other])
+        and (listed[other].date == fragment.date
+          or likeness(fragment, listed[other]) is not :unlike)
+    })
+
+    host = hosts.max_by(other => Int(likeness(fragment, listed[other]))) else continue
+    issues[host].pages.extend(fragment.pages)
+    issues[host].pages.sort()
+    issues[host].fragments.push(fragment)
+    joined.add(at)
+  }
+
+  positions.filter(at => not joined.has(at)).map(at => issues[at])
+}
+
+// Of two parts of an issue, the one that weighs more is believed.
+fn weight(issue: Issue) -> (Bool, Int, Int) {
+  (issue.mark() is not none, issue.pages.size, -issue.pages[0])
+}
+
+// Whether a fragment's pages lie among the host's, or make it up from page 1 with no overlap.
+fn completes(fragment: Issue, host: Issue) -> Bool {
+  (first, last) = (host.pages[0], host.pages[host.pages.size - 1])
+  is_inside = fragment.pages.all(page => first < page < last)
+  is_beside = min(first, fragment.pages[0]) == 1 and fragment.pages[0] <= last + 1
+  (is_inside or is_beside) and not fragment.pages.any(page => host.pages.has(page))
+}
+
+// How alike the dates of two parts are, if they bear the same number.
+fn likeness(fragment: Issue, host: Issue) -> Likeness {
+  if fragment.label is none or fragment.label != host.label { return :unlike }
+  host.day.map(day => typos.of_dates(fragment.date, day)) else :unlike
+}

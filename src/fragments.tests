@@ -1,0 +1,26 @@
+import ./papers { Numbering, Scan, daily }
+
+test "one misdated page is neither missing nor an issue" {
+  var paper = daily(numbering: each(Numbering.all))
+  (page, date) = (each(1, 3, 4), each("1900-03-02", "1900-03-04", "1990-03-01", "1900-30-01"))
+  paper.on("1900-03-01").pages.retain(it => it != page)
+  paper.scans.push(Scan { ..paper.on("1900-03-01"), date, pages: [page] })
+  [found] = paper.findings() else panic("expected one finding, and not {paper.findings()}")
+  expect found.starts_with("{date} page {page} of")
+    and found.ends_with("52 should be dated 1900-03-01")
+}
+
+test "nor is a page with the wrong number" {
+  var paper = daily()
+  paper.on("1900-03-01").pages = [1, 2]
+  paper.scans.push(Scan { ..paper.on("1900-03-01"), number: 51, pages: [3, 4] })
+  expect paper.findings() == ["1900-03-01 pages 3-4 of vol. 1 no. 51 should be in vol. 1 no. 52"]
+}
+
+test "the number may be given on the front page alone" {
+  var paper = daily()
+  inner = paper.scans.map(scan => Scan { ..scan, number: none, pages: [2, 3, 4] })
+  for edit scan in paper.scans { scan.pages = [1] }
+  paper.scans.append(inner)
+  expect paper.survey().findings == []
+}
