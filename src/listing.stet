@@ -29,6 +29,8 @@ pub fn Issue.mark(self) -> Mark? { Mark { day: try @day, label: try @label } }
 
 pub fn Issue.name(self) -> Text { @label.map(label => "{label}") else "an unnumbered issue" }
 
+pub fn Supplement.title(self) -> Text { "supplement {@name}".trim() }
+
 pub fn read(text: Str) -> Listing {
   rows = read_rows(text) catch csv.ParseError(e) {
     fail Invalid { line: e.line, reason: "{e.kind.message()}" }

@@ -31,7 +31,7 @@ pub fn find(placed: Placed, steps: [Step], supplements: [Supplement]) -> List<Fi
   }
 
   for it in supplements {
-    findings.append(inside(it.date, "supplement {it.name}".trim(), it.line, it.pages))
+    findings.append(inside(it.date, it.title(), it.line, it.pages))
   }
 
   findings

@@ -10,6 +10,7 @@ import ./placing { Placed }
 import ./rhythm { Period }
 import ./sequence
 import ./slips
+import ./supplements
 
 pub data Survey {
   issue_count: Size,
@@ -27,8 +28,14 @@ pub fn of(listing: Listing) -> Survey {
   turnovers = numbering.turnovers(entries, steps)
   var findings = slips.find(calendar, entries, steps, turnovers) + corrections.find(placed)
   findings.append(pages.find(placed, steps, listing.supplements))
+  findings.append(supplements.undated(listing.supplements))
+  dated = listing.supplements.filter(it => it.day is not none)
   for index in 1..entries.size {
-    findings.append(gaps.between(calendar, entries[index - 1], entries[index]))
+    (before, after) = (entries[index - 1], entries[index])
+    for gap in gaps.between(calendar, before, after) {
+      evidence = gap.evidence + supplements.between(dated, before, after)
+      findings.push(Finding { ..gap, evidence })
+    }
   }
 
   findings.sort_by(found => (Int(found.kind), found.date[..]))
