@@ -10,6 +10,7 @@ import ./survey
 data Options {
   file: cli.FileOrDash?,  // a CSV listing with the columns date, volume, issue and page
   all: Bool,              // also list what needs no action, such as skipped dates
+  csv: Bool,              // print only the findings, as CSV
 }
 
 Options is cli.Cli { file as "FILE" }
@@ -26,7 +27,13 @@ fn main() -> u8 {
 
   text = input.utf8() else return report_error(2, "the listing isn't UTF-8 text")
   scanned = listing.read(text) catch e { return report_error(2, "line {e.line}: {e.reason}") }
-  output = report.as_text(survey.of(scanned), options.all)
+  found = survey.of(scanned)
+  output = if options.csv {
+    report.as_csv(found, options.all)
+  } else {
+    report.as_text(found, options.all)
+  }
+
   io.with_stdout(add => add(output)) catch e {
     return report_error(3, "the report is incomplete: {e}")
   }

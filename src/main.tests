@@ -1,4 +1,5 @@
 // These tests run the real main on a simulated machine.
+import csv
 import server/scenarios { CommandResult, run_command, start_command }
 
 const week = """
@@ -39,5 +40,49 @@ test "a reader that goes away ends the tool with 141" with scenarios {
     process = start_command("in")
     process.close_output()
     expect process.wait_for_exit(1m) == 141
+  })
+}
+
+test "the report has what was learned, and each finding with its evidence" with scenarios {
+  with_tool(() => {
+    expect run_command("in").stdout == """
+      3 regular issues and 0 supplements scanned, 1 issue lost.
+
+      Publishing days
+        1900-01-01 to 1900-01-04  Mon Tue Wed Thu
+
+      Numbering
+        no regular new volume or restart was seen
+
+      Gaps (1)
+        1900-01-03  1 issue lost: vol. 1 no. 3 [likely]
+            - vol. 1 no. 2 of Tue 1900-01-02 (line 3) is followed by vol. 1 no. 4 of Thu 1900-01-04 (line 4)
+            - the paper (Mon Tue Wed Thu) was due on Wed 1900-01-03
+
+      """
+  })
+}
+
+test "--csv has a row for each finding, and --all adds the routine ones" with scenarios {
+  input = "{week}\n1900-01-08,1,5,1\n1900-01-10,1,6,1"
+  with_tool(() => {
+    cells = csv.rows(run_command("--csv --all", input: input).stdout, ',')
+    expect cells.map(row => row[..4].join(" ")) == [
+      "kind date confidence lost",
+      "gap 1900-01-03 likely 1",
+      "skipped_date 1900-01-09 likely 0",
+    ]
+    expect csv.rows(run_command("--csv", input: input).stdout, ',') == cells[..2]
+    expect run_command("", input: input).stdout
+      .ends_with("Skipped dates (1): use --all to list them\n")
+    expect run_command("--all", input: input).stdout.contains("1900-01-09  1 day off")
+  })
+}
+
+test "a cell of the listing can't drive a terminal or run as a formula" with scenarios {
+  input = "{week}\n=\u{1b}[2J,1,3,1"
+  with_tool(() => {
+    expect run_command("", input: input).stdout.contains("  =\u{fffd}[2J  vol. 1 no. 3 should be")
+    expect run_command("--csv", input: input).stdout.contains("'=\u{fffd}[2J")
   })
 }

@@ -1,4 +1,5 @@
-// Lays a survey out for people to read.
+// Lays a survey out for people to read, on a terminal or in a spreadsheet.
+import csv
 import printf
 import ./days { date_of }
 import ./finding { Finding, Kind }
@@ -35,6 +36,27 @@ pub fn as_text(survey: Survey, shows_routine: Bool) -> Text {
   }
 
   out
+}
+
+// A row for each finding, for a spreadsheet.
+pub fn as_csv(survey: Survey, shows_routine: Bool) -> Text {
+  var writer = csv.Writer.for_people(',', line_ending: :lf)
+  writer.write_row(["kind", "date", "confidence", "lost", "summary", "evidence"])
+  for found in survey.findings {
+    if found.kind.is_routine and not shows_routine { continue }
+    evidence = found.evidence.join("; ")
+    cells: List<Text> = [
+      found.kind.name,
+      found.date,
+      found.confidence.name,
+      "{found.lost}",
+      found.summary,
+      evidence,
+    ]
+    writer.write_row(cells.map(cell => printf.replace_control_chars(cell)))
+  }
+
+  writer.take_text()
 }
 
 table describe_turn(turn: Turn) -> Str {
