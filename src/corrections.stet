@@ -50,17 +50,22 @@ fn redated(placed: Placed, at: Int) -> Finding {
   evidence.append(surroundings(placed, at - 1, at + 1).map(line => "by its number {line}"))
   evidence.push("{show_day(entry.mark.day)} is a publishing day with no other issue")
   evidence.push(likeness.reason)
-
-  // An issue that's in sequence under its listed date may really have come out early or late.
-  slot = slots.of_entry(placed.entries, at)
-  could_be_true = entry.issue.day is some(day) and slot.encloses(day)
   Finding {
     kind: :doubtful_date,
     date: entry.issue.date,
-    confidence: if could_be_true or likeness is :unlike { :possible } else { :likely },
+    confidence: if could_be_true(placed, at) or likeness is :unlike { :possible } else { :likely },
     summary: "{entry.mark.label} should be dated {date_of(entry.mark.day)}",
     evidence,
   }
+}
+
+// Whether the listed date has an explanation too. An issue that's in sequence under it may have
+// come out early or late, and one that's dated into a gap may have a misprinted number instead.
+fn could_be_true(placed: Placed, at: Int) -> Bool {
+  day = placed.entries[at].issue.day else return false
+  listed = slots.around(placed.entries, day)
+  slots.of_entry(placed.entries, at).encloses(day)
+    or (listed.is_free(placed.calendar, day) and not listed.is_at_an_end())
 }
 
 // Why the date in the listing isn't believed.
@@ -105,12 +110,12 @@ fn is_extra(placed: Placed, at: Int) -> Bool {
 fn extra(placed: Placed, at: Int) -> Finding {
   entry = placed.entries[at]
   var evidence = surroundings(placed, at - 1, at + 1)
-  evidence.push("no ordinary publishing day is free for it")
+  evidence.push("no ordinary publishing day is free for it (line {entry.issue.line})")
   Finding {
     kind: :extra,
     date: "{date_of(entry.mark.day)}",
     confidence: :likely,
-    summary: "{entry.mark.label} (line {entry.issue.line}) appeared outside the usual rhythm",
+    summary: "{entry.mark.label} appeared outside the usual rhythm",
     evidence,
   }
 }

@@ -45,6 +45,7 @@ pub fn Holidays.new(sightings: [Sighting]) -> Holidays {
     }
   }
 
+  by_occasion.retain((_, all) => count_skipped(all) > 0)
   Holidays { sightings: by_occasion }
 }
 

@@ -13,15 +13,22 @@ const spare_days_at_an_end = 3
 pub data Home {
   mark: Mark,
   likeness: Likeness,  // to the date that was typed
+  is_in_gap: Bool,     // in an ordinary gap, and not at a break, where many numbers would fit
   is_holiday: Bool,
   skipped: Int,  // how many days off it would imply
 }
 
-fn Home.rank(self) -> (Int, Bool, Int) { (Int(@likeness), not @is_holiday, -@skipped) }
+fn Home.rank(self) -> (Bool, Bool, Int, Bool, Int) {
+  (@likeness is not :unlike, @is_in_gap, Int(@likeness), not @is_holiday, -@skipped)
+}
 
-// Looks through the whole sequence. A date that looks nothing like the typed one will only do in a
-// plain gap, and for a number that no other issue has.
 pub fn find_home(calendar: Calendar, entries: [Entry], typed: Str, label: Label) -> Home? {
+  all_homes(calendar, entries, typed, label).max_by(home => home.rank())
+}
+
+// The best home in each slot. A date that looks nothing like the typed one will only do in a plain
+// gap, and for a number that no other issue has.
+fn all_homes(calendar: Calendar, entries: [Entry], typed: Str, label: Label) -> List<Home> {
   var homes = List<Home>()
   for position in 0..=entries.size {
     slot = slots.at(entries, position)
@@ -33,10 +40,11 @@ pub fn find_home(calendar: Calendar, entries: [Entry], typed: Str, label: Label)
     }
   }
 
-  homes.max_by(home => home.rank())
+  homes
 }
 
 pub fn home_in(calendar: Calendar, slot: Slot, typed: Str, label: Label) -> Home? {
+  is_in_gap = not slot.is_break(calendar)
   var homes = List<Home>()
   for day in slot.free_days(calendar) {
     mark = Mark { day, label }
@@ -44,7 +52,7 @@ pub fn home_in(calendar: Calendar, slot: Slot, typed: Str, label: Label) -> Home
     skipped = days_off(calendar, slot.before, mark) + days_off(calendar, mark, slot.after)
     if slot.is_at_an_end() and skipped > spare_days_at_an_end { continue }
     likeness = typos.of_dates(typed, day)
-    homes.push(Home { mark, likeness, is_holiday: calendar.is_holiday(day), skipped })
+    homes.push(Home { mark, likeness, is_in_gap, is_holiday: calendar.is_holiday(day), skipped })
   }
 
   homes.max_by(home => home.rank())
@@ -57,34 +65,43 @@ fn days_off(calendar: Calendar, before: Mark?, after: Mark?) -> Int {
   if step.restarts() { 0 } else { calendar.room_between(first.day, second.day) - step.lost }
 }
 
+// The entries from `start` up to `end`, with no break among them.
+data Run { start: Int, end: Int }
+
 // A run of misdated issues agrees with itself, so it can be part of the chain, between two breaks.
-// This takes out each run that fills a gap elsewhere, under dates that look like its own.
+// This takes out each run that fills a gap in a longer one, under dates that look like its own.
 pub fn take_misdated_runs(edit entries: List<Entry>) -> List<Issue> {
   calendar = sequence.learn_calendar(entries)
-  var runs: List<(Int, Int)> = [], start = 0
+  var runs = List<Run>()
   for end in 1..=entries.size {
     if slots.at(entries, end).is_break(calendar) {
-      runs.push((start, end))
-      start = end
+      runs.push(Run { start: runs.last()?.end else 0, end })
     }
   }
 
-  // The longest run stays, so that there's always something to judge the rest by.
-  longest = runs.max_by(((from, to)) => to - from)
-  runs.retain(((from, to)) => {
-    (from, to) != longest and [from, to - 1].all(at => fills_gap(calendar, entries, entries[at]))
-  })
+  misdated = runs.filter(run => [run.start, run.end - 1].all(at => {
+    longest_host(calendar, entries, runs, entries[at]) > run.size()
+  }))
 
   var taken = List<Issue>()
-  for (from, to) in reverse runs {
-    taken.append(entries[from..to].map(entry => entry.issue))
-    entries.remove_range(from, to)
+  for run in reverse misdated {
+    taken.append(entries[run.start..run.end].map(entry => entry.issue))
+    entries.remove_range(run.start, run.end)
   }
 
   taken
 }
 
-fn fills_gap(calendar: Calendar, entries: [Entry], entry: Entry) -> Bool {
-  home = find_home(calendar, entries, entry.issue.date, entry.mark.label) else return false
-  home.likeness is not :unlike and not slots.around(entries, home.mark.day).is_break(calendar)
+fn Run.size(self) -> Int { @end - @start }
+
+// The size of the longest run with a gap that this entry would fill, or 0 if there's none.
+fn longest_host(calendar: Calendar, entries: [Entry], runs: [Run], entry: Entry) -> Int {
+  var longest = 0
+  for home in all_homes(calendar, entries, entry.issue.date, entry.mark.label) {
+    if home.likeness is :unlike or not home.is_in_gap { continue }
+    position = slots.around(entries, home.mark.day).at
+    longest = max(longest, runs[runs.partition_point(run => run.end <= position)].size())
+  }
+
+  longest
 }

@@ -57,7 +57,17 @@ test "a misdated issue doesn't hide the lost one whose date it has" {
   paper.on("1901-03-13").date = "1901-08-13"
   expect paper.findings() == [
     "1901-08-13 1 issue lost: vol. 2 no. 193",
-    "1901-08-13 vol. 2 no. 62 should be dated 1901-03-13",
+    "1901-08-13 vol. 2 no. 62 should be dated 1901-03-13?",
+  ]
+}
+
+test "where either the date or the number could be wrong, one issue is lost, and the doubt shows" {
+  var paper = daily()
+  paper.lose("1901-06-26")
+  paper.slip("1901-06-07", "1901-06-07", 16)
+  expect paper.findings() == [
+    "1901-06-07 1 issue lost: vol. 2 no. 136",
+    "1901-06-07 vol. 2 no. 152 should be dated 1901-06-26?",
   ]
 }
 
@@ -107,4 +117,37 @@ test "a whole month typed outside the run is put back" {
   expect paper.survey().findings.size == 26
   expect paper.findings().all(found => found.ends_with("should be dated 1901{found[4..10]}"))
   expect paper.survey().periods.size == 1
+}
+
+test "two dates in the wrong century don't vouch for each other" {
+  var paper = Paper(run_of("Tue Fri", "1900-01-01", "1903-12-31"), :no_volumes)
+  paper.on("1900-10-09").date = "1000-10-09"
+  paper.on("1902-12-02").date = "1002-12-02"
+  expect paper.findings() == [
+    "1000-10-09 no. 81 should be dated 1900-10-09",
+    "1002-12-02 no. 96 should be dated 1902-12-02",
+  ]
+}
+
+test "nor is a long run moved into the gap between two of them" {
+  days_off = [
+    "1900-06-18", "1900-07-06", "1900-11-14", "1900-12-21", "1901-03-25", "1901-06-26",
+    "1901-10-16",
+  ]
+  due = run_of(six_days, "1900-01-01", "1901-12-31")
+  var paper = Paper(due.filter(it => not days_off.any(date => day(date) == it)), :no_volumes)
+  paper.slip("1901-05-01", "1901-05-03", -1)
+  dates = ["1900-07-25", "1901-01-28", "1901-11-22"]
+  for date in dates { paper.on(date).date = "10{date[2..]}" }
+  expect paper.findings()
+      .filter(found => found.starts_with("10"))
+      .map(found => found.last_bytes(10))
+    == dates
+}
+
+test "nor is one of them moved in among the others" {
+  var paper = Paper(run_of(six_days, "1900-01-01", "1901-12-31"), :no_volumes)
+  dates = ["1900-06-18", "1901-06-07", "1901-06-26", "1901-07-15"]
+  for date in dates { paper.on(date).date = "10{date[2..]}" }
+  expect paper.findings().map(found => found.last_bytes(10)) == dates
 }
