@@ -79,8 +79,8 @@ pub fn take_misdated_runs(edit entries: List<Entry>) -> List<Issue> {
     }
   }
 
-  misdated = runs.filter(run => [run.start, run.end - 1].all(at => {
-    longest_host(calendar, entries, runs, entries[at]) > run.size()
+  misdated = runs.filter(run => entries[run.start..run.end].all(entry => {
+    longest_host(calendar, entries, runs, entry) > run.size()
   }))
 
   var taken = List<Issue>()

@@ -151,3 +151,17 @@ test "nor is one of them moved in among the others" {
   for date in dates { paper.on(date).date = "10{date[2..]}" }
   expect paper.findings().map(found => found.last_bytes(10)) == dates
 }
+
+test "a date that's typed into the year after the run doesn't lose that year's issues" {
+  var paper = daily(numbering: :no_volumes)
+  paper.on("1901-09-23").date = "1904-09-23"
+  expect paper.findings() == ["1904-09-23 no. 228 should be dated 1901-09-23"]
+}
+
+test "a run isn't misdated just because its two ends are lost in another year" {
+  var paper = daily(numbering: :no_volumes)
+  paper.slip("1900-03-02", "1900-03-07", -1)
+  paper.lose("1903-03-02")
+  paper.lose("1903-03-07")
+  expect paper.survey().findings.map(found => found.kind) == [:gap, :gap, :slip]
+}

@@ -70,10 +70,14 @@ pub fn Slot.is_plain_gap(self, calendar: Calendar) -> Bool {
   not @is_at_an_end() and faults(calendar, @before, @after) == 0
 }
 
-// Whether the sequence ends here, has a fault, or is silent for over a year.
+// Whether the numbers fail to tie the two sides together: the sequence ends here, has a fault, is
+// silent for over a year, or restarts after a long silence.
 pub fn Slot.is_break(self, calendar: Calendar) -> Bool {
-  (first, last) = @bounds()
-  not @is_plain_gap(calendar) or last - first > 366
+  (some(before), some(after)) = (@before, @after) else return true
+  days = after.day - before.day
+  calendar.is_fault(before, after)
+    or days > 366
+    or (days > nearby_days and calendar.step(before, after).turn == :restart_in_volume)
 }
 
 pub fn Slot.is_near(self, day: Day) -> Bool {
