@@ -1,5 +1,6 @@
 // Finds the date that an issue's number points to, for one whose own date can't be believed.
 import ./calendar { Calendar }
+import ./days { Day, read_day }
 import ./label { Label, Mark }
 import ./listing { Issue }
 import ./sequence { Entry }
@@ -46,7 +47,7 @@ fn all_homes(calendar: Calendar, entries: [Entry], typed: Str, label: Label) -> 
 pub fn home_in(calendar: Calendar, slot: Slot, typed: Str, label: Label) -> Home? {
   is_in_gap = not slot.is_break(calendar)
   var homes = List<Home>()
-  for day in slot.free_days(calendar) {
+  for day in days_to_try(calendar, slot, typed) {
     mark = Mark { day, label }
     if slot.added_faults(calendar, mark) > 0 { continue }
     skipped = days_off(calendar, slot.before, mark) + days_off(calendar, mark, slot.after)
@@ -56,6 +57,16 @@ pub fn home_in(calendar: Calendar, slot: Slot, typed: Str, label: Label) -> Home
   }
 
   homes.max_by(home => home.rank())
+}
+
+// Centuries can lie between two issues, so in a slot of over a year only lookalikes are tried.
+fn days_to_try(calendar: Calendar, slot: Slot, typed: Str) -> List<Day> {
+  (first, last) = slot.bounds()
+  if last - first > 366 and read_day(typed) is some(day) {
+    return typos.lookalikes(day, first, last).filter(it => slot.is_free(calendar, it))
+  }
+
+  calendar.schedule.days_between(first, last)
 }
 
 fn days_off(calendar: Calendar, before: Mark?, after: Mark?) -> Int {

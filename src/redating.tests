@@ -165,3 +165,11 @@ test "a run isn't misdated just because its two ends are lost in another year" {
   paper.lose("1903-03-07")
   expect paper.survey().findings.map(found => found.kind) == [:gap, :gap, :slip]
 }
+
+test "the one survivor of several lost years is put back among them" {
+  var paper = daily(numbering: :continuous)
+  paper.on("1901-11-12").date = "1903-11-12"
+  paper.lose("1901-01-01", "1902-12-31")
+  expect paper.findings().last() == "1903-11-12 vol. 2 no. 584 should be dated 1901-11-12"
+  expect paper.survey().lost_count() == 625
+}

@@ -34,15 +34,10 @@ pub fn Slot.encloses(self, day: Day) -> Bool {
   (@before?.day else day - 1) < day < (@after?.day else day + 1)
 }
 
-pub fn Slot.free_days(self, calendar: Calendar) -> List<Day> {
-  (first, last) = @bounds()
-  calendar.schedule.days_between(first, last)
-}
-
 pub fn Slot.is_at_an_end(self) -> Bool { @before is none or @after is none }
 
 // The days that enclose the slot. An open end stops short where the calendar does.
-fn Slot.bounds(self) -> (Day, Day) {
+pub fn Slot.bounds(self) -> (Day, Day) {
   match (@before, @after) {
     (some(before), some(after)) => (before.day, after.day)
     (some(before), none) => (before.day, Day.of(before.day + nearby_days) else before.day)

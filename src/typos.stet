@@ -1,4 +1,5 @@
 // How easily one date or label could have been written for another.
+import time
 import ./days { Day, date_of }
 import ./label { Label }
 
@@ -17,6 +18,19 @@ pub fn of_dates(typed: Str, day: Day) -> Likeness {
   matches = [year == real[..4], month == real[5..7], day_of_month == real[8..]]
   if matches.count(it => it) >= 2 { return :one_part }
   if "{year}-{day_of_month}-{month}" == real { :swapped } else { :unlike }
+}
+
+// Includes every day from `first` to `last` whose date could have been typed as `typed`'s: the rest
+// of its year, and the same day of each other year.
+pub fn lookalikes(typed: Day, first: Day, last: Day) -> List<Day> {
+  date = date_of(typed)
+  var found = List<Day>()
+  for day in max(first, typed - 366)..=min(last, typed + 366) { found.push(day) }
+  for year in date_of(first).year..=date_of(last).year {
+    if time.Date.of(year, date.month, date.day) is some(other) { found.push(other.day_number()) }
+  }
+
+  found
 }
 
 // Only the volume is wrong, or only the number, and that by one or by one piece of type.
