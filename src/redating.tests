@@ -160,10 +160,11 @@ test "a date that's typed into the year after the run doesn't lose that year's i
 
 test "a run isn't misdated just because its two ends are lost in another year" {
   var paper = daily(numbering: :no_volumes)
-  paper.slip("1900-03-02", "1900-03-07", -1)
+  paper.slip("1900-03-02", "1900-03-09", -27)
+  paper.slip("1903-02-16", "1903-12-31", -26)
   paper.lose("1903-03-02")
-  paper.lose("1903-03-07")
-  expect paper.survey().findings.map(found => found.kind) == [:gap, :gap, :slip]
+  paper.lose("1903-03-09")
+  expect paper.survey().findings.map(found => found.kind) == [:gap, :gap, :slip, :slip]
 }
 
 test "the one survivor of several lost years is put back among them" {
