@@ -24,6 +24,16 @@ pub fn between(calendar: Calendar, before: Entry, after: Entry) -> List<Finding>
     every found in result { found.lost == 0 and found.kind is :skipped_date }
   }
 
+  // Missing numbers that have days to hold them are reported, and counted just once.
+  spec missing = after.mark.label.number - before.mark.label.last - 1
+  spec volume = before.mark.label.volume
+  claim if volume is not none
+      and volume == after.mark.label.volume
+      and not sequence.are_unbroken(before, after)
+      and 0 < missing <= calendar.room_between(before.mark.day, after.mark.day) {
+    result is [found] and found.kind is :gap and found.lost == missing
+  }
+
   step = sequence.step(calendar, before, after)
   empty = calendar.schedule.days_between(before.mark.day, after.mark.day)
   open = empty.filter(day => not calendar.is_holiday(day))
