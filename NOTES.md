@@ -5,6 +5,8 @@
 - The spec doesn't say how a supplement is known. It's taken to be marked in a `kind` column.
 - When numbers restart with a new volume, they can't show whether the old volume's last issues were
   lost. Empty publishing days there are listed as a possible gap, and aren't counted as lost.
+- The spec speaks of weekdays, so a paper is taken to be due at most once a day. If it numbered
+  morning and evening editions, the second is an extra, and a lost one can be reported as a slip.
 
 ## Rules that must always hold
 1. A skipped date with unbroken issue numbers is never counted as a lost issue.
@@ -12,6 +14,34 @@
 3. Supplements never advance the count of regular issues.
 4. When numbers are missing and there are empty publishing days to hold them, we're told. We're never
    sent to look for more issues than there were days to print them on.
-5. An issue that we hold under a mistyped date or a misprinted number isn't reported as lost.
+5. An issue that we hold under a mistyped date or a misprinted number isn't reported as lost, if the
+   listing can tell it from every other issue.
 6. A page that was scanned is never called missing, and a hole among an issue's pages is always listed.
 7. Every finding comes with its evidence, and the order of the listing's rows doesn't change what's found.
+
+## Other rules
+- Rows that repeat a date, volume, issue and page count once. So in a paper with no volumes, an issue
+  whose mistyped year makes it a copy of another year's is reported as lost.
+- A listing is refused for a bad volume, issue, page or kind, or if no issue has both a date and a number.
+- Nothing is reported lost before the first issue listed, or after the last.
+- A rhythm is a set of weekdays, every other week on one weekday, or no fixed weekday. It takes about
+  two months of a new weekday, or three of a dropped one, to make a period in the middle of a run.
+- A usual holiday is a date, a weekday of a month or a day near Western Easter that the paper skipped
+  in at least two, and two thirds, of the three times before and the three after that it was due.
+- A number that's jumped over nothing but usual holidays is a slip, and not a loss.
+- If more numbers are missing than there are empty days, the days count as lost and the rest is a slip.
+  If it's over twice as many, or the number falls, the days are a possible gap and aren't counted.
+- A number that the printer repeats just where an issue is lost looks unbroken, so it's a skipped date.
+- A later slip that cancels an earlier one is its correction, however much later, and is named in its
+  evidence. A restart ends any slip in the numbers. A slip of just one issue is a misprint.
+- A lone volume that doesn't restart the numbers, where those around it do, is a slip. So is a lone
+  restart with no new volume.
+- If either the date or the number could be wrong, the one that looks like a typo is blamed, and the
+  number if both do. An issue that neither can place "fits nowhere", and fills no gap.
+- An issue on the wrong weekday has a doubtful date if an ordinary publishing day is free for it.
+  Otherwise it's an extra.
+- Pages that have a different date or number, and just fill what an issue lacks, belong to that issue.
+- An issue is short if three quarters of the eight nearest on its weekday end at one later page, or
+  if it ends on an odd page and most of them don't.
+- A supplement that starts after page 2 is paged as a part of that day's issue. Its own pages are
+  only checked for holes, and its date only for being a real one.

@@ -27,3 +27,10 @@ expect_text err 'no such file or folder'
 
 expect_exit 0 "$PROGRAM" --help
 expect_text out usage
+
+# The README's example has one of each main finding.
+example="$(dirname "$0")/../examples/courier.csv"
+expect_exit 0 "$PROGRAM" --all "$example"
+for heading in Gaps 'Missing pages' 'Doubtful dates' 'Numbering slips' 'Misprinted numbers' 'Skipped dates'; do
+  expect_text out "$heading (1)"
+done
