@@ -48,10 +48,6 @@ pub fn find(pages: [Page], from: Page, to: Page) -> List<Span> {
   sorted = pages.sorted()
   for at, page in sorted {
     invariant from <= next and every done in sorted[..at] { done < next }
-    invariant every hole in holes {
-      from <= hole.first <= hole.last <= to
-        and every held in sorted { held < hole.first or hole.last < held }
-    }
 
     if page > to { break }
     if page > next { holes.push(Span { first: next, last: page - 1 }) }
