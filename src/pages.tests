@@ -1,5 +1,5 @@
 import ./days { read_day }
-import ./papers { Paper, Scan, daily, run_of }
+import ./papers { Paper, Scan, daily, run_of, running_weekly }
 
 fn pages_to(last: Int) -> List<Int> { List.filled_by(last, index => index + 1) }
 
@@ -65,4 +65,32 @@ test "a supplement fills an issue's pages only if it's paged as a part of it" {
 
   expect paper.findings()
     == ["1900-03-02 vol. 1 no. 53 lacks pages 3-4", "1900-03-02 supplement 53 lacks pages 2-3"]
+}
+
+test "an issue that starts on an even page doesn't lack its neighbor's last page" {
+  var paper = running_weekly()
+  paper.on("1900-02-10").pages = [21, 22, 23]
+  paper.on("1900-02-17").pages = [24, 25, 26, 27, 28]
+  expect paper.findings() == []
+}
+
+test "a supplement between two issues holds its pages" {
+  var paper = running_weekly()
+  paper.on("1900-02-10").pages = [21, 22]
+  paper.scans.push(Scan {
+    date: "1900-02-14",
+    volume: 1,
+    number: none,
+    pages: [23, 24],
+    kind: "supplement",
+  })
+
+  expect paper.findings() == []
+}
+
+test "an outer leaf that's listed under the wrong date isn't missing" {
+  var paper = running_weekly()
+  paper.scans.push(Scan { ..paper.on("1900-02-10"), date: "1800-02-10", pages: [23, 24] })
+  paper.on("1900-02-10").pages = [21, 22]
+  expect paper.findings() == ["1800-02-10 vol. 1 no. 6 fits nowhere in the sequence?"]
 }

@@ -73,6 +73,24 @@ pub fn Paper.slip(edit self, first: Str, last: Str, numbers: Int = 0, volumes: I
   }
 }
 
+// Renumbers the pages, so that they run on from each scan to the next, and start again each year.
+pub fn Paper.run_pages_on(edit self) {
+  var year: Text = "", used = 0
+  for edit scan in @scans {
+    if scan.date[..4] != year { used = 0 }
+    year = scan.date[..4]
+    scan.pages = scan.pages.map(page => used + page)
+    used += scan.pages.size
+  }
+}
+
+// Saturdays from 1900 to `last`, with four pages an issue, numbered through the volume.
+pub fn running_weekly(last: Str = "1901-12-31", numbering: Numbering = :restarting) -> Paper {
+  var paper = Paper(run_of("Sat", "1900-01-01", last), numbering)
+  paper.run_pages_on()
+  paper
+}
+
 pub fn Paper.rows(self) -> List<Text> {
   var rows = List<Text>()
   for scan in @scans {
