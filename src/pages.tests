@@ -1,5 +1,5 @@
-import ./days { read_day }
-import ./papers { Paper, Scan, daily, run_of, running_weekly }
+import ./days { date_of, read_day }
+import ./papers { Paper, Scan, daily, day, run_of, running_weekly }
 
 fn pages_to(last: Int) -> List<Int> { List.filled_by(last, index => index + 1) }
 
@@ -93,4 +93,63 @@ test "an outer leaf that's listed under the wrong date isn't missing" {
   paper.scans.push(Scan { ..paper.on("1900-02-10"), date: "1800-02-10", pages: [23, 24] })
   paper.on("1900-02-10").pages = [21, 22]
   expect paper.findings() == ["1800-02-10 vol. 1 no. 6 fits nowhere in the sequence?"]
+}
+
+type Few = Int where 1 <= it <= 7
+
+// What became of one week's issue.
+type Fate =
+  | whole
+  | lost
+  | day_off
+  | slipped(is_high: Bool)
+  | lost_front(pages: Few)
+  | lost_back(pages: Few)
+  | ends_in_supplement(is_midweek: Bool)
+  | last_page_misdated
+
+// An issue has four pages unless it has a `length`.
+data Week { length: Few?, fate: Fate }
+
+// One volume of a weekly whose page numbers run on. It has whole issues on each side of `weeks`.
+fn volume_of(weeks: [Week]) -> Paper {
+  plain = List.filled(3, Week { length: none, fate: :whole })
+  var scans = List<Scan>(), number = 100, used = 0
+  for index, week in plain + weeks.first_items(40) + plain {
+    if week.fate is :day_off { continue }
+    saturday = day("1900-01-06") + 7 * index
+    pages = pages_to(week.length else 4).map(page => used + page)
+    used += pages.size
+    number += if week.fate is :slipped(is_high) {
+      if is_high { 4 } else { 0 }
+    } else {
+      1
+    }
+
+    scan = Scan { date: "{date_of(saturday)}", volume: 1, number, pages }
+    body = Scan { ..scan, pages: pages[..pages.size - 1] }
+    scans.append(match week.fate {
+      :whole | :slipped(_) => [scan]
+      :lost | :day_off => []
+      :lost_front(count) => [Scan { ..scan, pages: pages[min(count, pages.size)..] }]
+      :lost_back(count) => [Scan { ..scan, pages: pages[..max(pages.size - count, 0)] }]
+      :ends_in_supplement(is_midweek) => {
+        date = date_of(if is_midweek { saturday + 4 } else { saturday })
+        [body, Scan { ..scan, date: "{date}", pages: [used], kind: "supplement" }]
+      }
+      :last_page_misdated => [body, Scan { ..scan, date: "{scan.date}x", pages: [used] }]
+    })
+  }
+
+  Paper { scans }
+}
+
+test "where page numbers run on, no scanned page is called missing, and none is named twice" (
+  weeks: List<Week>,
+) {
+  paper = volume_of(weeks)
+  scanned = paper.scans.flat_map(scan => scan.pages)
+  missing = paper.missing_pages()
+  expect missing.filter(page => scanned.has(page)) == []
+  expect Set.of(missing).size == missing.size
 }

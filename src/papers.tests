@@ -121,3 +121,19 @@ pub fn Paper.findings(self) -> List<Text> {
     "{found.date} {found.summary}{if found.confidence is :possible { "?" } else { "" }}"
   })
 }
+
+// Each page that the report calls missing, as often as it does.
+pub fn Paper.missing_pages(self) -> List<Int> {
+  var pages = List<Int>()
+  for found in @survey().findings.filter(it => it.kind is :missing_pages) {
+    (_, some(named)) = found.summary.cut_text(" lacks page") else panic("it names pages")
+    for span in named.trim_prefix("s").split(',') {
+      (first, last) = span.trim().cut('-')
+      for page in number_in(first)..=number_in(last else first) { pages.push(page) }
+    }
+  }
+
+  pages.sorted()
+}
+
+fn number_in(text: Str) -> Int { text.to_int() else panic("a page is a number") }
