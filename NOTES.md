@@ -16,7 +16,8 @@
    sent to look for more issues than there were days to print them on.
 5. An issue that we hold under a mistyped date or a misprinted number isn't reported as lost, if the
    listing can tell it from every other issue.
-6. A page that was scanned is never called missing, and a hole among an issue's pages is always listed.
+6. A page that was scanned is never called missing, and any other hole among an issue's pages is always
+   listed. Where page numbers run on, no page is named twice.
 7. Every finding comes with its evidence, and the order of the listing's rows doesn't change what's found.
 
 ## Other rules
@@ -45,3 +46,8 @@
   if it ends on an odd page and most of them don't.
 - A supplement that starts after page 2 is paged as a part of that day's issue. Its own pages are
   only checked for holes, and its date only for being a real one.
+- Where page numbers run on, a page is scanned if anything holds it before they start again or fall for
+  good: another issue, a dated supplement that starts after page 2, or an issue that fits nowhere and
+  has that volume, number or date. So a leaf whose numbers were also used a few issues away is missed.
+- Page numbers start again when they fall by half at a turn of the numbering, or else to within an
+  issue's length of page 1. Lost issues allow a smaller fall. Any other fall is a slip or a typo.

@@ -1,10 +1,14 @@
 // Finds missing pages: holes in an issue's page numbers, and issues that stop short of their peers.
+part running
+
 import ./days { Day, weekday }
 import ./finding { Confidence, Finding }
 import ./holes { Span }
-import ./listing { Page, Supplement }
+import ./ledger { Ledger }
+import ./listing { Issue, Page, Supplement }
 import ./placing { Placed }
 import ./sequence { Entry }
+import ./slots
 import ./steps { Step }
 
 // An issue is compared with this many on each side, from among the nearest `peer_reach`.
@@ -12,37 +16,49 @@ const peers_each_side = 4
 const peer_reach = 35
 const fewest_peers = 3
 
+// Pages that an issue or a supplement lacks, all for one reason.
+data Lack { name: Text, missing: List<Span>, confidence: Confidence, evidence: List<Text> }
+
 // `steps[i]` leads from entry i to the next.
 pub fn find(placed: Placed, steps: [Step], supplements: [Supplement]) -> List<Finding> {
   inserted = inserted_pages(supplements)
-  var findings = List<Finding>()
-  for at in 0..placed.entries.size {
-    findings.append(
-      if runs_on(placed.entries, at) {
-        in_running_pagination(placed.entries, steps, at, inserted)
-      } else {
-        in_own_pagination(placed.entries, at, inserted)
-      }
-    )
+  var run = Run(placed, steps, inserted), findings = List<Finding>()
+  for at, entry in placed.entries {
+    if runs_on(placed.entries, at) {
+      findings.append(run.lacks(at).map(lack => lack.finding(entry.issue.date)))
+      continue
+    }
+
+    for lack in in_own_pagination(placed.entries, at, inserted) {
+      // The page numbers may begin to run on from here.
+      for span in lack.missing { _ = run.report(at, span.first, span.last) }
+      findings.push(lack.finding(entry.issue.date))
+    }
   }
 
   for issue in placed.unplaced {
-    findings.append(inside(issue.date, issue.name(), issue.line, issue.pages))
+    missing = run.holes(run.home_of(issue), issue.pages)
+    lack = inside(issue.name(), issue.line, issue.pages, missing) else continue
+    findings.push(lack.finding(issue.date))
   }
 
   for it in supplements {
-    findings.append(inside(it.date, it.title(), it.line, it.pages))
+    home = if is_inserted(it) { it.day.map(day => run.entry_on(day)) } else { none }
+    lack = inside(it.title(), it.line, it.pages, run.holes(home, it.pages)) else continue
+    findings.push(lack.finding(it.date))
   }
 
   findings
 }
 
 // A supplement that doesn't start at its own first leaf is paged as a part of that day's issue.
+fn is_inserted(supplement: Supplement) -> Bool { supplement.pages[0] > 2 }
+
 fn inserted_pages(supplements: [Supplement]) -> Map<Day, List<Page>> {
   var by_day = Map<Day, List<Page>>()
   for supplement in supplements {
     day = supplement.day else continue
-    if supplement.pages[0] > 2 { by_day.get_or_insert(day, []).extend(supplement.pages) }
+    if is_inserted(supplement) { by_day.get_or_insert(day, []).extend(supplement.pages) }
   }
 
   by_day
@@ -59,62 +75,26 @@ fn leaf_start(page: Page) -> Page {
   if page % 2 == 0 { page - 1 } else { page }
 }
 
-// Whether page numbers around this entry run on from one issue to the next, as in many weeklies.
-fn runs_on(entries: [Entry], at: Int) -> Bool {
-  (from, to) = (max(at - peers_each_side, 1), min(at + peers_each_side + 1, entries.size))
-  var count = 0
-  for index in from..to {
-    if entries[index].issue.pages[0] > last_page(entries[index - 1].issue.pages) { count += 1 }
-  }
-
-  2 * count > to - from
+fn holes_in(pages: [Page]) -> List<Span> {
+  holes.find(pages, leaf_start(pages[0]), last_page(pages))
 }
 
-// The holes in something that has no neighbors to be compared with.
-fn inside(date: Str, name: Str, line: Int, pages: [Page]) -> List<Finding> {
-  missing = holes.find(pages, leaf_start(pages[0]), last_page(pages))
-  if missing.is_empty() { return [] }
-  [finding(date, name, missing, :likely, [scanned(pages, line)])]
+// Holes among the listed pages need no other evidence.
+fn inside(name: Str, line: Int, pages: [Page], missing: [Span]) -> Lack? {
+  if missing.is_empty() { return none }
+  Lack { name, missing, confidence: :likely, evidence: [scanned(pages, line)] }
 }
 
-fn in_running_pagination(
-  entries: [Entry],
-  steps: [Step],
-  at: Int,
-  inserted: Map<Day, List<Page>>,
-) -> List<Finding> {
+fn in_own_pagination(entries: [Entry], at: Int, inserted: Map<Day, List<Page>>) -> List<Lack> {
   entry = entries[at]
-  pages = held_pages(entry, inserted)
-  var findings = inside(entry.issue.date, "{entry.mark.label}", entry.issue.line, pages.sorted())
-
-  // Pages between two issues are only missing from these two if no issue is lost between them.
-  step = steps.get(at - 1) else return findings
-  if step.lost > 0 or not step.is_conclusive { return findings }
-  previous_end = last_page(held_pages(entries[at - 1], inserted))
-  start = leaf_start(pages.sorted()[0])
-  if previous_end + 1 < start {
-    missing = holes.find(pages, previous_end + 1, start - 1)
-    findings.push(
-      finding(entry.issue.date, "{entry.mark.label} or the issue before", missing, :likely, [
-        scanned(entry.issue.pages, entry.issue.line),
-        "page numbers run on from issue to issue, and {entries[at - 1]} ends at page {previous_end}",
-      ])
-    )
-  }
-
-  findings
-}
-
-fn in_own_pagination(entries: [Entry], at: Int, inserted: Map<Day, List<Page>>) -> List<Finding> {
-  entry = entries[at]
-  (date, name) = (entry.issue.date, "{entry.mark.label}")
+  name = "{entry.mark.label}"
   pages = held_pages(entry, inserted)
   last = last_page(entry.issue.pages)
   ends = peers(entries, at).map(peer => last_page(entries[peer].issue.pages))
   usual = ends.first_where(
     end => ends.size >= fewest_peers and 4 * ends.count(it => it == end) >= 3 * ends.size
   )
-  var findings = List<Finding>()
+  var lacks = List<Lack>()
 
   missing = holes.find(pages, 1, last)
   if not missing.is_empty() {
@@ -124,17 +104,16 @@ fn in_own_pagination(entries: [Entry], at: Int, inserted: Map<Day, List<Page>>) 
       evidence.push("similar issues are far shorter, so page {last} may be mistyped")
     }
 
-    findings.push(
-      finding(date, name, missing, if is_suspect { :possible } else { :likely }, evidence)
-    )
+    confidence: Confidence = if is_suspect { :possible } else { :likely }
+    lacks.push(Lack { name, missing, confidence, evidence })
   }
 
   // The back of the last leaf is expected too, unless blank backs seem not to have been scanned.
   lacks_back = last % 2 == 1 and 2 * ends.count(end => end % 2 == 0) > ends.size
-  end = Page.of(max(usual else last, if lacks_back { last + 1 } else { last })) else return findings
-  if end == last { return findings }
+  end = Page.of(max(usual else last, if lacks_back { last + 1 } else { last })) else return lacks
+  if end == last { return lacks }
   tail = holes.find(pages, last + 1, end)
-  if tail.is_empty() { return findings }
+  if tail.is_empty() { return lacks }
 
   var evidence: List<Text> = [scanned(entry.issue.pages, entry.issue.line)]
   if usual == end {
@@ -144,16 +123,9 @@ fn in_own_pagination(entries: [Entry], at: Int, inserted: Map<Day, List<Page>>) 
   }
 
   if lacks_back { evidence.push("it ends on the front of a leaf") }
-  findings.push(
-    finding(
-      date,
-      name,
-      tail,
-      if lacks_back and usual == end { :likely } else { :possible },
-      evidence,
-    )
-  )
-  findings
+  confidence: Confidence = if lacks_back and usual == end { :likely } else { :possible }
+  lacks.push(Lack { name, missing: tail, confidence, evidence })
+  lacks
 }
 
 // The positions of the nearest issues of the same weekday, since a Saturday's is often thicker. If
@@ -180,18 +152,12 @@ fn scanned(pages: [Page], line: Int) -> Text {
   "the listing has {holes.name(holes.spans_of(pages))} (from line {line})"
 }
 
-fn finding(
-  date: Str,
-  name: Str,
-  missing: [Span],
-  confidence: Confidence,
-  evidence: [Text],
-) -> Finding {
+fn Lack.finding(self, date: Str) -> Finding {
   Finding {
     kind: :missing_pages,
     date,
-    confidence,
-    summary: "{name} lacks {holes.name(missing)}",
-    evidence,
+    confidence: @confidence,
+    summary: "{@name} lacks {holes.name(@missing)}",
+    evidence: @evidence,
   }
 }

@@ -153,3 +153,63 @@ test "where page numbers run on, no scanned page is called missing, and none is 
   expect missing.filter(page => scanned.has(page)) == []
   expect Set.of(missing).size == missing.size
 }
+
+test "an issue that fits nowhere holds its pages" {
+  paper = volume_of([
+    Week { length: none, fate: :slipped(true) },
+    Week { length: 1, fate: :last_page_misdated },
+    Week { length: none, fate: :slipped(true) },
+  ])
+  expect paper.missing_pages() == []
+}
+
+test "two issues whose page numbers are swapped lack nothing" {
+  var paper = running_weekly()
+  at = each(1, 5)
+  paper.scans[at].pages = pages_to(4).map(page => 4 * at + 4 + page)
+  paper.scans[at + 1].pages = pages_to(4).map(page => 4 * at + page)
+  expect paper.findings() == []
+}
+
+test "a page that's taken for an issue doesn't lack what the rest of its issue holds" {
+  fates = each(
+    [Fate.day_off, :lost, :last_page_misdated, :day_off, :day_off, :slipped(true)].list(),
+    [Fate.last_page_misdated, :day_off, :slipped(false), :last_page_misdated].list(),
+  )
+  expect volume_of(fates.map(fate => Week { length: none, fate })).missing_pages() == []
+}
+
+test "a hole in an inserted supplement is named once" {
+  var paper = running_weekly()
+  paper.on("1900-02-10").pages = [21, 22]
+  paper.scans.push(Scan { ..paper.on("1900-02-10"), pages: [24], kind: "supplement" })
+  expect paper.findings() == ["1900-02-10 vol. 1 no. 6 lacks page 23"]
+}
+
+test "a wild page number doesn't make the rest of the volume missing" {
+  var paper = running_weekly()
+  paper.on("1900-02-10").pages = [21, 22, 23, 999]
+  paper.on("1901-02-09").pages = [1, 22, 23, 24]
+  expect paper.findings()
+    == ["1900-02-10 vol. 1 no. 6 lacks pages 24, 209-998", "1901-02-09 vol. 2 no. 6 lacks page 21"]
+}
+
+test "page numbers that the printer used twice don't hide a lost leaf" {
+  var paper = running_weekly("1900-12-31")
+  for edit scan in paper.scans {
+    if scan.date > "1900-10" { scan.pages = scan.pages.map(page => page - 100) }
+  }
+
+  paper.on("1900-10-13").pages = [61, 62]
+  expect paper.findings() == ["1900-10-20 vol. 1 no. 42 or the issue before lacks pages 63-64"]
+}
+
+test "a leaf is named once where the paper begins to run its page numbers on" {
+  var paper = running_weekly()
+  for edit scan in paper.scans {
+    if scan.date < "1901" { scan.pages = pages_to(4) }
+  }
+
+  paper.on("1901-01-05").pages = [1, 2]
+  expect paper.missing_pages() == [3, 4]
+}

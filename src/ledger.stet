@@ -1,0 +1,54 @@
+// The pages that could still be reported missing, in one run of page numbers.
+import ./holes { Span }
+import ./label { max_number }
+import ./listing { Page }
+
+pub type Ledger { unaccounted: List<Span> }
+  claim every span in @unaccounted { 1 <= span.first and span.last <= max_number }
+
+pub spec fn covers(spans: [Span], page: Int) -> Bool {
+  any span in spans { span.first <= page <= span.last }
+}
+
+pub spec fn Ledger.has(self, page: Int) -> Bool { covers(@unaccounted, page) }
+
+pub fn Ledger.new(scanned: [Page]) -> Ledger {
+  claim every page: Int {
+    result.has(page) == (1 <= page <= max_number and not scanned.has(page))
+  }
+
+  Ledger { unaccounted: holes.find(scanned, 1, max_number) }
+}
+
+// Takes out the pages from `first` to `last`, so that none of them is reported again.
+pub fn Ledger.report(edit self, first: Int, last: Int) -> List<Span> {
+  claim every page: Int {
+    covers(result, page) == ((old self).has(page) and first <= page <= last)
+  }
+
+  claim every page: Int {
+    @has(page) == ((old self).has(page) and not (first <= page <= last))
+  }
+
+  if first > last { return [] }
+  missing = clipped(@unaccounted, first, last)
+  @unaccounted = clipped(@unaccounted, 1, first - 1) + clipped(@unaccounted, last + 1, max_number)
+  missing
+}
+
+fn clipped(spans: [Span], first: Int, last: Int) -> List<Span> {
+  var pieces = List<Span>()
+  for span in spans {
+    piece = Span { first: max(span.first, first), last: min(span.last, last) }
+    if piece.first <= piece.last { pieces.push(piece) }
+  }
+
+  pieces
+}
+
+test "a page is reported once, unless it was scanned" {
+  var ledger = Ledger([3, 10])
+  expect holes.name(ledger.report(5, 7)) == "pages 5-7"
+  expect holes.name(ledger.report(-2, 12)) == "pages 1-2, 4, 8-9, 11-12"
+  expect ledger.report(1, 12) == []
+}
