@@ -213,3 +213,70 @@ test "a leaf is named once where the paper begins to run its page numbers on" {
   paper.on("1901-01-05").pages = [1, 2]
   expect paper.missing_pages() == [3, 4]
 }
+
+// The last six issues of one volume, and the first six of the next.
+fn new_year() -> Paper {
+  var paper = running_weekly("1901-02-09")
+  paper.lose("1900-01-01", "1900-11-17")
+  paper
+}
+
+test "an issue at which page numbers start again begins at page 1" {
+  var paper = new_year()
+  paper.on("1901-01-05").pages = [3, 4]
+  expect paper.details(:missing_pages) == [
+    "1901-01-05 vol. 2 no. 1 lacks pages 1-2",
+    "the listing has pages 3-4 (from line 26)",
+    "page numbers start again with this issue",
+  ]
+}
+
+test "the last issue of a volume is judged by its length" {
+  var paper = new_year()
+  paper.on("1900-12-29").pages = [205, 206]
+  expect paper.details(:missing_pages) == [
+    "1900-12-29 vol. 1 no. 52 lacks pages 207-208?",
+    "the listing has pages 205-206 (from line 22)",
+    "8 of the 8 nearest similar issues have 4 pages",
+  ]
+}
+
+test "a short issue before a gap lacks its last pages" {
+  var paper = running_weekly("1900-03-24")
+  paper.on("1900-02-10").pages = [21, 22, 23]
+  paper.lose("1900-02-17")
+  expect paper.details(:missing_pages) == [
+    "1900-02-10 vol. 1 no. 6 lacks page 24",
+    "the listing has pages 21-23 (from line 22)",
+    "8 of the 8 nearest similar issues have 4 pages",
+    "it ends on the front of a leaf",
+  ]
+}
+
+test "a short issue after a gap lacks its first pages" {
+  var paper = running_weekly("1900-03-24")
+  paper.lose("1900-02-10")
+  paper.on("1900-02-17").pages = [27, 28]
+  expect paper.details(:missing_pages) == [
+    "1900-02-17 vol. 1 no. 7 lacks pages 25-26?",
+    "the listing has pages 27-28 (from line 22)",
+    "8 of the 8 nearest similar issues have 4 pages",
+  ]
+}
+
+test "the pages between two neighbors are missing, even if the numbering slips there" {
+  var paper = running_weekly("1900-03-24")
+  paper.on("1900-02-10").pages = [21, 22]
+  paper.slip("1900-02-17", "1900-03-24", -1)
+  expect paper.details(:missing_pages) == [
+    "1900-02-17 vol. 1 no. 6 or the issue before lacks pages 23-24",
+    "the listing has pages 25-28 (from line 24)",
+    "page numbers run on from issue to issue, and vol. 1 no. 6 of Sat 1900-02-10 (line 22) ends at page 22",
+  ]
+}
+
+test "the pages of a volume's lost first issue aren't missing from its second" {
+  var paper = new_year()
+  paper.lose("1901-01-05")
+  expect paper.findings() == ["1901-01-05 1 issue lost: vol. 2 no. 1"]
+}

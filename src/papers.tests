@@ -1,5 +1,6 @@
 // Made-up newspapers, for the other tests to damage.
 import ./days { Day, date_of, read_day, weekday, weekday_names }
+import ./finding { Finding, Kind }
 import ./label { Label, Mark }
 import ./listing
 import ./survey { Survey }
@@ -117,9 +118,22 @@ pub fn Paper.survey(self) -> Survey { survey_of(@rows()) }
 
 // The findings that call for action, with a question mark on those that are only possible.
 pub fn Paper.findings(self) -> List<Text> {
-  @survey().findings.filter(found => not found.kind.is_routine).map(found => {
-    "{found.date} {found.summary}{if found.confidence is :possible { "?" } else { "" }}"
-  })
+  @survey().findings.filter(found => not found.kind.is_routine).map(found => headline(found))
+}
+
+// The findings of one kind, each followed by its evidence.
+pub fn Paper.details(self, kind: Kind) -> List<Text> {
+  var lines = List<Text>()
+  for found in @survey().findings.filter(it => it.kind == kind) {
+    lines.push(headline(found))
+    lines.extend(found.evidence)
+  }
+
+  lines
+}
+
+fn headline(found: Finding) -> Text {
+  "{found.date} {found.summary}{if found.confidence is :possible { "?" } else { "" }}"
 }
 
 // Each page that the report calls missing, as often as it does.
