@@ -1,5 +1,5 @@
 import ./days { date_of, read_day }
-import ./papers { Paper, Scan, daily, day, run_of, running_weekly }
+import ./papers { Numbering, Paper, Scan, daily, day, run_of, running_weekly }
 
 fn pages_to(last: Int) -> List<Int> { List.filled_by(last, index => index + 1) }
 
@@ -279,4 +279,54 @@ test "the pages of a volume's lost first issue aren't missing from its second" {
   var paper = new_year()
   paper.lose("1901-01-05")
   expect paper.findings() == ["1901-01-05 1 issue lost: vol. 2 no. 1"]
+}
+
+// Where an issue stands in a weekly that's listed from November to March.
+table Place     | date: Str {
+  listing_start | "1900-11-03"
+  mid_volume    | "1900-12-01"
+  volume_end    | "1900-12-29"
+  volume_start  | "1901-01-05"
+  listing_end   | "1901-03-30"
+}
+
+// What happened in the week before or after it.
+table Trouble   | loses_issue: Bool | slips_by: Int {
+  nothing       | false             | 0
+  loss          | true              | 0
+  repeat        | false             | -1
+  jump          | false             | 5
+  possible_loss | true              | 5
+}
+
+type Leaves = Int where 2 <= it <= 4
+
+test "where issues are all of one length, a lost leaf is reported wherever it stands" (
+  numbering: Numbering,
+  leaves: Leaves,
+  place: Place,
+  trouble: Trouble,
+  is_before: Bool,
+  choice: u8,
+) {
+  var paper = Paper(run_of("Sat", "1900-01-01", "1901-03-30"), numbering)
+  for edit scan in paper.scans { scan.pages = pages_to(2 * leaves) }
+  paper.run_pages_on()
+  paper.lose("1900-01-01", "1900-10-31")
+
+  beside = "{date_of(day(place.date) + if is_before { -7 } else { 7 })}"
+  if trouble.loses_issue { paper.lose(beside) }
+  last = if place.date < "1901" and numbering != :continuous { "1900-12-31" } else { "1901-12-31" }
+  paper.slip(if is_before { place.date } else { beside }, last, trouble.slips_by)
+  expect paper.missing_pages() == []
+
+  pages = copy paper.on(place.date).pages
+  leaf = choice % leaves
+  paper.on(place.date).pages.remove_range(2 * leaf, 2 * leaf + 2)
+
+  // With a gap on one side and no neighbor on the other, the leaf is taken to be the last.
+  is_alone = trouble.loses_issue
+    and if is_before { place is :volume_end | :listing_end } else { place is :listing_start }
+  front = if is_alone and leaf == 0 { pages[0] + 2 * leaves } else { pages[2 * leaf] }
+  expect paper.missing_pages() == [front, front + 1]
 }
