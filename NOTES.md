@@ -18,7 +18,8 @@
    listing can tell it from every other issue.
 6. A page that was scanned is never called missing, and any other hole among an issue's pages is always
    listed. Where page numbers run on, no page is named twice.
-7. Every finding comes with its evidence, and the order of the listing's rows doesn't change what's found.
+7. Where issues are all of one length, a leaf lost from one is reported, wherever in the volume it stands.
+8. Every finding comes with its evidence, and the order of the listing's rows doesn't change what's found.
 
 ## Other rules
 - Rows that repeat a date, volume, issue and page count once. So in a paper with no volumes, an issue
@@ -43,7 +44,14 @@
   Otherwise it's an extra.
 - Pages that have a different date or number, and just fill what an issue lacks, belong to that issue.
 - An issue is short if three quarters of the eight nearest on its weekday end at one later page, or
-  if it ends on an odd page and most of them don't.
+  if it ends on an odd page and most of them don't. Where page numbers run on, only an issue with an
+  open end is judged so, by its length from first page to last, which leaves out its supplements.
+- Where page numbers start again and no issue is counted as lost just before, the issue begins at page 1.
+- Pages between two neighbors are missing from one of them if their numbers are unbroken, or slip with
+  no empty publishing day between them but usual holidays. Any other end is open, unless the page
+  numbers go straight on across it.
+- A short issue's pages are named at its open end, or at the back if both are open. Pages that are
+  reported at its other end count toward its length.
 - A supplement that starts after page 2 is paged as a part of that day's issue. Its own pages are
   only checked for holes, and its date only for being a real one.
 - Where page numbers run on, a page is scanned if anything holds it before they start again or fall for

@@ -31,6 +31,11 @@ pub fn Issue.name(self) -> Text { @label.map(label => "{label}") else "an unnumb
 
 pub fn Supplement.title(self) -> Text { "supplement {@name}".trim() }
 
+pub fn last_page(pages: [Page]) -> Page { pages.max() else panic("an issue has a page") }
+
+// The length from the first page to the last, holes included. `pages` are in order.
+pub fn page_span(pages: [Page]) -> Int { last_page(pages) - pages[0] + 1 }
+
 pub fn read(text: Str) -> Listing {
   rows = read_rows(text) catch csv.ParseError(e) {
     fail Invalid { line: e.line, reason: "{e.kind.message()}" }

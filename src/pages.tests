@@ -1,4 +1,4 @@
-import ./days { date_of, read_day }
+import ./days { date_of, read_day, weekday }
 import ./papers { Numbering, Paper, Scan, daily, day, run_of, running_weekly }
 
 fn pages_to(last: Int) -> List<Int> { List.filled_by(last, index => index + 1) }
@@ -315,9 +315,19 @@ test "where issues are all of one length, a lost leaf is reported wherever it st
   paper.lose("1900-01-01", "1900-10-31")
 
   beside = "{date_of(day(place.date) + if is_before { -7 } else { 7 })}"
+  lost_pages = paper.scans.filter(scan => scan.date == beside).flat_map(scan => scan.pages)
   if trouble.loses_issue { paper.lose(beside) }
   last = if place.date < "1901" and numbering != :continuous { "1900-12-31" } else { "1901-12-31" }
   paper.slip(if is_before { place.date } else { beside }, last, trouble.slips_by)
+
+  // Twice, the lost issue's own pages are named. A jump that only one issue carries is read as a
+  // misprint after a day off, and a volume begins at page 1 unless an issue is counted as lost.
+  is_uncounted_first = beside == Place.volume_start.date and paper.survey().lost_count() == 0
+  if trouble is :possible_loss and (paper.details(:gap).is_empty() or is_uncounted_first) {
+    expect paper.missing_pages() == lost_pages
+    return
+  }
+
   expect paper.missing_pages() == []
 
   pages = copy paper.on(place.date).pages
@@ -329,4 +339,74 @@ test "where issues are all of one length, a lost leaf is reported wherever it st
     and if is_before { place is :volume_end | :listing_end } else { place is :listing_start }
   front = if is_alone and leaf == 0 { pages[0] + 2 * leaves } else { pages[2 * leaf] }
   expect paper.missing_pages() == [front, front + 1]
+}
+
+test "page numbers can start again without a new volume" {
+  var paper = running_weekly()
+  for edit scan in paper.scans {
+    if "1900-07" < scan.date < "1901" { scan.pages = scan.pages.map(page => page - 104) }
+  }
+
+  paper.on("1900-06-30").pages = [101, 102]
+  paper.on("1900-07-07").pages = [4]
+  expect paper.findings()
+    == ["1900-06-30 vol. 1 no. 26 lacks pages 103-104?", "1900-07-07 vol. 1 no. 27 lacks pages 1-3"]
+}
+
+test "pages that are reported at an issue's other end count toward its length" {
+  var paper = running_weekly()
+  paper.on("1900-01-06").pages = [1, 2]
+  paper.on("1900-12-29").pages = [207, 208]
+  paper.on("1901-01-05").pages = [3]
+  paper.lose("1901-01-12")
+  paper.on("1901-01-19").pages = [10]
+  expect paper.findings() == [
+    "1901-01-12 1 issue lost: vol. 2 no. 2",
+    "1900-01-13 vol. 1 no. 2 or the issue before lacks pages 3-4",
+    "1900-12-29 vol. 1 no. 52 or the issue before lacks pages 205-206",
+    "1901-01-05 vol. 2 no. 1 lacks pages 1-2",
+    "1901-01-05 vol. 2 no. 1 lacks page 4",
+    "1901-01-19 vol. 2 no. 3 lacks page 9",
+    "1901-01-26 vol. 2 no. 4 or the issue before lacks pages 11-12",
+  ]
+}
+
+test "two short issues don't both lack the leaf in a gap between them" {
+  var paper = running_weekly()
+  paper.on("1900-02-10").pages = [21, 22]
+  paper.lose("1900-02-17")
+  paper.on("1900-02-24").pages = [25, 26]
+  for edit scan in paper.scans {
+    if "1900-03" < scan.date < "1901" { scan.pages = scan.pages.map(page => page - 6) }
+  }
+
+  expect paper.missing_pages() == [23, 24]
+}
+
+test "a supplement can fill a short issue's open end, but doesn't hide a leaf lost from the other" {
+  var paper = running_weekly()
+  paper.scans.push(Scan { ..paper.on("1900-12-29"), pages: [207, 208], kind: "supplement" })
+  paper.on("1900-12-29").pages = [205, 206]
+  paper.lose("1901-12-14")
+  paper.on("1901-12-21").pages = [203, 204]
+  paper.scans.push(Scan { ..paper.on("1901-12-21"), pages: [205, 206], kind: "supplement" })
+  paper.on("1901-12-28").pages = [207, 208, 209, 210]
+  expect paper.missing_pages() == [201, 202]
+}
+
+test "an issue of the usual length beside a gap lacks nothing, even if that length is odd" {
+  var paper = Paper(run_of("Sat", "1900-01-01", "1900-12-31"))
+  length = each(1, 3, 4)
+  for edit scan in paper.scans { scan.pages = pages_to(length) }
+  paper.run_pages_on()
+  paper.lose(each("1900-02-10", "1900-02-17"))
+  expect paper.missing_pages() == []
+}
+
+test "a usual holiday beside a slip leaves the pages between to its neighbors" {
+  var paper = daily(["12-25"])
+  paper.run_pages_on()
+  paper.slip("1901-12-26", "1901-12-31", 1)
+  paper.on("1901-12-24").pages.truncate(2)
+  expect paper.details(:missing_pages)[0].contains("or the issue before lacks")
 }

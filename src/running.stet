@@ -6,12 +6,20 @@ const lasting_fall = 3
 
 // Every page that's named here is taken out of a ledger, which has no page that was scanned.
 data Run {
+  calendar: read Calendar,
   entries: [Entry],
   steps: [Step],
   inserted: read Map<Day, List<Page>>,
   ledgers: List<Ledger> = [],  // one for each stretch in which a page number means one page
   ledger_of: List<Int> = [],   // for each entry
 }
+
+// How an issue's first page is tied to the last page of the issue before.
+type Seam =
+  | joined   // no issue can lie between them, so each vouches for the other's end
+  | restart  // the page numbers start again, and no issue is lost
+  | gap      // the page numbers go on, but the pages between may be another issue's
+  | apart    // they say nothing of each other, or the listing ends here
 
 // Whether page numbers around this entry run on from one issue to the next.
 fn runs_on(entries: [Entry], at: Int) -> Bool {
@@ -25,7 +33,8 @@ fn runs_on(entries: [Entry], at: Int) -> Bool {
 }
 
 fn Run.new(placed: Placed, steps: [Step], inserted: Map<Day, List<Page>>) -> Run {
-  var run = Run { entries: placed.entries, steps, inserted }, scanned = List<List<Page>>()
+  var run = Run { calendar: placed.calendar, entries: placed.entries, steps, inserted }
+  var scanned = List<List<Page>>()
   for at, entry in placed.entries {
     if run.opens_ledger(at) { scanned.push([]) }
     scanned[scanned.size - 1].extend(held_pages(entry, inserted))
@@ -59,14 +68,12 @@ fn Run.starts_again(self, at: Int) -> Bool {
     return skipped < last_page(before) and (step.lost > 0 or 2 * skipped <= last_page(before))
   }
 
-  last_page(after) < before[0]
-    and skipped <= (step.lost + 1) * length(before)
-    and (step.lost > 0 or 2 * after[0] <= before[0])
+  if last_page(after) >= before[0] { return false }
+  length = max(page_span(before), peers.of(@entries, at, :running).usual() else 0)
+  skipped <= (step.lost + 1) * length and (step.lost > 0 or 2 * after[0] <= before[0])
 }
 
 fn Run.first_page(self, at: Int) -> Page { @entries[at].issue.pages[0] }
-
-fn length(pages: [Page]) -> Int { last_page(pages) - pages[0] + 1 }
 
 // The latest entry that had appeared by a day, or else the first.
 fn Run.entry_on(self, day: Day) -> Int { max(slots.around(@entries, day).at - 1, 0) }
@@ -94,21 +101,67 @@ fn Run.holes(edit self, home: Int?, pages: [Page]) -> List<Span> {
 
 fn Run.held(self, at: Int) -> List<Page> { held_pages(@entries[at], @inserted).sorted() }
 
-fn Run.lacks(edit self, at: Int) -> List<Lack> {
-  (entry, pages) = (@entries[at], @held(at))
-  [
-    inside("{entry.mark.label}", entry.issue.line, pages, @holes(at, pages)),
-    @between(at),
-  ].filter_map(lack => lack)
+// The seam between entry `at` and the one before.
+fn Run.seam(self, at: Int) -> Seam {
+  step = @steps.get(at - 1) else return :apart
+  (before, after) = (@entries[at - 1], @entries[at])
+  if step.lost == 0 and @starts_again(at) { return :restart }
+  if @opens_ledger(at) or last_page(after.issue.pages) < before.issue.pages[0] { return :apart }
+  if last_page(@held(at - 1)) + 1 >= @held(at)[0] { return :joined }
+  if step.lost > 0 { return :gap }
+
+  is_end_of_volume = step.turn == :restart and step.slip is none
+  has_room = @calendar.room_between(before.mark.day, after.mark.day) > 0
+  if step.is_conclusive or not (has_room or is_end_of_volume) { :joined } else { :gap }
 }
 
-// The pages between an issue and the one before, which are only missing from these two if no issue
-// is lost between them.
+fn Run.start(self, at: Int) -> Page { leaf_start(@held(at)[0]) }
+
+fn Run.has_usual_length(self, at: Int) -> Bool {
+  peers.of(@entries, at, :running).usual() == page_span(@entries[at].issue.pages)
+}
+
+// What an issue lacks among its pages, and before them if its front isn't open.
+fn Run.lacks(edit self, at: Int) -> List<Lack> {
+  (entry, pages, seam) = (@entries[at], @held(at), @seam(at))
+  in_front = match seam {
+    :joined => @between(at)
+    :restart => {
+      missing = @report(at, 1, entry.issue.pages[0] - 1)
+      lack_of(entry, missing, :likely, ["page numbers start again with this issue"])
+    }
+    :gap | :apart => none
+  }
+
+  // An issue of the usual length can begin on the back of a lost issue's last leaf.
+  is_whole = seam is :gap | :apart and @has_usual_length(at)
+  missing = if is_whole { @report(at, pages[0], last_page(pages)) } else { @holes(at, pages) }
+  [inside("{entry.mark.label}", entry.issue.line, pages, missing), in_front].filter_map(it => it)
+}
+
+// The pages that an issue with an open end is short of. `lacks` has the rest, by entry.
+fn Run.shortfall(edit self, at: Int, lacks: [List<Lack>]) -> Lack? {
+  (front, back) = (@seam(at), @seam(at + 1))
+  if (front is :joined | :restart and back is :joined) or @has_usual_length(at) { return none }
+  (entry, similar) = (@entries[at], peers.of(@entries, at, :running))
+  (first, last) = (entry.issue.pages[0], last_page(entry.issue.pages))
+  if back is :joined {
+    usual = try similar.usual()
+    end = last + count_named(lacks[at] + lacks[at + 1], last + 1, @start(at + 1) - 1)
+    lowest = if front is :gap { last_page(@held(at - 1)) + 1 } else { 1 }
+    missing = @report(at, max(end - usual + 1, lowest), first - 1)
+    return lack_of(entry, missing, :possible, [similar.evidence(usual)])
+  }
+
+  ending = try similar.ending(first - count_named(lacks[at], 1, first - 1), last)
+  highest = if back is :gap { min(ending.page, @start(at + 1) - 1) } else { ending.page }
+  lack_of(entry, @report(at, last + 1, highest), ending.confidence, ending.reasons)
+}
+
+// The pages between an issue and the one before.
 fn Run.between(edit self, at: Int) -> Lack? {
-  step = try @steps.get(at - 1)
-  if step.lost > 0 or not step.is_conclusive { return none }
   previous_end = last_page(@held(at - 1))
-  missing = @report(at, previous_end + 1, leaf_start(@held(at)[0]) - 1)
+  missing = @report(at, previous_end + 1, @start(at) - 1)
   if missing.is_empty() { return none }
 
   (previous, entry) = (@entries[at - 1], @entries[at])
@@ -121,4 +174,9 @@ fn Run.between(edit self, at: Int) -> Lack? {
       "page numbers run on from issue to issue, and {previous} ends at page {previous_end}",
     ],
   }
+}
+
+// How many of the pages from `first` to `last` are named.
+fn count_named(lacks: [Lack], first: Int, last: Int) -> Int {
+  spans_in(lacks).sum(span => max(min(span.last, last) - max(span.first, first) + 1, 0))
 }
