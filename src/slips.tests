@@ -1,4 +1,5 @@
-import ./papers { daily }
+import ./days { date_of }
+import ./papers { Paper, Scan, daily, day }
 
 test "a slip that's carried forward is reported once, where it began" {
   var paper = daily(["12-25"], :continuous)
@@ -67,4 +68,43 @@ test "volumes and numbers may turn at different times of year" {
   expect paper.findings() == []
   expect paper.survey().customs.map(it => (it.turn, it.count))
     == [(:carry_on, 4), (:restart_in_volume, 3)]
+}
+
+// A weekly that counts from no. 501, and whose number jumps at each of these issues.
+fn jumping(issue_count: Int, jumps: [(Int, Int)]) -> Paper {
+  scans = List.filled_by(issue_count, at => Scan {
+    date: "{date_of(day("1900-01-06") + 7 * at)}",
+    volume: 1,
+    number: 501 + at + jumps.sum(((from, by)) => if from <= at { by } else { 0 }),
+    pages: [1],
+  })
+
+  Paper { scans }
+}
+
+test "one recount puts two slips right" {
+  expect jumping(40, [(10, -1), (20, -1), (30, 2)]).details(:slip) == [
+    "1900-03-17 vol. 1 no. 510: the number is 1 too low, carried through 20 issues",
+    "vol. 1 no. 510 of Sat 1900-03-10 (line 11) is followed by vol. 1 no. 510 of Sat 1900-03-17 (line 12)",
+    "0 issues could have appeared between them, holidays aside",
+    "the numbering is put right at vol. 1 no. 531 of Sat 1900-08-04 (line 32)",
+    "1900-05-26 vol. 1 no. 519: the number is 1 too low, carried through 10 issues",
+    "vol. 1 no. 519 of Sat 1900-05-19 (line 21) is followed by vol. 1 no. 519 of Sat 1900-05-26 (line 22)",
+    "0 issues could have appeared between them, holidays aside",
+    "the numbering is put right at vol. 1 no. 531 of Sat 1900-08-04 (line 32)",
+  ]
+}
+
+test "a recount of the latest slips leaves an older one open" {
+  paper = jumping(50, [(10, 100), (20, -1), (30, -3), (40, 4)])
+  expect paper.findings() == [
+    "1900-03-17 vol. 1 no. 611: the number is 100 too high, carried through 40 issues",
+    "1900-05-26 vol. 1 no. 620: the number is 1 too low, carried through 20 issues",
+    "1900-08-04 vol. 1 no. 627: the number is 3 too low, carried through 10 issues",
+  ]
+  expect paper.survey().findings.map(found => found.evidence[2]) == [
+    "nothing later in the listing puts it right",
+    "the numbering is put right at vol. 1 no. 641 of Sat 1900-10-13 (line 42)",
+    "the numbering is put right at vol. 1 no. 641 of Sat 1900-10-13 (line 42)",
+  ]
 }
