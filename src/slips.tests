@@ -108,3 +108,36 @@ test "a recount of the latest slips leaves an older one open" {
     "the numbering is put right at vol. 1 no. 641 of Sat 1900-10-13 (line 42)",
   ]
 }
+
+type Drift = Int where 1 <= it <= 5
+
+// Every slip of a round goes the same way, so nothing but the whole round's recount can cancel one.
+data Round { first: Drift, others: List<Drift>, is_high: Bool }
+
+test "however many slips a recount puts right, each is reported once, and lasts up to it" (
+  rounds: List<Round>,
+  has_older_slip: Bool,
+) {
+  var jumps = List<(Int, Int)>(), expected = List<(Int, Int)>(), at = 12
+  if has_older_slip { jumps.push((at, 1000)) }
+  for round in rounds.first_items(4) {
+    drifts = [round.first] + round.others.first_items(4)
+    sign = if round.is_high { 1 } else { -1 }
+    recount = at + 12 * (drifts.size + 1)
+    for n, drift in drifts {
+      jumps.push((at + 12 * (n + 1), sign * drift))
+      expected.push((at + 12 * (n + 1), recount))
+    }
+
+    jumps.push((recount, -sign * drifts.sum(drift => Int(drift))))
+    at = recount
+  }
+
+  if has_older_slip { expected.insert(0, (12, at + 12)) }
+  paper = jumping(at + 12, jumps)
+  found = paper.survey().findings
+  expect found.map(it => it.date) == expected.map(((from, _)) => paper.scans[from].date)
+  for n, (from, to) in expected {
+    expect found[n].kind is :slip and found[n].summary.ends_with("through {to - from} issues")
+  }
+}
