@@ -36,6 +36,9 @@
 - A number that the printer repeats just where an issue is lost looks unbroken, so it's a skipped date.
 - A later slip that cancels an earlier one is its correction, however much later, and is named in its
   evidence. A restart ends any slip in the numbers. A slip of just one issue is a misprint.
+- Otherwise, a jump that cancels the total of the latest two or more open slips in the issue numbers is
+  their correction, taking the fewest that will do. Older slips, and slips of the volume, stay open. A
+  jump at a usual restart is no such recount.
 - A lone volume that doesn't restart the numbers, where those around it do, is a slip. So is a lone
   restart with no new volume.
 - If either the date or the number could be wrong, the one that looks like a typo is blamed, and the

@@ -30,20 +30,22 @@ pub fn find(
   for index, step in steps {
     at = index + 1
     var start = break_at(calendar, entries, at, step, odd_turns.has(at))
-    if start is some(it)
-        and open.find_last_where(each => it.undoes(episodes[each].start)) is some(n) {
-      episodes[open.remove(n)].end = :put_right(at)
-      start = none
+    restarts = step.restarts() and not odd_turns.has(at)
+    if start is some(it) {
+      corrected = it.corrects(episodes, open, restarts)
+      for episode in corrected { episodes[episode].end = :put_right(at) }
+      if not corrected.is_empty() { start = none }
     }
 
-    if step.restarts() and not odd_turns.has(at) {
+    if restarts {
       for episode in open {
-        if episodes[episode].start.is_of_numbers() { episodes[episode].end = :restarted(at) }
+        if episodes[episode].end is none and episodes[episode].start.is_of_numbers() {
+          episodes[episode].end = :restarted(at)
+        }
       }
-
-      open.retain(episode => episodes[episode].end is none)
     }
 
+    open.retain(episode => episodes[episode].end is none)
     if start is some(it) {
       open.push(episodes.size)
       episodes.push(Episode { start: it })
@@ -92,6 +94,60 @@ fn break_at(
 }
 
 fn Break.is_of_numbers(self) -> Bool { @offsets.all(offset => offset.volumes == 0) }
+
+// Its size, if it can be read as a slip in the issue numbers alone.
+fn Break.in_numbers(self) -> Offset? { @offsets.first_where(offset => offset.volumes == 0) }
+
+// Those of the `open` episodes that this puts right: one that it undoes, or else the latest few.
+fn Break.corrects(self, episodes: [Episode], open: [Int], restarts: Bool) -> List<Int> {
+  if open.last_where(each => @undoes(episodes[each].start)) is some(episode) { return [episode] }
+
+  // After a restart the count is from 1, and so has no earlier slips in it to cancel.
+  if restarts { return [] }
+  jump = @in_numbers() else return []
+
+  // An odd turn may be a slip of the volume, so it's only counted if the sum needs it.
+  for counts_odd_turns in [false, true] {
+    var carried = List<Int>(), sizes = List<Offset>()
+    for episode in open {
+      size = episodes[episode].start.in_numbers() else continue
+      if not counts_odd_turns and not episodes[episode].start.is_of_numbers() { continue }
+      carried.push(episode)
+      sizes.push(size)
+    }
+
+    if recounted_from(sizes, jump) is some(from) { return carried[from..] }
+  }
+
+  []
+}
+
+spec fn cancels_total(jump: Offset, slips: [Offset]) -> Bool {
+  jump.low + slips.sum(slip => slip.low) <= 0 <= jump.high + slips.sum(slip => slip.high)
+}
+
+// Where the fewest of the latest slips begin, two or more, whose total this jump cancels.
+fn recounted_from(slips: [Offset], jump: Offset) -> Int? {
+  claim if result is some(from) {
+    0 <= from < slips.size - 1 and cancels_total(jump, slips[from..])
+  }
+
+  claim every later in (result else -1) + 1..slips.size - 1 {
+    not cancels_total(jump, slips[later..])
+  }
+
+  var low = jump.low, high = jump.high
+  for from, slip in reverse slips {
+    invariant low == jump.low + slips[from..].sum(it => it.low)
+    invariant high == jump.high + slips[from..].sum(it => it.high)
+
+    low += slip.low
+    high += slip.high
+    if from < slips.size - 1 and low <= 0 <= high { return from }
+  }
+
+  none
+}
 
 fn Break.undoes(self, earlier: Break) -> Bool {
   @offsets.any(mine => earlier.offsets.any(theirs => mine.cancels(theirs)))

@@ -141,3 +141,55 @@ test "however many slips a recount puts right, each is reported once, and lasts 
     expect found[n].kind is :slip and found[n].summary.ends_with("through {to - from} issues")
   }
 }
+
+fn ends(paper: Paper) -> List<Text> {
+  paper.survey().findings.map(found => found.evidence[2].cut_text(" of ").0)
+}
+
+test "a jump that cancels one slip by itself puts only that one right" {
+  expect ends(jumping(60, [(12, -3), (24, -1), (36, -2), (48, 3)])) == [
+    "the numbering is put right at vol. 1 no. 546",
+    "nothing later in the listing puts it right",
+    "nothing later in the listing puts it right",
+  ]
+}
+
+test "a jump that cancels only older slips is a new one" {
+  expect ends(jumping(60, [(12, -1), (24, -1), (36, -5), (48, 2)]))
+    == List.filled(4, "nothing later in the listing puts it right")
+}
+
+test "where empty days leave a jump's size open, the fewest slips are taken" {
+  slips = List.filled(4, Offset { low: -1, high: -1 })
+  expect recounted_from(slips, Offset { low: 2, high: 4 }) == 2
+}
+
+test "a recount passes over a slip of the volume, and changes no loss" {
+  var paper = daily()
+  paper.slip("1901-03-01", "1901-05-31", -1)
+  paper.slip("1901-04-01", "1903-12-31", volumes: 5)
+  paper.slip("1901-05-01", "1901-05-31", -1)
+  paper.lose("1901-05-15")
+  expect paper.findings() == [
+    "1901-05-15 1 issue lost: vol. 7 no. 114",
+    "1901-03-01 vol. 2 no. 51: the number is 1 too low, carried through 78 issues",
+    "1901-04-01 vol. 7 no. 77: the volume is 5 too high, carried through 861 issues",
+    "1901-05-01 vol. 7 no. 102: the number is 1 too low, carried through 26 issues",
+  ]
+}
+
+test "a forgotten restart can be one of the slips that a recount puts right" {
+  var paper = daily()
+  paper.slip("1902-01-01", "1902-02-28", 313)
+  paper.slip("1902-02-01", "1902-02-28", -1)
+  expect ends(paper) == List.filled(2, "the numbering is put right at vol. 3 no. 52")
+}
+
+test "a slip that begins with a volume is no recount of the last volume's" {
+  var paper = daily()
+  paper.slip("1900-11-01", "1900-12-31", -1)
+  paper.slip("1900-12-01", "1900-12-31", -1)
+  paper.slip("1901-01-01", "1901-12-31", 2)
+  expect paper.survey().findings.map(found => found.date)
+    == ["1900-11-01", "1900-12-01", "1901-01-01"]
+}
