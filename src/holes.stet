@@ -29,6 +29,12 @@ pub fn name(spans: [Span]) -> Text {
   "{if is_one { "page" } else { "pages" }} {spans.map(span => "{span}").join(", ")}"
 }
 
+pub spec fn are_in_order(spans: [Span]) -> Bool {
+  every j in 0..spans.size {
+    every i in 0..j { spans[i].last < spans[j].first }
+  }
+}
+
 // The runs of pages from `from` to `to` that aren't in `pages`.
 pub fn find(pages: [Page], from: Page, to: Page) -> List<Span> {
   // A page that was scanned is never called missing.
@@ -43,6 +49,8 @@ pub fn find(pages: [Page], from: Page, to: Page) -> List<Span> {
       any hole in result { hole.first <= page <= hole.last }
     }
   }
+
+  claim are_in_order(result)
 
   var holes = List<Span>(), next: Int = from
   sorted = pages.sorted()

@@ -4,7 +4,8 @@ import ./label { max_number }
 import ./listing { Page }
 
 pub type Ledger { unaccounted: List<Span> }
-  claim every span in @unaccounted { 1 <= span.first and span.last <= max_number }
+  claim every span in @unaccounted { span.first <= span.last }
+  claim holes.are_in_order(@unaccounted)
 
 pub spec fn covers(spans: [Span], page: Int) -> Bool {
   any span in spans { span.first <= page <= span.last }
@@ -31,19 +32,22 @@ pub fn Ledger.report(edit self, first: Int, last: Int) -> List<Span> {
   }
 
   if first > last { return [] }
-  missing = clipped(@unaccounted, first, last)
-  @unaccounted = clipped(@unaccounted, 1, first - 1) + clipped(@unaccounted, last + 1, max_number)
+
+  // A paper that never starts its page numbers again has one long ledger, so this doesn't scan it.
+  from = @unaccounted.partition_point(span => span.last < first)
+  to = @unaccounted.partition_point(span => span.first <= last)
+  if from >= to { return [] }
+
+  var missing = copy @unaccounted[from..to]
+  (lowest, highest) = (missing[0].first, missing[to - from - 1].last)
+  missing[0].first = max(lowest, first)
+  missing[to - from - 1].last = min(highest, last)
+
+  var rest = List<Span>()
+  if lowest < first { rest.push(Span { first: lowest, last: first - 1 }) }
+  if highest > last { rest.push(Span { first: last + 1, last: highest }) }
+  @unaccounted.replace_range(from, to, rest)
   missing
-}
-
-fn clipped(spans: [Span], first: Int, last: Int) -> List<Span> {
-  var pieces = List<Span>()
-  for span in spans {
-    piece = Span { first: max(span.first, first), last: min(span.last, last) }
-    if piece.first <= piece.last { pieces.push(piece) }
-  }
-
-  pieces
 }
 
 test "a page is reported once, unless it was scanned" {
