@@ -1,12 +1,10 @@
 # Notes
 
 ## Open questions
-- The spec gives no file format. The listing is taken to be CSV with a row for each scanned page.
-- The spec doesn't say how a supplement is known. It's taken to be marked in a `kind` column.
-- When numbers restart with a new volume, they can't show whether the old volume's last issues were
-  lost. Empty publishing days there are listed as a possible gap, and aren't counted as lost.
-- The spec speaks of weekdays, so a paper is taken to be due at most once a day. If it numbered
-  morning and evening editions, the second is an extra, and a lost one can be reported as a slip.
+- Page numbers start again after a possible gap, with a whole issue on pages 5-8. No issue is counted as
+  lost, so it's said to lack pages 1-4, though an issue of the usual length beside a gap lacks nothing.
+- Does an inserted supplement count toward an issue's length? It's taken not to, so that it can't hide
+  a lost leaf. A thin issue that a supplement makes up can then be called short at its other end.
 
 ## Rules that must always hold
 1. A skipped date with unbroken issue numbers is never counted as a lost issue.
@@ -18,10 +16,15 @@
    listing can tell it from every other issue.
 6. A page that was scanned is never called missing, and any other hole among an issue's pages is always
    listed. Where page numbers run on, no page is named twice.
-7. Where issues are all of one length, a leaf lost from one is reported, wherever in the volume it stands.
+7. Where issues are all of one length, a leaf lost from one is reported, wherever in the volume it
+   stands.
 8. Every finding comes with its evidence, and the order of the listing's rows doesn't change what's found.
 
 ## Other rules
+- When numbers restart with a new volume, they can't show whether the old volume's last issues were
+  lost. Empty publishing days there are listed as a possible gap, and aren't counted as lost.
+- A paper is due at most once a day. If it numbered morning and evening editions, the second is an
+  extra, and a lost one can be reported as a slip.
 - Rows that repeat a date, volume, issue and page count once. So in a paper with no volumes, an issue
   whose mistyped year makes it a copy of another year's is reported as lost.
 - A listing is refused for a bad volume, issue, page or kind, or if no issue has both a date and a number.
@@ -60,5 +63,7 @@
 - Where page numbers run on, a page is scanned if anything holds it before they start again or fall for
   good: another issue, a dated supplement that starts after page 2, or an issue that fits nowhere and
   has that volume, number or date. So a leaf whose numbers were also used a few issues away is missed.
-- Page numbers start again when they fall by half at a turn of the numbering, or else to within an
-  issue's length of page 1. Lost issues allow a smaller fall. Any other fall is a slip or a typo.
+- Page numbers start again when they fall by half or more, either at a turn of the numbering or to
+  within an issue's length of page 1. Lost issues allow a smaller fall. Any other is a slip or a typo.
+- Page numbers are taken to run on where they rise between most of the nearest ten issues. A listing
+  of two or three issues with a restart in it is read as paged within each issue.
