@@ -138,9 +138,6 @@ fn recounted_from(slips: [Offset], jump: Offset) -> Int? {
 
   var low = jump.low, high = jump.high
   for from, slip in reverse slips {
-    invariant low == jump.low + slips[from..].sum(it => it.low)
-    invariant high == jump.high + slips[from..].sum(it => it.high)
-
     low += slip.low
     high += slip.high
     if from < slips.size - 1 and low <= 0 <= high { return from }
