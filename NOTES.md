@@ -65,5 +65,7 @@
   has that volume, number or date. So a leaf whose numbers were also used a few issues away is missed.
 - Page numbers start again when they fall by half or more, either at a turn of the numbering or to
   within an issue's length of page 1. Lost issues allow a smaller fall. Any other is a slip or a typo.
-- Page numbers are taken to run on where they rise between most of the nearest ten issues. A listing
-  of two or three issues with a restart in it is read as paged within each issue.
+- Page numbers are taken to run on where most steps between the nearest ten issues say so. A step does
+  if they rise, or if the earlier issue begins past twice its own length and the later one does too or
+  lies wholly below it. Any other turn of the numbering has no say, unless issues are lost there and
+  the next still begins at page 1 or 2.

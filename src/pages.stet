@@ -7,7 +7,7 @@ import ./finding { Confidence, Finding }
 import ./holes { Span }
 import ./ledger { Ledger }
 import ./listing { Issue, Page, Supplement, last_page, page_span }
-import ./peers { peers_each_side }
+import ./peers { Paging, peers_each_side }
 import ./placing { Placed }
 import ./sequence { Entry }
 import ./slots
@@ -21,7 +21,7 @@ pub fn find(placed: Placed, steps: [Step], supplements: [Supplement]) -> List<Fi
   inserted = inserted_pages(supplements)
   var run = Run(placed, steps, inserted), lacks = List<List<Lack>>()
   for at in 0..placed.entries.size {
-    if runs_on(placed.entries, at) {
+    if run.runs_on(at) {
       lacks.push(run.lacks(at))
       continue
     }
@@ -35,7 +35,7 @@ pub fn find(placed: Placed, steps: [Step], supplements: [Supplement]) -> List<Fi
   var findings = List<Finding>()
   for at, entry in placed.entries {
     findings.append(lacks[at].map(lack => lack.finding(entry.issue.date)))
-    if not runs_on(placed.entries, at) { continue }
+    if not run.runs_on(at) { continue }
     lack = run.shortfall(at, lacks) else continue
     findings.push(lack.finding(entry.issue.date))
   }

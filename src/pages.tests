@@ -221,6 +221,61 @@ fn new_year() -> Paper {
   paper
 }
 
+test "a listing of two or three issues can have a restart in it" {
+  var paper = new_year()
+  (from, to) = each((5, 7), (4, 7), (5, 8))
+  paper.scans = paper.scans[from..to]
+  expect paper.findings() == []
+
+  paper.on("1901-01-05").pages = [3, 4]
+  expect paper.findings() == ["1901-01-05 vol. 2 no. 1 lacks pages 1-2"]
+}
+
+test "so can one whose volumes are very short, or whose pages start again on their own" {
+  rows = each(
+    [(1, 1, 1), (2, 1, 1), (2, 2, 5)].list(),
+    [(1, 1, 1), (1, 2, 5), (2, 1, 1)].list(),
+    [(1, 26, 101), (1, 27, 1), (1, 28, 5)].list(),
+  )
+  var paper = Paper(run_of("Sat", "1900-01-01", "1900-01-20"))
+  for at, (volume, number, first) in rows {
+    pages = pages_to(4).map(page => first - 1 + page)
+    paper.scans[at] = Scan { date: paper.scans[at].date, volume, number, pages }
+  }
+
+  expect paper.missing_pages() == []
+}
+
+test "a short listing that's paged within each issue still shows a lost leaf" {
+  var paper = Paper(run_of("Sat", "1900-12-22", "1901-01-12"))
+  (from, to) = each((1, 3), (0, 3), (1, 4))
+  paper.on(each("1900-12-29", "1901-01-05")).pages = [3, 4]
+  paper.scans = paper.scans[from..to]
+  expect paper.missing_pages() == [1, 2]
+}
+
+type Year = Int where 1 <= it <= 4
+
+// An issue from the spring of one of a weekly's later years.
+data Survivor { year: Year, week: Few }
+
+test "a volume's only survivor doesn't lack the pages of its lost issues" {
+  var paper = running_weekly("1903-12-31", each(Numbering.all))
+  paper.scans.retain(scan => "06-01" <= scan.date[5..] <= "06-07")
+  expect paper.missing_pages() == []
+}
+
+test "however few whole issues survive, none lacks a page" (
+  numbering: Numbering,
+  survivors: List<Survivor>,
+) {
+  var paper = running_weekly("1904-12-31", numbering)
+  kept = [3, 4].list() + survivors.map(it => 52 * it.year + it.week + 13)
+  paper.scans =
+    List.filled_by(paper.scans.size, at => at).filter(at => kept.has(at)).map(at => paper.scans[at])
+  expect paper.missing_pages() == []
+}
+
 test "an issue at which page numbers start again begins at page 1" {
   var paper = new_year()
   paper.on("1901-01-05").pages = [3, 4]

@@ -22,15 +22,31 @@ type Seam =
   | apart    // they say nothing of each other, or the listing ends here
 
 // Whether page numbers around this entry run on from one issue to the next.
-fn runs_on(entries: [Entry], at: Int) -> Bool {
-  (from, to) = (max(at - peers_each_side, 1), min(at + peers_each_side + 1, entries.size))
-  var count = 0
-  for index in from..to {
-    if entries[index].issue.pages[0] > last_page(entries[index - 1].issue.pages) { count += 1 }
+fn Run.runs_on(self, at: Int) -> Bool {
+  var lead = 0
+  for index in max(at - peers_each_side, 1)..min(at + peers_each_side + 1, @entries.size) {
+    paging = @paging_shown(index) else continue
+    lead += if paging is :running { 1 } else { -1 }
   }
 
-  2 * count > to - from
+  lead > 0
 }
+
+// How the paper seems to be paged, going by an entry and the one before.
+fn Run.paging_shown(self, at: Int) -> Paging? {
+  (before, after) = (@entries[at - 1].issue.pages[..], @entries[at].issue.pages[..])
+  if after[0] > last_page(before) { return :running }
+  if begins_far_in(before) and (begins_far_in(after) or last_page(after) < before[0]) {
+    return :running
+  }
+
+  // A volume begins at page 1 either way, so at a turn it takes a later issue that does too.
+  step = @steps[at - 1]
+  if step.turn is not none and (step.lost == 0 or after[0] > 2) { none } else { :own }
+}
+
+// Whether two issues of this length would fit before it.
+fn begins_far_in(pages: [Page]) -> Bool { pages[0] > 2 * page_span(pages) }
 
 fn Run.new(placed: Placed, steps: [Step], inserted: Map<Day, List<Page>>) -> Run {
   var run = Run { calendar: placed.calendar, entries: placed.entries, steps, inserted }
@@ -55,7 +71,7 @@ fn Run.opens_ledger(self, at: Int) -> Bool {
   if at == 0 or @starts_again(at) { return true }
   if @first_page(at) > last_page(@entries[at - 1].issue.pages) { return false }
   (earlier, later) = (max(at - lasting_fall, 0), min(at + lasting_fall, @entries.size) - 1)
-  @first_page(later) < @first_page(earlier) or not runs_on(@entries, at)
+  @first_page(later) < @first_page(earlier) or not @runs_on(at)
 }
 
 // Whether the page numbers start again with an entry. A fall that leaves them far above page 1 is
@@ -95,7 +111,7 @@ fn Run.report(edit self, at: Int, first: Int, last: Int) -> List<Span> {
 fn Run.holes(edit self, home: Int?, pages: [Page]) -> List<Span> {
   missing = holes_in(pages)
   at = home else return missing
-  if missing.is_empty() or not runs_on(@entries, at) { return missing }
+  if missing.is_empty() or not @runs_on(at) { return missing }
   @report(at, missing[0].first, last_page(pages))
 }
 
