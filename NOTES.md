@@ -61,8 +61,11 @@
 - A supplement that starts after page 2 is paged as a part of that day's issue. Its own pages are
   only checked for holes, and its date only for being a real one.
 - Where page numbers run on, a page is scanned if anything holds it before they start again or fall for
-  good: another issue, a dated supplement that starts after page 2, or an issue that fits nowhere and
-  has that volume, number or date. So a leaf whose numbers were also used a few issues away is missed.
+  good: another issue, a supplement that starts after page 2, or an issue that fits nowhere and has
+  that volume, number or date. So a leaf whose numbers were also used a few issues away is missed.
+- Such a supplement also goes with a misdated issue that's listed under the same date. If its date is
+  impossible and page numbers run on, it holds its pages in every run that has its volume or its year,
+  or else in all of them. If they don't run on, it fills each issue whose date looks like its own.
 - Page numbers start again when they fall by half or more, either at a turn of the numbering or to
   within an issue's length of page 1. Lost issues allow a smaller fall. Any other is a slip or a typo.
 - Page numbers are taken to run on where most steps between the nearest ten issues say so. A step does

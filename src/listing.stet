@@ -15,7 +15,14 @@ pub data Issue {
 }
 
 // A supplement has no Label, so it can't be mistaken for a step in the numbering.
-pub data Supplement { date: Text, day: Day?, name: Text, pages: List<Page>, line: Int }
+pub data Supplement {
+  date: Text,
+  day: Day?,
+  volume: Number?,  // the lowest that its rows give. It only helps to place one that has no day
+  name: Text,
+  pages: List<Page>,
+  line: Int,
+}
 
 // Both lists are in order of date, whatever the order of the rows was.
 pub data Listing { issues: List<Issue>, supplements: List<Supplement> }
@@ -23,7 +30,7 @@ pub data Listing { issues: List<Issue>, supplements: List<Supplement> }
 pub data Invalid { line: Int, reason: Text }
 
 type Part = regular(Label?) | supplement(name: Text)
-data Row { date: Text, part: Part, page: Page, line: Int }
+data Row { date: Text, volume: Number?, part: Part, page: Page, line: Int }
 
 pub fn Issue.mark(self) -> Mark? { Mark { day: try @day, label: try @label } }
 
@@ -83,7 +90,8 @@ fn read_row(reader: csv.Reader) -> Row {
 
   page = read_page(cell(reader, "page"))
     else fail bad_cell(reader, "page", "a number from 1 to {max_number.with_commas()}")
-  Row { date: cell(reader, "date"), part, page, line: reader.line }
+  volume = read_number(cell(reader, "volume"))
+  Row { date: cell(reader, "date"), volume, part, page, line: reader.line }
 }
 
 fn read_page(text: Str) -> Page? { Page.of(try read_number(text)) }
@@ -109,7 +117,10 @@ fn gather(rows: [Row]) -> Listing {
     line = group[0].line
     match part {
       :regular(label) => issues.push(Issue { date, day, label, pages, line })
-      :supplement(name) => supplements.push(Supplement { date, day, name, pages, line })
+      :supplement(name) => {
+        volume = group.filter_map(row => row.volume).min()
+        supplements.push(Supplement { date, day, volume, name, pages, line })
+      }
     }
   }
 

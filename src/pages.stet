@@ -5,6 +5,7 @@ import ./calendar { Calendar }
 import ./days { Day }
 import ./finding { Confidence, Finding }
 import ./holes { Span }
+import ./inserts { Inserts, is_inserted }
 import ./ledger { Ledger }
 import ./listing { Issue, Page, Supplement, last_page, page_span }
 import ./peers { Paging, peers_each_side }
@@ -18,10 +19,10 @@ data Lack { name: Text, missing: List<Span>, confidence: Confidence, evidence: L
 
 // `steps[i]` leads from entry i to the next.
 pub fn find(placed: Placed, steps: [Step], supplements: [Supplement]) -> List<Finding> {
-  inserted = inserted_pages(supplements)
-  var run = Run(placed, steps, inserted), lacks = List<List<Lack>>()
+  inserted = Inserts(supplements)
+  var run = Run(placed, steps, supplements, inserted), lacks = List<List<Lack>>()
   for at in 0..placed.entries.size {
-    if run.runs_on(at) {
+    if run.runs_on[at] {
       lacks.push(run.lacks(at))
       continue
     }
@@ -35,41 +36,24 @@ pub fn find(placed: Placed, steps: [Step], supplements: [Supplement]) -> List<Fi
   var findings = List<Finding>()
   for at, entry in placed.entries {
     findings.append(lacks[at].map(lack => lack.finding(entry.issue.date)))
-    if not run.runs_on(at) { continue }
+    if not run.runs_on[at] { continue }
     lack = run.shortfall(at, lacks) else continue
     findings.push(lack.finding(entry.issue.date))
   }
 
   for issue in placed.unplaced {
-    missing = run.holes(run.home_of(issue), issue.pages)
+    missing = run.holes(run.homes_of_issue(issue), issue.pages)
     lack = inside(issue.name(), issue.line, issue.pages, missing) else continue
     findings.push(lack.finding(issue.date))
   }
 
   for it in supplements {
-    home = if is_inserted(it) { it.day.map(day => run.entry_on(day)) } else { none }
-    lack = inside(it.title(), it.line, it.pages, run.holes(home, it.pages)) else continue
+    missing = run.holes(run.homes_of_supplement(it), it.pages)
+    lack = inside(it.title(), it.line, it.pages, missing) else continue
     findings.push(lack.finding(it.date))
   }
 
   findings
-}
-
-// A supplement that doesn't start at its own first leaf is paged as a part of that day's issue.
-fn is_inserted(supplement: Supplement) -> Bool { supplement.pages[0] > 2 }
-
-fn inserted_pages(supplements: [Supplement]) -> Map<Day, List<Page>> {
-  var by_day = Map<Day, List<Page>>()
-  for supplement in supplements {
-    day = supplement.day else continue
-    if is_inserted(supplement) { by_day.get_or_insert(day, []).extend(supplement.pages) }
-  }
-
-  by_day
-}
-
-fn held_pages(entry: Entry, inserted: Map<Day, List<Page>>) -> List<Page> {
-  entry.issue.pages + (inserted.get(entry.mark.day) else [])
 }
 
 // A leaf's front is odd, so even pages that come first have lost the one before them.
@@ -87,15 +71,14 @@ fn inside(name: Str, line: Int, pages: [Page], missing: [Span]) -> Lack? {
   Lack { name, missing, confidence: :likely, evidence: [scanned(pages, line)] }
 }
 
-fn in_own_pagination(entries: [Entry], at: Int, inserted: Map<Day, List<Page>>) -> List<Lack> {
+fn in_own_pagination(entries: [Entry], at: Int, inserted: Inserts) -> List<Lack> {
   entry = entries[at]
   name = "{entry.mark.label}"
-  pages = held_pages(entry, inserted)
   last = last_page(entry.issue.pages)
   similar = peers.of(entries, at, :own)
   var lacks = List<Lack>()
 
-  missing = holes.find(pages, 1, last)
+  missing = unheld(entry, inserted, 1, last)
   if not missing.is_empty() {
     var evidence: List<Text> = [scanned(entry.issue.pages, entry.issue.line)]
     is_suspect = similar.usual() is some(end) and last > 2 * end and entry.issue.pages.size <= end
@@ -108,9 +91,18 @@ fn in_own_pagination(entries: [Entry], at: Int, inserted: Map<Day, List<Page>>) 
   }
 
   ending = similar.ending(1, last) else return lacks
-  tail = holes.find(pages, last + 1, ending.page)
+  tail = unheld(entry, inserted, last + 1, ending.page)
   if lack_of(entry, tail, ending.confidence, ending.reasons) is some(lack) { lacks.push(lack) }
   lacks
+}
+
+// The pages from `first` to `last` that neither an issue nor any supplement of it holds.
+fn unheld(entry: Entry, inserted: Inserts, first: Page, last: Page) -> List<Span> {
+  held = inserted.held_by(entry)
+
+  // Comparing dates is slow, so that waits until something is missing.
+  if holes.find(held, first, last).is_empty() { return [] }
+  holes.find(held + inserted.astray_from(entry), first, last)
 }
 
 fn lack_of(entry: Entry, missing: [Span], confidence: Confidence, reasons: [Text]) -> Lack? {

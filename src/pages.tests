@@ -88,6 +88,62 @@ test "a supplement between two issues holds its pages" {
   expect paper.findings() == []
 }
 
+// Lists the last leaf of a day's issue as a supplement, under the date `typed`.
+fn Paper.split_off_supplement(edit self, date: Str, typed: Str, volume: Int?) {
+  pages = @on(date).pages.split_off(2)
+  @scans.push(Scan { date: typed, volume, number: none, pages, kind: "supplement" })
+}
+
+test "a supplement with an impossible date holds its pages" {
+  var paper = running_weekly()
+  typed = each("1900-02-30", "1901-02-29", "1800-02-30", "unknown", "")
+  paper.split_off_supplement("1900-02-10", typed, if typed > "1901" { 1 } else { each(1, none) })
+  expect paper.findings() == ["{typed} supplement has an impossible date"]
+}
+
+test "its year or its volume keeps it from hiding the same leaf of another volume" {
+  var paper = running_weekly()
+  (typed, volume): (Str, Int?) = each(("1900-02-30", none), ("unknown", 1))
+  paper.split_off_supplement("1900-02-10", typed, volume)
+  paper.on("1901-02-09").pages = [21, 22]
+  expect paper.findings() == [
+    "1901-02-16 vol. 2 no. 7 or the issue before lacks pages 23-24",
+    "{typed} supplement has an impossible date",
+  ]
+}
+
+test "an undated supplement doesn't lack its issue's last page, and its own hole is named once" {
+  var paper = running_weekly()
+  paper.on("1900-02-10").pages = [21]
+  typed = each("1900-02-30", "unknown")
+  paper.scans.push(Scan {
+    date: typed,
+    volume: none,
+    number: none,
+    pages: [22, 24],
+    kind: "supplement",
+  })
+
+  expect paper.missing_pages() == [23]
+}
+
+test "a supplement that's misdated along with its issue holds its pages" {
+  var paper = Paper(run_of("Sat", "1900-01-01", "1901-12-31"))
+  if each(false, true) { paper.run_pages_on() }
+  typed = each("1900-02-40", "unknown", "1901-02-10", "1910-02-10")
+  paper.split_off_supplement("1900-02-10", typed, none)
+  paper.on("1900-02-10").date = typed
+  expect paper.missing_pages() == []
+}
+
+test "where each issue has its own pages, an undated supplement fills one whose date is like it" {
+  var paper = daily()
+  paper.split_off_supplement("1900-02-10", "1900-02-30", 1)
+  paper.on("1900-03-12").pages = [1, 2]
+  expect paper.findings()
+    == ["1900-03-12 vol. 1 no. 61 lacks pages 3-4?", "1900-02-30 supplement has an impossible date"]
+}
+
 test "an outer leaf that's listed under the wrong date isn't missing" {
   var paper = running_weekly()
   paper.scans.push(Scan { ..paper.on("1900-02-10"), date: "1800-02-10", pages: [23, 24] })
@@ -106,6 +162,7 @@ type Fate =
   | lost_front(pages: Few)
   | lost_back(pages: Few)
   | ends_in_supplement(is_midweek: Bool)
+  | ends_in_undated_supplement
   | last_page_misdated
 
 // An issue has four pages unless it has a `length`.
@@ -137,6 +194,10 @@ fn volume_of(weeks: [Week]) -> Paper {
         date = date_of(if is_midweek { saturday + 4 } else { saturday })
         [body, Scan { ..scan, date: "{date}", pages: [used], kind: "supplement" }]
       }
+      :ends_in_undated_supplement => [
+        body,
+        Scan { ..scan, date: "{scan.date}x", pages: [used], kind: "supplement" },
+      ]
       :last_page_misdated => [body, Scan { ..scan, date: "{scan.date}x", pages: [used] }]
     })
   }

@@ -9,7 +9,8 @@ data Run {
   calendar: read Calendar,
   entries: [Entry],
   steps: [Step],
-  inserted: read Map<Day, List<Page>>,
+  inserted: read Inserts,
+  runs_on: List<Bool>,         // for each entry
   ledgers: List<Ledger> = [],  // one for each stretch in which a page number means one page
   ledger_of: List<Int> = [],   // for each entry
 }
@@ -21,46 +22,48 @@ type Seam =
   | gap      // the page numbers go on, but the pages between may be another issue's
   | apart    // they say nothing of each other, or the listing ends here
 
-// Whether page numbers around this entry run on from one issue to the next.
-fn Run.runs_on(self, at: Int) -> Bool {
-  var lead = 0
-  for index in max(at - peers_each_side, 1)..min(at + peers_each_side + 1, @entries.size) {
-    paging = @paging_shown(index) else continue
-    lead += if paging is :running { 1 } else { -1 }
-  }
-
-  lead > 0
+// Whether page numbers around each entry run on from one issue to the next.
+fn where_pages_run_on(entries: [Entry], steps: [Step]) -> List<Bool> {
+  shown = List.filled_by(
+    steps.size,
+    at => paging_shown(entries[at].issue.pages, steps[at], entries[at + 1].issue.pages),
+  )
+  List.filled_by(entries.size, at => {
+    near = shown[max(at - 1 - peers_each_side, 0)..min(at + peers_each_side, shown.size)]
+    near.count(it => it == :running) > near.count(it => it == :own)
+  })
 }
 
-// How the paper seems to be paged, going by an entry and the one before.
-fn Run.paging_shown(self, at: Int) -> Paging? {
-  (before, after) = (@entries[at - 1].issue.pages[..], @entries[at].issue.pages[..])
+// How the paper seems to be paged, going by two neighbors' pages.
+fn paging_shown(before: [Page], step: Step, after: [Page]) -> Paging? {
   if after[0] > last_page(before) { return :running }
   if begins_far_in(before) and (begins_far_in(after) or last_page(after) < before[0]) {
     return :running
   }
 
   // A volume begins at page 1 either way, so at a turn it takes a later issue that does too.
-  step = @steps[at - 1]
   if step.turn is not none and (step.lost == 0 or after[0] > 2) { none } else { :own }
 }
 
 // Whether two issues of this length would fit before it.
 fn begins_far_in(pages: [Page]) -> Bool { pages[0] > 2 * page_span(pages) }
 
-fn Run.new(placed: Placed, steps: [Step], inserted: Map<Day, List<Page>>) -> Run {
-  var run = Run { calendar: placed.calendar, entries: placed.entries, steps, inserted }
+fn Run.new(placed: Placed, steps: [Step], supplements: [Supplement], inserted: Inserts) -> Run {
+  Placed { calendar, entries, .. } = placed
+  var run = Run { calendar, entries, steps, inserted, runs_on: where_pages_run_on(entries, steps) }
   var scanned = List<List<Page>>()
-  for at, entry in placed.entries {
+  for at, entry in entries {
     if run.opens_ledger(at) { scanned.push([]) }
-    scanned[scanned.size - 1].extend(held_pages(entry, inserted))
+    scanned[scanned.size - 1].extend(inserted.held_by(entry) + inserted.misdated_with(entry))
     run.ledger_of.push(scanned.size - 1)
   }
 
-  for day, pages in inserted { scanned[run.ledger_of[run.entry_on(day)]].extend(pages) }
+  for it in supplements {
+    for at in run.homes_of_supplement(it) { scanned[run.ledger_of[at]].extend(it.pages) }
+  }
+
   for issue in placed.unplaced {
-    at = run.home_of(issue) else continue
-    scanned[run.ledger_of[at]].extend(issue.pages)
+    for at in run.homes_of_issue(issue) { scanned[run.ledger_of[at]].extend(issue.pages) }
   }
 
   run.ledgers = scanned.map(pages => Ledger(pages))
@@ -71,7 +74,7 @@ fn Run.opens_ledger(self, at: Int) -> Bool {
   if at == 0 or @starts_again(at) { return true }
   if @first_page(at) > last_page(@entries[at - 1].issue.pages) { return false }
   (earlier, later) = (max(at - lasting_fall, 0), min(at + lasting_fall, @entries.size) - 1)
-  @first_page(later) < @first_page(earlier) or not @runs_on(at)
+  @first_page(later) < @first_page(earlier) or not @runs_on[at]
 }
 
 // Whether the page numbers start again with an entry. A fall that leaves them far above page 1 is
@@ -95,11 +98,20 @@ fn Run.first_page(self, at: Int) -> Page { @entries[at].issue.pages[0] }
 fn Run.entry_on(self, day: Day) -> Int { max(slots.around(@entries, day).at - 1, 0) }
 
 // The entry whose page numbers an issue that fits nowhere shares: by its label, or else its date.
-fn Run.home_of(self, issue: Issue) -> Int? {
+fn Run.homes_of_issue(self, issue: Issue) -> List<Int> {
   twin = @entries.find_where(entry => entry.mark.label == issue.label)
   volume = issue.label?.volume
   in_volume = @entries.find_where(entry => volume is not none and entry.mark.label.volume == volume)
-  twin else in_volume else issue.day.map(day => @entry_on(day))
+  [twin else in_volume else issue.day.map(day => @entry_on(day))].filter_map(at => at)
+}
+
+// An entry from each run of page numbers that a supplement may be paged in.
+fn Run.homes_of_supplement(self, supplement: Supplement) -> List<Int> {
+  if not is_inserted(supplement) { return [] }
+  if supplement.day is some(day) { return [@entry_on(day)] }
+  var homes = inserts.near_undated(supplement, @entries).filter(at => @runs_on[at])
+  homes.dedup_by(at => @ledger_of[at])
+  homes
 }
 
 // The pages from `first` to `last`, around an entry, that were neither scanned nor named before.
@@ -107,15 +119,17 @@ fn Run.report(edit self, at: Int, first: Int, last: Int) -> List<Span> {
   @ledgers[@ledger_of[at]].report(first, last)
 }
 
-// The holes among some pages, which are those of the entry `home` or share its page numbers.
-fn Run.holes(edit self, home: Int?, pages: [Page]) -> List<Span> {
+// The holes among some pages, which share the page numbers of one of the entries `homes`.
+fn Run.holes(edit self, homes: [Int], pages: [Page]) -> List<Span> {
   missing = holes_in(pages)
-  at = home else return missing
-  if missing.is_empty() or not @runs_on(at) { return missing }
+  if missing.is_empty() or not homes.any(at => @runs_on[at]) { return missing }
+
+  // If they could be in several runs, their holes are left to the issues on each side.
+  [at] = homes else return []
   @report(at, missing[0].first, last_page(pages))
 }
 
-fn Run.held(self, at: Int) -> List<Page> { held_pages(@entries[at], @inserted).sorted() }
+fn Run.held(self, at: Int) -> List<Page> { @inserted.held_by(@entries[at]).sorted() }
 
 // The seam between entry `at` and the one before.
 fn Run.seam(self, at: Int) -> Seam {
@@ -151,7 +165,7 @@ fn Run.lacks(edit self, at: Int) -> List<Lack> {
 
   // An issue of the usual length can begin on the back of a lost issue's last leaf.
   is_whole = seam is :gap | :apart and @has_usual_length(at)
-  missing = if is_whole { @report(at, pages[0], last_page(pages)) } else { @holes(at, pages) }
+  missing = if is_whole { @report(at, pages[0], last_page(pages)) } else { @holes([at], pages) }
   [inside("{entry.mark.label}", entry.issue.line, pages, missing), in_front].filter_map(it => it)
 }
 
