@@ -54,7 +54,9 @@ pub fn Calendar.room_between(self, first: Day, last: Day) -> Size {
 pub fn Calendar.step(self, before: Mark, after: Mark) -> Step {
   require before.day <= after.day
 
-  read_step(before.label, after.label, @room_between(before.day, after.day), after.day - before.day)
+  room = @room_between(before.day, after.day)
+  is_new_year = after.label.number < before.label.last and before.is_in_year_before(after)
+  read_step(before.label, after.label, room, after.day - before.day, is_new_year)
 }
 
 // Whether a step needs a mistake to explain it.

@@ -1,5 +1,5 @@
 // The volume and the issue number, as a masthead prints them.
-import ./days { Day }
+import ./days { Day, date_of }
 
 pub const max_number = 999_999_999
 
@@ -10,6 +10,11 @@ pub data Label { volume: Number?, number: Number, last: Number } where number <=
 
 // An issue's place in both time and the numbering.
 pub data Mark { day: Day, label: Label }
+
+// Without volumes, a new year is the only sign that the numbers are due to restart.
+pub fn Mark.is_in_year_before(self, later: Mark) -> Bool {
+  later.label.volume is none and date_of(@day).year + 1 == date_of(later.day).year
+}
 
 Label is Shown {
   fn text(self) -> Text {

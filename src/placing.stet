@@ -50,6 +50,7 @@ pub fn place(issues: [Issue]) -> Placed {
   placed.calendar = sequence.learn_calendar(placed.entries)
   for at in 0..placed.entries.size {
     if placed.better_date(at) is some(mark) { placed.entries[at].mark = mark }
+    if placed.as_correction(at) is some(mark) { placed.entries[at].mark = mark }
   }
 
   placed
@@ -67,6 +68,29 @@ fn Placed.better_date(self, at: Int) -> Mark? {
   home = try redating.home_in(@calendar, slot, entry.issue.date, entry.mark.label)
   if home.is_holiday or (slot.is_at_an_end() and home.likeness is :unlike) { return none }
   home.mark
+}
+
+// The last issue before a restart, or of the listing, has no later one to agree with it. So if it
+// puts a slip right, it looks like a misprint. This gives it back the number that was printed.
+fn Placed.as_correction(self, at: Int) -> Mark? {
+  Entry { issue, mark } = @entries[at]
+  printed = try issue.label
+  if printed == mark.label or printed.volume != mark.label.volume { return none }
+  if @entries.get(at + 1) is some(next) and not @calendar.step(mark, next.mark).restarts() {
+    return none
+  }
+
+  jump = printed.number - mark.label.number
+  var carried = 0
+  for index in reverse 1..at {
+    step = @calendar.step(@entries[index - 1].mark, @entries[index].mark)
+    slipped = step.slip?.numbers else 0
+    carried += slipped
+    if jump + slipped == 0 or jump + carried == 0 { return Mark { ..mark, label: printed } }
+    if step.restarts() { break }
+  }
+
+  none
 }
 
 // Tries the explanations of a stray, from the likeliest to the least.
@@ -88,7 +112,7 @@ fn Placed.find_mark(self, stray: Issue, next_stray: Mark?) -> Mark? {
   if not is_free { return @find_home(stray)?.mark }
 
   // Renumbering an issue that counts on from its neighbor could turn a skipped date into a loss.
-  if slot.continues(listed.label) { return listed }
+  if slot.continues(listed.label) or slot.opens_volume(@calendar, listed) { return listed }
 
   // Either the number or the date is wrong. The one that looks like a typo takes the blame.
   renumbered = @renumbered(slot, day, listed.label)
@@ -109,7 +133,7 @@ fn Placed.agree(self, slot: Slot, stray: Mark, other: Mark) -> Bool {
   if not slot.is_free(@calendar, other.day) or other.day == stray.day { return false }
   (first, second) = if stray.day < other.day { (stray, other) } else { (other, stray) }
   step = @calendar.step(first, second)
-  step.slip is none and step.turn is none
+  step.slip is none and not step.restarts()
 }
 
 // The label that an issue of this day should have had, if its neighbors leave one for it.

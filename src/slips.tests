@@ -193,3 +193,47 @@ test "a slip that begins with a volume is no recount of the last volume's" {
   expect paper.survey().findings.map(found => found.date)
     == ["1900-11-01", "1900-12-01", "1901-01-01"]
 }
+
+test "a slip that's put right by the last issue of a volume, or of the listing, is reported once" {
+  var paper = daily(numbering: each(:restarting, :no_volumes))
+  year = each(1902, 1903)
+  paper.slip("{year}-12-01", "{year}-12-30", each(-3, -1, 1, 100))
+  [found] = paper.survey().findings else panic("expected one finding, and not {paper.findings()}")
+  expect found.date == "{year}-12-01" and found.evidence[2].contains("put right at")
+}
+
+test "a last issue that's misprinted in another way isn't taken for a correction" {
+  var paper = daily()
+  paper.slip("1902-12-01", "1902-12-31", 1)
+  paper.on("1902-12-31").number = 777
+  expect paper.findings() == [
+    "1902-12-01 vol. 3 no. 288: the number is 1 too high, carried through 27 issues",
+    "1902-12-31 vol. 3 no. 777 should be vol. 3 no. 314",
+  ]
+}
+
+test "a slip from a volume's second issue isn't blamed on its first" {
+  var paper = daily(numbering: each(:restarting, :no_volumes))
+  paper.slip("1903-01-02", each("1903-01-09", "1903-12-31"), -1)
+  expect paper.survey().findings.map(found => (found.kind, found.date)) == [(:slip, "1903-01-02")]
+}
+
+test "a short slip that's carried into a new volume is reported once" {
+  var paper = daily(numbering: :continuous)
+  paper.slip("1902-12-31", "1903-01-01", each(-3, -1, 1, 3))
+  expect paper.survey().findings.map(found => (found.kind, found.date)) == [(:slip, "1902-12-31")]
+}
+
+test "a paper with no volumes can slip at its yearly restart" {
+  var paper = daily(numbering: :no_volumes)
+  paper.slip("1903-01-01", "1903-01-06", 1)
+  expect paper.findings()
+    == ["1903-01-01 no. 2: the number is 1 too high, carried through 5 issues"]
+}
+
+test "a slip beside a new volume and a day off doesn't invent a lost issue" {
+  var paper = daily(["01-01"], :continuous)
+  start = each("1902-12-31", "1903-01-03")
+  paper.slip(start, "1903-12-31", 1)
+  expect paper.findings().map(found => found[..10]) == [start] and paper.survey().lost_count() == 0
+}

@@ -82,10 +82,19 @@ pub fn Slot.is_near(self, day: Day) -> Bool {
 // Whether this day is far out beyond an end of the sequence.
 pub fn Slot.is_remote(self, day: Day) -> Bool { @is_at_an_end() and not @is_near(day) }
 
-// Whether the numbers would be unbroken between this label and one of the neighbors.
+// Whether the numbers would be unbroken between this label and one of the neighbors. They may carry
+// on into a new volume, so it can have the other neighbor's.
 pub fn Slot.continues(self, label: Label) -> Bool {
-  (@before is some(before) and before.label.is_within(1, label))
-    or (@after is some(after) and label.is_within(1, after.label))
+  @neighbors().any(neighbor => neighbor.label.volume == label.volume)
+    and (@before?.label.last == label.number - 1 or @after?.label.number == label.last + 1)
+}
+
+// Whether this is no. 1 of the next volume, or of the next year if the paper has no volumes.
+pub fn Slot.opens_volume(self, calendar: Calendar, mark: Mark) -> Bool {
+  before = @before else return false
+  mark.label.number == 1
+    and not calendar.is_fault(before, mark)
+    and (before.label.volumes_to(mark.label) == 1 or before.is_in_year_before(mark))
 }
 
 // How many more faults the numbering would have with this mark in the slot. With none, it fits.

@@ -43,8 +43,14 @@ pub data Step {
 pub fn Step.restarts(self) -> Bool { @turn is some(:restart | :restart_in_volume) }
 
 // `room` is the number of publishing days that lie between the two issues, and `days` is the time
-// from one to the other.
-pub fn read_step(before: Label, after: Label, room: Size, days: Size) -> Step {
+// from one to the other. `is_new_year` is for a paper without volumes.
+pub fn read_step(
+  before: Label,
+  after: Label,
+  room: Size,
+  days: Size,
+  is_new_year: Bool = false,
+) -> Step {
   spec missing = after.number - before.last - 1
   spec is_one_volume = before.volume is not none and before.volume == after.volume
 
@@ -63,7 +69,7 @@ pub fn read_step(before: Label, after: Label, room: Size, days: Size) -> Step {
   claim result.lost <= max(missing, 0) or result.lost < after.number
 
   volumes = before.volumes_to(after)
-  restarts = is_restart(before, after, room, days)
+  restarts = is_restart(before, after, room, days, is_new_year)
   jump = if restarts { max(after.number - 1, 0) } else { after.number - before.last - 1 }
 
   // A jump that's far beyond the room says nothing about the empty days.
@@ -83,11 +89,11 @@ pub fn read_step(before: Label, after: Label, room: Size, days: Size) -> Step {
 }
 
 // Where the numbers could have begun again, this takes the reading that best fits the empty days.
-fn is_restart(before: Label, after: Label, room: Size, days: Size) -> Bool {
+fn is_restart(before: Label, after: Label, room: Size, days: Size, is_new_year: Bool) -> Bool {
   if_continued = after.number - before.last - 1
   if_restarted = after.number - 1
   is_possible = before.volumes_to(after) != 0
-    or (if_restarted <= room and if_continued <= -smallest_restart)
+    or ((if_restarted <= room or is_new_year) and if_continued <= -smallest_restart)
     or (if_restarted <= room and after.volume is none and days >= long_silence_days)
   if_continued != 0 and is_possible and (if_restarted - room).abs() < (if_continued - room).abs()
 }
