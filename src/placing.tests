@@ -1,4 +1,4 @@
-import ./papers { Scan, daily }
+import ./papers { Numbering, Paper, Scan, daily, run_of }
 
 test "a misprinted number is neither a gap nor a slip" {
   var paper = daily()
@@ -67,4 +67,15 @@ test "a second scan under another date doesn't disturb the count" {
   date = each("1900-03-04", "1900-06-01")
   paper.scans.push(Scan { ..paper.on("1900-03-03"), date })
   expect paper.findings() == ["{date} vol. 1 no. 54 fits nowhere in the sequence?"]
+}
+
+test "the last issue of a rhythm isn't lost when its number or its date is wrong" {
+  due = run_of("Tue Fri", "1900-01-01", "1901-06-30") + run_of("Sat", "1901-07-01", "1902-12-31")
+  var misprinted = Paper(due, each(Numbering.all))
+  var misdated = copy misprinted
+  misprinted.on("1901-06-28").number = 777
+  misdated.on("1901-06-28").date = "1901-96-28"
+  [renumbered] = misprinted.findings() else panic("it found {misprinted.findings()}")
+  [redated] = misdated.findings() else panic("it found {misdated.findings()}")
+  expect renumbered.contains("no. 777 should be") and redated.ends_with("be dated 1901-06-28")
 }

@@ -66,7 +66,7 @@ fn days_to_try(calendar: Calendar, slot: Slot, typed: Str) -> List<Day> {
     return typos.lookalikes(day, first, last).filter(it => slot.is_free(calendar, it))
   }
 
-  calendar.schedule.days_between(first, last)
+  slot.free_days(calendar)
 }
 
 fn days_off(calendar: Calendar, before: Mark?, after: Mark?) -> Int {

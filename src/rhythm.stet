@@ -66,7 +66,7 @@ fn Rhythm.count_before(self, day: Int) -> Int {
   }
 }
 
-fn Rhythm.has(self, day: Int) -> Bool { @count_before(day + 1) > @count_before(day) }
+pub fn Rhythm.has(self, day: Int) -> Bool { @count_before(day + 1) > @count_before(day) }
 
 // The numbers count as well as the dates. If every Saturday's scan is lost, they still show that
 // the paper appeared on Saturdays.

@@ -27,7 +27,22 @@ pub fn Slot.neighbors(self) -> List<Mark> { [@before, @after].filter_map(mark =>
 
 // Whether this is a publishing day in the slot, and so one that has no issue yet.
 pub fn Slot.is_free(self, calendar: Calendar, day: Day) -> Bool {
-  @encloses(day) and calendar.schedule.is_due(day)
+  @encloses(day) and (calendar.schedule.is_due(day) or @is_due_at_change(calendar, day))
+}
+
+// If the rhythm changes in a slot, nothing shows on which day, so the old one's days are free too.
+fn Slot.is_due_at_change(self, calendar: Calendar, day: Day) -> Bool {
+  @before is some(before) and calendar.schedule.rhythm_on(before.day).has(day)
+}
+
+pub fn Slot.free_days(self, calendar: Calendar) -> List<Day> {
+  (first, last) = @bounds()
+  var free = List<Day>()
+  for day in first + 1..last {
+    if @is_free(calendar, day) { free.push(day) }
+  }
+
+  free
 }
 
 pub fn Slot.encloses(self, day: Day) -> Bool {
