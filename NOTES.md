@@ -32,7 +32,7 @@
 - A rhythm is a set of weekdays, every other week on one weekday, or no fixed weekday. It takes about
   two months of a new weekday, or three of a dropped one, to make a period in the middle of a run.
 - Between the last issue of one rhythm and the first of the next, a misprinted or misdated issue can be
-  on a day of either.
+  on an old day or a new one. Lost ones are dated by the new rhythm, unless only the old has room.
 - A usual holiday is a date, a weekday of a month or a day near Western Easter that the paper skipped
   in at least two, and two thirds, of the three times before and the three after that it was due.
 - A number that's jumped over nothing but usual holidays is a slip, and not a loss.

@@ -57,3 +57,10 @@ test "a paper with no fixed weekday has only the gaps that its numbers show" {
   paper.lose("1900-03-02")
   expect paper.survey().findings.map(found => found.summary) == ["1 issue lost: vol. 1 no. 3"]
 }
+
+test "issues that are lost just before the paper slows down are all counted" {
+  twice_weekly = papers.run_of("Tue Fri", "1900-01-01", "1901-06-30")
+  var paper = Paper(twice_weekly + papers.run_of("Sat", "1901-07-01", "1902-12-31"))
+  paper.lose("1901-05-01", "1901-06-30")
+  expect paper.findings() == ["1901-05-03 17 issues lost: vol. 2 no. 36 to 52"]
+}

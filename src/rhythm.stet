@@ -68,6 +68,10 @@ fn Rhythm.count_before(self, day: Int) -> Int {
 
 pub fn Rhythm.has(self, day: Int) -> Bool { @count_before(day + 1) > @count_before(day) }
 
+fn Rhythm.room(self, before: Mark, after: Mark) -> Int {
+  @count_before(after.day) - @count_before(before.day + 1)
+}
+
 // The numbers count as well as the dates. If every Saturday's scan is lost, they still show that
 // the paper appeared on Saturdays.
 fn Rhythm.cost(self, before: Mark?, after: Mark) -> Int {
@@ -77,7 +81,7 @@ fn Rhythm.cost(self, before: Mark?, after: Mark) -> Int {
   missing = after.label.number - previous.label.last - 1
   if not (0 <= missing < after.day - previous.day) { return date_cost }
 
-  spare = @count_before(after.day) - @count_before(previous.day + 1) - missing
+  spare = @room(previous, after) - missing
   if spare < 0 { return date_cost + slip_cost }
   date_cost + if missing == 0 { min(spare, 2) * skip_cost } else { loss_cost + min(spare, 3) }
 }
@@ -107,12 +111,25 @@ pub fn learn(marks: [Mark]) -> Schedule {
   var periods = List<Period>(), end = marks.size
   while end > 0 {
     Account { rhythm, since, .. } = best[end - 1]
-    start = if since == 0 { marks[0].day } else { marks[since - 1].day + 1 }
+    start = if since == 0 {
+      marks[0].day
+    } else {
+      change_day(best[since - 1].rhythm, rhythm, marks[since - 1], marks[since])
+    }
+
     periods.push(Period { rhythm, start, first: marks[since].day, last: marks[end - 1].day })
     end = since
   }
 
   Schedule(periods.reversed())
+}
+
+// A new rhythm holds from the day after the old one's last issue, unless only the old one has days
+// enough for the numbers that are missing there.
+fn change_day(earlier: Rhythm, later: Rhythm, before: Mark, after: Mark) -> Int {
+  missing = after.label.number - before.label.last - 1
+  needs_earlier = max(later.room(before, after), 0) < missing <= earlier.room(before, after)
+  if needs_earlier { after.day } else { before.day + 1 }
 }
 
 fn Schedule.new(take periods: List<Period>) -> Schedule {
