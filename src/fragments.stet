@@ -1,6 +1,6 @@
 // One page's date or number can be wrong while the rest of its issue's are right. Left alone, it
 // would be a phantom issue and a missing page, so it's joined to the issue that lacks it.
-import ./listing { Issue }
+import ./listing { Issue, last_page }
 import ./typos { Likeness }
 
 // Keeps the issues in order.
@@ -19,6 +19,7 @@ pub fn rejoin(listed: [Issue]) -> List<Issue> {
       weight(listed[other]) > weight(fragment)
         and not joined.has(other)
         and completes(fragment, issues[other])
+        and not are_successive(listed, min(at, other), max(at, other))
         and (listed[other].date == fragment.date
           or likeness(fragment, listed[other]) is not :unlike)
     })
@@ -44,6 +45,16 @@ fn completes(fragment: Issue, host: Issue) -> Bool {
   is_inside = fragment.pages.all(page => first < page < last)
   is_beside = min(first, fragment.pages[0]) == 1 and fragment.pages[0] <= last + 1
   (is_inside or is_beside) and not fragment.pages.any(page => host.pages.has(page))
+}
+
+// Where page numbers run on, a volume's first two issues complete each other too. They're told from
+// the parts of one by their dates, and by a third that goes on from them and is no longer.
+fn are_successive(listed: [Issue], first: Int, second: Int) -> Bool {
+  third = listed.get(second + 1) else return false
+  second == first + 1
+    and listed[first].date != listed[second].date
+    and third.pages[0] == last_page(listed[second].pages) + 1
+    and third.pages.size <= max(listed[first].pages.size, listed[second].pages.size)
 }
 
 // How alike the dates of two parts are, if they bear the same number.

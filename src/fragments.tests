@@ -24,3 +24,16 @@ test "the number may be given on the front page alone" {
   paper.scans.append(inner)
   expect paper.survey().findings == []
 }
+
+test "a volume's first two issues aren't one, though they have one number and their pages run on" {
+  var paper = papers.running_weekly()
+  paper.on("1901-01-05").number = 2
+  expect paper.findings() == ["1901-01-05 vol. 2 no. 2 should be vol. 2 no. 1"]
+}
+
+test "a misdated leaf of a volume's first issue is still a part of it" {
+  var paper = papers.running_weekly()
+  paper.on("1901-01-05").pages = [1, 2]
+  paper.scans.push(Scan { ..paper.on("1901-01-05"), date: "1901-01-06", pages: [3, 4] })
+  expect paper.findings() == ["1901-01-06 pages 3-4 of vol. 2 no. 1 should be dated 1901-01-05"]
+}
