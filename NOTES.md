@@ -54,7 +54,7 @@
 - An issue on the wrong weekday has a doubtful date if an ordinary publishing day is free for it.
   Otherwise it's an extra.
 - Pages that have a different date or number, and just fill what an issue lacks, belong to that issue.
-  But two in a row are whole issues if a third goes on from their pages, and is no longer than they are.
+  But they're a whole issue if they run straight on from an earlier date's, into an issue that's no longer.
 - An issue is short if three quarters of the eight nearest on its weekday end at one later page, or
   if it ends on an odd page and most of them don't. Where page numbers run on, only an issue with an
   open end is judged so, by its length from first page to last, which leaves out its supplements.

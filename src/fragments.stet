@@ -19,7 +19,10 @@ pub fn rejoin(listed: [Issue]) -> List<Issue> {
       weight(listed[other]) > weight(fragment)
         and not joined.has(other)
         and completes(fragment, issues[other])
-        and not are_successive(listed, min(at, other), max(at, other))
+        and not is_whole(
+          listed,
+          if fragment.pages[0] > listed[other].pages[0] { at } else { other },
+        )
         and (listed[other].date == fragment.date
           or likeness(fragment, listed[other]) is not :unlike)
     })
@@ -47,14 +50,16 @@ fn completes(fragment: Issue, host: Issue) -> Bool {
   (is_inside or is_beside) and not fragment.pages.any(page => host.pages.has(page))
 }
 
-// Where page numbers run on, a volume's first two issues complete each other too. They're told from
-// the parts of one by their dates, and by a third that goes on from them and is no longer.
-fn are_successive(listed: [Issue], first: Int, second: Int) -> Bool {
-  third = listed.get(second + 1) else return false
-  second == first + 1
-    and listed[first].date != listed[second].date
-    and third.pages[0] == last_page(listed[second].pages) + 1
-    and third.pages.size <= max(listed[first].pages.size, listed[second].pages.size)
+// Where page numbers run on, a volume's second issue would complete a first one. It's told from a
+// part of that by going straight on from an earlier date's pages, to an issue that's no longer.
+fn is_whole(listed: [Issue], at: Int) -> Bool {
+  before = listed.get(at - 1) else return false
+  after = listed.get(at + 1) else return false
+  issue = listed[at]
+  before.date != issue.date
+    and issue.pages[0] == last_page(before.pages) + 1
+    and after.pages[0] == last_page(issue.pages) + 1
+    and after.pages.size <= max(before.pages.size, issue.pages.size)
 }
 
 // How alike the dates of two parts are, if they bear the same number.

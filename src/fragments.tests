@@ -31,6 +31,13 @@ test "a volume's first two issues aren't one, though they have one number and th
   expect paper.findings() == ["1901-01-05 vol. 2 no. 2 should be vol. 2 no. 1"]
 }
 
+test "nor are a misprinted first issue and another year's second" {
+  var paper = daily(numbering: :no_volumes)
+  paper.run_pages_on()
+  paper.on("1902-01-01").number = 2
+  expect paper.findings() == ["1902-01-01 no. 2 should be no. 1"]
+}
+
 test "a misdated leaf of a volume's first issue is still a part of it" {
   var paper = papers.running_weekly()
   paper.on("1901-01-05").pages = [1, 2]
