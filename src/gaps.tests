@@ -64,3 +64,10 @@ test "issues that are lost just before the paper slows down are all counted" {
   paper.lose("1901-05-01", "1901-06-30")
   expect paper.findings() == ["1901-05-03 17 issues lost: vol. 2 no. 36 to 52"]
 }
+
+test "so are those after an issue that suits both rhythms" {
+  thrice_weekly = papers.run_of("Tue Thu Sat", "1906-01-01", "1907-06-30")
+  var paper = Paper(thrice_weekly + papers.run_of("Tue Fri", "1907-07-01", "1908-12-31"))
+  paper.lose("1907-06-27", "1907-07-02")
+  expect paper.findings() == ["1907-06-27 3 issues lost: vol. 2 no. 77 to 79"]
+}

@@ -79,3 +79,9 @@ test "the last issue of a rhythm isn't lost when its number or its date is wrong
   [redated] = misdated.findings() else panic("it found {misdated.findings()}")
   expect renumbered.contains("no. 777 should be") and redated.ends_with("be dated 1901-06-28")
 }
+
+test "the first issue of a rhythm isn't doubted because it comes late" {
+  due = run_of("Fri", "1906-01-01", "1907-06-30")
+    + run_of("Tue Thu Sat", "1907-07-03", "1908-12-31")
+  expect Paper(due).findings() == []
+}

@@ -97,9 +97,14 @@ pub fn learn(marks: [Mark]) -> Schedule {
   var best = List<Account>()  // the cheapest account of the marks up to each one
   for index, mark in marks {
     for edit account in accounts {
-      if best.last() is some(leader) and leader.cost + change_cost < account.cost {
-        account.cost = leader.cost + change_cost
-        account.since = index
+      if best.last() is some(leader) {
+        // A loss that the old rhythm has room for isn't the slip that the new one will charge.
+        is_loss = needs_earlier(leader.rhythm, account.rhythm, marks[index - 1], mark)
+        changed = leader.cost + change_cost - if is_loss { slip_cost - loss_cost } else { 0 }
+        if changed < account.cost {
+          account.cost = changed
+          account.since = index
+        }
       }
 
       account.cost += account.rhythm.cost(marks.get(index - 1), mark)
@@ -111,10 +116,11 @@ pub fn learn(marks: [Mark]) -> Schedule {
   var periods = List<Period>(), end = marks.size
   while end > 0 {
     Account { rhythm, since, .. } = best[end - 1]
-    start = if since == 0 {
-      marks[0].day
+    start = if since == 0
+        or needs_earlier(best[since - 1].rhythm, rhythm, marks[since - 1], marks[since]) {
+      marks[since].day
     } else {
-      change_day(best[since - 1].rhythm, rhythm, marks[since - 1], marks[since])
+      marks[since - 1].day + 1
     }
 
     periods.push(Period { rhythm, start, first: marks[since].day, last: marks[end - 1].day })
@@ -124,12 +130,11 @@ pub fn learn(marks: [Mark]) -> Schedule {
   Schedule(periods.reversed())
 }
 
-// A new rhythm holds from the day after the old one's last issue, unless only the old one has days
-// enough for the numbers that are missing there.
-fn change_day(earlier: Rhythm, later: Rhythm, before: Mark, after: Mark) -> Int {
+// Whether only the earlier rhythm has days enough for the numbers that are missing between two
+// marks.
+fn needs_earlier(earlier: Rhythm, later: Rhythm, before: Mark, after: Mark) -> Bool {
   missing = after.label.number - before.label.last - 1
-  needs_earlier = max(later.room(before, after), 0) < missing <= earlier.room(before, after)
-  if needs_earlier { after.day } else { before.day + 1 }
+  missing > 0 and later.room(before, after) < missing <= earlier.room(before, after)
 }
 
 fn Schedule.new(take periods: List<Period>) -> Schedule {

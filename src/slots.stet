@@ -30,9 +30,11 @@ pub fn Slot.is_free(self, calendar: Calendar, day: Day) -> Bool {
   @encloses(day) and (calendar.schedule.is_due(day) or @is_due_at_change(calendar, day))
 }
 
-// If the rhythm changes in a slot, nothing shows on which day, so the old one's days are free too.
+// If the rhythm changes in a slot, nothing shows on which day, so the days of both are free.
 fn Slot.is_due_at_change(self, calendar: Calendar, day: Day) -> Bool {
-  @before is some(before) and calendar.schedule.rhythm_on(before.day).has(day)
+  (some(before), some(after)) = (@before, @after) else return false
+  calendar.schedule.rhythm_on(before.day).has(day)
+    or calendar.schedule.rhythm_on(after.day).has(day)
 }
 
 pub fn Slot.free_days(self, calendar: Calendar) -> List<Day> {
