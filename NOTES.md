@@ -54,7 +54,8 @@
 - An issue on the wrong weekday has a doubtful date if an ordinary publishing day is free for it.
   Otherwise it's an extra.
 - Pages that have a different date or number, and just fill what an issue lacks, belong to that issue.
-  But they're a whole issue if they run straight on from an earlier date's, into an issue that's no longer.
+  But they're a whole issue if they run straight on from an earlier date's, into an issue that's no
+  longer, or if both parts are in sequence under their own dates.
 - An issue is short if three quarters of the eight nearest on its weekday end at one later page, or
   if it ends on an odd page and most of them don't. Where page numbers run on, only an issue with an
   open end is judged so, by its length from first page to last, which leaves out its supplements.

@@ -19,12 +19,9 @@ pub fn rejoin(listed: [Issue]) -> List<Issue> {
       weight(listed[other]) > weight(fragment)
         and not joined.has(other)
         and completes(fragment, issues[other])
-        and not is_whole(
-          listed,
-          if fragment.pages[0] > listed[other].pages[0] { at } else { other },
-        )
         and (listed[other].date == fragment.date
-          or likeness(fragment, listed[other]) is not :unlike)
+          or (likeness(fragment, listed[other]) is not :unlike
+            and not are_two_issues(listed, at, other)))
     })
 
     host = hosts.max_by(other => Int(likeness(fragment, listed[other]))) else continue
@@ -48,6 +45,23 @@ fn completes(fragment: Issue, host: Issue) -> Bool {
   is_inside = fragment.pages.all(page => first < page < last)
   is_beside = min(first, fragment.pages[0]) == 1 and fragment.pages[0] <= last + 1
   (is_inside or is_beside) and not fragment.pages.any(page => host.pages.has(page))
+}
+
+// Whether two parts with one number have their own places in the listing. They can when the printer
+// repeats a number, or when a paper with no volumes uses it each year.
+fn are_two_issues(listed: [Issue], one: Int, other: Int) -> Bool {
+  (is_in_sequence(listed, one) and is_in_sequence(listed, other))
+    or is_whole(listed, if listed[one].pages[0] > listed[other].pages[0] { one } else { other })
+}
+
+// Whether an issue counts on from, or to, one beside it.
+fn is_in_sequence(listed: [Issue], at: Int) -> Bool {
+  label = listed[at].label else return false
+  (before, after) = (listed.get(at - 1)?.label, listed.get(at + 1)?.label)
+  before != label
+    and after != label
+    and ((before is some(earlier) and earlier.is_within(1, label))
+      or (after is some(later) and label.is_within(1, later)))
 }
 
 // Where page numbers run on, a volume's second issue would complete a first one. It's told from a

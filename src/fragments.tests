@@ -44,3 +44,21 @@ test "a misdated leaf of a volume's first issue is still a part of it" {
   paper.scans.push(Scan { ..paper.on("1901-01-05"), date: "1901-01-06", pages: [3, 4] })
   expect paper.findings() == ["1901-01-06 pages 3-4 of vol. 2 no. 1 should be dated 1901-01-05"]
 }
+
+test "two years' issues of one number aren't joined because each lacks what the other has" {
+  var paper = daily(numbering: :no_volumes)
+  paper.on("1900-03-01").pages = [3, 4]
+  paper.on("1901-03-01").pages = [1, 2]
+  expect paper.findings()
+    == ["1900-03-01 no. 52 lacks pages 1-2", "1901-03-01 no. 52 lacks pages 3-4?"]
+}
+
+test "a page with the next number is still a part of its day's issue" {
+  var paper = daily()
+  paper.on("1900-03-01").pages = [1, 2, 3]
+  number = each(51, 53)
+  paper.scans.push(Scan { ..paper.on("1900-03-01"), number, pages: [4] })
+  paper.lose(if number == 51 { "1900-02-28" } else { "1900-03-02" })
+  expect paper.findings()[1]
+    == "1900-03-01 page 4 of vol. 1 no. {number} should be in vol. 1 no. 52"
+}
