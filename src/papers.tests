@@ -136,10 +136,12 @@ fn headline(found: Finding) -> Text {
   "{found.date} {found.summary}{if found.confidence is :possible { "?" } else { "" }}"
 }
 
+pub fn Paper.missing_pages(self) -> List<Int> { named_pages(@survey()) }
+
 // Each page that the report calls missing, as often as it does.
-pub fn Paper.missing_pages(self) -> List<Int> {
+pub fn named_pages(survey: Survey) -> List<Int> {
   var pages = List<Int>()
-  for found in @survey().findings.filter(it => it.kind is :missing_pages) {
+  for found in survey.findings.filter(it => it.kind is :missing_pages) {
     (_, some(named)) = found.summary.cut_text(" lacks page") else panic("it names pages")
     for span in named.trim_prefix("s").split(',') {
       (first, last) = span.trim().cut('-')
