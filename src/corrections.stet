@@ -9,6 +9,8 @@ import ./slots
 import ./typos
 
 pub fn find(placed: Placed) -> List<Finding> {
+  claim finding.count_no_loss(result)
+
   var findings = placed.unplaced.map(issue => unplaced(placed, issue))
   for at, entry in placed.entries {
     if entry.issue.label != entry.mark.label { findings.push(renumbered(placed, at)) }

@@ -25,3 +25,9 @@ pub data Finding {
   evidence: Evidence,
   lost: Size = 0,  // the number of issues that it counts as lost
 }
+
+pub spec fn total_lost(findings: [Finding]) -> Int { findings.sum(found => found.lost) }
+
+pub spec fn count_no_loss(findings: [Finding]) -> Bool {
+  every found in findings { found.lost == 0 and found.kind is not :gap }
+}

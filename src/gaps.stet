@@ -1,10 +1,12 @@
 // Accounts for the publishing days that have no issue: lost, skipped or in doubt.
 import ./calendar { Calendar }
 import ./days { Day, date_of, show_day }
-import ./finding { Finding }
+import ./finding { Finding, total_lost }
 import ./label { Label }
+import ./listing { Supplement }
 import ./sequence { Entry }
 import ./steps { Step }
+import ./supplements
 
 // Evidence gives a longer run of days by its two ends.
 const most_days_named = 4
@@ -18,7 +20,41 @@ data Stretch {
   open: List<Day>,   // those of them that aren't usual holidays
 }
 
-pub fn between(calendar: Calendar, before: Entry, after: Entry) -> List<Finding> {
+// Each finding also names the supplements that survive from its stretch.
+pub fn find(
+  calendar: Calendar,
+  entries: [Entry],
+  steps: [Step],
+  scanned: [Supplement],
+) -> List<Finding> {
+  proved require steps == sequence.steps(calendar, entries)
+  claim total_lost(result) == steps.sum(step => step.lost)
+  claim every found in result {
+    found.kind is :gap or (found.kind is :skipped_date and found.lost == 0)
+  }
+
+  claim if sequence.is_unbroken(entries) { finding.count_no_loss(result) }
+
+  dated = scanned.filter(it => it.day is not none)
+  var findings = List<Finding>()
+  for at in 0..steps.size {
+    invariant total_lost(findings) == steps[..at].sum(step => step.lost)
+
+    (before, after) = (entries[at], entries[at + 1])
+    findings.append(between(calendar, before, after).map(gap => {
+      Finding { ..gap, evidence: gap.evidence + supplements.between(dated, before, after) }
+    }))
+  }
+
+  findings
+}
+
+fn between(calendar: Calendar, before: Entry, after: Entry) -> List<Finding> {
+  claim total_lost(result) == sequence.step(calendar, before, after).lost
+  claim every found in result {
+    found.kind is :gap or (found.kind is :skipped_date and found.lost == 0)
+  }
+
   // A skipped date with unbroken issue numbers is never counted as a lost issue, or called a gap.
   claim if sequence.are_unbroken(before, after) {
     every found in result { found.lost == 0 and found.kind is :skipped_date }

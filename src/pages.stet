@@ -19,6 +19,8 @@ data Lack { name: Text, missing: List<Span>, confidence: Confidence, evidence: L
 
 // `steps[i]` leads from entry i to the next.
 pub fn find(placed: Placed, steps: [Step], supplements: [Supplement]) -> List<Finding> {
+  claim finding.count_no_loss(result)
+
   inserted = Inserts(supplements)
   var run = Run(placed, steps, supplements, inserted), lacks = List<List<Lack>>()
   for at in 0..placed.entries.size {

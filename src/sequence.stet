@@ -42,3 +42,16 @@ pub fn step(calendar: Calendar, before: Entry, after: Entry) -> Step {
 
   corrected
 }
+
+pub spec fn is_unbroken(entries: [Entry]) -> Bool {
+  every at in 1..entries.size { are_unbroken(entries[at - 1], entries[at]) }
+}
+
+// The step at position i leads from entry i to the next.
+pub fn steps(calendar: Calendar, entries: [Entry]) -> List<Step> {
+  require not entries.is_empty()
+  claim result.size == entries.size - 1
+  claim every at in 0..result.size { result[at] == step(calendar, entries[at], entries[at + 1]) }
+
+  List.filled_by(entries.size - 1, at => step(calendar, entries[at], entries[at + 1]))
+}

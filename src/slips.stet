@@ -24,6 +24,8 @@ pub fn find(
   steps: [Step],
   turnovers: [Turnover],
 ) -> List<Finding> {
+  claim finding.count_no_loss(result)
+
   odd_turns = Set.of(turnovers.filter(it => not it.is_customary).map(it => it.at))
   var episodes = List<Episode>()
   var open = List<Int>()  // the episodes that are still being carried forward

@@ -21,6 +21,8 @@ fn day_of(supplement: Supplement) -> Day {
 }
 
 pub fn undated(supplements: [Supplement]) -> List<Finding> {
+  claim finding.count_no_loss(result)
+
   supplements.filter(it => it.day is none).map(it => Finding {
     kind: :doubtful_date,
     date: it.date,

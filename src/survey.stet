@@ -1,9 +1,9 @@
-// The whole check, from a listing to what was calendar and found.
+// The whole check, from a listing to what was learned and found.
 import ./corrections
-import ./finding { Finding }
+import ./finding { Finding, total_lost }
 import ./fragments
 import ./gaps
-import ./listing { Listing }
+import ./listing { Issue, Listing }
 import ./numbering { Custom }
 import ./pages
 import ./placing { Placed }
@@ -20,24 +20,32 @@ pub data Survey {
   findings: List<Finding>,  // in order of kind, and then of date
 }
 
+// The regular issues in the order in which they're taken to have appeared.
+fn in_sequence(issues: [Issue]) -> Placed { placing.place(fragments.rejoin(issues)) }
+
 pub fn of(listing: Listing) -> Survey {
-  placed = placing.place(fragments.rejoin(listing.issues))
+  spec placed_issues = in_sequence(listing.issues)
+
+  // Each step's lost issues are counted once, and nothing else is.
+  claim total_lost(result.findings)
+    == sequence.steps(placed_issues.calendar, placed_issues.entries).sum(step => step.lost)
+  claim every found in result.findings { found.lost == 0 or found.kind is :gap }
+
+  // If the numbers are unbroken from end to end, nothing is lost or called a gap.
+  claim if sequence.is_unbroken(placed_issues.entries) {
+    every found in result.findings { found.lost == 0 and found.kind is not :gap }
+  }
+
+  placed = in_sequence(listing.issues)
   Placed { calendar, entries, .. } = placed
-  steps =
-    List.filled_by(entries.size - 1, at => sequence.step(calendar, entries[at], entries[at + 1]))
+  steps = sequence.steps(calendar, entries)
   turnovers = numbering.turnovers(entries, steps)
   var findings = slips.find(calendar, entries, steps, turnovers) + corrections.find(placed)
   findings.append(pages.find(placed, steps, listing.supplements))
   findings.append(supplements.undated(listing.supplements))
-  dated = listing.supplements.filter(it => it.day is not none)
-  for index in 1..entries.size {
-    (before, after) = (entries[index - 1], entries[index])
-    for gap in gaps.between(calendar, before, after) {
-      evidence = gap.evidence + supplements.between(dated, before, after)
-      findings.push(Finding { ..gap, evidence })
-    }
-  }
-
+  prove finding.count_no_loss(findings)
+  prove total_lost(findings) == 0
+  findings.append(gaps.find(calendar, entries, steps, listing.supplements))
   findings.sort_by(found => (Int(found.kind), found.date[..]))
   Survey {
     issue_count: entries.size + placed.unplaced.size,
@@ -48,4 +56,8 @@ pub fn of(listing: Listing) -> Survey {
   }
 }
 
-pub fn Survey.lost_count(self) -> Int { @findings.sum(found => found.lost) }
+pub fn Survey.lost_count(self) -> Int {
+  claim result == total_lost(@findings)
+
+  @findings.sum(found => found.lost)
+}
