@@ -1,9 +1,14 @@
 // Learns which weekdays the paper appeared on in each period.
+part proofs/publishing_days
+
 import ./days { Day, weekday, weekday_names }
 import ./label { Mark }
 
+// Bit 0 is Monday.
+pub type Weekdays = u8 where it < 128
+
 pub type Rhythm =
-  | weekly(weekdays: u8)     // bit 0 is Monday
+  | weekly(weekdays: Weekdays)
   | fortnightly(phase: Int)  // each day whose number leaves this remainder when divided by 14
   | irregular                // any day could have an issue
 
@@ -14,6 +19,31 @@ pub data Period { rhythm: Rhythm, start: Int, first: Day, last: Day }
 pub type Schedule {
   pub readonly periods: List<Period>,
   offsets: List<Int>,  // these make each period's count of days go on from the one before
+}
+  claim @periods.size > 0 and are_in_order(@periods)
+  claim @offsets.size == @periods.size and are_joined(@periods, @offsets)
+
+spec fn Rhythm.falls_on(self, day: Int) -> Bool {
+  match self {
+    :weekly(weekdays) => ((weekdays >> (day + 3).floor_mod(7)) & 1) == 1
+    :fortnightly(phase) => (day - phase).floor_mod(14) == 0
+    :irregular => true
+  }
+}
+
+spec fn Schedule.covers(self, at: Int, day: Int) -> Bool {
+  0 <= at < @periods.size
+    and (at == 0 or @periods[at].start <= day)
+    and (at == @periods.size - 1 or day < @periods[at + 1].start)
+}
+
+spec fn Schedule.is_publishing_day(self, day: Int) -> Bool {
+  any at in 0..@periods.size { @covers(at, day) and @periods[at].rhythm.falls_on(day) }
+}
+
+// The publishing days after `first` and before `last`, counted one at a time.
+pub spec fn Schedule.publishing_days(self, first: Int, last: Int) -> Int {
+  range_list(first + 1, last).count(day => @is_publishing_day(day))
 }
 
 // What it costs a rhythm to explain each thing. The cheapest account of the whole run wins, so it
@@ -56,8 +86,11 @@ Rhythm is Shown {
 
 // Counts the publishing days before `day` from an arbitrary origin, so only differences matter.
 fn Rhythm.count_before(self, day: Int) -> Int {
+  claim result == @tally(day)
+
   match self {
     :weekly(weekdays) => {
+      proof masks_count_weekdays(weekdays, weekday(day))
       this_week = Int(weekdays) & ((1 << weekday(day)) - 1)
       (day - weekday(day)).floor_div(7) * weekdays.count_ones() + this_week.count_ones()
     }
@@ -138,8 +171,13 @@ fn needs_earlier(earlier: Rhythm, later: Rhythm, before: Mark, after: Mark) -> B
 }
 
 fn Schedule.new(take periods: List<Period>) -> Schedule {
+  require not periods.is_empty()
+  require every at in 1..periods.size { periods[at - 1].start <= periods[at].start }
+
   var offsets: List<Int> = [0]
   for index in 1..periods.size {
+    invariant offsets.size == index and are_joined(periods, offsets)
+
     start = periods[index].start
     so_far = offsets[index - 1] + periods[index - 1].rhythm.count_before(start)
     offsets.push(so_far - periods[index].rhythm.count_before(start))
@@ -149,6 +187,8 @@ fn Schedule.new(take periods: List<Period>) -> Schedule {
 }
 
 fn Schedule.period_index(self, day: Int) -> Int {
+  claim @covers(result, day)
+
   @periods[1..].partition_point(period => period.start <= day)
 }
 
@@ -157,13 +197,20 @@ pub fn Schedule.rhythm_on(self, day: Int) -> Rhythm { @periods[@period_index(day
 pub fn Schedule.is_due(self, day: Int) -> Bool { @rhythm_on(day).has(day) }
 
 fn Schedule.count_before(self, day: Int) -> Int {
+  claim result == @tally(day)
+
   index = @period_index(day)
+  proof only_one_covers(self, index, day)
   @offsets[index] + @periods[index].rhythm.count_before(day)
 }
 
 // Counts the publishing days that are after `first` and before `last`.
 pub fn Schedule.count_between(self, first: Day, last: Day) -> Size {
-  if last <= first { 0 } else { @count_before(last) - @count_before(first + 1) }
+  claim result == @publishing_days(first, last)
+
+  if last <= first { return 0 }
+  proof tallies_count_days(self, first, last)
+  @count_before(last) - @count_before(first + 1)
 }
 
 pub fn Schedule.days_between(self, first: Day, last: Day) -> List<Day> {
