@@ -45,6 +45,14 @@ pub fn Calendar.is_holiday(self, day: Day) -> Bool { @holidays.on(day) is not no
 // has more likely slipped than published, so holidays alone make no room. In a longer gap they do,
 // since there the numbers are the better witness.
 pub fn Calendar.room_between(self, first: Day, last: Day) -> Size {
+  spec days = @schedule.publishing_days(first, last)
+  claim result == days or (result == 0 and days <= 7)
+  claim every day: Day {
+    if first < day < last and @schedule.is_publishing_day(day) and not @is_holiday(day) {
+      result == days
+    }
+  }
+
   count = @schedule.count_between(first, last)
   is_holiday = 0 < count <= longest_holiday
     and @schedule.days_between(first, last).all(day => @is_holiday(day))

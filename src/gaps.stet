@@ -4,7 +4,7 @@ import ./days { Day, date_of, show_day }
 import ./finding { Finding, total_lost }
 import ./label { Label }
 import ./listing { Supplement }
-import ./sequence { Entry }
+import ./sequence { Entry, is_plain_loss, missing_between }
 import ./steps { Step }
 import ./supplements
 
@@ -61,13 +61,8 @@ fn between(calendar: Calendar, before: Entry, after: Entry) -> List<Finding> {
   }
 
   // Missing numbers that have days to hold them are reported, and counted just once.
-  spec missing = after.mark.label.number - before.mark.label.last - 1
-  spec volume = before.mark.label.volume
-  claim if volume is not none
-      and volume == after.mark.label.volume
-      and not sequence.are_unbroken(before, after)
-      and 0 < missing <= calendar.room_between(before.mark.day, after.mark.day) {
-    result is [found] and found.kind is :gap and found.lost == missing
+  claim if is_plain_loss(before, after, calendar.room_between(before.mark.day, after.mark.day)) {
+    result is [found] and found.kind is :gap and found.lost == missing_between(before, after)
   }
 
   step = sequence.step(calendar, before, after)

@@ -2,15 +2,40 @@
 import csv
 import printf
 import ./days { date_of }
-import ./finding { Finding, Kind }
+import ./finding { Finding, Kind, total_lost }
 import ./steps { Turn }
 import ./survey { Survey }
 
-pub fn as_text(survey: Survey, shows_routine: Bool) -> Text {
+spec fn counted(count: Int, noun: [u8]) -> [u8] {
+  decimal_with_commas(count) + " ".bytes + noun + if count == 1 { [] } else { "s".bytes }
+}
+
+spec fn headline_of(survey: Survey) -> [u8] {
+  counted(survey.issue_count, "regular issue")
+    + " and ".bytes
+    + counted(survey.supplement_count, "supplement")
+    + " scanned, ".bytes
+    + counted(total_lost(survey.findings), "issue")
+    + " lost.\n".bytes
+}
+
+fn headline(survey: Survey) -> Text {
+  claim result.bytes == headline_of(survey)
+
   var out = "{survey.issue_count.with_noun("regular issue")} and "
   out += "{survey.supplement_count.with_noun("supplement")} scanned, "
-  out += "{survey.lost_count().with_noun("issue")} lost.\n"
-  out += "\nPublishing days\n"
+  out + "{survey.lost_count().with_noun("issue")} lost.\n"
+}
+
+pub fn as_text(survey: Survey, shows_routine: Bool) -> Text {
+  // The total that's printed is the sum of what the findings count.
+  claim headline_of(survey).is_prefix_of(result.bytes)
+
+  headline(survey) + details(survey, shows_routine)
+}
+
+fn details(survey: Survey, shows_routine: Bool) -> Text {
+  var out: Text = "\nPublishing days\n"
   for period in survey.periods {
     out += "  {date_of(period.first)} to {date_of(period.last)}  {period.rhythm}\n"
   }

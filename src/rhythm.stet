@@ -37,7 +37,7 @@ spec fn Schedule.covers(self, at: Int, day: Int) -> Bool {
     and (at == @periods.size - 1 or day < @periods[at + 1].start)
 }
 
-spec fn Schedule.is_publishing_day(self, day: Int) -> Bool {
+pub spec fn Schedule.is_publishing_day(self, day: Int) -> Bool {
   any at in 0..@periods.size { @covers(at, day) and @periods[at].rhythm.falls_on(day) }
 }
 
@@ -194,7 +194,12 @@ fn Schedule.period_index(self, day: Int) -> Int {
 
 pub fn Schedule.rhythm_on(self, day: Int) -> Rhythm { @periods[@period_index(day)].rhythm }
 
-pub fn Schedule.is_due(self, day: Int) -> Bool { @rhythm_on(day).has(day) }
+pub fn Schedule.is_due(self, day: Int) -> Bool {
+  claim result == @is_publishing_day(day)
+
+  proof rhythm_tallies_a_day(@periods[@period_index(day)].rhythm, day)
+  @rhythm_on(day).has(day)
+}
 
 fn Schedule.count_before(self, day: Int) -> Int {
   claim result == @tally(day)
@@ -214,6 +219,10 @@ pub fn Schedule.count_between(self, first: Day, last: Day) -> Size {
 }
 
 pub fn Schedule.days_between(self, first: Day, last: Day) -> List<Day> {
+  claim every day: Day {
+    result.has(day) == (first < day < last and @is_publishing_day(day))
+  }
+
   var due = List<Day>()
   for day in first + 1..last {
     if @is_due(day) { due.push(day) }

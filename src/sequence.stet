@@ -29,9 +29,32 @@ pub spec fn are_unbroken(before: Entry, after: Entry) -> Bool {
       and second.number == first.last + 1)
 }
 
+pub spec fn missing_between(before: Entry, after: Entry) -> Int {
+  after.mark.label.number - before.mark.label.last - 1
+}
+
+// Numbers are missing, `room` days can hold them, and they can't have restarted: they're in one
+// volume, or far too high.
+pub spec fn is_plain_loss(before: Entry, after: Entry, room: Int) -> Bool {
+  (first, second) = (before.mark.label, after.mark.label)
+  not are_unbroken(before, after)
+    and 0 < missing_between(before, after) <= room
+    and ((first.volume is not none and first.volume == second.volume) or second.number > 2 * room)
+}
+
+// The most issues that could be lost between two neighbors.
+pub spec fn most_lost(calendar: Calendar, before: Entry, after: Entry) -> Int {
+  if are_unbroken(before, after) { return 0 }
+  min(calendar.schedule.publishing_days(before.mark.day, after.mark.day), after.mark.label.number)
+}
+
 // The step from one entry to the next.
 pub fn step(calendar: Calendar, before: Entry, after: Entry) -> Step {
   claim if are_unbroken(before, after) { result.lost == 0 and result.is_conclusive }
+  claim result.lost <= most_lost(calendar, before, after)
+  claim if is_plain_loss(before, after, calendar.room_between(before.mark.day, after.mark.day)) {
+    result.lost == missing_between(before, after)
+  }
 
   corrected = calendar.step(before.mark, after.mark)
 
@@ -47,11 +70,16 @@ pub spec fn is_unbroken(entries: [Entry]) -> Bool {
   every at in 1..entries.size { are_unbroken(entries[at - 1], entries[at]) }
 }
 
+pub spec fn most_lost_in(calendar: Calendar, entries: [Entry]) -> Int {
+  range_list(1, entries.size).sum(at => most_lost(calendar, entries[at - 1], entries[at]))
+}
+
 // The step at position i leads from entry i to the next.
 pub fn steps(calendar: Calendar, entries: [Entry]) -> List<Step> {
   require not entries.is_empty()
   claim result.size == entries.size - 1
   claim every at in 0..result.size { result[at] == step(calendar, entries[at], entries[at + 1]) }
+  claim result.sum(it => it.lost) <= most_lost_in(calendar, entries)
 
   List.filled_by(entries.size - 1, at => step(calendar, entries[at], entries[at + 1]))
 }

@@ -64,6 +64,11 @@ pub fn read_step(
   claim if is_one_volume and 0 < missing <= room { result.lost == missing and result.slip is none }
   claim if is_one_volume and missing > room { result.slip is not none }
 
+  // With no volumes, or across a new one, so are numbers that are too high to have restarted.
+  claim if 0 < missing <= room and after.number > 2 * room {
+    result.lost == missing and result.is_conclusive
+  }
+
   // Nobody is sent to look for more issues than there were days or numbers for.
   claim result.lost <= room
   claim result.lost <= max(missing, 0) or result.lost < after.number

@@ -3,12 +3,12 @@ import ./corrections
 import ./finding { Finding, total_lost }
 import ./fragments
 import ./gaps
-import ./listing { Issue, Listing }
+import ./listing { Listing, Supplement }
 import ./numbering { Custom }
 import ./pages
 import ./placing { Placed }
 import ./rhythm { Period }
-import ./sequence
+import ./sequence { is_plain_loss, missing_between }
 import ./slips
 import ./supplements
 
@@ -20,36 +20,45 @@ pub data Survey {
   findings: List<Finding>,  // in order of kind, and then of date
 }
 
-// The regular issues in the order in which they're taken to have appeared.
-fn in_sequence(issues: [Issue]) -> Placed { placing.place(fragments.rejoin(issues)) }
-
 pub fn of(listing: Listing) -> Survey {
-  spec placed_issues = in_sequence(listing.issues)
+  of_placed(placing.place(fragments.rejoin(listing.issues)), listing.supplements)
+}
+
+fn of_placed(placed: Placed, scanned: [Supplement]) -> Survey {
+  spec run = placed.entries
+  spec steps_of_run = sequence.steps(placed.calendar, run)
 
   // Each step's lost issues are counted once, and nothing else is.
-  claim total_lost(result.findings)
-    == sequence.steps(placed_issues.calendar, placed_issues.entries).sum(step => step.lost)
+  claim total_lost(result.findings) == steps_of_run.sum(step => step.lost)
   claim every found in result.findings { found.lost == 0 or found.kind is :gap }
 
-  // If the numbers are unbroken from end to end, nothing is lost or called a gap.
-  claim if sequence.is_unbroken(placed_issues.entries) {
-    every found in result.findings { found.lost == 0 and found.kind is not :gap }
+  // Wherever numbers are missing and there are days to hold them, they're in that total.
+  claim every at in 1..run.size {
+    (before, after) = (run[at - 1], run[at])
+    if is_plain_loss(before, after, placed.calendar.room_between(before.mark.day, after.mark.day)) {
+      steps_of_run[at - 1].lost == missing_between(before, after)
+    }
   }
 
-  placed = in_sequence(listing.issues)
+  // Nobody is sent to look for more issues than there were empty days at breaks in the numbers.
+  claim total_lost(result.findings) <= sequence.most_lost_in(placed.calendar, run)
+
+  // If the numbers are unbroken from end to end, nothing is lost or called a gap.
+  claim if sequence.is_unbroken(run) { finding.count_no_loss(result.findings) }
+
   Placed { calendar, entries, .. } = placed
   steps = sequence.steps(calendar, entries)
   turnovers = numbering.turnovers(entries, steps)
   var findings = slips.find(calendar, entries, steps, turnovers) + corrections.find(placed)
-  findings.append(pages.find(placed, steps, listing.supplements))
-  findings.append(supplements.undated(listing.supplements))
+  findings.append(pages.find(placed, steps, scanned))
+  findings.append(supplements.undated(scanned))
   prove finding.count_no_loss(findings)
   prove total_lost(findings) == 0
-  findings.append(gaps.find(calendar, entries, steps, listing.supplements))
+  findings.append(gaps.find(calendar, entries, steps, scanned))
   findings.sort_by(found => (Int(found.kind), found.date[..]))
   Survey {
     issue_count: entries.size + placed.unplaced.size,
-    supplement_count: listing.supplements.size,
+    supplement_count: scanned.size,
     periods: calendar.schedule.periods,
     customs: numbering.customs(turnovers),
     findings,
