@@ -108,11 +108,53 @@ fn read_label(reader: csv.Reader) -> Label? {
     else fail bad_cell(reader, "issue", "{expected}, or a range such as 51-52")
 }
 
+spec fn Row.is_of(self, issue: Issue) -> Bool {
+  @date == issue.date and @part == :regular(issue.label)
+}
+
 fn gather(rows: [Row]) -> Listing {
+  // The regular issues are made from the regular rows, and from no supplement's.
+  claim every issue in result.issues {
+    not issue.pages.is_empty() and every page in issue.pages {
+      any row in rows { row.is_of(issue) and row.page == page }
+    }
+  }
+
+  claim every row in rows {
+    if row.part is :regular(_) {
+      any issue in result.issues { row.is_of(issue) and issue.pages.has(row.page) }
+    }
+  }
+
+  claim every issue in result.issues {
+    result.issues.count(it => it.date == issue.date and it.label == issue.label) == 1
+  }
+
   var issues = List<Issue>(), supplements = List<Supplement>()
-  for (date, part), group in rows.group_by(row => (row.date, row.part)) {
-    var pages = group.map(row => row.page).sorted()
-    pages.dedup()
+  groups = rows.group_by(row => (row.date, row.part))
+  for (date, part), group in groups {
+    invariant every issue in issues {
+      not issue.pages.is_empty() and every page in issue.pages {
+        any row in rows { row.is_of(issue) and row.page == page }
+      }
+    }
+
+    invariant every issue in issues { not _rest.has((issue.date, :regular(issue.label))) }
+    invariant every row in rows {
+      if row.part is :regular(_) and not _rest.has((row.date, row.part)) {
+        any issue in issues { row.is_of(issue) and issue.pages.has(row.page) }
+      }
+    }
+
+    invariant every issue in issues {
+      issues.count(it => it.date == issue.date and it.label == issue.label) == 1
+    }
+
+    pages = pages_of(group)
+    prove every row in rows {
+      if row.date == date and row.part == part { group.has(row) }
+    }
+
     day = read_day(date)
     line = group[0].line
     match part {
@@ -127,4 +169,15 @@ fn gather(rows: [Row]) -> Listing {
   issues.sort_by(issue => (issue.date[..], issue.label?.sort_key() else (-1, -1, -1)))
   supplements.sort_by(supplement => (supplement.date[..], supplement.name[..]))
   Listing { issues, supplements }
+}
+
+fn pages_of(rows: [Row]) -> List<Page> {
+  claim every row in rows { result.has(row.page) }
+  claim every page in result {
+    any row in rows { row.page == page }
+  }
+
+  var pages = rows.map(row => row.page).sorted()
+  pages.dedup()
+  pages
 }

@@ -19,7 +19,7 @@ data Lack { name: Text, missing: List<Span>, confidence: Confidence, evidence: L
 
 // `steps[i]` leads from entry i to the next.
 pub fn find(placed: Placed, steps: [Step], supplements: [Supplement]) -> List<Finding> {
-  claim finding.count_no_loss(result)
+  claim every found in result { found.kind is :missing_pages and found.lost == 0 }
 
   inserted = Inserts(supplements)
   var run = Run(placed, steps, supplements, inserted), lacks = List<List<Lack>>()

@@ -21,7 +21,7 @@ fn day_of(supplement: Supplement) -> Day {
 }
 
 pub fn undated(supplements: [Supplement]) -> List<Finding> {
-  claim finding.count_no_loss(result)
+  claim every found in result { found.kind is :doubtful_date and found.lost == 0 }
 
   supplements.filter(it => it.day is none).map(it => Finding {
     kind: :doubtful_date,

@@ -24,9 +24,37 @@ pub fn of(listing: Listing) -> Survey {
   of_placed(placing.place(fragments.rejoin(listing.issues)), listing.supplements)
 }
 
+// Supplements never advance the count of regular issues, or change what's found in their numbers.
+pub proof fn supplements_change_no_count(one: Listing, other: Listing) {
+  require one.issues == other.issues
+
+  claim if of(one) returns first and of(other) returns second {
+    first.issue_count == second.issue_count
+      and total_lost(first.findings) == total_lost(second.findings)
+      and first.periods == second.periods
+      and first.customs == second.customs
+      and every found in first.findings {
+        if found.kind is :slip | :misprint | :unplaced | :unnumbered | :extra {
+          second.findings.has(found)
+        }
+      }
+  }
+}
+
 fn of_placed(placed: Placed, scanned: [Supplement]) -> Survey {
   spec run = placed.entries
   spec steps_of_run = sequence.steps(placed.calendar, run)
+
+  spec turns = numbering.turnovers(run, steps_of_run)
+  spec numbered = slips.find(placed.calendar, run, steps_of_run, turns) + corrections.find(placed)
+
+  claim result.issue_count == run.size + placed.unplaced.size
+  claim result.periods == placed.calendar.schedule.periods
+    and result.customs == numbering.customs(turns)
+  claim every found in numbered { result.findings.has(found) }
+  claim every found in result.findings {
+    numbered.has(found) or found.kind is :gap | :skipped_date | :missing_pages | :doubtful_date
+  }
 
   // Each step's lost issues are counted once, and nothing else is.
   claim total_lost(result.findings) == steps_of_run.sum(step => step.lost)
