@@ -9,7 +9,7 @@ import ./slots
 import ./typos
 
 pub fn find(placed: Placed) -> List<Finding> {
-  claim finding.count_no_loss(result)
+  claim every found in result { found.lost == 0 and found.kind is not :gap | :slip }
 
   var findings = placed.unplaced.map(issue => unplaced(placed, issue))
   for at, entry in placed.entries {

@@ -9,8 +9,16 @@ pub data Turnover { at: Int, day: Day, turn: Turn, is_customary: Bool }
 // A period in which every customary turn was of one kind.
 pub data Custom { turn: Turn, first: Day, last: Day, count: Size }
 
+pub spec fn are_at_turns(turnovers: [Turnover], steps: [Step]) -> Bool {
+  every it in turnovers {
+    1 <= it.at <= steps.size and steps[it.at - 1].turn is not none
+  }
+}
+
 // `steps[i]` leads from `entries[i]` to the next.
 pub fn turnovers(entries: [Entry], steps: [Step]) -> List<Turnover> {
+  claim are_at_turns(result, steps)
+
   var all = List<Turnover>()
   for index, step in steps {
     turn = step.turn else continue

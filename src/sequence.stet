@@ -29,6 +29,17 @@ pub spec fn are_unbroken(before: Entry, after: Entry) -> Bool {
       and second.number == first.last + 1)
 }
 
+pub spec fn counts_on(before: Entry, after: Entry) -> Bool {
+  before.mark.label.volume == after.mark.label.volume and missing_between(before, after) == 0
+}
+
+// Where an issue counts on from the one before, the step to it is neither a slip nor a turn.
+pub spec fn follow(steps: [Step], entries: [Entry]) -> Bool {
+  steps.size == entries.size - 1 and every at in 0..steps.size {
+    if counts_on(entries[at], entries[at + 1]) { steps[at].slip is none and steps[at].turn is none }
+  }
+}
+
 pub spec fn missing_between(before: Entry, after: Entry) -> Int {
   after.mark.label.number - before.mark.label.last - 1
 }
@@ -51,6 +62,7 @@ pub spec fn most_lost(calendar: Calendar, before: Entry, after: Entry) -> Int {
 // The step from one entry to the next.
 pub fn step(calendar: Calendar, before: Entry, after: Entry) -> Step {
   claim if are_unbroken(before, after) { result.lost == 0 and result.is_conclusive }
+  claim if counts_on(before, after) { result.slip is none and result.turn is none }
   claim result.lost <= most_lost(calendar, before, after)
   claim if is_plain_loss(before, after, calendar.room_between(before.mark.day, after.mark.day)) {
     result.lost == missing_between(before, after)
@@ -77,7 +89,7 @@ pub spec fn most_lost_in(calendar: Calendar, entries: [Entry]) -> Int {
 // The step at position i leads from entry i to the next.
 pub fn steps(calendar: Calendar, entries: [Entry]) -> List<Step> {
   require not entries.is_empty()
-  claim result.size == entries.size - 1
+  claim follow(result, entries)
   claim every at in 0..result.size { result[at] == step(calendar, entries[at], entries[at + 1]) }
   claim result.sum(it => it.lost) <= most_lost_in(calendar, entries)
 

@@ -58,7 +58,14 @@ pub fn read_step(
   claim if missing == 0 { result.lost == 0 and result.is_conclusive }
 
   // An issue that counts on from the one before isn't a slip, even if both carry an earlier one.
-  claim if missing == 0 and before.volume == after.volume { result.slip is none }
+  claim if missing == 0 and before.volume == after.volume {
+    result.slip is none and result.turn is none
+  }
+
+  // Within a volume, a slip is the part of the jump that isn't counted as lost.
+  claim if is_one_volume and result.turn is none and result.lost != missing {
+    result.slip is some(slip) and slip.volumes == 0 and slip.numbers == missing - result.lost
+  }
 
   // Missing numbers that have days to hold them are lost issues. Any others are a slip.
   claim if is_one_volume and 0 < missing <= room { result.lost == missing and result.slip is none }

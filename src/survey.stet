@@ -46,7 +46,8 @@ fn of_placed(placed: Placed, scanned: [Supplement]) -> Survey {
   spec steps_of_run = sequence.steps(placed.calendar, run)
 
   spec turns = numbering.turnovers(run, steps_of_run)
-  spec numbered = slips.find(placed.calendar, run, steps_of_run, turns) + corrections.find(placed)
+  spec slipped = slips.find(placed.calendar, run, steps_of_run, turns)
+  spec numbered = slipped + corrections.find(placed)
 
   claim result.issue_count == run.size + placed.unplaced.size
   claim result.periods == placed.calendar.schedule.periods
@@ -54,6 +55,12 @@ fn of_placed(placed: Placed, scanned: [Supplement]) -> Survey {
   claim every found in numbered { result.findings.has(found) }
   claim every found in result.findings {
     numbered.has(found) or found.kind is :gap | :skipped_date | :missing_pages | :doubtful_date
+  }
+
+  // Each slip is listed once, and never at an issue that only carries it forward.
+  claim result.findings.count(it => it.kind is :slip) == slipped.count(it => it.kind is :slip)
+  claim every found in result.findings {
+    if found.kind is :slip { slips.is_at_a_jump(found, run) }
   }
 
   // Each step's lost issues are counted once, and nothing else is.
@@ -77,12 +84,14 @@ fn of_placed(placed: Placed, scanned: [Supplement]) -> Survey {
   Placed { calendar, entries, .. } = placed
   steps = sequence.steps(calendar, entries)
   turnovers = numbering.turnovers(entries, steps)
-  var findings = slips.find(calendar, entries, steps, turnovers) + corrections.find(placed)
-  findings.append(pages.find(placed, steps, scanned))
-  findings.append(supplements.undated(scanned))
-  prove finding.count_no_loss(findings)
+  var others = corrections.find(placed) + pages.find(placed, steps, scanned)
+  others.append(supplements.undated(scanned))
+  prove total_lost(others) == 0
+  others.append(gaps.find(calendar, entries, steps, scanned))
+  prove others.count(it => it.kind is :slip) == 0
+  var findings = slips.find(calendar, entries, steps, turnovers)
   prove total_lost(findings) == 0
-  findings.append(gaps.find(calendar, entries, steps, scanned))
+  findings.append(others)
   findings.sort_by(found => (Int(found.kind), found.date[..]))
   Survey {
     issue_count: entries.size + placed.unplaced.size,
