@@ -42,9 +42,18 @@ pub fn Inserts.astray_from(self, entry: Entry) -> List<Page> {
   @misdated_with(entry) + alike.flat_map(it => it.pages)
 }
 
+pub spec fn has_volume_of(supplement: Supplement, entry: Entry) -> Bool {
+  supplement.volume is not none and supplement.volume == entry.mark.label.volume
+}
+
 // The positions of the entries whose page numbers a supplement with an impossible date may share:
 // those with its volume, its year or the same date, or else all of them.
 pub fn near_undated(supplement: Supplement, entries: [Entry]) -> List<Int> {
+  claim every at in result { 0 <= at < entries.size }
+  claim every at in 0..entries.size {
+    if has_volume_of(supplement, entries[at]) { result.has(at) }
+  }
+
   year = supplement.date.first_bytes(4)
   (first, last) = (read_day("{year}-01-01"), read_day("{year}-12-31"))
   var near = List<Int>()

@@ -6,7 +6,7 @@ import ./days { Day }
 import ./finding { Confidence, Finding }
 import ./holes { Span }
 import ./inserts { Inserts, is_inserted }
-import ./ledger { Ledger }
+import ./ledger { Ledger, covers }
 import ./listing { Issue, Page, Supplement, last_page, page_span }
 import ./peers { Paging, peers_each_side }
 import ./placing { Placed }
@@ -24,6 +24,8 @@ pub fn find(placed: Placed, steps: [Step], supplements: [Supplement]) -> List<Fi
   inserted = Inserts(supplements)
   var run = Run(placed, steps, supplements, inserted), lacks = List<List<Lack>>()
   for at in 0..placed.entries.size {
+    invariant lacks.size == at and run.are_sound(lacks)
+
     if run.runs_on[at] {
       lacks.push(run.lacks(at))
       continue
@@ -37,25 +39,54 @@ pub fn find(placed: Placed, steps: [Step], supplements: [Supplement]) -> List<Fi
   // Open ends come second, because what's missing at an issue's other end counts toward its length.
   var findings = List<Finding>()
   for at, entry in placed.entries {
-    findings.append(lacks[at].map(lack => lack.finding(entry.issue.date)))
-    if not run.runs_on[at] { continue }
-    lack = run.shortfall(at, lacks) else continue
-    findings.push(lack.finding(entry.issue.date))
+    invariant run.are_sound(lacks)
+
+    var all = copy lacks[at]
+    if run.runs_on[at] and run.shortfall(at, lacks) is some(lack) { all.push(lack) }
+    for lack in all {
+      findings.push(run.finding(lack, entry.issue.date, entry.issue.pages, [at]))
+    }
   }
 
-  for issue in placed.unplaced {
-    missing = run.holes(run.homes_of_issue(issue), issue.pages)
-    lack = inside(issue.name(), issue.line, issue.pages, missing) else continue
-    findings.push(lack.finding(issue.date))
-  }
-
-  for it in supplements {
-    missing = run.holes(run.homes_of_supplement(it), it.pages)
-    lack = inside(it.title(), it.line, it.pages, missing) else continue
-    findings.push(lack.finding(it.date))
+  for n in 0..run.loose.size {
+    it = run.loose[n]
+    lack = inside(it.name, it.line, it.pages, run.holes(it.homes, it.pages)) else continue
+    findings.push(run.finding(lack, it.date, it.pages, it.homes))
   }
 
   findings
+}
+
+// `lacks` is by entry.
+spec fn Run.are_sound(self, lacks: [List<Lack>]) -> Bool {
+  lacks.size <= @entries.size and every at in 0..lacks.size {
+    every lack in lacks[at] {
+      avoids(lack.missing, @entries[at].issue.pages)
+        and if @is_running(at) { @is_unscanned(at, lack.missing) }
+    }
+  }
+}
+
+spec fn avoids(missing: [Span], pages: [Page]) -> Bool {
+  every page in pages { not covers(missing, page) }
+}
+
+// Every finding of missing pages is made here. It's about something that has the pages `own`, and
+// shares the page numbers of the entries `homes`.
+fn Run.finding(self, lack: Lack, date: Str, own: [Page], homes: [Int]) -> Finding {
+  // A page that was scanned is never called missing.
+  proved require avoids(lack.missing, own)
+  proved require every at in homes {
+    if @is_running(at) { @is_unscanned(at, lack.missing) }
+  }
+
+  Finding {
+    kind: :missing_pages,
+    date,
+    confidence: lack.confidence,
+    summary: "{lack.name} lacks {holes.name(lack.missing)}",
+    evidence: lack.evidence,
+  }
 }
 
 // A leaf's front is odd, so even pages that come first have lost the one before them.
@@ -74,6 +105,8 @@ fn inside(name: Str, line: Int, pages: [Page], missing: [Span]) -> Lack? {
 }
 
 fn in_own_pagination(entries: [Entry], at: Int, inserted: Inserts) -> List<Lack> {
+  claim every lack in result { avoids(lack.missing, entries[at].issue.pages) }
+
   entry = entries[at]
   name = "{entry.mark.label}"
   last = last_page(entry.issue.pages)
@@ -100,6 +133,8 @@ fn in_own_pagination(entries: [Entry], at: Int, inserted: Inserts) -> List<Lack>
 
 // The pages from `first` to `last` that neither an issue nor any supplement of it holds.
 fn unheld(entry: Entry, inserted: Inserts, first: Page, last: Page) -> List<Span> {
+  claim avoids(result, entry.issue.pages)
+
   held = inserted.held_by(entry)
 
   // Comparing dates is slow, so that waits until something is missing.
@@ -119,13 +154,3 @@ fn scanned(pages: [Page], line: Int) -> Text {
 }
 
 fn spans_in(lacks: [Lack]) -> List<Span> { lacks.flat_map(lack => lack.missing) }
-
-fn Lack.finding(self, date: Str) -> Finding {
-  Finding {
-    kind: :missing_pages,
-    date,
-    confidence: @confidence,
-    summary: "{@name} lacks {holes.name(@missing)}",
-    evidence: @evidence,
-  }
-}

@@ -4,15 +4,45 @@ part of pages
 // Page numbers that are still lower this many issues to each side have fallen for good.
 const lasting_fall = 3
 
-// Every page that's named here is taken out of a ledger, which has no page that was scanned.
-data Run {
+// A supplement, or an issue that fits nowhere. It shares the page numbers of the entries `homes`.
+data Loose { name: Text, date: Text, line: Int, pages: List<Page>, homes: List<Int> }
+
+// Every page that's named here is taken out of a ledger.
+type Run {
   calendar: read Calendar,
   entries: [Entry],
   steps: [Step],
   inserted: read Inserts,
-  runs_on: List<Bool>,         // for each entry
+  runs_on: List<Bool>,        // for each entry
+  ledger_of: List<Int> = [],  // for each entry
+  loose: List<Loose> = [],
   ledgers: List<Ledger> = [],  // one for each stretch in which a page number means one page
-  ledger_of: List<Int> = [],   // for each entry
+}
+  // A ledger has no page that was scanned in its stretch.
+  claim every book in 0..@ledgers.size {
+    every page: Int {
+      if @ledgers[book].has(page) { not holds(@entries, @loose, @ledger_of, book, page) }
+    }
+  }
+
+spec fn holds(entries: [Entry], loose: [Loose], ledger_of: [Int], book: Int, page: Int) -> Bool {
+  (any at in 0..entries.size {
+    ledger_of.get(at) == book and any it in entries[at].issue.pages { it == page }
+  })
+    or any other in loose {
+      (any at in other.homes { ledger_of.get(at) == book }) and any it in other.pages { it == page }
+    }
+}
+
+spec fn Run.is_running(self, at: Int) -> Bool { @runs_on.get(at) == true }
+
+// Whether nothing that shares an entry's page numbers holds any of these pages.
+spec fn Run.is_unscanned(self, at: Int, missing: [Span]) -> Bool {
+  every page: Int {
+    if covers(missing, page) {
+      @ledger_of.get(at) is some(book) and not holds(@entries, @loose, @ledger_of, book, page)
+    }
+  }
 }
 
 // How an issue's first page is tied to the last page of the issue before.
@@ -49,28 +79,126 @@ fn paging_shown(before: [Page], step: Step, after: [Page]) -> Paging? {
 fn begins_far_in(pages: [Page]) -> Bool { pages[0] > 2 * page_span(pages) }
 
 fn Run.new(placed: Placed, steps: [Step], supplements: [Supplement], inserted: Inserts) -> Run {
+  claim result.entries == placed.entries and result.ledger_of.size == placed.entries.size
+
+  // Neighbors whose page numbers rise are in one stretch.
+  claim every at in 1..placed.entries.size {
+    if rise(placed.entries[at - 1].issue.pages, placed.entries[at].issue.pages) {
+      result.ledger_of[at] == result.ledger_of[at - 1]
+    }
+  }
+
+  // No inserted supplement is left out, whether or not it has a date.
+  claim every it in supplements {
+    any other in result.loose {
+      other.pages == it.pages and result.are_homes_of(it, other.homes)
+    }
+  }
+
+  claim every it in placed.unplaced {
+    any other in result.loose { other.pages == it.pages }
+  }
+
+  claim every it in result.loose {
+    every at in it.homes { 0 <= at < placed.entries.size }
+  }
+
   Placed { calendar, entries, .. } = placed
   var run = Run { calendar, entries, steps, inserted, runs_on: where_pages_run_on(entries, steps) }
-  var scanned = List<List<Page>>()
-  for at, entry in entries {
-    if run.opens_ledger(at) { scanned.push([]) }
-    scanned[scanned.size - 1].extend(inserted.held_by(entry) + inserted.misdated_with(entry))
-    run.ledger_of.push(scanned.size - 1)
-  }
+  run.ledger_of = run.stretches()
+  unplaced = placed.unplaced.map(it => Loose {
+    name: it.name(),
+    date: it.date,
+    line: it.line,
+    pages: it.pages,
+    homes: run.homes_of_issue(it),
+  })
 
-  for it in supplements {
-    for at in run.homes_of_supplement(it) { scanned[run.ledger_of[at]].extend(it.pages) }
-  }
+  run.loose = unplaced + supplements.map(it => Loose {
+    name: it.title(),
+    date: it.date,
+    line: it.line,
+    pages: it.pages,
+    homes: run.homes_of_supplement(it),
+  })
 
-  for issue in placed.unplaced {
-    for at in run.homes_of_issue(issue) { scanned[run.ledger_of[at]].extend(issue.pages) }
-  }
-
-  run.ledgers = scanned.map(pages => Ledger(pages))
+  run.ledgers = run.scanned_pages().map(pages => Ledger(pages))
   run
 }
 
+spec fn rise(before: [Page], after: [Page]) -> Bool {
+  every early in before {
+    every late in after { early < late }
+  }
+}
+
+// The position of each entry's ledger.
+fn Run.stretches(self) -> List<Int> {
+  claim result.size == @entries.size
+  claim every at in 1..@entries.size {
+    if rise(@entries[at - 1].issue.pages, @entries[at].issue.pages) { result[at] == result[at - 1] }
+  }
+
+  var ledger_of = List<Int>(), book = -1
+  for at in 0..@entries.size {
+    if @opens_ledger(at) { book += 1 }
+    ledger_of.push(book)
+  }
+
+  ledger_of
+}
+
+// By ledger.
+fn Run.scanned_pages(self) -> List<List<Page>> {
+  claim every book in 0..result.size {
+    every page: Page {
+      if holds(@entries, @loose, @ledger_of, book, page) { result[book].has(page) }
+    }
+  }
+
+  var scanned = List.filled(@ledger_of[@entries.size - 1] + 1, List<Page>())
+  for at, entry in @entries {
+    invariant every done in 0..at { is_in(scanned, @ledger_of, done, @entries[done].issue.pages) }
+
+    scanned[@ledger_of[at]].extend(@inserted.held_by(entry) + @inserted.misdated_with(entry))
+  }
+
+  for n, it in @loose {
+    invariant every done in 0..@entries.size {
+      is_in(scanned, @ledger_of, done, @entries[done].issue.pages)
+    }
+
+    invariant every done in @loose[..n] {
+      every home in done.homes { is_in(scanned, @ledger_of, home, done.pages) }
+    }
+
+    for index, at in it.homes {
+      invariant every done in 0..@entries.size {
+        is_in(scanned, @ledger_of, done, @entries[done].issue.pages)
+      }
+
+      invariant every done in @loose[..n] {
+        every home in done.homes { is_in(scanned, @ledger_of, home, done.pages) }
+      }
+
+      invariant every home in it.homes[..index] { is_in(scanned, @ledger_of, home, it.pages) }
+
+      scanned[@ledger_of[at]].extend(it.pages)
+    }
+  }
+
+  scanned
+}
+
+spec fn is_in(scanned: [List<Page>], ledger_of: [Int], at: Int, pages: [Page]) -> Bool {
+  0 <= at < ledger_of.size
+    and 0 <= ledger_of[at] < scanned.size
+    and every page in pages { scanned[ledger_of[at]].has(page) }
+}
+
 fn Run.opens_ledger(self, at: Int) -> Bool {
+  claim if at > 0 and rise(@entries[at - 1].issue.pages, @entries[at].issue.pages) { not result }
+
   if at == 0 or @starts_again(at) { return true }
   if @first_page(at) > last_page(@entries[at - 1].issue.pages) { return false }
   (earlier, later) = (max(at - lasting_fall, 0), min(at + lasting_fall, @entries.size) - 1)
@@ -105,22 +233,65 @@ fn Run.homes_of_issue(self, issue: Issue) -> List<Int> {
   [twin else in_volume else issue.day.map(day => @entry_on(day))].filter_map(at => at)
 }
 
+// An inserted supplement is in the stretch of its day. With no day, it's in each that has its
+// volume.
+spec fn Run.are_homes_of(self, supplement: Supplement, homes: [Int]) -> Bool {
+  if supplement.pages.is_empty() or supplement.pages[0] <= 2 { return true }
+  if supplement.day is some(day) {
+    [at] = homes else return false
+    if at == 0 and @entries.first() is some(first) and day < first.mark.day { return true }
+    return 0 <= at < @entries.size
+      and @entries[at].mark.day <= day
+      and (at == @entries.size - 1 or day < @entries[at + 1].mark.day)
+  }
+
+  every at in 0..@entries.size {
+    if @is_running(at) and inserts.has_volume_of(supplement, @entries[at]) {
+      any home in homes { @ledger_of.get(home) == @ledger_of.get(at) }
+    }
+  }
+}
+
 // An entry from each run of page numbers that a supplement may be paged in.
 fn Run.homes_of_supplement(self, supplement: Supplement) -> List<Int> {
+  require not @entries.is_empty()
+  claim @are_homes_of(supplement, result)
+  claim every at in result { 0 <= at < @entries.size }
+
   if not is_inserted(supplement) { return [] }
   if supplement.day is some(day) { return [@entry_on(day)] }
-  var homes = inserts.near_undated(supplement, @entries).filter(at => @runs_on[at])
-  homes.dedup_by(at => @ledger_of[at])
+  var homes = List<Int>()
+  near = inserts.near_undated(supplement, @entries)
+  for n, at in near {
+    invariant every done in near[..n] {
+      if @is_running(done) {
+        any home in homes { @ledger_of.get(home) == @ledger_of.get(done) }
+      }
+    }
+
+    if @runs_on[at] and homes.last().map(home => @ledger_of[home]) != @ledger_of[at] {
+      homes.push(at)
+    }
+  }
+
   homes
 }
 
 // The pages from `first` to `last`, around an entry, that were neither scanned nor named before.
 fn Run.report(edit self, at: Int, first: Int, last: Int) -> List<Span> {
+  claim @is_unscanned(at, result)
+
   @ledgers[@ledger_of[at]].report(first, last)
 }
 
 // The holes among some pages, which share the page numbers of one of the entries `homes`.
 fn Run.holes(edit self, homes: [Int], pages: [Page]) -> List<Span> {
+  claim every at in homes {
+    if @is_running(at) { @is_unscanned(at, result) }
+  }
+
+  claim avoids(result, pages) or (homes is [at] and @is_unscanned(at, result))
+
   missing = holes_in(pages)
   if missing.is_empty() or not homes.any(at => @runs_on[at]) { return missing }
 
@@ -153,6 +324,9 @@ fn Run.has_usual_length(self, at: Int) -> Bool {
 
 // What an issue lacks among its pages, and before them if its front isn't open.
 fn Run.lacks(edit self, at: Int) -> List<Lack> {
+  proved require @is_running(at)
+  claim every lack in result { @is_unscanned(at, lack.missing) }
+
   (entry, pages, seam) = (@entries[at], @held(at), @seam(at))
   in_front = match seam {
     :joined => @between(at)
@@ -171,6 +345,8 @@ fn Run.lacks(edit self, at: Int) -> List<Lack> {
 
 // The pages that an issue with an open end is short of. `lacks` has the rest, by entry.
 fn Run.shortfall(edit self, at: Int, lacks: [List<Lack>]) -> Lack? {
+  claim if result is some(lack) { @is_unscanned(at, lack.missing) }
+
   (front, back) = (@seam(at), @seam(at + 1))
   if (front is :joined | :restart and back is :joined) or @has_usual_length(at) { return none }
   (entry, similar) = (@entries[at], peers.of(@entries, at, :running))
@@ -190,6 +366,8 @@ fn Run.shortfall(edit self, at: Int, lacks: [List<Lack>]) -> Lack? {
 
 // The pages between an issue and the one before.
 fn Run.between(edit self, at: Int) -> Lack? {
+  claim if result is some(lack) { @is_unscanned(at, lack.missing) }
+
   previous_end = last_page(@held(at - 1))
   missing = @report(at, previous_end + 1, @start(at) - 1)
   if missing.is_empty() { return none }
