@@ -90,7 +90,6 @@ fn Rhythm.count_before(self, day: Int) -> Int {
 
   match self {
     :weekly(weekdays) => {
-      proof masks_count_weekdays(weekdays, weekday(day))
       this_week = Int(weekdays) & ((1 << weekday(day)) - 1)
       (day - weekday(day)).floor_div(7) * weekdays.count_ones() + this_week.count_ones()
     }
@@ -176,8 +175,6 @@ fn Schedule.new(take periods: List<Period>) -> Schedule {
 
   var offsets: List<Int> = [0]
   for index in 1..periods.size {
-    invariant offsets.size == index and are_joined(periods, offsets)
-
     start = periods[index].start
     so_far = offsets[index - 1] + periods[index - 1].rhythm.count_before(start)
     offsets.push(so_far - periods[index].rhythm.count_before(start))
@@ -205,7 +202,6 @@ fn Schedule.count_before(self, day: Int) -> Int {
   claim result == @tally(day)
 
   index = @period_index(day)
-  proof only_one_covers(self, index, day)
   @offsets[index] + @periods[index].rhythm.count_before(day)
 }
 

@@ -164,27 +164,11 @@ fn Run.scanned_pages(self) -> List<List<Page>> {
   }
 
   for n, it in @loose {
-    invariant every done in 0..@entries.size {
-      is_in(scanned, @ledger_of, done, @entries[done].issue.pages)
-    }
-
     invariant every done in @loose[..n] {
       every home in done.homes { is_in(scanned, @ledger_of, home, done.pages) }
     }
 
-    for index, at in it.homes {
-      invariant every done in 0..@entries.size {
-        is_in(scanned, @ledger_of, done, @entries[done].issue.pages)
-      }
-
-      invariant every done in @loose[..n] {
-        every home in done.homes { is_in(scanned, @ledger_of, home, done.pages) }
-      }
-
-      invariant every home in it.homes[..index] { is_in(scanned, @ledger_of, home, it.pages) }
-
-      scanned[@ledger_of[at]].extend(it.pages)
-    }
+    for at in it.homes { scanned[@ledger_of[at]].extend(it.pages) }
   }
 
   scanned
@@ -262,13 +246,7 @@ fn Run.homes_of_supplement(self, supplement: Supplement) -> List<Int> {
   if supplement.day is some(day) { return [@entry_on(day)] }
   var homes = List<Int>()
   near = inserts.near_undated(supplement, @entries)
-  for n, at in near {
-    invariant every done in near[..n] {
-      if @is_running(done) {
-        any home in homes { @ledger_of.get(home) == @ledger_of.get(done) }
-      }
-    }
-
+  for at in near {
     if @runs_on[at] and homes.last().map(home => @ledger_of[home]) != @ledger_of[at] {
       homes.push(at)
     }

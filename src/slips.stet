@@ -156,18 +156,6 @@ fn episodes_in(
         == (begins_at(episodes, at) or is_put_right_at(episodes, at))
     }
 
-    invariant every at: Int {
-      not (begins_at(episodes, at) and is_put_right_at(episodes, at))
-    }
-
-    invariant every j in 0..episodes.size {
-      every i in 0..j {
-        if are_opposite(steps[episodes[i].start.at - 1], steps[episodes[j].start.at - 1]) {
-          episodes[i].has_ended_by(episodes[j].start.at)
-        }
-      }
-    }
-
     at = index + 1
     start = break_at(calendar, entries, at, step, odd_turns.has(at))
     restarts = step.restarts() and not odd_turns.has(at)

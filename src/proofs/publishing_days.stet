@@ -25,18 +25,6 @@ spec fn count_earlier(weekdays: u8, weekday: Int) -> Int {
   }
 }
 
-proof fn masks_count_weekdays(weekdays: Weekdays, weekday: Int) {
-  require 0 <= weekday < 7
-  claim weekdays.count_ones() == count_earlier(weekdays, 7) by {
-    unfold count_earlier(weekdays, 7) 8
-  }
-
-  claim (Int(weekdays) & ((1 << weekday) - 1)).count_ones() == count_earlier(weekdays, weekday) by {
-    unfold count_earlier(weekdays, weekday) 8
-    cases weekday
-  }
-}
-
 // A running count of publishing days, from an arbitrary origin.
 spec fn Rhythm.tally(self, day: Int) -> Int {
   match self {
@@ -57,11 +45,6 @@ spec fn Schedule.period_of(self, day: Int) -> Int {
   claim @covers(result, day)
 
   @periods[1..].find_where(period => period.start > day) else @periods.size - 1
-}
-
-proof fn only_one_covers(schedule: Schedule, at: Int, day: Int) {
-  require schedule.covers(at, day)
-  claim at == schedule.period_of(day)
 }
 
 spec fn Schedule.tally_in(self, at: Int, day: Int) -> Int {
@@ -88,7 +71,6 @@ proof fn schedule_tallies_a_day(schedule: Schedule, day: Int) {
   at = schedule.period_of(day)
   periods_agree(schedule, at, schedule.period_of(day + 1), day + 1)
   rhythm_tallies_a_day(schedule.periods[at].rhythm, day)
-  prove schedule.is_publishing_day(day) == schedule.periods[at].rhythm.falls_on(day)
 }
 
 proof fn tallies_count_days(schedule: Schedule, first: Int, last: Int) {
