@@ -1,5 +1,6 @@
 // One page's date or number can be wrong while the rest of its issue's are right. Left alone, it
 // would be a phantom issue and a missing page, so it's joined to the issue that lacks it.
+import ./label { Label }
 import ./listing { Issue, last_page }
 import ./typos { Likeness }
 
@@ -54,14 +55,16 @@ fn are_two_issues(listed: [Issue], one: Int, other: Int) -> Bool {
     or is_whole(listed, if listed[one].pages[0] > listed[other].pages[0] { one } else { other })
 }
 
-// Whether an issue counts on from, or to, one beside it.
+// Whether the numbers count on, or restart, both to an issue and from it.
 fn is_in_sequence(listed: [Issue], at: Int) -> Bool {
   label = listed[at].label else return false
-  (before, after) = (listed.get(at - 1)?.label, listed.get(at + 1)?.label)
-  before != label
-    and after != label
-    and ((before is some(earlier) and earlier.is_within(1, label))
-      or (after is some(later) and label.is_within(1, later)))
+  before = listed.get(at - 1)?.label else return false
+  after = listed.get(at + 1)?.label else return false
+  follows(before, label) and follows(label, after)
+}
+
+fn follows(before: Label, after: Label) -> Bool {
+  after.number == before.last + 1 or (after.number == 1 and before.last > 1)
 }
 
 // Where page numbers run on, a volume's second issue would complete a first one. It's told from a

@@ -62,3 +62,14 @@ test "a page with the next number is still a part of its day's issue" {
   expect paper.findings()[1]
     == "1900-03-01 page 4 of vol. 1 no. {number} should be in vol. 1 no. 52"
 }
+
+test "a page that's misdated into another year's gap is still a part of its issue" {
+  var paper = daily(numbering: :no_volumes)
+  paper.lose("1901-03-01", "1901-03-04")
+  paper.on("1900-03-01").pages = [1, 2, 3]
+  paper.scans.push(Scan { ..paper.on("1900-03-01"), date: "1901-03-01", pages: [4] })
+  expect paper.findings() == [
+    "1901-03-01 3 issues lost: no. 52 to 54",
+    "1901-03-01 page 4 of no. 52 should be dated 1900-03-01",
+  ]
+}

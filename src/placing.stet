@@ -80,13 +80,19 @@ fn Placed.as_correction(self, at: Int) -> Mark? {
     return none
   }
 
+  // After a day off, the printed number would turn that into a loss.
+  restored = Mark { ..mark, label: printed }
+  if @entries.get(at - 1) is some(before) and @calendar.step(before.mark, restored).lost > 0 {
+    return none
+  }
+
   jump = printed.number - mark.label.number
   var carried = 0
   for index in reverse 1..at {
     step = @calendar.step(@entries[index - 1].mark, @entries[index].mark)
     slipped = step.slip?.numbers else 0
     carried += slipped
-    if jump + slipped == 0 or jump + carried == 0 { return Mark { ..mark, label: printed } }
+    if jump + slipped == 0 or jump + carried == 0 { return restored }
     if step.restarts() { break }
   }
 

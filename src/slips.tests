@@ -237,3 +237,9 @@ test "a slip beside a new volume and a day off doesn't invent a lost issue" {
   paper.slip(start, "1903-12-31", 1)
   expect paper.findings().map(found => found[..10]) == [start] and paper.survey().lost_count() == 0
 }
+
+test "a last issue isn't taken for a correction if that would make a day off a loss" {
+  var paper = daily(["1902-12-30"])
+  paper.slip("1902-12-01", "1902-12-29", -2)
+  expect paper.survey().lost_count() == 0
+}
