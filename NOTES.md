@@ -78,4 +78,5 @@
 - Page numbers are taken to run on where most steps between the nearest ten issues say so. A step does
   if they rise, or if the earlier issue begins past twice its own length and the later one does too or
   lies wholly below it. Any other turn of the numbering has no say, unless issues are lost there and
-  the next still begins at page 1 or 2.
+  the next still begins at page 1 or 2. They also run on through any three issues that go straight on.
+  Just two, among issues that are paged from 1, are read as one of them lacking its first pages.

@@ -275,6 +275,20 @@ test "a leaf is named once where the paper begins to run its page numbers on" {
   expect paper.missing_pages() == [3, 4]
 }
 
+test "three issues are enough to show that page numbers run on, wherever they stand" (
+  before: Few,
+  running: Few,
+  after: u8,
+) {
+  due = run_of("Sat", "1900-01-01", "1900-12-31")
+  var paper = Paper(due[..before - 1 + running + 2 + after % 7])
+  for n in 0..running + 2 {
+    paper.scans[before - 1 + n].pages = pages_to(4).map(page => 4 * n + page)
+  }
+
+  expect paper.missing_pages() == []
+}
+
 // The last six issues of one volume, and the first six of the next.
 fn new_year() -> Paper {
   var paper = running_weekly("1901-02-09")

@@ -61,7 +61,14 @@ fn where_pages_run_on(entries: [Entry], steps: [Step]) -> List<Bool> {
   List.filled_by(entries.size, at => {
     near = shown[max(at - 1 - peers_each_side, 0)..min(at + peers_each_side, shown.size)]
     near.count(it => it == :running) > near.count(it => it == :own)
+      or (goes_straight_on(entries, at)
+        and (goes_straight_on(entries, at - 1) or goes_straight_on(entries, at + 1)))
   })
+}
+
+// Whether an entry begins on the page after the last of the one before.
+fn goes_straight_on(entries: [Entry], at: Int) -> Bool {
+  0 < at < entries.size and entries[at].issue.pages[0] == last_page(entries[at - 1].issue.pages) + 1
 }
 
 // How the paper seems to be paged, going by two neighbors' pages.
