@@ -66,6 +66,12 @@ fn between(calendar: Calendar, before: Entry, after: Entry) -> List<Finding> {
   }
 
   step = sequence.step(calendar, before, after)
+
+  // Without this step, the proof needs a long search.
+  prove if is_plain_loss(before, after, calendar.room_between(before.mark.day, after.mark.day)) {
+    step.lost == missing_between(before, after) and step.is_conclusive
+  }
+
   empty = calendar.schedule.days_between(before.mark.day, after.mark.day)
   open = empty.filter(day => not calendar.is_holiday(day))
   stretch = Stretch { before, after, step, empty, open }

@@ -128,11 +128,13 @@ pub fn learn(marks: [Mark]) -> Schedule {
   var accounts = rhythms.map(rhythm => Account { rhythm, cost: 0, since: 0 })
   var best = List<Account>()  // the cheapest account of the marks up to each one
   for index, mark in marks {
+    leader = best.last()
+    is_broken = marks.get(index - 1) is some(before) and mark.label.number > before.label.last + 1
     for edit account in accounts {
-      if best.last() is some(leader) {
+      if leader is some(it) {
         // A loss that the old rhythm has room for isn't the slip that the new one will charge.
-        is_loss = needs_earlier(leader.rhythm, account.rhythm, marks[index - 1], mark)
-        changed = leader.cost + change_cost - if is_loss { slip_cost - loss_cost } else { 0 }
+        is_loss = is_broken and needs_earlier(it.rhythm, account.rhythm, marks[index - 1], mark)
+        changed = it.cost + change_cost - if is_loss { slip_cost - loss_cost } else { 0 }
         if changed < account.cost {
           account.cost = changed
           account.since = index

@@ -65,7 +65,7 @@ pub fn step(calendar: Calendar, before: Entry, after: Entry) -> Step {
   claim if counts_on(before, after) { result.slip is none and result.turn is none }
   claim result.lost <= most_lost(calendar, before, after)
   claim if is_plain_loss(before, after, calendar.room_between(before.mark.day, after.mark.day)) {
-    result.lost == missing_between(before, after)
+    result.lost == missing_between(before, after) and result.is_conclusive
   }
 
   corrected = calendar.step(before.mark, after.mark)

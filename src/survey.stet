@@ -92,6 +92,9 @@ fn of_placed(placed: Placed, scanned: [Supplement]) -> Survey {
   var findings = slips.find(calendar, entries, steps, turnovers)
   prove total_lost(findings) == 0
   findings.append(others)
+
+  // Without this step, the proof needs a long search.
+  prove total_lost(findings) == steps.sum(step => step.lost)
   findings.sort_by(found => (Int(found.kind), found.date[..]))
   Survey {
     issue_count: entries.size + placed.unplaced.size,

@@ -130,10 +130,15 @@ fn verdicts(findings: [Finding]) -> List<Text> {
   findings.map(it => "{it.kind} {it.date} {it.summary} {it.confidence} {it.lost}")
 }
 
-test "the order of the rows changes nothing" (junk: List<Junk>, seed: u16) {
-  var shuffled = junk_rows(junk), rng = random.new(seed)
+test "the order of the rows changes nothing" (
+  junk: List<Junk>,
+  supplements: List<Junk>,
+  seed: u16,
+) {
+  rows = junk_rows(junk) + supplements.map(it => it.row("supplement"))
+  var shuffled = copy rows, rng = random.new(seed)
   rng.shuffle(edit shuffled)
-  expect verdicts(survey_of(shuffled).findings) == verdicts(survey_of(junk_rows(junk)).findings)
+  expect verdicts(survey_of(shuffled).findings) == verdicts(survey_of(rows).findings)
 }
 
 test "supplements change no count, gap or slip" (junk: List<Junk>, supplements: List<Junk>) {
