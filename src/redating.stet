@@ -90,12 +90,19 @@ pub fn take_misdated_runs(edit entries: List<Entry>) -> List<Issue> {
     }
   }
 
-  misdated = runs.filter(run => entries[run.start..run.end].all(entry => {
-    longest_host(calendar, entries, runs, entry) > run.size()
-  }))
+  // The longest are judged first, since a run that's misdated itself can't be a host.
+  var misdated = Set<Int>()
+  for run in runs.sorted_by(it => -it.size()) {
+    if entries[run.start..run.end].all(
+      entry => longest_host(calendar, entries, runs, misdated, entry) > run.size()
+    ) {
+      misdated.add(run.start)
+    }
+  }
 
   var taken = List<Issue>()
-  for run in reverse misdated {
+  for run in reverse runs {
+    if not misdated.has(run.start) { continue }
     taken.append(entries[run.start..run.end].map(entry => entry.issue))
     entries.remove_range(run.start, run.end)
   }
@@ -105,13 +112,21 @@ pub fn take_misdated_runs(edit entries: List<Entry>) -> List<Issue> {
 
 fn Run.size(self) -> Int { @end - @start }
 
-// The size of the longest run with a gap that this entry would fill, or 0 if there's none.
-fn longest_host(calendar: Calendar, entries: [Entry], runs: [Run], entry: Entry) -> Int {
+// The size of the longest run with a gap that this entry would fill, or 0 if there's none. Runs
+// that start at one of `misdated` don't count.
+fn longest_host(
+  calendar: Calendar,
+  entries: [Entry],
+  runs: [Run],
+  misdated: Set<Int>,
+  entry: Entry,
+) -> Int {
   var longest = 0
   for home in all_homes(calendar, entries, entry.issue.date, entry.mark.label) {
     if home.likeness is :unlike or not home.is_in_gap { continue }
     position = slots.around(entries, home.mark.day).at
-    longest = max(longest, runs[runs.partition_point(run => run.end <= position)].size())
+    host = runs[runs.partition_point(run => run.end <= position)]
+    if not misdated.has(host.start) { longest = max(longest, host.size()) }
   }
 
   longest

@@ -174,3 +174,24 @@ test "the one survivor of several lost years is put back among them" {
   expect paper.findings().last() == "1903-11-12 vol. 2 no. 584 should be dated 1901-11-12"
   expect paper.survey().lost_count() == 625
 }
+
+test "a run between two slips isn't moved in among many dates in the wrong century" {
+  days_off = [
+    "1900-04-04", "1900-12-03", "1901-01-28", "1901-04-12", "1901-05-20", "1901-09-09",
+    "1901-10-16", "1901-12-11",
+  ]
+  due = run_of(six_days, "1900-01-01", "1901-12-31")
+  var paper = Paper(due.filter(it => not days_off.any(date => day(date) == it)), :no_volumes)
+  paper.slip("1900-05-30", "1900-06-01", -2)
+  paper.slip("1900-06-18", "1900-06-20", -3)
+  dates = [
+    "1900-02-07", "1900-05-11", "1900-07-06", "1900-07-25", "1900-08-31", "1900-09-19",
+    "1900-12-21", "1901-02-15", "1901-03-06", "1901-06-26", "1901-07-15", "1901-08-21",
+    "1901-09-27", "1901-11-04",
+  ]
+  for date in dates { paper.on(date).date = "10{date[2..]}" }
+  found = paper.survey().findings
+  expect found.filter(it => it.kind is :doubtful_date).map(it => it.summary.last_bytes(10)) == dates
+  expect found.filter(it => it.kind is not :doubtful_date | :skipped_date).map(it => it.date)
+    == ["1900-05-30", "1900-06-18"]
+}
