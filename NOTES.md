@@ -5,6 +5,12 @@
   lost, so it's said to lack pages 1-4, though an issue of the usual length beside a gap lacks nothing.
 - Does an inserted supplement count toward an issue's length? It's taken not to, so that it can't hide
   a lost leaf. A thin issue that a supplement makes up can then be called short at its other end.
+- A number that jumps just where there are empty days to hold it is a loss, even if it would cancel an
+  open slip, or the rhythm changes there. Rules 2 and 4 disagree about that, and it follows rule 4.
+- Should a supplement's real date be doubted? It isn't, so if it alone is mistyped as another real date,
+  its pages can be called missing, against rule 6.
+- A supplement with an impossible date may fit several places, and is taken to fill them all. That keeps
+  a scanned page from being called missing, but can hide a lost leaf that has the same page numbers.
 
 ## Rules that must always hold
 1. A skipped date with unbroken issue numbers is never counted as a lost issue.
