@@ -147,9 +147,6 @@ fn episodes_in(
 
     invariant every n in open { 0 <= n < episodes.size and episodes[n].end is none }
     invariant every n in 0..episodes.size { episodes[n].end is not none or open.has(n) }
-    invariant every j in 0..episodes.size {
-      every i in 0..j { episodes[i].start.at < episodes[j].start.at }
-    }
 
     invariant every at: Int {
       (at <= index and is_break(steps, turnovers, at))
