@@ -51,7 +51,8 @@
   their correction, taking the fewest that will do. Older slips, and slips of the volume, stay open. A
   jump at a usual restart is no such recount.
 - The last issue before a restart, or of the listing, is a correction and not a misprint if its number
-  cancels an earlier slip of that count, and makes no loss. A new volume's no. 1 is believed, even if the next repeats it.
+  cancels an earlier slip of that count, and makes no loss.
+- A new volume's no. 1 is believed, even if the next issue repeats it.
 - In a paper with no volumes, a fall of ten or more at New Year is a restart if that's the smaller slip.
 - A lone volume that doesn't restart the numbers, where those around it do, is a slip. So is a lone
   restart with no new volume.
