@@ -29,8 +29,9 @@ pub data Listing { issues: List<Issue>, supplements: List<Supplement> }
 
 pub data Invalid { line: Int, reason: Text }
 
-type Part = regular(Label?) | supplement(name: Text)
-data Row { date: Text, volume: Number?, part: Part, page: Page, line: Int }
+// Every row is kept in memory, and a supplement's volume takes no more of it if it's a u32.
+type Part = regular(Label?) | supplement(name: Text, volume: u32?)
+data Row { date: Text, part: Part, page: Page, line: Int }
 
 pub fn Issue.mark(self) -> Mark? { Mark { day: try @day, label: try @label } }
 
@@ -84,14 +85,14 @@ fn bad_cell(reader: csv.Reader, column: Str, expected: Str) -> Invalid {
 fn read_row(reader: csv.Reader) -> Row {
   part: Part = match cell(reader, "kind").lower_ascii() {
     "" | "regular" => :regular(read_label(reader))
-    "supplement" => :supplement(cell(reader, "issue"))
+    "supplement" =>
+      :supplement(cell(reader, "issue"), read_number(cell(reader, "volume")).map(it => u32(it)))
     else => fail bad_cell(reader, "kind", "regular, supplement or blank")
   }
 
   page = read_page(cell(reader, "page"))
     else fail bad_cell(reader, "page", "a number from 1 to {max_number.with_commas()}")
-  volume = read_number(cell(reader, "volume"))
-  Row { date: cell(reader, "date"), volume, part, page, line: reader.line }
+  Row { date: cell(reader, "date"), part, page, line: reader.line }
 }
 
 fn read_page(text: Str) -> Page? { Page.of(try read_number(text)) }
@@ -106,6 +107,11 @@ fn read_label(reader: csv.Reader) -> Label? {
   if cell(reader, "issue") == "" { return none }
   Label.read(volume, cell(reader, "issue"))
     else fail bad_cell(reader, "issue", "{expected}, or a range such as 51-52")
+}
+
+// A supplement's rows belong together, even if only some of them give its volume.
+fn Part.key(self) -> Part {
+  if self is :supplement(name, _) { :supplement(name, none) } else { self }
 }
 
 spec fn Row.is_of(self, issue: Issue) -> Bool {
@@ -131,7 +137,7 @@ fn gather(rows: [Row]) -> Listing {
   }
 
   var issues = List<Issue>(), supplements = List<Supplement>()
-  groups = rows.group_by(row => (row.date, row.part))
+  groups = rows.group_by(row => (row.date, row.part.key()))
   for (date, part), group in groups {
     invariant every issue in issues {
       not issue.pages.is_empty() and every page in issue.pages {
@@ -152,15 +158,17 @@ fn gather(rows: [Row]) -> Listing {
 
     pages = pages_of(group)
     prove every row in rows {
-      if row.date == date and row.part == part { group.has(row) }
+      if row.date == date and row.part.key() == part { group.has(row) }
     }
 
     day = read_day(date)
     line = group[0].line
     match part {
       :regular(label) => issues.push(Issue { date, day, label, pages, line })
-      :supplement(name) => {
-        volume = group.filter_map(row => row.volume).min()
+      :supplement(name, _) => {
+        volume = group
+          .filter_map(row => if row.part is :supplement(_, it) { Number.of(try it) } else { none })
+          .min()
         supplements.push(Supplement { date, day, volume, name, pages, line })
       }
     }

@@ -27,3 +27,10 @@ test "a supplement's impossible date is reported" {
   paper.scans.push(Scan { date: "1900-02-30", volume: 1, number: none, kind: "supplement" })
   expect paper.findings() == ["1900-02-30 supplement has an impossible date"]
 }
+
+test "a supplement is counted once, even if only some of its rows give a volume" {
+  rows: List<Text> = [
+    "1900-01-06,1,5,1,", "1900-01-06,1,A,1,supplement", "1900-01-06,,A,2,supplement",
+  ]
+  expect papers.survey_of(rows).supplement_count == 1
+}
