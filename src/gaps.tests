@@ -71,3 +71,17 @@ test "so are those after an issue that suits both rhythms" {
   paper.lose("1907-06-27", "1907-07-02")
   expect paper.findings() == ["1907-06-27 3 issues lost: vol. 2 no. 77 to 79"]
 }
+
+test "one issue that's lost after a suspension isn't a whole volume's worth" {
+  due = papers.run_of("Sat", "1900-01-01", "1904-12-31")
+    + papers.run_of("Sat", "1909-01-01", "1910-12-31")
+  var paper = Paper(due, :continuous)
+  paper.lose("1909-01-02")
+  expect paper.findings() == ["1905-01-07 1 issue lost: no. 262"]
+}
+
+test "nor is a monthly's December" {
+  var paper = Paper(List.filled_by(60, n => Day(day("1900-01-15") + n * 30)), :continuous)
+  paper.lose("1901-12-06")
+  expect paper.survey().findings.map(found => found.summary) == ["1 issue lost: no. 24"]
+}
