@@ -85,3 +85,31 @@ test "nor is a monthly's December" {
   paper.lose("1901-12-06")
   expect paper.survey().findings.map(found => found.summary) == ["1 issue lost: no. 24"]
 }
+
+type Weeks = Int where 0 <= it <= 300
+type Few = Int where 1 <= it <= 4
+
+table Pace    | days: Int {
+  weekly      | 7
+  fortnightly | 14
+  monthly     | 30
+}
+
+test "where numbers carry on, those that are missing are what's lost, however long the silence" (
+  pace: Pace,
+  has_volumes: Bool,
+  year: Few,
+  suspension: Weeks,
+  lost: Few,
+) {
+  all = List.filled_by(3650 / pace.days, n => Day(day("1900-01-06") + n * pace.days))
+  at = all.partition_point(it => it < day("{1901 + year}-01-01"))
+  var paper = Paper(all[..at] + all[at..].map(it => Day(it + 14 * (suspension / 2))), :continuous)
+  for edit scan in paper.scans {
+    if not has_volumes { scan.volume = none }
+  }
+
+  paper.scans.remove_range(at - lost / 2, at - lost / 2 + lost)
+  found = paper.survey().findings.filter(it => not it.kind.is_routine)
+  expect found.map(it => (it.kind, Int(it.lost))) == [(:gap, lost)]
+}
