@@ -29,6 +29,8 @@
 ## Other rules
 - When numbers restart with a new volume, they can't show whether the old volume's last issues were
   lost. Empty publishing days there are listed as a possible gap, and aren't counted as lost.
+- If the numbers count on at the two nearest new volumes on each side (or New Years, with no volumes),
+  and never fall by half among them, a jump is read as carrying on, however many days are empty.
 - A paper is due at most once a day. If it numbered morning and evening editions, the second is an
   extra, and a lost one can be reported as a slip.
 - Rows that repeat a date, volume, issue and page count once. So in a paper with no volumes, an issue

@@ -1,18 +1,20 @@
-// When the paper was due: its weekdays in each period, and its usual holidays.
+// When the paper was due: its weekdays in each period, its usual holidays, and whether its numbers
+// were due to restart.
 import ./days { Day }
 import ./holidays { Holidays, Sighting }
 import ./label { Mark }
+import ./restarts { Restarts }
 import ./rhythm { Schedule }
 import ./steps { Step, read_step }
 
 // More empty days in a row than this are a suspension, and not a holiday.
 const longest_holiday = 7
 
-pub data Calendar { schedule: Schedule, holidays: Holidays }
+pub data Calendar { schedule: Schedule, holidays: Holidays, restarts: Restarts }
 
 // `marks` are in order of date.
 pub fn without_holidays(marks: [Mark]) -> Calendar {
-  Calendar { schedule: rhythm.learn(marks), holidays: Holidays([]) }
+  Calendar { schedule: rhythm.learn(marks), holidays: Holidays([]), restarts: Restarts(marks) }
 }
 
 pub fn learn(marks: [Mark]) -> Calendar {
@@ -24,7 +26,7 @@ pub fn learn(marks: [Mark]) -> Calendar {
     }
   }
 
-  Calendar { schedule: plain.schedule, holidays: Holidays(sightings) }
+  Calendar { ..plain, holidays: Holidays(sightings) }
 }
 
 // The days between two neighboring issues, if they look like a holiday.
@@ -64,7 +66,8 @@ pub fn Calendar.step(self, before: Mark, after: Mark) -> Step {
 
   room = @room_between(before.day, after.day)
   is_new_year = after.label.number < before.label.last and before.is_in_year_before(after)
-  read_step(before.label, after.label, room, after.day - before.day, is_new_year)
+  carries_on = @restarts.carry_on_near(after.day)
+  read_step(before.label, after.label, room, after.day - before.day, is_new_year, carries_on)
 }
 
 // Whether a step needs a mistake to explain it.

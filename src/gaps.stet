@@ -61,14 +61,14 @@ fn between(calendar: Calendar, before: Entry, after: Entry) -> List<Finding> {
   }
 
   // Missing numbers that have days to hold them are reported, and counted just once.
-  claim if is_plain_loss(before, after, calendar.room_between(before.mark.day, after.mark.day)) {
+  claim if is_plain_loss(calendar, before, after) {
     result is [found] and found.kind is :gap and found.lost == missing_between(before, after)
   }
 
   step = sequence.step(calendar, before, after)
 
   // Without this step, the proof needs a long search.
-  prove if is_plain_loss(before, after, calendar.room_between(before.mark.day, after.mark.day)) {
+  prove if is_plain_loss(calendar, before, after) {
     step.lost == missing_between(before, after) and step.is_conclusive
   }
 

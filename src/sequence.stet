@@ -44,13 +44,16 @@ pub spec fn missing_between(before: Entry, after: Entry) -> Int {
   after.mark.label.number - before.mark.label.last - 1
 }
 
-// Numbers are missing, `room` days can hold them, and they can't have restarted: they're in one
-// volume, or far too high.
-pub spec fn is_plain_loss(before: Entry, after: Entry, room: Int) -> Bool {
+// Numbers are missing, the empty days can hold them, and there's no reason to think that they
+// restarted: they're in one volume, they usually carry on, or they're too high.
+pub spec fn is_plain_loss(calendar: Calendar, before: Entry, after: Entry) -> Bool {
+  room = calendar.room_between(before.mark.day, after.mark.day)
   (first, second) = (before.mark.label, after.mark.label)
   not are_unbroken(before, after)
     and 0 < missing_between(before, after) <= room
-    and ((first.volume is not none and first.volume == second.volume) or second.number > 2 * room)
+    and ((first.volume is not none and first.volume == second.volume)
+      or calendar.restarts.carry_on_near(after.mark.day)
+      or second.number > room + 1)
 }
 
 // The most issues that could be lost between two neighbors.
@@ -64,7 +67,7 @@ pub fn step(calendar: Calendar, before: Entry, after: Entry) -> Step {
   claim if are_unbroken(before, after) { result.lost == 0 and result.is_conclusive }
   claim if counts_on(before, after) { result.slip is none and result.turn is none }
   claim result.lost <= most_lost(calendar, before, after)
-  claim if is_plain_loss(before, after, calendar.room_between(before.mark.day, after.mark.day)) {
+  claim if is_plain_loss(calendar, before, after) {
     result.lost == missing_between(before, after) and result.is_conclusive
   }
 

@@ -43,13 +43,15 @@ pub data Step {
 pub fn Step.restarts(self) -> Bool { @turn is some(:restart | :restart_in_volume) }
 
 // `room` is the number of publishing days that lie between the two issues, and `days` is the time
-// from one to the other. `is_new_year` is for a paper without volumes.
+// from one to the other. `is_new_year` is for a paper without volumes, and `carries_on` is for one
+// that isn't in the habit of restarting its numbers.
 pub fn read_step(
   before: Label,
   after: Label,
   room: Size,
   days: Size,
   is_new_year: Bool = false,
+  carries_on: Bool = false,
 ) -> Step {
   spec missing = after.number - before.last - 1
   spec is_one_volume = before.volume is not none and before.volume == after.volume
@@ -71,8 +73,9 @@ pub fn read_step(
   claim if is_one_volume and 0 < missing <= room { result.lost == missing and result.slip is none }
   claim if is_one_volume and missing > room { result.slip is not none }
 
-  // With no volumes, or across a new one, so are numbers that are too high to have restarted.
-  claim if 0 < missing <= room and after.number > 2 * room {
+  // With no volumes, or across a new one, so are numbers that usually carry on, or that are too
+  // high to have restarted.
+  claim if 0 < missing <= room and (carries_on or after.number > room + 1) {
     result.lost == missing and result.is_conclusive
   }
 
@@ -81,7 +84,7 @@ pub fn read_step(
   claim result.lost <= max(missing, 0) or result.lost < after.number
 
   volumes = before.volumes_to(after)
-  restarts = is_restart(before, after, room, days, is_new_year)
+  restarts = is_restart(before, after, room, days, is_new_year, carries_on)
   jump = if restarts { max(after.number - 1, 0) } else { after.number - before.last - 1 }
 
   // A jump that's far beyond the room says nothing about the empty days.
@@ -101,13 +104,23 @@ pub fn read_step(
 }
 
 // Where the numbers could have begun again, this takes the reading that best fits the empty days.
-fn is_restart(before: Label, after: Label, room: Size, days: Size, is_new_year: Bool) -> Bool {
+// Those may be a suspension, so if the numbers usually carry on, it takes the smaller jump.
+fn is_restart(
+  before: Label,
+  after: Label,
+  room: Size,
+  days: Size,
+  is_new_year: Bool,
+  carries_on: Bool,
+) -> Bool {
   if_continued = after.number - before.last - 1
   if_restarted = after.number - 1
+  if if_continued == 0 or 0 < if_continued <= room < if_restarted { return false }
   is_possible = before.volumes_to(after) != 0
     or ((if_restarted <= room or is_new_year) and if_continued <= -smallest_restart)
     or (if_restarted <= room and after.volume is none and days >= long_silence_days)
-  if_continued != 0 and is_possible and (if_restarted - room).abs() < (if_continued - room).abs()
+  expected = if carries_on { 0 } else { room }
+  is_possible and (if_restarted - expected).abs() < (if_continued - expected).abs()
 }
 
 fn turn_of(volumes: Int, restarts: Bool, is_volume_slip: Bool) -> Turn? {

@@ -70,7 +70,7 @@ fn of_placed(placed: Placed, scanned: [Supplement]) -> Survey {
   // Wherever numbers are missing and there are days to hold them, they're in that total.
   claim every at in 1..run.size {
     (before, after) = (run[at - 1], run[at])
-    if is_plain_loss(before, after, placed.calendar.room_between(before.mark.day, after.mark.day)) {
+    if is_plain_loss(placed.calendar, before, after) {
       steps_of_run[at - 1].lost == missing_between(before, after)
     }
   }
