@@ -85,3 +85,23 @@ test "the first issue of a rhythm isn't doubted because it comes late" {
     + run_of("Tue Thu Sat", "1907-07-03", "1908-12-31")
   expect Paper(due).findings() == []
 }
+
+test "two neighbors whose numbers are swapped are two misprints" {
+  var paper = daily()
+  paper.on("1900-03-01").number = 53
+  paper.on("1900-03-02").number = 52
+  expect paper.findings() == [
+    "1900-03-01 vol. 1 no. 53 should be vol. 1 no. 52",
+    "1900-03-02 vol. 1 no. 52 should be vol. 1 no. 53",
+  ]
+}
+
+test "a misprinted issue isn't moved onto the date of another" {
+  var paper = daily()
+  paper.on("1900-03-09").number = 61
+  paper.on("1900-03-12").number = 777
+  expect paper.findings() == [
+    "1900-03-09 vol. 1 no. 61 should be vol. 1 no. 59",
+    "1900-03-12 vol. 1 no. 777 should be vol. 1 no. 61",
+  ]
+}
