@@ -105,3 +105,31 @@ test "a misprinted issue isn't moved onto the date of another" {
     "1900-03-12 vol. 1 no. 777 should be vol. 1 no. 61",
   ]
 }
+
+type Offset = Int where -3 <= it <= 3
+type Distance = Int where 1 <= it <= 4
+type Mistake = misprinted(by: Offset) | wildly_misprinted | unread
+
+fn Scan.suffer(edit self, mistake: Mistake) {
+  @number = match mistake {
+    :misprinted(by) => @number.map(number => number + by)
+    :wildly_misprinted => 777
+    :unread => none
+  }
+}
+
+test "two wrong numbers, however near, lose no issue and cast no doubt on any other" (
+  is_weekly: Bool,
+  start: Distance,
+  distance: Distance,
+  mistakes: [Mistake; 2],
+) {
+  var paper = Paper(run_of(if is_weekly { "Sat" } else { "Tue Fri" }, "1900-01-01", "1900-12-31"))
+  (first, second) = (15 + start, 15 + start + distance)
+  paper.scans[first].suffer(mistakes[0])
+  paper.scans[second].suffer(mistakes[1])
+  for found in paper.survey().findings {
+    expect found.kind is :misprint | :unnumbered or found.summary.ends_with("through 2 issues")
+    expect found.date == paper.scans[first].date or found.date == paper.scans[second].date
+  }
+}
