@@ -60,6 +60,8 @@
   restart with no new volume.
 - If either the date or the number could be wrong, the one that looks like a typo is blamed, and the
   number if both do. An issue that neither can place "fits nowhere", and fills no gap.
+- An issue that its number could place isn't moved onto the date of another doubtful one, unless the two
+  have each other's dates.
 - An issue on the wrong weekday has a doubtful date if an ordinary publishing day is free for it.
   Otherwise it's an extra.
 - Pages that have a different date or number, and just fill what an issue lacks, belong to that issue.

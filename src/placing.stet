@@ -39,7 +39,7 @@ pub fn place(issues: [Issue]) -> Placed {
 
   var placed = Placed { calendar: sequence.learn_calendar(entries), entries, unplaced: [] }
   for at, stray in strays {
-    if placed.find_mark(stray, strays.get(at + 1)?.mark()) is some(mark) {
+    if placed.find_mark(stray, strays[at + 1..]) is some(mark) {
       position = slots.around(placed.entries, mark.day).at
       placed.entries.insert(position, Entry { issue: stray, mark })
     } else {
@@ -99,8 +99,9 @@ fn Placed.as_correction(self, at: Int) -> Mark? {
   none
 }
 
-// Tries the explanations of a stray, from the likeliest to the least.
-fn Placed.find_mark(self, stray: Issue, next_stray: Mark?) -> Mark? {
+// Tries the explanations of a stray, from the likeliest to the least. The strays that are
+// `waiting` have yet to be placed, so the days and numbers that look free may be theirs.
+fn Placed.find_mark(self, stray: Issue, waiting: [Issue]) -> Mark? {
   day = stray.day else return @find_home(stray)?.mark
   slot = slots.around(@entries, day)
   is_free = slot.is_free(@calendar, day)
@@ -117,22 +118,45 @@ fn Placed.find_mark(self, stray: Issue, next_stray: Mark?) -> Mark? {
 
   if not is_free { return @find_home(stray)?.mark }
 
+  if slot.opens_volume(@calendar, listed) { return listed }
+
+  // Strays that agree with each other are one slip, carried forward.
+  is_carried = waiting.first()?.mark() is some(next) and @agree(slot, listed, next)
+
   // Renumbering an issue that counts on from its neighbor could turn a skipped date into a loss.
-  if slot.continues(listed.label) or slot.opens_volume(@calendar, listed) { return listed }
+  if slot.continues(listed.label)
+      and (is_carried or not waiting.any(other => @comes_between(other, listed, slot))) {
+    return listed
+  }
 
   // Either the number or the date is wrong. The one that looks like a typo takes the blame.
   renumbered = @renumbered(slot, day, listed.label)
   is_misprint = renumbered is some(mark) and typos.labels_look_alike(listed.label, mark.label)
   home = if is_misprint { none } else { @find_home(stray) }
-  if home is some(it) and it.likeness is not :unlike { return it.mark }
+  if home is some(it) and it.likeness is not :unlike {
+    // The stray that's listed on that day only leaves it if the two have each other's dates.
+    is_taken = renumbered is some(mark)
+      and waiting.any(other => other.day == it.mark.day and other.label != mark.label)
+    if not is_taken { return it.mark }
+  }
 
-  // Strays that agree with each other are one slip, carried forward.
-  if next_stray is some(next) and @agree(slot, listed, next) { return listed }
+  if is_carried { return listed }
   renumbered else home?.mark else if added_faults == 1 { listed } else { none }
 }
 
 fn Placed.find_home(self, stray: Issue) -> Home? {
   redating.find_home(@calendar, @entries, stray.date, try stray.label)
+}
+
+// Whether another stray belongs between this one and its neighbor, by its date or by its number.
+fn Placed.comes_between(self, other: Issue, stray: Mark, slot: Slot) -> Bool {
+  if other.day is some(day) and (Slot { ..slot, before: stray }).is_free(@calendar, day) {
+    return not slot.is_at_an_end()
+  }
+
+  other.label == stray.label
+    and redating.home_in(@calendar, slot, other.date, stray.label) is some(home)
+    and home.likeness is not :unlike
 }
 
 fn Placed.agree(self, slot: Slot, stray: Mark, other: Mark) -> Bool {

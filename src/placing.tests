@@ -128,8 +128,13 @@ test "two wrong numbers, however near, lose no issue and cast no doubt on any ot
   (first, second) = (15 + start, 15 + start + distance)
   paper.scans[first].suffer(mistakes[0])
   paper.scans[second].suffer(mistakes[1])
+
+  // Two issues that have each other's numbers could as well have each other's dates.
+  are_swapped = paper.scans[first].number == second + 1 and paper.scans[second].number == first + 1
   for found in paper.survey().findings {
-    expect found.kind is :misprint | :unnumbered or found.summary.ends_with("through 2 issues")
+    expect found.kind is :misprint | :unnumbered
+      or found.summary.ends_with("through 2 issues")
+      or (are_swapped and found.kind is :doubtful_date)
     expect found.date == paper.scans[first].date or found.date == paper.scans[second].date
   }
 }
