@@ -73,3 +73,25 @@ test "a page that's misdated into another year's gap is still a part of its issu
     "1901-03-01 page 4 of no. 52 should be dated 1900-03-01",
   ]
 }
+
+test "where page numbers run on, the number may be given on the front page alone too" {
+  var paper = papers.running_weekly()
+  inner = paper.scans.map(scan => Scan { ..scan, number: none, pages: scan.pages[1..] })
+  for edit scan in paper.scans { scan.pages.truncate(1) }
+  paper.scans.append(inner)
+  expect paper.survey().issue_count == 104 and paper.survey().findings == []
+}
+
+test "and an outer page under the wrong year isn't an issue of that year" {
+  var paper = papers.running_weekly(numbering: :no_volumes)
+  paper.on("1901-12-21").pages = [201, 202, 203]
+  paper.scans.push(Scan { ..paper.on("1901-12-21"), date: "1911-12-21", pages: [204] })
+  expect paper.findings() == ["1911-12-21 page 204 of no. 51 should be dated 1901-12-21"]
+}
+
+test "a page whose date was left blank isn't missing" {
+  var paper = daily()
+  paper.on("1900-03-01").pages = [1, 3, 4]
+  paper.scans.push(Scan { ..paper.on("1900-03-01"), date: "", pages: [2] })
+  expect paper.findings() == [" page 2 of vol. 1 no. 52 should be dated 1900-03-01?"]
+}
