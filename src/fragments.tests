@@ -1,4 +1,4 @@
-import ./papers { Numbering, Scan, daily }
+import ./papers { Numbering, Paper, Scan, daily }
 
 test "one misdated page is neither missing nor an issue" {
   var paper = daily(numbering: each(Numbering.all))
@@ -94,4 +94,35 @@ test "a page whose date was left blank isn't missing" {
   paper.on("1900-03-01").pages = [1, 3, 4]
   paper.scans.push(Scan { ..paper.on("1900-03-01"), date: "", pages: [2] })
   expect paper.findings() == [" page 2 of vol. 1 no. 52 should be dated 1900-03-01?"]
+}
+
+table Misfiling   | date: Str?   | number_by: Int? {
+  wrong_day       | "1901-03-03" | 0
+  wrong_year      | "1911-03-02" | 0
+  impossible_date | "1901-03-92" | 0
+  no_date         | ""           | 0
+  wrong_number    | none         | 10
+  no_number       | none         | none
+}
+
+type Leaves = Int where 2 <= it <= 4
+
+test "wherever a page is in its issue, and however it's misfiled, nothing is missing or added" (
+  numbering: Numbering,
+  leaves: Leaves,
+  pages_run_on: Bool,
+  misfiling: Misfiling,
+  choice: u8,
+) {
+  var paper = Paper(papers.run_of("Sat", "1900-01-01", "1902-12-31"), numbering)
+  for edit scan in paper.scans { scan.pages = List.filled_by(2 * leaves, n => n + 1) }
+  if pages_run_on { paper.run_pages_on() }
+  page = paper.on("1901-03-02").pages.remove(choice % (2 * leaves))
+  host = copy paper.on("1901-03-02")
+  number = misfiling.number_by.map(by => by + (host.number else panic("it's numbered")))
+  paper.scans.push(Scan { ..host, date: misfiling.date else host.date, number, pages: [page] })
+
+  expect paper.survey().issue_count == paper.scans.size - 1
+  expect paper.findings().map(found => found.contains(" page {page} of "))
+    == List.filled(if misfiling is :no_number { 0 } else { 1 }, true)
 }
