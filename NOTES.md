@@ -66,7 +66,10 @@
   Otherwise it's an extra.
 - Pages that have a different date or number, and just fill what an issue lacks, belong to that issue.
   But they're a whole issue if they run straight on from an earlier date's, into an issue that's no
-  longer, or if both parts are in sequence under their own dates.
+  longer, or if both parts are in sequence under their own dates. A different date must look like the
+  issue's, unless it's impossible and just one issue of that number could take them.
+- Where page numbers run on, pages that adjoin an issue's belong to it if they have its date and no
+  number. With a number, they must be a lone page, or make it as long as most of the seven to each side.
 - An issue is short if three quarters of the eight nearest on its weekday end at one later page, or
   if it ends on an odd page and most of them don't. Where page numbers run on, only an issue with an
   open end is judged so, by its length from first page to last, which leaves out its supplements.

@@ -88,10 +88,11 @@ fn misfiled(fragment: Issue, host: Entry) -> Finding? {
   is_misdated = fragment.day != host.mark.day
   if not is_misdated and (fragment.label else host.mark.label) == host.mark.label { return none }
   pages = holes.name(holes.spans_of(fragment.pages))
+  is_unlike = is_misdated and typos.of_dates(fragment.date, host.mark.day) is :unlike
   Finding {
     kind: if is_misdated { :doubtful_date } else { :misprint },
     date: fragment.date,
-    confidence: :likely,
+    confidence: if is_unlike { :possible } else { :likely },
     summary: if is_misdated {
       "{pages} of {host.mark.label} should be dated {date_of(host.mark.day)}"
     } else {

@@ -1,8 +1,11 @@
 // One page's date or number can be wrong while the rest of its issue's are right. Left alone, it
 // would be a phantom issue and a missing page, so it's joined to the issue that lacks it.
 import ./label { Label }
-import ./listing { Issue, last_page }
+import ./listing { Issue, last_page, page_span }
 import ./typos { Likeness }
+
+// This many issues on each side show an issue's usual length. It's a week of a daily.
+const nearby_issues = 7
 
 // Keeps the issues in order.
 pub fn rejoin(listed: [Issue]) -> List<Issue> {
@@ -16,13 +19,22 @@ pub fn rejoin(listed: [Issue]) -> List<Issue> {
   for at in positions.sorted_by(it => weight(listed[it])).reversed() {
     fragment = listed[at]
     same_label: List<Int> = if fragment.label is none { [] } else { by_label[fragment.label] }
-    hosts = (same_label + by_date[fragment.date]).filter(other => {
+    fitting = (same_label + by_date[fragment.date]).filter(other => {
       weight(listed[other]) > weight(fragment)
         and not joined.has(other)
-        and completes(fragment, issues[other])
-        and (listed[other].date == fragment.date
-          or (likeness(fragment, listed[other]) is not :unlike
-            and not are_two_issues(listed, at, other)))
+        and if completes(fragment, issues[other]) {
+          listed[other].date == fragment.date or not are_two_issues(listed, at, other)
+        } else {
+          extends(fragment, issues[other], nearby(listed, other))
+            and not are_two_issues(listed, at, other)
+        }
+    })
+
+    // An impossible date says nothing against a host, so it's enough that no other would fit.
+    hosts = fitting.filter(other => {
+      listed[other].date == fragment.date
+        or likeness(fragment, listed[other]) is not :unlike
+        or (fragment.day is none and fitting.size == 1)
     })
 
     host = hosts.max_by(other => Int(likeness(fragment, listed[other]))) else continue
@@ -46,6 +58,30 @@ fn completes(fragment: Issue, host: Issue) -> Bool {
   is_inside = fragment.pages.all(page => first < page < last)
   is_beside = min(first, fragment.pages[0]) == 1 and fragment.pages[0] <= last + 1
   (is_inside or is_beside) and not fragment.pages.any(page => host.pages.has(page))
+}
+
+// Whether a fragment is the front or the back of a host whose page numbers run on. A thin issue
+// could adjoin the host too, so one that has a number must be a lone page, or make up the usual
+// length.
+fn extends(fragment: Issue, host: Issue, around: [Issue]) -> Bool {
+  adjoins =
+    fragment.pages[0] == last_page(host.pages) + 1 or host.pages[0] == last_page(fragment.pages) + 1
+  if not adjoins or host.day is none { return false }
+  if fragment.label is none { return true }
+  length = page_span(fragment.pages)
+  agreeing = around.count(it => {
+    if length == 1 {
+      it.pages.size > 1
+    } else {
+      page_span(it.pages) == length + page_span(host.pages)
+    }
+  })
+
+  2 * agreeing > around.size
+}
+
+fn nearby(listed: [Issue], at: Int) -> [Issue] {
+  listed[max(at - nearby_issues, 0)..min(at + nearby_issues + 1, listed.size)]
 }
 
 // Whether two parts with one number have their own places in the listing. They can when the printer

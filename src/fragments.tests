@@ -126,3 +126,12 @@ test "wherever a page is in its issue, and however it's misfiled, nothing is mis
   expect paper.findings().map(found => found.contains(" page {page} of "))
     == List.filled(if misfiling is :no_number { 0 } else { 1 }, true)
 }
+
+test "a thin issue that repeats a number isn't a part of the one before" {
+  var paper = Paper(papers.run_of("Sat", "1900-01-01", "1900-12-31"))
+  paper.on("1900-03-10").pages = [1, 2]
+  paper.on("1900-03-17").pages = [1, 2, 3, 4, 5, 6]
+  paper.run_pages_on()
+  paper.on("1900-03-10").number = 9
+  expect paper.findings() == ["1900-03-10 vol. 1 no. 9 should be vol. 1 no. 10"]
+}

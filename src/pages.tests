@@ -148,7 +148,11 @@ test "an outer leaf that's listed under the wrong date isn't missing" {
   var paper = running_weekly()
   paper.scans.push(Scan { ..paper.on("1900-02-10"), date: "1800-02-10", pages: [23, 24] })
   paper.on("1900-02-10").pages = [21, 22]
-  expect paper.findings() == ["1800-02-10 vol. 1 no. 6 fits nowhere in the sequence?"]
+  expect paper.findings() == ["1800-02-10 pages 23-24 of vol. 1 no. 6 should be dated 1900-02-10"]
+
+  // A date that's real, and nothing like the true one, keeps it apart.
+  paper.on("1800-02-10").date = "1800-03-17"
+  expect paper.findings() == ["1800-03-17 vol. 1 no. 6 fits nowhere in the sequence?"]
 }
 
 type Few = Int where 1 <= it <= 7
