@@ -195,3 +195,18 @@ test "a run between two slips isn't moved in among many dates in the wrong centu
   expect found.filter(it => it.kind is not :doubtful_date | :skipped_date).map(it => it.date)
     == ["1900-05-30", "1900-06-18"]
 }
+
+test "scattered dates in the wrong century are put back, even if the first issue's is one" {
+  var paper = Paper(run_of("Sat", "1900-01-01", "1904-12-31"))
+  dates = ["1900-01-06", "1900-05-12", "1900-10-20", "1902-07-26", "1904-10-08"]
+  for date in dates { paper.on(date).date = "18{date[2..]}" }
+  expect paper.survey().lost_count() == 0
+  expect paper.findings().map(found => found.last_bytes(10)) == dates
+}
+
+test "the last few issues aren't believed if they're decades after the one before" {
+  var paper = daily()
+  dates = ["1903-12-29", "1903-12-30", "1903-12-31"]
+  for date in dates { paper.on(date).date = "1930{date[4..]}" }
+  expect paper.findings().map(found => found.last_bytes(10)) == dates
+}
