@@ -210,3 +210,36 @@ test "the last few issues aren't believed if they're decades after the one befor
   for date in dates { paper.on(date).date = "1930{date[4..]}" }
   expect paper.findings().map(found => found.last_bytes(10)) == dates
 }
+
+type Few = Int where 0 <= it <= 4
+
+test "whichever issues are typed in the wrong century, each is put back, and none is lost" (
+  numbering: Numbering,
+  is_late: Bool,
+  from_start: Few,
+  from_end: Few,
+  others: List<u8>,
+) {
+  var paper = Paper(run_of("Sat", "1900-01-01", "1904-12-31"), numbering)
+  chosen = List.filled_by(paper.scans.size, at => at).filter(at => {
+    at < from_start
+      or at >= paper.scans.size - from_end
+      or others.first_items(8).any(it => it == at)
+  })
+
+  dates = chosen.map(at => paper.scans[at].date)
+  for date in dates {
+    paper.on(date).date = "{if is_late { 29 } else { 18 }}{date[2..]}"
+  }
+
+  expect paper.findings().map(found => copy found.last_bytes(10)) == dates
+}
+
+test "one of them that fits no gap doesn't vouch for the rest" {
+  var paper = Paper(run_of("Sat", "1900-01-01", "1904-12-31"))
+  paper.slip("1900-10-27", "1900-12-31", 1)
+  dates = ["1900-03-03", "1900-05-12", "1900-10-20", "1901-07-27", "1902-07-26"]
+  for date in dates { paper.on(date).date = "18{date[2..]}" }
+  expect paper.survey().lost_count() == 0
+  expect paper.findings().map(found => found.last_bytes(10))[..5] == dates
+}
