@@ -62,6 +62,9 @@
   number if both do. An issue that neither can place "fits nowhere", and fills no gap.
 - An issue that its number could place isn't moved onto the date of another doubtful one, unless the two
   have each other's dates.
+- A run of issues that agree with each other is misdated if most of them fit a longer run, under dates
+  like their own. That's in its gaps, or within two months of an end that faces a silence of over a year.
+  An end only counts if one of their listed dates is off its weekdays.
 - An issue on the wrong weekday has a doubtful date if an ordinary publishing day is free for it.
   Otherwise it's an extra.
 - Pages that have a different date or number, and just fill what an issue lacks, belong to that issue.

@@ -10,6 +10,10 @@ import ./typos { Likeness }
 // Beyond an end of the sequence, this many days off are allowed for.
 const spare_days_at_an_end = 3
 
+// Each issue's search is of the whole sequence, so a run is believed as soon as those that fit
+// nowhere else are ahead by more than this.
+const most_misfits_ahead = 3
+
 // A free publishing day on which an issue would fit the numbering.
 pub data Home {
   mark: Mark,
@@ -80,7 +84,8 @@ fn days_off(calendar: Calendar, before: Mark?, after: Mark?) -> Int {
 data Run { start: Int, end: Int }
 
 // A run of misdated issues agrees with itself, so it can be part of the chain, between two breaks.
-// This takes out each run that fills a gap in a longer one, under dates that look like its own.
+// This takes out each run whose issues mostly fit a longer one, under dates that look like their
+// own.
 pub fn take_misdated_runs(edit entries: List<Entry>) -> List<Issue> {
   calendar = sequence.learn_calendar(entries)
   var runs = List<Run>()
@@ -93,11 +98,21 @@ pub fn take_misdated_runs(edit entries: List<Entry>) -> List<Issue> {
   // The longest are judged first, since a run that's misdated itself can't be a host.
   var misdated = Set<Int>()
   for run in runs.sorted_by(it => -it.size()) {
-    if entries[run.start..run.end].all(
-      entry => longest_host(calendar, entries, runs, misdated, entry) > run.size()
-    ) {
-      misdated.add(run.start)
+    members = entries[run.start..run.end]
+    hosts = runs.filter(it => it.size() > run.size() and not misdated.has(it.start))
+    ends = hosts
+      .flat_map(host => host.open_ends(entries))
+      .filter(end => break_rhythm(calendar, members, end))
+    var lead = 0
+    for entry in members {
+      fits = ends.any(end => fits_at(calendar, end, entry))
+        or gaps_for(calendar, entries, entry)
+          .any(at => hosts.any(host => host.start < at < host.end))
+      lead += if fits { 1 } else { -1 }
+      if lead < -most_misfits_ahead { break }
     }
+
+    if lead > 0 { misdated.add(run.start) }
   }
 
   var taken = List<Issue>()
@@ -112,22 +127,32 @@ pub fn take_misdated_runs(edit entries: List<Entry>) -> List<Issue> {
 
 fn Run.size(self) -> Int { @end - @start }
 
-// The size of the longest run with a gap that this entry would fill, or 0 if there's none. Runs
-// that start at one of `misdated` don't count.
-fn longest_host(
-  calendar: Calendar,
-  entries: [Entry],
-  runs: [Run],
-  misdated: Set<Int>,
-  entry: Entry,
-) -> Int {
-  var longest = 0
-  for home in all_homes(calendar, entries, entry.issue.date, entry.mark.label) {
-    if home.likeness is :unlike or not home.is_in_gap { continue }
-    position = slots.around(entries, home.mark.day).at
-    host = runs[runs.partition_point(run => run.end <= position)]
-    if not misdated.has(host.start) { longest = max(longest, host.size()) }
-  }
+// The position of each gap that this entry would fill, under a date like its own.
+fn gaps_for(calendar: Calendar, entries: [Entry], entry: Entry) -> List<Int> {
+  all_homes(calendar, entries, entry.issue.date, entry.mark.label)
+    .filter(home => home.likeness is not :unlike and home.is_in_gap)
+    .map(home => slots.around(entries, home.mark.day).at)
+}
 
-  longest
+fn fits_at(calendar: Calendar, slot: Slot, entry: Entry) -> Bool {
+  slot.could_hold(entry.mark.label)
+    and home_in(calendar, slot, entry.issue.date, entry.mark.label) is some(home)
+    and home.likeness is not :unlike
+}
+
+// Whether any of these is off the weekdays that the paper had at an end. If none is, they're as
+// likely to be true issues from the far side of the silence.
+fn break_rhythm(calendar: Calendar, members: [Entry], end: Slot) -> Bool {
+  end.neighbors().any(last => {
+    members.any(entry => not calendar.schedule.rhythm_on(last.day).has(entry.mark.day))
+  })
+}
+
+// The space beyond each of its ends that has no other issue within a year.
+fn Run.open_ends(self, entries: [Entry]) -> List<Slot> {
+  (front, back) = (slots.at(entries, @start), slots.at(entries, @end))
+  var ends = List<Slot>()
+  if front.is_silence() { ends.push(Slot { ..front, before: none }) }
+  if back.is_silence() { ends.push(Slot { ..back, after: none }) }
+  ends
 }

@@ -196,19 +196,24 @@ test "a run between two slips isn't moved in among many dates in the wrong centu
     == ["1900-05-30", "1900-06-18"]
 }
 
+// How each finding ends, whether it's likely or only possible.
+fn corrected_dates(paper: Paper) -> List<Text> {
+  paper.findings().map(found => copy found.trim_suffix("?").last_bytes(10))
+}
+
 test "scattered dates in the wrong century are put back, even if the first issue's is one" {
   var paper = Paper(run_of("Sat", "1900-01-01", "1904-12-31"))
-  dates = ["1900-01-06", "1900-05-12", "1900-10-20", "1902-07-26", "1904-10-08"]
+  dates: List<Text> = ["1900-01-06", "1900-05-12", "1900-10-20", "1902-07-26", "1904-10-08"]
   for date in dates { paper.on(date).date = "18{date[2..]}" }
   expect paper.survey().lost_count() == 0
-  expect paper.findings().map(found => found.last_bytes(10)) == dates
+  expect corrected_dates(paper) == dates
 }
 
 test "the last few issues aren't believed if they're decades after the one before" {
   var paper = daily()
-  dates = ["1903-12-29", "1903-12-30", "1903-12-31"]
+  dates: List<Text> = ["1903-12-26", "1903-12-28", "1903-12-29", "1903-12-30", "1903-12-31"]
   for date in dates { paper.on(date).date = "1930{date[4..]}" }
-  expect paper.findings().map(found => found.last_bytes(10)) == dates
+  expect corrected_dates(paper) == dates
 }
 
 type Few = Int where 0 <= it <= 4
@@ -224,7 +229,7 @@ test "whichever issues are typed in the wrong century, each is put back, and non
   chosen = List.filled_by(paper.scans.size, at => at).filter(at => {
     at < from_start
       or at >= paper.scans.size - from_end
-      or others.first_items(8).any(it => it == at)
+      or others.first_items(8).any(it => 8 + it % 240 == at)
   })
 
   dates = chosen.map(at => paper.scans[at].date)
@@ -232,14 +237,21 @@ test "whichever issues are typed in the wrong century, each is put back, and non
     paper.on(date).date = "{if is_late { 29 } else { 18 }}{date[2..]}"
   }
 
-  expect paper.findings().map(found => copy found.last_bytes(10)) == dates
+  expect corrected_dates(paper) == dates
 }
 
 test "one of them that fits no gap doesn't vouch for the rest" {
   var paper = Paper(run_of("Sat", "1900-01-01", "1904-12-31"))
   paper.slip("1900-10-27", "1900-12-31", 1)
-  dates = ["1900-03-03", "1900-05-12", "1900-10-20", "1901-07-27", "1902-07-26"]
+  dates: List<Text> = ["1900-03-03", "1900-05-12", "1900-10-20", "1901-07-27", "1902-07-26"]
   for date in dates { paper.on(date).date = "18{date[2..]}" }
   expect paper.survey().lost_count() == 0
-  expect paper.findings().map(found => found.last_bytes(10))[..5] == dates
+  expect corrected_dates(paper)[..5] == dates
+}
+
+test "a few issues that survive from beyond lost years aren't moved up to the others" {
+  var paper = daily(numbering: :no_volumes)
+  paper.lose("1901-01-01", "1902-12-31")
+  paper.lose("1903-01-04", "1903-12-31")
+  expect paper.findings() == ["1901-01-01 up to 626 issues may be lost after no. 313?"]
 }

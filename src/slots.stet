@@ -32,9 +32,7 @@ pub fn Slot.is_free(self, calendar: Calendar, day: Day) -> Bool {
 
 // If the rhythm changes in a slot, nothing shows on which day, so the days of both are free.
 fn Slot.is_due_at_change(self, calendar: Calendar, day: Day) -> Bool {
-  (some(before), some(after)) = (@before, @after) else return false
-  calendar.schedule.rhythm_on(before.day).has(day)
-    or calendar.schedule.rhythm_on(after.day).has(day)
+  [@before, @after].any(it => it is some(mark) and calendar.schedule.rhythm_on(mark.day).has(day))
 }
 
 pub fn Slot.free_days(self, calendar: Calendar) -> List<Day> {
@@ -88,8 +86,14 @@ pub fn Slot.is_break(self, calendar: Calendar) -> Bool {
   (some(before), some(after)) = (@before, @after) else return true
   days = after.day - before.day
   calendar.is_fault(before, after)
-    or days > 366
+    or @is_silence()
     or (days > nearby_days and calendar.step(before, after).turn == :restart_in_volume)
+}
+
+// Whether the sequence ends here, or is silent for over a year.
+pub fn Slot.is_silence(self) -> Bool {
+  (some(before), some(after)) = (@before, @after) else return true
+  after.day - before.day > 366
 }
 
 pub fn Slot.is_near(self, day: Day) -> Bool {
