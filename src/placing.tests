@@ -138,3 +138,28 @@ test "two wrong numbers, however near, lose no issue and cast no doubt on any ot
     expect found.date == paper.scans[first].date or found.date == paper.scans[second].date
   }
 }
+
+test "where numbers carry on, a volume's misprinted first issue stays in that volume" {
+  var paper = daily(numbering: :continuous)
+  paper.on("1901-01-01").number = 9999
+  expect paper.findings() == ["1901-01-01 vol. 2 no. 9999 should be vol. 2 no. 314"]
+}
+
+test "a volume whose numbers weren't read isn't lost" {
+  var paper = Paper(run_of("Sat", "1900-01-01", "1902-12-31"))
+  for edit scan in paper.scans {
+    if scan.volume == 2 { scan.number = none }
+  }
+
+  expect paper.findings() == []
+}
+
+test "a misprinted double issue still has two numbers" {
+  var paper = daily()
+  paper.lose("1900-03-02")
+  paper.on("1900-03-01").pages = []
+  printed = each("25-26", "32-53")
+  rows = paper.rows() + [1, 2, 3, 4].map(page => "1900-03-01,1,{printed},{page},")
+  expect papers.survey_of(rows).findings.filter(it => not it.kind.is_routine).map(it => it.summary)
+    == ["vol. 1 no. {printed} should be vol. 1 no. 52-53"]
+}
