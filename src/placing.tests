@@ -1,4 +1,6 @@
-import ./papers { Numbering, Paper, Scan, daily, run_of }
+import ./days { date_of }
+import ./label { Label, Number }
+import ./papers { Numbering, Paper, Scan, daily, day, run_of }
 
 test "a misprinted number is neither a gap nor a slip" {
   var paper = daily()
@@ -162,4 +164,35 @@ test "a misprinted double issue still has two numbers" {
   rows = paper.rows() + [1, 2, 3, 4].map(page => "1900-03-01,1,{printed},{page},")
   expect papers.survey_of(rows).findings.filter(it => not it.kind.is_routine).map(it => it.summary)
     == ["vol. 1 no. {printed} should be vol. 1 no. 52-53"]
+}
+
+type Fault = number_misprinted | number_unread | double_misprinted
+
+test "an issue that's renumbered gets back the label it had, wherever it stands in its volume" (
+  numbering: Numbering,
+  turns_in_july: Bool,
+  offset: Offset,
+  fault: Fault,
+) {
+  var paper = Paper(run_of("Sat", "1900-01-01", "1903-12-31"), numbering)
+  if turns_in_july and numbering is not :no_volumes {
+    for edit scan in paper.scans { scan.date = "{date_of(day(scan.date) + 182)}" }
+  }
+
+  // A double issue takes the next one's place, so it can't be the last of its volume.
+  is_double = fault is :double_misprinted and offset != -1
+  at = 104 + offset
+  Scan { date, volume, number, .. } = copy paper.scans[at]
+  first = number else panic("it's numbered")
+  last = if is_double { first + 1 } else { first }
+  paper.scans.remove_range(at, at + 1 + last - first)
+  printed = if fault is :number_unread { "" } else { "{first + 500}-{last + 500}" }
+  start = "{date},{volume.map(it => "{it}") else ""},{printed}"
+  survey = papers.survey_of(paper.rows() + [1, 2, 3, 4].map(page => "{start},{page},"))
+
+  label = Label { volume: volume.map(it => Number(it)), number: first, last }
+  expect survey.findings
+      .filter(it => it.kind is not :skipped_date)
+      .map(it => it.summary.ends_with("should be {label}"))
+    == [true]
 }
