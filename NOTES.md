@@ -62,6 +62,8 @@
   number if both do. An issue that neither can place "fits nowhere", and fills no gap.
 - An issue that its number could place isn't moved onto the date of another doubtful one, unless the two
   have each other's dates.
+- An issue whose number is misprinted or unread stays in the volume that it's listed under, if a number
+  there fits, and a double issue stays one.
 - A run of issues that agree with each other is misdated if most of them fit a longer run, under dates
   like their own. That's in its gaps, or within two months of an end that faces a silence of over a year.
   An end only counts if one of their listed dates is off its weekdays.

@@ -33,6 +33,15 @@ pub fn Label.checked(volume: Number?, number: Int) -> Label? {
 
 pub fn Label.next(self) -> Label? { Label.checked(@volume, @last + 1) }
 
+pub fn Label.is_double(self) -> Bool { @last > @number }
+
+// The double issues that begin with this number and that end with it, with `more` numbers besides.
+pub fn Label.doubles(self, more: Size) -> List<Label> {
+  [@number, @number - more].filter_map(first => {
+    Label { volume: @volume, number: try Number.of(first), last: try Number.of(first + more) }
+  })
+}
+
 // Whether `later` is one of the next `count` issues of the same volume.
 pub fn Label.is_within(self, count: Int, later: Label) -> Bool {
   @volume == later.volume and 0 < later.number - @last <= count

@@ -9,6 +9,7 @@ pub data Issue {
   date: Text,                   // as it was typed
   day: Day?,                    // none if `date` isn't a real date
   label: Label?,                // none if the listing gives no issue number
+  volume: Number?,              // the lowest that its rows give, even if they give no number
   pages: List<Page>,            // in order, with no repeats
   line: Int,                    // the first line of the listing that names it
   fragments: List<Issue> = [],  // some of its pages, as listed under another date or number
@@ -29,9 +30,11 @@ pub data Listing { issues: List<Issue>, supplements: List<Supplement> }
 
 pub data Invalid { line: Int, reason: Text }
 
-// Every row is kept in memory, and a supplement's volume takes no more of it if it's a u32.
-type Part = regular(Label?) | supplement(name: Text, volume: u32?)
-data Row { date: Text, part: Part, page: Page, line: Int }
+// The rows of one date and part belong together. Without a label, they needn't all give the volume.
+type Part = regular(Label?) | supplement(name: Text)
+
+// Every row is kept in memory, and a u32 takes less of it.
+data Row { date: Text, part: Part, volume: u32?, page: Page, line: Int }
 
 pub fn Issue.mark(self) -> Mark? { Mark { day: try @day, label: try @label } }
 
@@ -85,14 +88,14 @@ fn bad_cell(reader: csv.Reader, column: Str, expected: Str) -> Invalid {
 fn read_row(reader: csv.Reader) -> Row {
   part: Part = match cell(reader, "kind").lower_ascii() {
     "" | "regular" => :regular(read_label(reader))
-    "supplement" =>
-      :supplement(cell(reader, "issue"), read_number(cell(reader, "volume")).map(it => u32(it)))
+    "supplement" => :supplement(cell(reader, "issue"))
     else => fail bad_cell(reader, "kind", "regular, supplement or blank")
   }
 
   page = read_page(cell(reader, "page"))
     else fail bad_cell(reader, "page", "a number from 1 to {max_number.with_commas()}")
-  Row { date: cell(reader, "date"), part, page, line: reader.line }
+  volume = read_number(cell(reader, "volume")).map(it => u32(it))
+  Row { date: cell(reader, "date"), part, volume, page, line: reader.line }
 }
 
 fn read_page(text: Str) -> Page? { Page.of(try read_number(text)) }
@@ -107,11 +110,6 @@ fn read_label(reader: csv.Reader) -> Label? {
   if cell(reader, "issue") == "" { return none }
   Label.read(volume, cell(reader, "issue"))
     else fail bad_cell(reader, "issue", "{expected}, or a range such as 51-52")
-}
-
-// A supplement's rows belong together, even if only some of them give its volume.
-fn Part.key(self) -> Part {
-  if self is :supplement(name, _) { :supplement(name, none) } else { self }
 }
 
 spec fn Row.is_of(self, issue: Issue) -> Bool {
@@ -137,7 +135,7 @@ fn gather(rows: [Row]) -> Listing {
   }
 
   var issues = List<Issue>(), supplements = List<Supplement>()
-  groups = rows.group_by(row => (row.date, row.part.key()))
+  groups = rows.group_by(row => (row.date, row.part))
   for (date, part), group in groups {
     invariant every issue in issues {
       not issue.pages.is_empty() and every page in issue.pages {
@@ -158,19 +156,15 @@ fn gather(rows: [Row]) -> Listing {
 
     pages = pages_of(group)
     prove every row in rows {
-      if row.date == date and row.part.key() == part { group.has(row) }
+      if row.date == date and row.part == part { group.has(row) }
     }
 
     day = read_day(date)
     line = group[0].line
+    volume = group.filter_map(row => Number.of(try row.volume)).min()
     match part {
-      :regular(label) => issues.push(Issue { date, day, label, pages, line })
-      :supplement(name, _) => {
-        volume = group
-          .filter_map(row => if row.part is :supplement(_, it) { Number.of(try it) } else { none })
-          .min()
-        supplements.push(Supplement { date, day, volume, name, pages, line })
-      }
+      :regular(label) => issues.push(Issue { date, day, label, volume, pages, line })
+      :supplement(name) => supplements.push(Supplement { date, day, volume, name, pages, line })
     }
   }
 

@@ -2,7 +2,7 @@
 import ./calendar { Calendar }
 import ./chain
 import ./days { Day, date_of }
-import ./label { Label, Mark }
+import ./label { Label, Mark, Number }
 import ./listing { Issue }
 import ./redating { Home }
 import ./sequence { Entry }
@@ -106,7 +106,7 @@ fn Placed.find_mark(self, stray: Issue, waiting: [Issue]) -> Mark? {
   slot = slots.around(@entries, day)
   is_free = slot.is_free(@calendar, day)
   listed = stray.mark() else {
-    return if is_free { @renumbered(slot, day, none) } else { none }
+    return if is_free { @renumbered(slot, day, stray) } else { none }
   }
 
   added_faults = slot.added_faults(@calendar, listed)
@@ -120,6 +120,15 @@ fn Placed.find_mark(self, stray: Issue, waiting: [Issue]) -> Mark? {
 
   if slot.opens_volume(@calendar, listed) { return listed }
 
+  // A double issue can count on from one neighbor, and have its other number misprinted.
+  renumbered = @renumbered(slot, day, stray)
+  if renumbered is some(mark)
+      and mark.label.is_double()
+      and (mark.label.number == listed.label.number or mark.label.last == listed.label.last)
+      and mark.label.volume == listed.label.volume {
+    return mark
+  }
+
   // Strays that agree with each other are one slip, carried forward.
   is_carried = waiting.first()?.mark() is some(next) and @agree(slot, listed, next)
 
@@ -130,7 +139,6 @@ fn Placed.find_mark(self, stray: Issue, waiting: [Issue]) -> Mark? {
   }
 
   // Either the number or the date is wrong. The one that looks like a typo takes the blame.
-  renumbered = @renumbered(slot, day, listed.label)
   is_misprint = renumbered is some(mark) and typos.labels_look_alike(listed.label, mark.label)
   home = if is_misprint { none } else { @find_home(stray) }
   if home is some(it) and it.likeness is not :unlike {
@@ -167,26 +175,64 @@ fn Placed.agree(self, slot: Slot, stray: Mark, other: Mark) -> Bool {
 }
 
 // The label that an issue of this day should have had, if its neighbors leave one for it.
-fn Placed.renumbered(self, slot: Slot, day: Day, printed: Label?) -> Mark? {
+fn Placed.renumbered(self, slot: Slot, day: Day, stray: Issue) -> Mark? {
   if slot.is_remote(day) { return none }
-  var labels = List<Label?>()
-  if printed is some(label) {
+  expected =
+    (@labels_in(stray.volume, slot, day) + @expected_labels(slot, day)).filter_map(it => it)
+  var labels = List<Label>()
+  if stray.label is some(label) {
     for neighbor in slot.neighbors() {
       labels.push(Label { ..label, volume: neighbor.label.volume })
     }
+
+    if label.is_double() {
+      for more in [label.last - label.number, 1] {
+        labels.append(expected.flat_map(it => it.doubles(more)))
+      }
+    }
   }
 
-  labels.append(@expected_labels(slot, day))
-  labels
-    .filter_map(label => label.map(it => Mark { day, label: it }))
+  (labels + expected)
+    .map(label => Mark { day, label })
     .first_where(mark => slot.added_faults(@calendar, mark) <= 0)
+}
+
+// The labels that it could have had in the volume that it's listed under, where a new one begins.
+fn Placed.labels_in(self, volume: Number?, slot: Slot, day: Day) -> List<Label?> {
+  (some(listed), some(before)) = (volume, slot.before) else return []
+  ahead = listed - (before.label.volume else return [])
+  counted_on = Label.checked(volume, before.label.last + 1)
+  after = slot.after else {
+    return if ahead != 1 {
+      []
+    } else if @calendar.restarts.carry_on_near(day) {
+      [counted_on]
+    } else {
+      [Label(volume, 1)]
+    }
+  }
+
+  volumes = before.label.volumes_to(after.label)
+  if volumes == 0 or not (0 <= ahead <= volumes) { return [] }
+  counted_back = @counted_back(day, after)
+  if not @calendar.step(before, after).restarts() {
+    return [counted_on, Label.checked(volume, counted_back)]
+  }
+
+  if ahead == 0 { return [counted_on] }
+  [Label.checked(volume, if volume == after.label.volume { max(counted_back, 1) } else { 1 })]
+}
+
+// The number for this day, if the paper appeared on every publishing day up to a later issue.
+fn Placed.counted_back(self, day: Day, later: Mark) -> Int {
+  later.label.number - 1 - @calendar.room_between(day, later.day)
 }
 
 // The lowest number that fits comes first, which leaves the most for the strays that follow.
 fn Placed.expected_labels(self, slot: Slot, day: Day) -> List<Label?> {
   after = slot.after else return [slot.before?.label.next()]
   before = slot.before else return [Label.checked(after.label.volume, after.label.number - 1)]
-  counted_back = after.label.number - 1 - @calendar.room_between(day, after.day)
+  counted_back = @counted_back(day, after)
   year = date_of(day).year
   is_in_new_year = date_of(before.day).year < year and year == date_of(after.day).year
   if @calendar.step(before, after).restarts() and (counted_back >= 1 or is_in_new_year) {
