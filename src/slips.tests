@@ -243,3 +243,19 @@ test "a last issue isn't taken for a correction if that would make a day off a l
   paper.slip("1902-12-01", "1902-12-29", -2)
   expect paper.survey().lost_count() == 0
 }
+
+test "a paper that begins to number its volumes hasn't slipped" {
+  var paper = daily(numbering: :continuous)
+  paper.slip("1903-01-01", "1903-12-31", -939)
+  for edit scan in paper.scans {
+    scan.volume = if scan.date < "1903" { none } else { 1 }
+  }
+
+  expect paper.findings() == []
+}
+
+test "nor has one whose last issue of a volume was listed without it" {
+  var paper = daily()
+  paper.on("1901-12-31").volume = none
+  expect paper.findings() == []
+}
