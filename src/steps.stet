@@ -64,6 +64,9 @@ pub fn read_step(
     result.slip is none and result.turn is none
   }
 
+  // The numbers are only said to restart with no new volume if the later issue shows none.
+  claim if result.turn == :restart_in_volume { after.volume is none or is_one_volume }
+
   // Within a volume, a slip is the part of the jump that isn't counted as lost.
   claim if is_one_volume and result.turn is none and result.lost != missing {
     result.slip is some(slip) and slip.volumes == 0 and slip.numbers == missing - result.lost
