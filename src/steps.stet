@@ -101,7 +101,7 @@ pub fn read_step(
   Step {
     lost,
     is_conclusive: not restarts and slip.numbers == 0,
-    turn: turn_of(volumes, restarts, is_volume_slip),
+    turn: turn_of(before, after, restarts, is_volume_slip),
     slip: if slip.volumes == 0 and slip.numbers == 0 { none } else { slip },
   }
 }
@@ -126,10 +126,11 @@ fn is_restart(
   is_possible and (if_restarted - expected).abs() < (if_continued - expected).abs()
 }
 
-fn turn_of(volumes: Int, restarts: Bool, is_volume_slip: Bool) -> Turn? {
+fn turn_of(before: Label, after: Label, restarts: Bool, is_volume_slip: Bool) -> Turn? {
   if restarts {
-    return if volumes == 0 { :restart_in_volume } else { :restart }
+    is_new_volume = after.volume is not none and after.volume != before.volume
+    return if is_new_volume { :restart } else { :restart_in_volume }
   }
 
-  if volumes > 0 and not is_volume_slip { :carry_on } else { none }
+  if before.volumes_to(after) > 0 and not is_volume_slip { :carry_on } else { none }
 }
