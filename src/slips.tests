@@ -259,3 +259,17 @@ test "nor has one whose last issue of a volume was listed without it" {
   paper.on("1901-12-31").volume = none
   expect paper.findings() == []
 }
+
+// A weekly with no volumes, whose numbers restart every year, some weeks after New Year.
+fn turning_after(weeks: Int) -> Paper {
+  var paper = Paper(papers.run_of("Sat", "1900-01-01", "1903-12-31"), :no_volumes)
+  for edit scan in paper.scans { scan.date = "{date_of(day(scan.date) + 7 * weeks)}" }
+  paper
+}
+
+test "a paper with no volumes can slip at a yearly restart in July too" {
+  var paper = turning_after(26)
+  (start, by) = each(("1902-07-05", 1), ("1902-07-12", -1))
+  paper.slip(start, "1902-08-02", by)
+  expect paper.survey().findings.map(found => (found.kind, found.date)) == [(:slip, start)]
+}
