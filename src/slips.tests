@@ -273,3 +273,19 @@ test "a paper with no volumes can slip at a yearly restart in July too" {
   paper.slip(start, "1902-08-02", by)
   expect paper.survey().findings.map(found => (found.kind, found.date)) == [(:slip, start)]
 }
+
+type Week = Int where 0 <= it <= 51
+
+test "whatever week the numbers restart in, a slip beside it is reported once, where it began" (
+  week: Week,
+  place: Drift,
+  by: Drift,
+  is_high: Bool,
+  length: Drift,
+) {
+  var paper = turning_after(week)
+  at = 104 + place - 1
+  start = paper.scans[at].date
+  paper.slip(start, paper.scans[at + length].date, if is_high or place <= by { by } else { -by })
+  expect paper.survey().findings.map(found => (found.kind, found.date)) == [(:slip, start)]
+}
