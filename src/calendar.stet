@@ -61,11 +61,18 @@ pub fn Calendar.room_between(self, first: Day, last: Day) -> Size {
   if is_holiday { 0 } else { count }
 }
 
+// Without volumes, the time of year is the only sign that the numbers are due to restart. That's
+// New Year, or whenever the paper's own year turns.
+pub fn Calendar.is_new_year(self, before: Mark, after: Mark) -> Bool {
+  before.is_in_year_before(after)
+    or (after.label.volume is none and @restarts.are_due_on(after.day))
+}
+
 pub fn Calendar.step(self, before: Mark, after: Mark) -> Step {
   require before.day <= after.day
 
   room = @room_between(before.day, after.day)
-  is_new_year = after.label.number < before.label.last and before.is_in_year_before(after)
+  is_new_year = after.label.number < before.label.last and @is_new_year(before, after)
   carries_on = @restarts.carry_on_near(after.day)
   read_step(before.label, after.label, room, after.day - before.day, is_new_year, carries_on)
 }

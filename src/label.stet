@@ -11,7 +11,7 @@ pub data Label { volume: Number?, number: Number, last: Number } where number <=
 // An issue's place in both time and the numbering.
 pub data Mark { day: Day, label: Label }
 
-// Without volumes, a new year is the only sign that the numbers are due to restart.
+// Whether a paper without volumes has come into a new calendar year.
 pub fn Mark.is_in_year_before(self, later: Mark) -> Bool {
   later.label.volume is none and date_of(@day).year + 1 == date_of(later.day).year
 }

@@ -9,6 +9,9 @@ const nearby_sightings = 2
 // Over a longer silence, numbers that restarted could look unbroken by chance.
 const longest_plain_days = 62
 
+// A yearly restart comes with the first issue after some date, so it can move by this much.
+const most_drift_days = 14
+
 data Sighting { day: Day, restarts: Bool }
 
 pub type Restarts { sightings: List<Sighting> }
@@ -43,4 +46,12 @@ fn Restarts.near(self, day: Day) -> [Sighting] {
 pub fn Restarts.carry_on_near(self, day: Day) -> Bool {
   near = @near(day)
   not near.is_empty() and not near.any(it => it.restarts)
+}
+
+// Whether the numbers restarted at this time of year, in a year nearby.
+pub fn Restarts.are_due_on(self, day: Day) -> Bool {
+  @near(day).any(it => {
+    distance = (it.day - day).abs() + most_drift_days
+    it.restarts and distance >= 365 and distance % 365 <= 2 * most_drift_days
+  })
 }

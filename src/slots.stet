@@ -115,7 +115,7 @@ pub fn Slot.opens_volume(self, calendar: Calendar, mark: Mark) -> Bool {
   before = @before else return false
   mark.label.number == 1
     and not calendar.is_fault(before, mark)
-    and (before.label.volumes_to(mark.label) == 1 or before.is_in_year_before(mark))
+    and (before.label.volumes_to(mark.label) == 1 or calendar.is_new_year(before, mark))
 }
 
 // How many more faults the numbering would have with this mark in the slot. With none, it fits.
