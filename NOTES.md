@@ -56,7 +56,7 @@
   cancels an earlier slip of that count, and makes no loss.
 - A new volume's no. 1 is believed, even if the next issue repeats it.
 - In a paper with no volumes, a fall of ten or more at New Year is a restart if that's the smaller slip.
-  So is one within two weeks of the anniversary of a nearby restart.
+  So is one within two weeks of the anniversary of a nearby restart, unless they've just restarted.
 - A lone volume that doesn't restart the numbers, where those around it do, is a slip. So is a lone
   restart with no new volume.
 - If either the date or the number could be wrong, the one that looks like a typo is blamed, and the

@@ -48,10 +48,14 @@ pub fn Restarts.carry_on_near(self, day: Day) -> Bool {
   not near.is_empty() and not near.any(it => it.restarts)
 }
 
-// Whether the numbers restarted at this time of year, in a year nearby.
+// Whether the numbers restarted at this time of year in a year nearby, and haven't just done so.
 pub fn Restarts.are_due_on(self, day: Day) -> Bool {
-  @near(day).any(it => {
-    distance = (it.day - day).abs() + most_drift_days
-    it.restarts and distance >= 365 and distance % 365 <= 2 * most_drift_days
-  })
+  near = @near(day)
+  near.any(it => it.restarts and is_anniversary(it.day, day))
+    and not near.any(it => it.restarts and 0 < day - it.day <= 2 * most_drift_days)
+}
+
+fn is_anniversary(one: Day, other: Day) -> Bool {
+  distance = (one - other).abs() + most_drift_days
+  distance >= 365 and distance % 365 <= 2 * most_drift_days
 }

@@ -289,3 +289,10 @@ test "whatever week the numbers restart in, a slip beside it is reported once, w
   paper.slip(start, paper.scans[at + length].date, if is_high or place <= by { by } else { -by })
   expect paper.survey().findings.map(found => (found.kind, found.date)) == [(:slip, start)]
 }
+
+test "the fall that puts a slip right, just after a restart, isn't another restart" {
+  var paper = turning_after(each(0, 26))
+  start = paper.scans[104].date
+  paper.slip(start, paper.scans[105].date, 10)
+  expect paper.survey().findings.map(found => (found.kind, found.date)) == [(:slip, start)]
+}
