@@ -141,6 +141,18 @@ test "the order of the rows changes nothing" (
   expect verdicts(survey_of(shuffled).findings) == verdicts(survey_of(rows).findings)
 }
 
+// The claims start from the issues as placed, so none of them would notice one that was dropped.
+test "joining and placing issues neither drops a scanned page nor counts it twice" (
+  junk: List<Junk>,
+) {
+  listed = listing.read("date,volume,issue,page,kind\n{junk_rows(junk).join("\n")}").issues
+  placed = placing.place(fragments.rejoin(listed))
+  issues = placed.entries.map(entry => entry.issue) + placed.unplaced
+  parts = issues + issues.flat_map(issue => issue.fragments)
+  expect parts.map(it => it.line).sorted() == listed.map(it => it.line).sorted()
+  expect issues.flat_map(it => it.pages).sorted() == listed.flat_map(it => it.pages).sorted()
+}
+
 test "supplements change no count, gap or slip" (junk: List<Junk>, supplements: List<Junk>) {
   plain = survey_of(junk_rows(junk))
   mixed = survey_of(junk_rows(junk) + supplements.map(it => it.row("supplement")))
