@@ -30,7 +30,8 @@ pub fn Slot.is_free(self, calendar: Calendar, day: Day) -> Bool {
   @encloses(day) and (calendar.schedule.is_due(day) or @is_due_at_change(calendar, day))
 }
 
-// If the rhythm changes in a slot, nothing shows on which day, so the days of both are free.
+// If the rhythm changes in a slot, nothing shows on which day, so the days of both are free. An
+// open end keeps its one neighbor's.
 fn Slot.is_due_at_change(self, calendar: Calendar, day: Day) -> Bool {
   [@before, @after].any(it => it is some(mark) and calendar.schedule.rhythm_on(mark.day).has(day))
 }
