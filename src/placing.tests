@@ -191,8 +191,11 @@ test "an issue that's renumbered gets back the label it had, wherever it stands 
   survey = papers.survey_of(paper.rows() + [1, 2, 3, 4].map(page => "{start},{page},"))
 
   label = Label { volume: volume.map(it => Number(it)), number: first, last }
-  expect survey.findings
-      .filter(it => it.kind is not :skipped_date)
-      .map(it => it.summary.ends_with("should be {label}"))
-    == [true]
+  found = survey.findings.filter(it => it.kind is not :skipped_date)
+  expect found.last()?.summary.ends_with("should be {label}") == true
+
+  // A volume that ends on a double issue leaves an empty day, which a restart can't speak for.
+  ends_volume = is_double and offset == -2 and numbering is not :continuous
+  expect found[..found.size - 1].map(it => it.summary)
+    == List.filled(if ends_volume { 1 } else { 0 }, "up to 1 issue may be lost after {label}")
 }
