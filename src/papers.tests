@@ -3,6 +3,7 @@ import ./days { Day, date_of, read_day, weekday, weekday_names }
 import ./finding { Finding, Kind }
 import ./label { Label, Mark }
 import ./listing
+import ./report
 import ./survey { Survey }
 
 pub const six_days = "Mon Tue Wed Thu Fri Sat"
@@ -74,6 +75,11 @@ pub fn Paper.slip(edit self, first: Str, last: Str, numbers: Int = 0, volumes: I
   }
 }
 
+// Moves every date on, so that the paper's own year turns some weeks after New Year.
+pub fn Paper.postpone(edit self, weeks: Int) {
+  for edit scan in @scans { scan.date = "{date_of(day(scan.date) + 7 * weeks)}" }
+}
+
 // Renumbers the pages, so that they run on from each scan to the next, and start again each year.
 pub fn Paper.run_pages_on(edit self) {
   var year: Text = "", used = 0
@@ -115,6 +121,9 @@ pub fn survey_of(rows: [Text]) -> Survey {
 }
 
 pub fn Paper.survey(self) -> Survey { survey_of(@rows()) }
+
+// The report, as --all prints it.
+pub fn Paper.report(self) -> Text { report.as_text(@survey(), true) }
 
 // The findings that call for action, with a question mark on those that are only possible.
 pub fn Paper.findings(self) -> List<Text> {

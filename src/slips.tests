@@ -263,7 +263,7 @@ test "nor has one whose last issue of a volume was listed without it" {
 // A weekly with no volumes, whose numbers restart every year, some weeks after New Year.
 fn turning_after(weeks: Int) -> Paper {
   var paper = Paper(papers.run_of("Sat", "1900-01-01", "1903-12-31"), :no_volumes)
-  for edit scan in paper.scans { scan.date = "{date_of(day(scan.date) + 7 * weeks)}" }
+  paper.postpone(weeks)
   paper
 }
 
