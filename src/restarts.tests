@@ -1,4 +1,5 @@
 // Silences in which the numbers may have restarted, though they look unbroken.
+import ./finding { Finding }
 import ./papers { Numbering, Paper, run_of }
 
 // A weekly whose year turns in October, listed by front pages from September 1900 to March `last`.
@@ -74,4 +75,36 @@ test "a silence is days off inside one volume, or where the numbers carry on" {
   var paper = each(in_one_volume, carried_on)
   paper.lose("1901-01-01", "1901-12-31")
   expect paper.survey().findings.map(it => (it.date, it.summary)) == [("1901-01-05", "52 days off")]
+}
+
+type Week = Int where 0 <= it <= 51
+type Years = Int where 1 <= it <= 2
+type Leaves = Int where 1 <= it <= 3
+
+// How many issues a gap sends us to look for, whether or not it counts them as lost.
+fn sought(gap: Finding) -> Int {
+  gap.summary.trim_prefix("up to ").cut(' ').0.to_int() else panic("no count in {gap.summary}")
+}
+
+test "whatever week a paper's year turns in, lost calendar years are gaps, and nothing else" (
+  numbering: Numbering,
+  is_weekly: Bool,
+  week: Week,
+  years: Years,
+  leaves: [Leaves; 2],
+  pages_run_on: Bool,
+) {
+  set_time_limit(120s)
+  due = run_of(if is_weekly { "Sat" } else { "Tue Fri" }, "1899-01-01", "1903-12-31")
+  var paper = Paper(due, numbering)
+  for edit scan in paper.scans {
+    scan.pages = List.filled_by(2 * leaves[if scan.date < "1901" { 0 } else { 1 }], n => n + 1)
+  }
+
+  if pages_run_on { paper.run_pages_on() }
+  paper.postpone(week)
+  paper.lose("1901-01-01", "{1900 + years}-12-31")
+  found = paper.survey().findings
+  expect found.filter(it => it.kind is not :gap).map(it => it.summary) == []
+  expect found.sum(gap => sought(gap)) == due.size - paper.scans.size
 }
