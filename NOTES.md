@@ -1,8 +1,6 @@
 # Notes
 
 ## Open questions
-- Are vol. 1 no. 21 and, a year later, vol. 2 no. 22 unbroken, in a paper that restarts its numbers? They're
-  taken to be, by rule 1, so a year that's lost just so is a possible slip and 52 days off, against rule 4.
 - Should a monthly's pace be learned? With no fixed weekday, any day could hold an issue, so a number that
   slips upward is counted as a loss, and a misprint can be.
 - Over two months of issues at an end of the listing, all typed decades out, may be believed and read as a
@@ -36,10 +34,18 @@
 7. Where issues are all of one length, a leaf lost from one is reported, wherever in the volume it
    stands.
 8. Every finding comes with its evidence, and the order of the listing's rows doesn't change what's found.
+9. A lost year isn't passed over as days off because a restart made its numbers look unbroken.
 
 ## Other rules
 - When numbers restart with a new volume, they can't show whether the old volume's last issues were
   lost. Empty publishing days there are listed as a possible gap, and aren't counted as lost.
+- Numbers that count on by one may hide a restart if the paper restarts nearby, the later issue has a
+  higher volume and comes over 62 days later, and the empty days could hold every number below its own.
+  If either has no volume, it takes 300 days. Any other silence with unbroken numbers is days off.
+- A hidden restart is one possible gap, less usual holidays, or with no fixed weekday "a volume may be
+  lost". Nothing is counted as lost. Otherwise it's a restart, and no pages are missing for lying between
+  the two issues, even if the page numbers start again.
+- A paper restarts nearby if its numbers fall by half at one of the two nearest turns on either side.
 - If the numbers count on at the two nearest new volumes on each side (or New Years, with no volumes),
   and never fall by half among them, a jump is read as carrying on, however many days are empty.
 - A paper is due at most once a day. If it numbered morning and evening editions, the second is an
@@ -90,10 +96,11 @@
 - An issue is short if three quarters of the eight nearest on its weekday end at one later page, or
   if it ends on an odd page and most of them don't. Where page numbers run on, only an issue with an
   open end is judged so, by its length from first page to last, which leaves out its supplements.
-- Where page numbers start again and no issue is counted as lost just before, the issue begins at page 1.
-- Pages between two neighbors are missing from one of them if their numbers are unbroken, or slip with
-  no empty publishing day between them but usual holidays. Any other end is open, unless the page
-  numbers go straight on across it.
+- Where page numbers start again, with no counted loss or hidden restart just before, the issue begins at
+  page 1.
+- Pages between two neighbors are missing from one of them if their numbers are unbroken and hide no
+  restart, or slip with no empty publishing day between them but usual holidays. Any other end is open,
+  unless the page numbers go straight on across it.
 - A short issue's pages are named at its open end, or at the back if both are open. Pages that are
   reported at its other end count toward its length.
 - A supplement that starts after page 2 is paged as a part of that day's issue. Its own pages are

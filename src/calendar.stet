@@ -5,7 +5,7 @@ import ./holidays { Holidays, Sighting }
 import ./label { Mark }
 import ./restarts { Restarts }
 import ./rhythm { Schedule }
-import ./steps { Step, read_step }
+import ./steps { Step, has_time_to_restart, longest_plain_days, read_step }
 
 // More empty days in a row than this are a suspension, and not a holiday.
 const longest_holiday = 7
@@ -68,13 +68,27 @@ pub fn Calendar.is_new_year(self, before: Mark, after: Mark) -> Bool {
     or (after.label.volume is none and @restarts.are_due_on(after.day))
 }
 
+// Whether the paper's habit and the time between two issues allow for a restart, even if their
+// numbers show none.
+pub fn Calendar.may_restart_unseen(self, before: Mark, after: Mark) -> Bool {
+  require before.day <= after.day
+
+  room = @room_between(before.day, after.day)
+  has_time_to_restart(before.label, after.label, room, after.day - before.day)
+    and @restarts.are_seen_near(after.day)
+}
+
 pub fn Calendar.step(self, before: Mark, after: Mark) -> Step {
   require before.day <= after.day
 
   room = @room_between(before.day, after.day)
   is_new_year = after.label.number < before.label.last and @is_new_year(before, after)
   carries_on = @restarts.carry_on_near(after.day)
-  read_step(before.label, after.label, room, after.day - before.day, is_new_year, carries_on)
+
+  // Most steps are short, and this spares them a second count of their days.
+  days = after.day - before.day
+  may_restart_unseen = days > longest_plain_days and @may_restart_unseen(before, after)
+  read_step(before.label, after.label, room, days, is_new_year, carries_on, may_restart_unseen)
 }
 
 // Whether a step needs a mistake to explain it.

@@ -4,7 +4,7 @@ import ./days { Day, date_of, show_day }
 import ./finding { Finding, total_lost }
 import ./label { Label }
 import ./listing { Supplement }
-import ./sequence { Entry, is_plain_loss, missing_between }
+import ./sequence { Entry, is_plain_loss, may_hide_restart, missing_between }
 import ./steps { Step }
 import ./supplements
 
@@ -33,7 +33,13 @@ pub fn find(
     found.kind is :gap or (found.kind is :skipped_date and found.lost == 0)
   }
 
-  claim if sequence.is_unbroken(entries) { finding.count_no_loss(result) }
+  claim if sequence.is_unbroken(entries) {
+    every found in result { found.lost == 0 }
+  }
+
+  claim if sequence.is_unbroken(entries) and sequence.hides_no_restart(calendar, entries) {
+    finding.count_no_loss(result)
+  }
 
   dated = scanned.filter(it => it.day is not none)
   var findings = List<Finding>()
@@ -55,9 +61,22 @@ fn between(calendar: Calendar, before: Entry, after: Entry) -> List<Finding> {
     found.kind is :gap or (found.kind is :skipped_date and found.lost == 0)
   }
 
-  // A skipped date with unbroken issue numbers is never counted as a lost issue, or called a gap.
+  // A skipped date with unbroken issue numbers is never counted as a lost issue. Nor is it called a
+  // gap, unless it may hide a restart.
   claim if sequence.are_unbroken(before, after) {
-    every found in result { found.lost == 0 and found.kind is :skipped_date }
+    every found in result {
+      found.lost == 0 and (found.kind is :skipped_date or may_hide_restart(calendar, before, after))
+    }
+  }
+
+  // No ordinary publishing day is passed over as a day off where a restart may be hidden.
+  claim every day: Day {
+    if may_hide_restart(calendar, before, after)
+        and before.mark.day < day < after.mark.day
+        and calendar.schedule.is_publishing_day(day)
+        and not calendar.is_holiday(day) {
+      result is [found] and found.kind is :gap and found.confidence is :possible
+    }
   }
 
   // Missing numbers that have days to hold them are reported, and counted just once.
@@ -137,12 +156,14 @@ fn Stretch.doubtful(self, calendar: Calendar) -> Finding? {
   end = if @step.lost == 0 { @after.mark.day } else { @loss_days(calendar)[0] }
   days = @open.filter(day => day < end and calendar.has_fixed_days(day))
   skips_volume = @step.slip is none and @before.mark.label.volumes_to(@after.mark.label) > 1
-  if days.is_empty() and not skips_volume { return none }
+  if days.is_empty() and not skips_volume and not @step.hides_restart { return none }
 
   var evidence: List<Text> = [@neighbors()]
   if not days.is_empty() { evidence.push(due_on(calendar, days)) }
   evidence.push(
-    if @step.restarts() {
+    if @step.hides_restart {
+      "the numbers look unbroken, but a restart could be hidden in so long a silence"
+    } else if @step.restarts() {
       "the numbers restart, so they can't show how many issues came before"
     } else {
       "the numbering slips here, so it can't show whether the paper appeared"

@@ -9,15 +9,19 @@ pub data Turnover { at: Int, day: Day, turn: Turn, is_customary: Bool }
 // A period in which every customary turn was of one kind.
 pub data Custom { turn: Turn, first: Day, last: Day, count: Size }
 
-pub spec fn are_at_turns(turnovers: [Turnover], steps: [Step]) -> Bool {
+// Each is at a step that turns, and a restart with no volume is always customary.
+pub spec fn are_at_turns(turnovers: [Turnover], entries: [Entry], steps: [Step]) -> Bool {
   every it in turnovers {
-    1 <= it.at <= steps.size and steps[it.at - 1].turn is not none
+    1 <= it.at <= steps.size
+      and it.at < entries.size
+      and steps[it.at - 1].turn == it.turn
+      and (it.is_customary or it.turn is :carry_on or entries[it.at].mark.label.volume is not none)
   }
 }
 
 // `steps[i]` leads from `entries[i]` to the next.
 pub fn turnovers(entries: [Entry], steps: [Step]) -> List<Turnover> {
-  claim are_at_turns(result, steps)
+  claim are_at_turns(result, entries, steps)
 
   var all = List<Turnover>()
   for index, step in steps {

@@ -2,12 +2,10 @@
 // the guide at a gap whose numbers can be read either way.
 import ./days { Day }
 import ./label { Mark }
+import ./steps { longest_plain_days }
 
 // Customs change over the decades, so only this many sightings on each side have a say.
 const nearby_sightings = 2
-
-// Over a longer silence, numbers that restarted could look unbroken by chance.
-const longest_plain_days = 62
 
 // A yearly restart comes with the first issue after some date, so it can move by this much.
 const most_drift_days = 14
@@ -47,6 +45,9 @@ pub fn Restarts.carry_on_near(self, day: Day) -> Bool {
   near = @near(day)
   not near.is_empty() and not near.any(it => it.restarts)
 }
+
+// Whether the numbers are seen to restart around this day.
+pub fn Restarts.are_seen_near(self, day: Day) -> Bool { @near(day).any(it => it.restarts) }
 
 // Whether the numbers restarted at this time of year in a year nearby, and haven't just done so.
 pub fn Restarts.are_due_on(self, day: Day) -> Bool {

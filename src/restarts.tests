@@ -1,6 +1,11 @@
 // Silences in which the numbers may have restarted, though they look unbroken.
-import ./finding { Finding }
-import ./papers { Numbering, Paper, run_of }
+import ./days { Day, date_of }
+import ./finding { Finding, Kind }
+import ./label { Label, Mark }
+import ./papers { Numbering, Paper, Scan, day, run_of }
+import ./placing
+import ./listing
+import ./sequence
 
 // A weekly whose year turns in October, listed by front pages from September 1900 to March `last`.
 fn october_weekly(numbering: Numbering = :restarting, last: Int = 1902) -> Paper {
@@ -75,6 +80,120 @@ test "a silence is days off inside one volume, or where the numbers carry on" {
   var paper = each(in_one_volume, carried_on)
   paper.lose("1901-01-01", "1901-12-31")
   expect paper.survey().findings.map(it => (it.date, it.summary)) == [("1901-01-05", "52 days off")]
+}
+
+// A daily that has restarted once, and goes from no. `last` to the next in `days`.
+fn silent_after(last: Int, days: Int, volumes: (Int?, Int?)) -> Paper {
+  start = day("1900-01-01")
+  scans = List.filled_by(100 + last + 40, at => Scan {
+    date: "{date_of(start + at + if at < 100 + last { 0 } else { days - 1 })}",
+    volume: if at < 100 {
+      volumes.0.map(it => it - 1)
+    } else if at < 100 + last {
+      volumes.0
+    } else {
+      volumes.1
+    },
+    number: if at < 100 { at + 1 } else { at - 99 },
+  })
+
+  Paper { scans }
+}
+
+fn Paper.kinds(self) -> List<Kind> { @survey().findings.map(it => it.kind) }
+
+test "it takes over 62 days and a higher volume, or else 300 days, to hide a restart" {
+  expect silent_after(20, 63, (2, 3)).kinds() == [:gap]
+  expect silent_after(20, 62, (2, 3)).kinds() == [:slip, :skipped_date]
+  expect silent_after(20, 400, (2, 1)).kinds() == [:slip, :skipped_date]
+
+  volumes: (Int?, Int?) = each((none, none), (2, none), (none, 3))
+  expect silent_after(20, 300, volumes).kinds() == [:gap]
+  expect silent_after(20, 299, volumes).kinds() == [:skipped_date]
+}
+
+test "the empty days must hold every number below the later one's" {
+  expect silent_after(70, 71, (2, 3)).kinds() == [:gap]
+  expect silent_after(71, 71, (2, 3)).kinds() == [:slip, :skipped_date]
+}
+
+test "a hidden restart's gap leaves out usual holidays" {
+  due = run_of(papers.six_days, "1899-01-01", "1905-12-31")
+    .filter(it => not "{date_of(it)}".ends_with("12-25"))
+  var paper = Paper(due)
+  paper.lose("1902-03-01", "1903-02-28")
+  expect paper.findings() == ["1902-03-01 up to 312 issues may be lost after vol. 4 no. 51?"]
+}
+
+test "with no fixed weekday, a hidden restart may be a lost volume" {
+  var paper = Paper(
+    List.filled_by(48, n => Day(day("1900-01-15") + n * 61 / 2)),
+    each(:restarting, :no_volumes),
+  )
+  paper.lose("1901-07-01", "1902-06-30")
+  expect paper.kinds() == [:gap]
+  [headline, _, reason] = paper.details(:gap) else panic("it found {paper.details(:gap)}")
+  expect headline == "1901-06-17 a volume may be lost?"
+  expect reason == "the numbers look unbroken, but a restart could be hidden in so long a silence"
+}
+
+test "a hidden restart ends a slip, so the opposite slip after it is its own" {
+  var paper = october_weekly(each(:restarting, :no_volumes))
+  paper.lose("1900-12-29", "1901-12-31")
+  paper.slip("1900-11-10", "1900-12-31", 1)
+  paper.slip("1902-02-15", "1903", -1)
+  expect paper.kinds() == [:gap, :slip, :slip]
+  expect paper.details(:slip)[3].starts_with("it lasts until the numbers restart at")
+}
+
+test "a wild volume that begins after a silence, and is put right, is one slip" {
+  var paper = silent_after(20, 70, (2, 2))
+  paper.slip(paper.scans[120].date, paper.scans[139].date, volumes: 7)
+  expect paper.kinds() == [:gap, :slip]
+  expect paper.details(:slip)[0].ends_with("carried through 20 issues")
+}
+
+test "a misprint beside a lost year doesn't hide it" {
+  var paper = october_weekly(each(:restarting, :no_volumes))
+  paper.lose("1901-01-01", "1901-12-31")
+  paper.on(each("1900-12-29", "1902-01-04")).number = 777
+  expect paper.kinds() == [:gap, :misprint]
+  expect paper.findings()[0].starts_with("1901-01-05 up to 52 issues may be lost")
+}
+
+test "nor do numbers that are unbroken only as they were printed" {
+  var paper = october_weekly()
+  paper.lose("1901-01-01", "1901-12-31")
+  placed =
+    placing.place(listing.read("date,volume,issue,page,kind\n{paper.rows().join("\n")}").issues)
+  var before = copy placed.entries[16]
+  before.mark.label = Label(2, 12)
+  step = sequence.step(placed.calendar, before, placed.entries[17])
+  expect step.lost == 0 and step.hides_restart and step.restarts() and not step.is_conclusive
+}
+
+// Its pages run on, and begin at `first` after the lost year, where they left off at 52.
+fn paged_from(first: Int, numbering: Numbering) -> Paper {
+  var paper = october_weekly(numbering)
+  paper.lose("1901-01-01", "1901-12-31")
+  for edit scan in paper.scans {
+    start = 4 * (scan.number else panic("it's numbered"))
+      - 3
+      + if scan.date < "1902" { 0 } else { first - 53 }
+    scan.pages = List.filled_by(4, n => start + n)
+  }
+
+  paper
+}
+
+test "no pages are missing for lying across a hidden restart, but a lost leaf beside it is" {
+  first = each(61, 53, 45, 27, 15)
+  var paper = paged_from(first, each(:restarting, :no_volumes))
+  expect paper.kinds() == [:gap]
+
+  paper.on("1900-12-29").pages = [49, 50]
+  paper.on("1902-01-04").pages = [first + 2, first + 3]
+  expect paper.missing_pages() == [51, 52, first, first + 1].sorted()
 }
 
 type Week = Int where 0 <= it <= 51

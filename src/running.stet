@@ -203,7 +203,7 @@ fn Run.starts_again(self, at: Int) -> Bool {
   (before, after) = (@entries[at - 1].issue.pages[..], @entries[at].issue.pages[..])
   skipped = after[0] - 1
   if step.turn is not none {
-    return skipped < last_page(before) and (step.lost > 0 or 2 * skipped <= last_page(before))
+    return skipped < last_page(before) and (step.skips_issues() or 2 * skipped <= last_page(before))
   }
 
   if last_page(after) >= before[0] { return false }
@@ -291,7 +291,7 @@ fn Run.held(self, at: Int) -> List<Page> { @inserted.held_by(@entries[at]).sorte
 fn Run.seam(self, at: Int) -> Seam {
   step = @steps.get(at - 1) else return :apart
   (before, after) = (@entries[at - 1], @entries[at])
-  if step.lost == 0 and @starts_again(at) { return :restart }
+  if not step.skips_issues() and @starts_again(at) { return :restart }
   if @opens_ledger(at) or last_page(after.issue.pages) < before.issue.pages[0] { return :apart }
   if last_page(@held(at - 1)) + 1 >= @held(at)[0] { return :joined }
   if step.lost > 0 { return :gap }

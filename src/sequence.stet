@@ -29,14 +29,35 @@ pub spec fn are_unbroken(before: Entry, after: Entry) -> Bool {
       and second.number == first.last + 1)
 }
 
+// Unbroken numbers may hide a restart if the paper restarts nearby, the silence is long, and its
+// publishing days could hold every number from 1. The limits are the owner's, and not the code's.
+pub spec fn may_hide_restart(calendar: Calendar, before: Entry, after: Entry) -> Bool {
+  days = after.mark.day - before.mark.day
+  is_long = match (before.mark.label.volume, after.mark.label.volume) {
+    (some(first), some(second)) => second > first and days > 62
+    else => days >= 300
+  }
+
+  are_unbroken(before, after)
+    and calendar.restarts.are_seen_near(after.mark.day)
+    and is_long
+    and after.mark.label.number - 1 <= calendar.room_between(before.mark.day, after.mark.day)
+}
+
 pub spec fn counts_on(before: Entry, after: Entry) -> Bool {
   before.mark.label.volume == after.mark.label.volume and missing_between(before, after) == 0
 }
 
-// Where an issue counts on from the one before, the step to it is neither a slip nor a turn.
+// With no volumes a step can hide a restart, which is never taken for the printer's mistake.
+pub spec fn is_faultless(step: Step, after: Entry) -> Bool {
+  step.slip is none
+    and (step.turn is none or (step.turn == :restart_in_volume and after.mark.label.volume is none))
+}
+
+// Where an issue counts on from the one before, the step to it has no fault.
 pub spec fn follow(steps: [Step], entries: [Entry]) -> Bool {
   steps.size == entries.size - 1 and every at in 0..steps.size {
-    if counts_on(entries[at], entries[at + 1]) { steps[at].slip is none and steps[at].turn is none }
+    if counts_on(entries[at], entries[at + 1]) { is_faultless(steps[at], entries[at + 1]) }
   }
 }
 
@@ -64,8 +85,11 @@ pub spec fn most_lost(calendar: Calendar, before: Entry, after: Entry) -> Int {
 
 // The step from one entry to the next.
 pub fn step(calendar: Calendar, before: Entry, after: Entry) -> Step {
-  claim if are_unbroken(before, after) { result.lost == 0 and result.is_conclusive }
-  claim if counts_on(before, after) { result.slip is none and result.turn is none }
+  claim if are_unbroken(before, after) {
+    result.lost == 0 and result.is_conclusive == not may_hide_restart(calendar, before, after)
+  }
+
+  claim if counts_on(before, after) { is_faultless(result, after) }
   claim result.lost <= most_lost(calendar, before, after)
   claim if is_plain_loss(calendar, before, after) {
     result.lost == missing_between(before, after) and result.is_conclusive
@@ -73,9 +97,10 @@ pub fn step(calendar: Calendar, before: Entry, after: Entry) -> Step {
 
   corrected = calendar.step(before.mark, after.mark)
 
-  // No correction may open a gap between two numbers that were printed in a row.
+  // No correction may count a loss between two numbers that were printed in a row.
   if before.issue.label is some(first) and first.last + 1 == after.issue.label?.number {
-    return Step { ..corrected, lost: 0, is_conclusive: true }
+    hides_restart = calendar.may_restart_unseen(before.mark, after.mark)
+    return Step { ..corrected, lost: 0, is_conclusive: not hides_restart, hides_restart }
   }
 
   corrected
@@ -83,6 +108,10 @@ pub fn step(calendar: Calendar, before: Entry, after: Entry) -> Step {
 
 pub spec fn is_unbroken(entries: [Entry]) -> Bool {
   every at in 1..entries.size { are_unbroken(entries[at - 1], entries[at]) }
+}
+
+pub spec fn hides_no_restart(calendar: Calendar, entries: [Entry]) -> Bool {
+  every at in 1..entries.size { not may_hide_restart(calendar, entries[at - 1], entries[at]) }
 }
 
 pub spec fn most_lost_in(calendar: Calendar, entries: [Entry]) -> Int {

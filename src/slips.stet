@@ -33,7 +33,7 @@ pub fn find(
   claim every n in 0..all.size { is_dated_at(result[n], entries[all[n].start.at]) }
 
   // None is dated at an issue that only carries a slip forward.
-  claim if sequence.follow(steps, entries) and numbering.are_at_turns(turnovers, steps) {
+  claim if sequence.follow(steps, entries) and numbering.are_at_turns(turnovers, entries, steps) {
     every found in result { is_at_a_jump(found, entries) }
   }
 
@@ -210,6 +210,11 @@ fn break_at(
     // If the numbers carry on, one of the volumes that were passed may have been due.
     if slip.volumes > 1 and not step.restarts() {
       offsets.push(Offset { volumes: slip.volumes - 1, low, high })
+    }
+
+    // If no restart was hidden after all, none of them was.
+    if slip.volumes > 0 and step.hides_restart {
+      offsets.push(Offset { volumes: slip.volumes + 1, low, high })
     }
 
     return Break { at, problem: "{slip}", offsets, is_sure: low == high }

@@ -11,6 +11,9 @@ const smallest_restart = 10
 // A paper without volumes may have restarted its numbers, unseen, in a silence this long.
 const long_silence_days = 300
 
+// Over a longer silence, numbers that restarted could look unbroken by chance.
+pub const longest_plain_days = 62
+
 // A point where the numbering turns over.
 pub type Turn =
   | restart            // a new volume, whose numbers begin again
@@ -38,13 +41,26 @@ pub data Step {
   is_conclusive: Bool,  // whether the numbers show that nothing more than `lost` is missing
   turn: Turn?,
   slip: Slip?,
+  hides_restart: Bool = false,  // the numbers look unbroken, but may have restarted in between
 }
 
 pub fn Step.restarts(self) -> Bool { @turn is some(:restart | :restart_in_volume) }
 
+// Whether issues are missing just before the later one, counted or not.
+pub fn Step.skips_issues(self) -> Bool { @lost > 0 or @hides_restart }
+
+// Whether a silence of `days`, with `room` publishing days, is long enough for the numbers to have
+// begun again and come up to the later issue's.
+pub fn has_time_to_restart(before: Label, after: Label, room: Size, days: Size) -> Bool {
+  if after.number - 1 > room { return false }
+  if before.volume is none or after.volume is none { return days >= long_silence_days }
+  before.volumes_to(after) > 0 and days > longest_plain_days
+}
+
 // `room` is the number of publishing days that lie between the two issues, and `days` is the time
 // from one to the other. `is_new_year` is for a paper without volumes, and `carries_on` is for one
-// that isn't in the habit of restarting its numbers.
+// that isn't in the habit of restarting its numbers. With `may_restart_unseen`, even numbers that
+// count on by one are read as a restart.
 pub fn read_step(
   before: Label,
   after: Label,
@@ -52,16 +68,20 @@ pub fn read_step(
   days: Size,
   is_new_year: Bool = false,
   carries_on: Bool = false,
+  may_restart_unseen: Bool = false,
 ) -> Step {
   spec missing = after.number - before.last - 1
   spec is_one_volume = before.volume is not none and before.volume == after.volume
 
-  // Unbroken numbers mean that nothing was lost, however many dates were skipped.
-  claim if missing == 0 { result.lost == 0 and result.is_conclusive }
+  // With unbroken numbers nothing is counted as lost, however many dates were skipped. Only an
+  // unseen restart leaves those dates in doubt.
+  claim if missing == 0 {
+    result.lost == 0 and result.is_conclusive == not may_restart_unseen
+  }
 
   // An issue that counts on from the one before isn't a slip, even if both carry an earlier one.
   claim if missing == 0 and before.volume == after.volume {
-    result.slip is none and result.turn is none
+    result.slip is none and (result.turn is none or may_restart_unseen)
   }
 
   // The numbers are only said to restart with no new volume if the later issue shows none.
@@ -87,8 +107,10 @@ pub fn read_step(
   claim result.lost <= max(missing, 0) or result.lost < after.number
 
   volumes = before.volumes_to(after)
-  restarts = is_restart(before, after, room, days, is_new_year, carries_on)
-  jump = if restarts { max(after.number - 1, 0) } else { after.number - before.last - 1 }
+  hides_restart = may_restart_unseen and after.number == before.last + 1
+  plainly_restarts = is_restart(before, after, room, days, is_new_year, carries_on)
+  restarts = plainly_restarts or hides_restart
+  jump = if plainly_restarts { max(after.number - 1, 0) } else { after.number - before.last - 1 }
 
   // A jump that's far beyond the room says nothing about the empty days.
   lost = if 0 <= jump <= 2 * room { min(jump, room) } else { 0 }
@@ -103,6 +125,7 @@ pub fn read_step(
     is_conclusive: not restarts and slip.numbers == 0,
     turn: turn_of(before, after, restarts, is_volume_slip),
     slip: if slip.volumes == 0 and slip.numbers == 0 { none } else { slip },
+    hides_restart,
   }
 }
 

@@ -78,8 +78,15 @@ fn of_placed(placed: Placed, scanned: [Supplement]) -> Survey {
   // Nobody is sent to look for more issues than there were empty days at breaks in the numbers.
   claim total_lost(result.findings) <= sequence.most_lost_in(placed.calendar, run)
 
-  // If the numbers are unbroken from end to end, nothing is lost or called a gap.
-  claim if sequence.is_unbroken(run) { finding.count_no_loss(result.findings) }
+  // If the numbers are unbroken from end to end, nothing is lost. Nothing is called a gap either,
+  // unless a silence may hide a restart.
+  claim if sequence.is_unbroken(run) {
+    every found in result.findings { found.lost == 0 }
+  }
+
+  claim if sequence.is_unbroken(run) and sequence.hides_no_restart(placed.calendar, run) {
+    finding.count_no_loss(result.findings)
+  }
 
   Placed { calendar, entries, .. } = placed
   steps = sequence.steps(calendar, entries)
