@@ -255,3 +255,61 @@ test "a few issues that survive from beyond lost years aren't moved up to the ot
   paper.lose("1903-01-04", "1903-12-31")
   expect paper.findings() == ["1901-01-01 up to 626 issues may be lost after no. 313?"]
 }
+
+// Saturdays with no volumes, whose numbers restart each January, listed by front pages.
+fn yearly_weekly(last: Str) -> Paper {
+  var paper = Paper(run_of("Sat", "1900-01-01", last), :no_volumes)
+  for edit scan in paper.scans { scan.pages = [1] }
+  paper
+}
+
+test "an undated issue fills the one gap that lacks its number, though other years hold it" {
+  var paper = yearly_weekly("1901-03-23")
+  paper.on("1901-02-16").date = "unknown"
+  expect paper.report() == """
+    64 regular issues and 0 supplements scanned, 0 issues lost.
+
+    Publishing days
+      1900-01-06 to 1901-03-23  Sat
+
+    Numbering
+      1901-01-05 to 1901-01-05  the numbers restart on their own (1 time)
+
+    Doubtful dates (1)
+      unknown  no. 7 should be dated 1901-02-16 [possible]
+          - "unknown" (line 60) isn't a date
+          - by its number it comes after no. 6 of Sat 1901-02-09 (line 59)
+          - by its number it comes before no. 8 of Sat 1901-02-23 (line 61)
+          - Sat 1901-02-16 is a publishing day with no other issue
+          - the two dates don't look alike
+
+    """
+}
+
+test "if two gaps lack its number, it fits nowhere and both stand" {
+  var paper = yearly_weekly("1901-03-23")
+  paper.on("1901-02-16").date = "unknown"
+  paper.lose("1900-02-17")
+  expect paper.report() == """
+    63 regular issues and 0 supplements scanned, 2 issues lost.
+
+    Publishing days
+      1900-01-06 to 1901-03-23  Sat
+
+    Numbering
+      1901-01-05 to 1901-01-05  the numbers restart on their own (1 time)
+
+    Gaps (2)
+      1900-02-17  1 issue lost: no. 7 [likely]
+          - no. 6 of Sat 1900-02-10 (line 7) is followed by no. 8 of Sat 1900-02-24 (line 8)
+          - the paper (Sat) was due on Sat 1900-02-17
+      1901-02-16  1 issue lost: no. 7 [likely]
+          - no. 6 of Sat 1901-02-09 (line 58) is followed by no. 8 of Sat 1901-02-23 (line 60)
+          - the paper (Sat) was due on Sat 1901-02-16
+
+    Issues that fit nowhere (1)
+      unknown  no. 7 fits nowhere in the sequence [possible]
+          - "unknown" (line 59) isn't a date
+
+    """
+}
