@@ -1,4 +1,5 @@
 import ./days { Day }
+import ./finding { Finding }
 import ./papers { Numbering, Paper, daily, day, run_of, six_days }
 
 test "an issue under a mistyped date isn't lost" {
@@ -312,4 +313,52 @@ test "if two gaps lack its number, it fits nowhere and both stand" {
           - "unknown" (line 59) isn't a date
 
     """
+}
+
+// What became of the issue that has the same place in another year.
+type Twin = held | lost | lost_with_its_year | unnumbered | in_wrong_century
+
+type Week = Int where 0 <= it <= 51
+
+fn Paper.inflict(edit self, twin: Twin, date: Str) {
+  match twin {
+    :held => {}
+    :lost => @lose(date)
+    :lost_with_its_year => @lose("{date[..4]}-01-01", "{date[..4]}-12-31")
+    :unnumbered => @on(date).number = none
+    :in_wrong_century => @on(date).date = "18{date[2..]}"
+  }
+}
+
+test "an undated issue fills its own gap, unless another could be its place, and hides no loss" (
+  numbering: Numbering,
+  turns_in: Week,
+  place: Week,
+  is_blank: Bool,
+  twins: [Twin; 2],
+) {
+  set_time_limit(120s)
+  var paper = Paper(run_of("Sat", "1900-01-01", "1906-12-31"), numbering)
+  starts = ["1901", "1903", "1905"].map(year => paper.scans.partition_point(it => it.date < year))
+  paper.postpone(turns_in)
+  dates = starts.map(start => paper.scans[start + place].date)
+  paper.inflict(twins[0], dates[0])
+  paper.inflict(twins[1], dates[2])
+
+  // Its gaps must be those of the paper that has it under its true date, or else hasn't got it.
+  var undated = copy paper
+  typed = if is_blank { "" } else { "unknown" }
+  undated.on(dates[1]).date = typed
+  has_rival = numbering is :no_volumes and twins.any(it => it is :lost | :lost_with_its_year)
+  if has_rival { paper.lose(dates[1]) }
+  found = undated.survey().findings
+  expect gaps_among(found) == gaps_among(paper.survey().findings)
+
+  [own] = found.filter(it => it.date == typed) else panic("it's reported once")
+  expect own.confidence is :possible
+  expect own.summary.ends_with(if has_rival { "in the sequence" } else { "be dated {dates[1]}" })
+}
+
+fn gaps_among(findings: [Finding]) -> List<Text> {
+  findings.filter(it => it.kind is :gap).map(it => "{it.date} {it.summary}")
 }
