@@ -7,8 +7,6 @@
   suspension. So may a few that fall on the usual weekdays. Should a silence of years be a doubtful date?
 - Should empty days at a restart count toward a usual holiday? They do, so if three nearby volumes each
   lose their 31 December, those are days off, and not possible gaps.
-- With no volumes, should an issue whose date is unreadable fill the one gap that has its number? It
-  doesn't if other years have that number too, so it fits nowhere and the gap stands.
 - Page numbers start again after a possible gap, with a whole issue on pages 5-8. No issue is counted as
   lost, so it's said to lack pages 1-4, though an issue of the usual length beside a gap lacks nothing.
 - Does an inserted supplement count toward an issue's length? It's taken not to, so that it can't hide
@@ -35,6 +33,7 @@
    stands.
 8. Every finding comes with its evidence, and the order of the listing's rows doesn't change what's found.
 9. A lost year isn't passed over as days off because a restart made its numbers look unbroken.
+10. An undated issue never hides a loss by a guess between gaps.
 
 ## Other rules
 - When numbers restart with a new volume, they can't show whether the old volume's last issues were
@@ -78,6 +77,11 @@
   restart with no new volume.
 - If either the date or the number could be wrong, the one that looks like a typo is blamed, and the
   number if both do. An issue that neither can place "fits nowhere", and fills no gap.
+- An issue whose date isn't real, and looks like none that it could have, fills the one gap that lacks its
+  volume and number, as a possible doubtful date, even if other years hold that number. If several gaps
+  do, or its date looks equally like a day in two, it fits nowhere and they all stand.
+- A possible gap lacks the numbers that its days could hold: those between its neighbors', or at a restart
+  the rest of the old count, the start of the new one and any whole volume or year between them.
 - An issue that its number could place isn't moved onto the date of another doubtful one, unless the two
   have each other's dates.
 - An issue whose number is misprinted or unread stays in the volume that it's listed under, if a number

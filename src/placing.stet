@@ -38,13 +38,11 @@ pub fn place(issues: [Issue]) -> Placed {
   strays[..early].reverse()
 
   var placed = Placed { calendar: sequence.learn_calendar(entries), entries, unplaced: [] }
-  for at, stray in strays {
-    if placed.find_mark(stray, strays[at + 1..]) is some(mark) {
-      position = slots.around(placed.entries, mark.day).at
-      placed.entries.insert(position, Entry { issue: stray, mark })
-    } else {
-      placed.unplaced.push(stray)
-    }
+  for at, stray in strays { placed.put(stray, placed.find_mark(stray, strays[at + 1..])) }
+
+  // Only now are the gaps known, which is all that an undated issue may have to go by.
+  for stray in replace(edit placed.unplaced, []) {
+    placed.put(stray, if stray.day is none { placed.find_home(stray)?.mark } else { none })
   }
 
   placed.calendar = sequence.learn_calendar(placed.entries)
@@ -54,6 +52,13 @@ pub fn place(issues: [Issue]) -> Placed {
   }
 
   placed
+}
+
+fn Placed.put(edit self, stray: Issue, place: Mark?) {
+  match place {
+    some(mark) => @entries.insert(slots.around(@entries, mark.day).at, Entry { issue: stray, mark })
+    none => @unplaced.push(stray)
+  }
 }
 
 // An issue can be in sequence and still misdated: on the wrong weekday, on its neighbor's date, or
@@ -102,7 +107,13 @@ fn Placed.as_correction(self, at: Int) -> Mark? {
 // Tries the explanations of a stray, from the likeliest to the least. The strays that are
 // `waiting` have yet to be placed, so the days and numbers that look free may be theirs.
 fn Placed.find_mark(self, stray: Issue, waiting: [Issue]) -> Mark? {
-  day = stray.day else return @find_home(stray)?.mark
+  day = stray.day else {
+    // If other years have its number, the gap may be that of a stray that's still waiting.
+    home = try @find_home(stray)
+    is_reused = home.likeness is :unlike and @entries.any(entry => entry.mark.label == stray.label)
+    return if is_reused { none } else { home.mark }
+  }
+
   slot = slots.around(@entries, day)
   is_free = slot.is_free(@calendar, day)
   listed = stray.mark() else {

@@ -28,7 +28,20 @@ fn Home.rank(self) -> (Bool, Bool, Int, Bool, Int) {
 }
 
 pub fn find_home(calendar: Calendar, entries: [Entry], typed: Str, label: Label) -> Home? {
-  all_homes(calendar, entries, typed, label).max_by(home => home.rank())
+  homes = all_homes(calendar, entries, typed, label)
+  if read_day(typed) is not none { return homes.max_by(home => home.rank()) }
+
+  // With no real date it goes by the gaps, and never by a guess between two that suit it equally.
+  gaps = slots.gaps_lacking(calendar, entries, label)
+  in_gaps = gaps.filter_map(gap => home_in(calendar, gap, typed, label))
+  all = homes + in_gaps
+  best = try all.max_by(home => home.rank())
+  if best.likeness is :unlike and not gaps.is_empty() {
+    return if gaps.size == 1 { in_gaps.first() } else { none }
+  }
+
+  is_tied = in_gaps.any(home => home.likeness == best.likeness and home.mark != best.mark)
+  if is_tied { none } else { best }
 }
 
 // The best home in each slot. A date that looks nothing like the typed one will only do in a plain

@@ -1,6 +1,6 @@
 import ./days { Day }
 import ./finding { Finding }
-import ./papers { Numbering, Paper, daily, day, run_of, six_days }
+import ./papers { Numbering, Paper, Scan, daily, day, run_of, six_days }
 
 test "an issue under a mistyped date isn't lost" {
   numbering = each(Numbering.all)
@@ -361,4 +361,69 @@ test "an undated issue fills its own gap, unless another could be its place, and
 
 fn gaps_among(findings: [Finding]) -> List<Text> {
   findings.filter(it => it.kind is :gap).map(it => "{it.date} {it.summary}")
+}
+
+test "a gap that's only possible, or has a slip, may be an undated issue's too" {
+  var at_restart = yearly_weekly("1903-03-28"), at_slip = yearly_weekly("1903-03-28")
+  at_restart.on("1901-12-28").date = "unknown"
+  at_slip.on("1901-02-16").date = "unknown"
+  at_slip.slip("1901-02-23", "1901-12-31", 1)
+  expect at_restart.findings() == ["unknown no. 52 should be dated 1901-12-28?"]
+  expect at_slip.findings()[0] == "unknown no. 7 should be dated 1901-02-16?"
+
+  at_restart.lose("1902-12-27")
+  at_slip.lose("1902-02-15")
+  expect each(at_restart, at_slip)
+      .survey().findings
+      .filter(it => it.kind is not :slip)
+      .map(it => it.kind)
+    == [:gap, :gap, :unplaced]
+}
+
+test "an undated issue can be all that's left of a lost year" {
+  var paper = yearly_weekly("1902-12-31")
+  paper.on("1901-02-16").date = "unknown"
+  paper.lose("1901-01-01", "1901-12-31")
+  expect paper.findings() == [
+    "1901-01-05 6 issues lost: no. 1 to 6",
+    "1901-02-23 up to 45 issues may be lost after no. 7?",
+    "unknown no. 7 should be dated 1901-02-16?",
+  ]
+}
+
+test "the two gaps at one restart can both lack an undated issue's number" {
+  var paper = yearly_weekly("1903-12-31")
+  paper.lose("1901-04-01", "1902-05-20")
+  (number, is_lacked_twice) = each((7, false), (16, true), (30, false))
+  paper.scans.push(Scan { date: "unknown", volume: none, number, pages: [1] })
+  expect paper.survey().findings.last()?.kind
+    == if is_lacked_twice { :unplaced } else { :doubtful_date }
+}
+
+test "days off are no gap for an undated issue, however many there are" {
+  due = run_of("Sat", "1900-01-01", "1901-05-18") + run_of("Sat", "1901-12-07", "1902-12-31")
+  var paper = Paper(due, :no_volumes)
+  paper.on("1902-02-01").date = "unknown"
+  expect paper.findings() == ["unknown no. 5 should be dated 1902-02-01?"]
+
+  paper.scans.push(Scan { ..paper.on("1902-02-08"), date: "unknown" })
+  expect paper.findings().last() == "unknown no. 6 fits nowhere in the sequence?"
+}
+
+test "a date that isn't real still chooses between gaps, unless it looks as much like both" {
+  var paper = yearly_weekly("1907-03-30")
+  paper.lose("1901-02-16")
+  var legible = copy paper
+  legible.on("1907-02-16").date = "1907-02-??"
+  paper.on("1907-02-16").date = "19??-02-16"
+  expect legible.findings()
+    == ["1901-02-16 1 issue lost: no. 7", "1907-02-?? no. 7 should be dated 1907-02-16"]
+  expect paper.survey().findings.map(it => it.kind) == [:gap, :gap, :unplaced]
+}
+
+test "an undated second scan doesn't take the place of an issue whose number wasn't read" {
+  var paper = yearly_weekly("1901-12-31")
+  paper.scans.push(Scan { ..paper.on("1900-02-17"), date: "" })
+  paper.on("1901-02-16").number = none
+  expect paper.findings() == [" no. 7 fits nowhere in the sequence?"]
 }

@@ -3,9 +3,13 @@ import ./calendar { Calendar }
 import ./days { Day }
 import ./label { Label, Mark }
 import ./sequence { Entry }
+import ./steps { Step }
 
 // A neighbor that's further off than this says little about an issue.
 const nearby_days = 62
+
+// A year's issues can span a little less than a year.
+const shortest_year_days = 360
 
 // `at` is the position that an issue in this slot would have. A slot at an end has one neighbor.
 pub data Slot { at: Int, before: Mark?, after: Mark? }
@@ -75,6 +79,49 @@ pub fn Slot.could_hold(self, label: Label) -> Bool {
 fn Slot.spans_volume_of(self, label: Label) -> Bool {
   (some(before), some(after)) = (@before, @after) else return false
   before.label.volumes_to(label) > 0 and label.volumes_to(after.label) > 0
+}
+
+// The slot of each gap that lacks this volume and number, be it a counted loss or a possible one.
+pub fn gaps_lacking(calendar: Calendar, entries: [Entry], label: Label) -> List<Slot> {
+  var gaps = List<Slot>()
+  for position in 1..entries.size {
+    slot = at(entries, position)
+    if not slot.could_hold(label) and slot.days() < shortest_year_days { continue }
+    step = sequence.step(calendar, entries[position - 1], entries[position])
+    gaps.grow_by(slot.count_gaps_lacking(calendar, step, label), slot)
+  }
+
+  gaps
+}
+
+fn Slot.days(self) -> Int {
+  (first, last) = @bounds()
+  last - first
+}
+
+// `step` leads across the slot. At a restart it can have two gaps: the new count's first issues,
+// which are lost, and the days before those.
+fn Slot.count_gaps_lacking(self, calendar: Calendar, step: Step, label: Label) -> Size {
+  (some(before), some(after)) = (@before, @after) else return 0
+  room = calendar.room_between(before.day, after.day)
+  is_gap = step.skips_issues() or (not step.is_conclusive and calendar.has_fixed_days(after.day))
+  leads_up = is_gap and label.is_within(room, after.label)
+  if not step.restarts() {
+    is_between = before.label.last < label.number and label.last < after.label.number
+    follows = is_gap and before.label.is_within(room, label)
+    return if is_between and (leads_up or follows or @spans_volume_of(label)) { 1 } else { 0 }
+  }
+
+  // The days that the new count doesn't need are left for the end of the old one, or for whole
+  // volumes. With no volumes, only their span shows that there was one.
+  spare = room - (after.label.number - 1)
+  spans_year = label.volume is none
+    and after.label.volume is none
+    and spare * @days() >= room * shortest_year_days
+  is_earlier = (is_gap and before.label.is_within(spare, label))
+    or (label.last <= spare and (spans_year or @spans_volume_of(label)))
+  if leads_up and is_earlier and step.lost > 0 { return 2 }
+  if leads_up or is_earlier { 1 } else { 0 }
 }
 
 pub fn Slot.is_plain_gap(self, calendar: Calendar) -> Bool {
