@@ -21,10 +21,18 @@ pub data Home {
   is_in_gap: Bool,     // in an ordinary gap, and not at a break, where many numbers would fit
   is_holiday: Bool,
   skipped: Int,  // how many days off it would imply
+  hides_restart: Bool,
 }
 
-fn Home.rank(self) -> (Bool, Bool, Int, Bool, Int) {
-  (@likeness is not :unlike, @is_in_gap, Int(@likeness), not @is_holiday, -@skipped)
+fn Home.rank(self) -> (Bool, Bool, Int, Bool, Int, Bool) {
+  (
+    @likeness is not :unlike,
+    @is_in_gap,
+    Int(@likeness),
+    not @is_holiday,
+    -@skipped,
+    not @hides_restart,
+  )
 }
 
 pub fn find_home(calendar: Calendar, entries: [Entry], typed: Str, label: Label) -> Home? {
@@ -70,7 +78,9 @@ pub fn home_in(calendar: Calendar, slot: Slot, typed: Str, label: Label) -> Home
     skipped = days_off(calendar, slot.before, mark) + days_off(calendar, mark, slot.after)
     if slot.is_at_an_end() and skipped > spare_days_at_an_end { continue }
     likeness = typos.of_dates(typed, day)
-    homes.push(Home { mark, likeness, is_in_gap, is_holiday: calendar.is_holiday(day), skipped })
+    is_holiday = calendar.is_holiday(day)
+    hides_restart = slot.hides_restart_beside(calendar, mark)
+    homes.push(Home { mark, likeness, is_in_gap, is_holiday, skipped, hides_restart })
   }
 
   homes.max_by(home => home.rank())

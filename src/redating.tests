@@ -427,3 +427,13 @@ test "an undated second scan doesn't take the place of an issue whose number was
   paper.on("1901-02-16").number = none
   expect paper.findings() == [" no. 7 fits nowhere in the sequence?"]
 }
+
+test "of two dates that are as likely, an issue takes the one that hides no restart" {
+  var paper = yearly_weekly("1904-12-31")
+  paper.lose("1903-01-01", "1903-12-31")
+  paper.on("1904-01-02").date = "1903-01-02"
+  expect paper.findings() == [
+    "1903-01-03 up to 52 issues may be lost after no. 52?",
+    "1903-01-02 no. 1 should be dated 1904-01-02?",
+  ]
+}

@@ -166,6 +166,12 @@ pub fn Slot.opens_volume(self, calendar: Calendar, mark: Mark) -> Bool {
     and (before.label.volumes_to(mark.label) == 1 or calendar.is_new_year(before, mark))
 }
 
+// Whether this mark would count on to or from a neighbor's across a hidden restart.
+pub fn Slot.hides_restart_beside(self, calendar: Calendar, mark: Mark) -> Bool {
+  (@before is some(before) and calendar.step(before, mark).hides_restart)
+    or (@after is some(after) and calendar.step(mark, after).hides_restart)
+}
+
 // How many more faults the numbering would have with this mark in the slot. With none, it fits.
 pub fn Slot.added_faults(self, calendar: Calendar, mark: Mark) -> Int {
   faults(calendar, @before, mark)
