@@ -1,23 +1,7 @@
 # Notes
 
 ## Open questions
-- Should a monthly's pace be learned? With no fixed weekday, any day could hold an issue, so a number that
-  slips upward is counted as a loss, and a misprint can be.
-- Over two months of issues at an end of the listing, all typed decades out, may be believed and read as a
-  suspension. So may a few that fall on the usual weekdays. Should a silence of years be a doubtful date?
-- Should empty days at a restart count toward a usual holiday? They do, so if three nearby volumes each
-  lose their 31 December, those are days off, and not possible gaps.
-- Page numbers start again after a possible gap, with a whole issue on pages 5-8. No issue is counted as
-  lost, so it's said to lack pages 1-4, though an issue of the usual length beside a gap lacks nothing.
-- Does an inserted supplement count toward an issue's length? It's taken not to, so that it can't hide
-  a lost leaf. A thin issue that a supplement makes up can then be called short at its other end.
-- A number that jumps just where there are empty days to hold it is a loss, even if it would cancel an
-  open slip, or the rhythm changes there. Rules 2 and 4 disagree about that, and it follows rule 4.
-- Should a supplement's real date be doubted? It isn't, so if it alone is mistyped as another real date,
-  its pages can be called missing, against rule 6. So can a page whose real date looks nothing like its
-  issue's.
-- A supplement with an impossible date may fit several places, and is taken to fill them all. That keeps
-  a scanned page from being called missing, but can hide a lost leaf that has the same page numbers.
+None.
 
 ## Rules that must always hold
 1. A skipped date with unbroken issue numbers is never counted as a lost issue.
