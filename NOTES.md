@@ -28,6 +28,8 @@ None.
 - A hidden restart is one possible gap, less usual holidays, or with no fixed weekday "a volume may be
   lost". Nothing is counted as lost. Otherwise it's a restart, and no pages are missing for lying between
   the two issues, even if the page numbers start again.
+- The next volume is believed at a hidden restart, as at any other. If it falls back later, the fall is
+  the slip.
 - A paper restarts nearby if its numbers fall by half at one of the two nearest turns on either side.
 - If the numbers count on at the two nearest new volumes on each side (or New Years, with no volumes),
   and never fall by half among them, a jump is read as carrying on, however many days are empty.

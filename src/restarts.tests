@@ -153,6 +153,14 @@ test "a wild volume that begins after a silence, and is put right, is one slip" 
   expect paper.details(:slip)[0].ends_with("carried through 20 issues")
 }
 
+test "a volume that falls back after a hidden restart slips there, as after any restart" {
+  var paper = silent_after(20, 70, (2, 3))
+  fall = paper.scans[130].date
+  paper.slip(fall, "9999", volumes: -1)
+  expect paper.kinds() == [:gap, :slip]
+  expect paper.details(:slip)[0].starts_with("{fall} vol. 2 no. 31: the volume is 1 too low")
+}
+
 test "a misprint beside a lost year doesn't hide it" {
   var paper = october_weekly(each(:restarting, :no_volumes))
   paper.lose("1901-01-01", "1901-12-31")
