@@ -1,7 +1,10 @@
 # Notes
 
 ## Open questions
-None.
+- What if the first edition of all has no dated, numbered issue? It can't join itself, and alone it gives
+  nothing to learn from. For now, the first edition that has one joins it, so the listing isn't refused.
+- Should a supplement follow an issue that moves, if both are listed under the same wrong edition? For now
+  it stays with the edition that it names, so its pages can be called missing from the moved issue.
 
 ## Rules that must always hold
 1. A skipped date with unbroken issue numbers is never counted as a lost issue.
@@ -18,8 +21,26 @@ None.
 8. Every finding comes with its evidence, and the order of the listing's rows doesn't change what's found.
 9. A lost year isn't passed over as days off because a restart made its numbers look unbroken.
 10. An undated issue never hides a loss by a guess between gaps.
+11. Every scanned issue and supplement is counted in just one series, and the first line's totals are the
+    sums of theirs.
+12. An issue or page that one series lacks is never hidden by what another holds, except by a move that's
+    reported.
+13. Rules 1 to 10 hold within each series, and supplements never change a rank, a join or a move.
 
 ## Other rules
+- An edition's rank counts each date, volume and number once, however many pages it has.
+- Volumes play no part in whether an issue falls within an edition. A double issue is lower or higher only
+  if both its numbers are, and it moves only if one loss includes both.
+- An edition that joins one which has joined a third is in the series of both.
+- Within a series, rows with one date, volume and number are one issue, whatever editions they name. So
+  are two such issues that move to it, though each move is listed.
+- A gap's days due are those that its evidence gives, so they can leave out usual holidays. "A volume may
+  be lost" has none.
+- A loss includes the numbers that its summary gives. If they carry on into a new volume, they can be in
+  either neighbor's, or any between.
+- A move names the edition that the issue is listed under, and not that edition's series. Pages that were
+  joined to the issue from another date or number move with it.
+- A supplement that names no edition of the listing is placed after the moves, by its date as typed.
 - When numbers restart with a new volume, they can't show whether the old volume's last issues were
   lost. Empty publishing days there are listed as a possible gap, and aren't counted as lost.
 - Numbers that count on by one may hide a restart if the paper restarts nearby, the later issue has a
@@ -33,10 +54,8 @@ None.
 - A paper restarts nearby if its numbers fall by half at one of the two nearest turns on either side.
 - If the numbers count on at the two nearest new volumes on each side (or New Years, with no volumes),
   and never fall by half among them, a jump is read as carrying on, however many days are empty.
-- A paper is due at most once a day. If it numbered morning and evening editions, the second is an
-  extra, and a lost one can be reported as a slip.
-- Rows that repeat a date, volume, issue and page count once. So in a paper with no volumes, an issue
-  whose mistyped year makes it a copy of another year's is reported as lost.
+- Rows of a series that repeat a date, volume, issue and page count once. So in a paper with no volumes,
+  an issue whose mistyped year makes it a copy of another year's is reported as lost.
 - A listing is refused for a bad volume, issue, page or kind, or if no issue has both a date and a number.
 - Nothing is reported lost before the first issue listed, or after the last.
 - A rhythm is a set of weekdays, every other week on one weekday, or no fixed weekday. It takes about
