@@ -3,9 +3,15 @@ import csv
 import ./days { Day, read_day }
 import ./label { Label, Mark, Number, max_number, read_number }
 
+const most_editions = 50
+
+// The edition of a row that names none.
+pub const main_edition = "main"
+
 pub type Page = Int where 1 <= it <= max_number
 
 pub data Issue {
+  edition: Text,                // the one that it's listed under
   date: Text,                   // as it was typed
   day: Day?,                    // none if `date` isn't a real date
   label: Label?,                // none if the listing gives no issue number
@@ -17,6 +23,7 @@ pub data Issue {
 
 // A supplement has no Label, so it can't be mistaken for a step in the numbering.
 pub data Supplement {
+  edition: Text,
   date: Text,
   day: Day?,
   volume: Number?,  // the lowest that its rows give. It only helps to place one that has no day
@@ -26,7 +33,11 @@ pub data Supplement {
 }
 
 // Both lists are in order of date, whatever the order of the rows was.
-pub data Listing { issues: List<Issue>, supplements: List<Supplement> }
+pub data Listing {
+  issues: List<Issue>,
+  supplements: List<Supplement>,
+  has_edition_column: Bool = false,
+}
 
 pub data Invalid { line: Int, reason: Text }
 
@@ -35,6 +46,10 @@ type Part = regular(Label?) | supplement(name: Text)
 
 // Every row is kept in memory, and a u32 takes less of it.
 data Row { date: Text, part: Part, volume: u32?, page: Page, line: Int }
+
+data Gathered { issues: List<Issue>, supplements: List<Supplement> }
+
+data Sheet { rows_by_edition: Map<Text, List<Row>>, has_edition_column: Bool }
 
 pub fn Issue.mark(self) -> Mark? { Mark { day: try @day, label: try @label } }
 
@@ -47,35 +62,60 @@ pub fn last_page(pages: [Page]) -> Page { pages.max() else panic("an issue has a
 // The length from the first page to the last, holes included. `pages` are in order.
 pub fn page_span(pages: [Page]) -> Int { last_page(pages) - pages[0] + 1 }
 
+// Each edition's rows make their own issues and supplements.
 pub fn read(text: Str) -> Listing {
-  rows = read_rows(text) catch csv.ParseError(e) {
+  sheet = read_rows(text) catch csv.ParseError(e) {
     fail Invalid { line: e.line, reason: "{e.kind.message()}" }
   }
 
-  listing = gather(rows)
-  if not listing.issues.any(issue => issue.mark() is not none) {
+  var issues = List<Issue>(), supplements = List<Supplement>(), first_lines = List<Int>()
+  for edition, rows in sheet.rows_by_edition {
+    if rows.first_where(row => row.part is :regular(_)) is some(row) { first_lines.push(row.line) }
+    gathered = gather(edition, rows)
+    issues.append(take gathered.issues)
+    supplements.append(take gathered.supplements)
+  }
+
+  if first_lines.sorted().get(most_editions) is some(line) {
+    fail Invalid { line, reason: "there are over {most_editions} editions" }
+  }
+
+  sort_issues(edit issues)
+  sort_supplements(edit supplements)
+  if not issues.any(issue => issue.mark() is not none) {
     fail Invalid {
-      line: rows.first()?.line else 1,
+      line: sheet.rows_by_edition.map((_, rows) => rows[0].line).min() else 1,
       reason: "no regular issue has both a number and a date written as YYYY-MM-DD",
     }
   }
 
-  listing
+  Listing { issues, supplements, has_edition_column: sheet.has_edition_column }
 }
 
-fn read_rows(text: Str) -> List<Row> {
+fn sort_issues(edit issues: List<Issue>) {
+  issues.sort_by(it => (it.date[..], it.label?.sort_key() else (-1, -1, -1), it.edition[..]))
+}
+
+fn sort_supplements(edit supplements: List<Supplement>) {
+  supplements.sort_by(it => (it.date[..], it.name[..], it.edition[..]))
+}
+
+fn read_rows(text: Str) -> Sheet {
   var reader = csv.named_reader(text, csv.guess_separator(text))
   reader.rename_columns(name => name.trim().lower_ascii())
   for name in ["date", "volume", "issue", "page"] {
     if not reader.names.has(name) { fail Invalid { line: 1, reason: "there's no {name} column" } }
   }
 
-  var rows = List<Row>()
+  var sheet = Sheet { rows_by_edition: Map(), has_edition_column: reader.names.has("edition") }
   while reader.next() {
-    if not reader.row.all(cell => cell.is_blank()) { rows.push(read_row(reader)) }
+    if reader.row.all(cell => cell.is_blank()) { continue }
+    named: Text = if sheet.has_edition_column { cell(reader, "edition").lower_ascii() } else { "" }
+    edition = if named == "" { main_edition } else { named[..] }
+    sheet.rows_by_edition.get_or_insert(edition, []).push(read_row(reader))
   }
 
-  rows
+  sheet
 }
 
 // The `kind` column is the only one that can be absent here, and then it reads as blank.
@@ -116,7 +156,8 @@ spec fn Row.is_of(self, issue: Issue) -> Bool {
   @date == issue.date and @part == :regular(issue.label)
 }
 
-fn gather(rows: [Row]) -> Listing {
+// `rows` are those of one edition.
+fn gather(edition: Str, rows: [Row]) -> Gathered {
   // The regular issues are made from the regular rows, and from no supplement's.
   claim every issue in result.issues {
     not issue.pages.is_empty() and every page in issue.pages {
@@ -163,14 +204,13 @@ fn gather(rows: [Row]) -> Listing {
     line = group[0].line
     volume = group.filter_map(row => Number.of(try row.volume)).min()
     match part {
-      :regular(label) => issues.push(Issue { date, day, label, volume, pages, line })
-      :supplement(name) => supplements.push(Supplement { date, day, volume, name, pages, line })
+      :regular(label) => issues.push(Issue { edition, date, day, label, volume, pages, line })
+      :supplement(name) =>
+        supplements.push(Supplement { edition, date, day, volume, name, pages, line })
     }
   }
 
-  issues.sort_by(issue => (issue.date[..], issue.label?.sort_key() else (-1, -1, -1)))
-  supplements.sort_by(supplement => (supplement.date[..], supplement.name[..]))
-  Listing { issues, supplements }
+  Gathered { issues, supplements }
 }
 
 fn pages_of(rows: [Row]) -> List<Page> {

@@ -42,3 +42,22 @@ test "a listing with nothing to learn from is refused" {
   expect read(each("", "date,volume,issue\n", header)) fails Invalid { line: 1, .. }
   expect read("{header}01/02/1900,1,1,1,") fails Invalid { line: 2, .. }
 }
+
+const edition_header = "date,volume,issue,page,kind,edition\n"
+
+test "an edition's name is trimmed and put in lower case, and blank means main" {
+  rows = [" SUNDAY ", "Sunday", "", "Main", "ÉTÉ"].map(name => "1900-01-01,1,1,1,,{name}")
+  listing = read(edition_header + rows.join("\n"))
+  expect listing.issues.map(issue => (issue.edition, issue.line))
+    == [("main", 4), ("sunday", 2), ("ÉtÉ", 6)]
+  expect listing.has_edition_column and not read("{header}1900-01-01,1,1,1,").has_edition_column
+}
+
+test "over 50 editions are refused, and only regular issues make one" {
+  fifty = edition_header + List.filled_by(50, n => "1900-01-01,1,1,1,,e{n}\n").join("")
+  expect read("{fifty}1900-01-01,1,A,1,supplement,e50").issues.size == 50
+  expect read("{fifty}1900-01-01,1,A,1,supplement,e50\nnever,1,,1,,e50") fails Invalid {
+    line: 53,
+    reason: "there are over 50 editions",
+  }
+}
