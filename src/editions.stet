@@ -1,0 +1,57 @@
+// Ranks a listing's editions, and finds those that share one count. It sees no supplement.
+import ./label { Mark }
+import ./listing { Issue }
+
+// `marks` are those of its dated, numbered issues, in order of date and then of number.
+data Edition { name: Text, issue_count: Size, marks: List<Mark> }
+
+// The editions of each series. Both the series and their editions are in order of rank.
+pub fn join(issues: [Issue]) -> List<List<Text>> {
+  ranked = rank(issues)
+  var series = List<List<Text>>(), series_of = List<Int>()
+  for at, edition in ranked {
+    if host_of(edition, ranked[..at]) is some(host) {
+      series[series_of[host]].push(edition.name)
+      series_of.push(series_of[host])
+    } else {
+      series_of.push(series.size)
+      series.push([edition.name])
+    }
+  }
+
+  series
+}
+
+fn rank(issues: [Issue]) -> List<Edition> {
+  var editions = issues.group_by(issue => issue.edition).map((name, own) => {
+    var marks = own.filter_map(issue => issue.mark())
+    marks.sort_by(mark => (mark.day, mark.label.number, mark.label.last))
+    Edition { name, issue_count: own.size, marks }
+  })
+
+  editions.sort_by(edition => (-edition.issue_count, edition.name[..]))
+  editions
+}
+
+// The position of the one that an edition joins, among those that are ranked above it.
+fn host_of(edition: Edition, above: [Edition]) -> Int? {
+  if above.is_empty() { return none }
+
+  // A series needs a mark to learn from, so if the first has none, it takes the first that has.
+  if edition.marks.is_empty() or above.all(other => other.marks.is_empty()) { return 0 }
+  above.find_where(other => {
+    2 * edition.marks.count(mark => falls_within(mark, other.marks)) > edition.marks.size
+  })
+}
+
+fn falls_within(mark: Mark, marks: [Mark]) -> Bool {
+  first = marks.partition_point(it => it.day < mark.day)
+  last = marks.partition_point(it => it.day <= mark.day)
+  for at in max(first, 1)..min(last + 1, marks.size) {
+    if marks[at - 1].label.last < mark.label.number and mark.label.last < marks[at].label.number {
+      return true
+    }
+  }
+
+  false
+}

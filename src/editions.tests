@@ -1,0 +1,92 @@
+import ./days { date_of }
+import ./papers { day }
+
+// Each edition is written as "name day:number …", with days of January 1900.
+fn series_in(editions: [Str]) -> List<Text> {
+  var text: Text = "date,volume,issue,page,edition\n"
+  for edition in editions {
+    words = edition.words().list()
+    for word in words[1..] {
+      (day_of_month, number) = word.cut(':')
+      text += "1900-01-{day_of_month.pad_start(2, '0')},,{number else ""},1,{words[0]}\n"
+    }
+  }
+
+  scanned = listing.read(text) catch e { panic("{e.reason}") }
+  join(scanned.issues).map(names => names.join(" + "))
+}
+
+test "editions are ranked by their issues, and then by name" {
+  expect series_in(["c 1:1 2:2", "b 1:1 2:2", "a 1:1", "d 1:1 2:2 3"]) == ["d", "b", "c", "a"]
+}
+
+test "editions that share one count are one series" {
+  expect series_in(["daily 5:5 6:6 8:8 9:9", "sunday 7:7"]) == ["daily + sunday"]
+  expect series_in(["morning 1:1 2:3 3:5", "evening 1:2 2:4"]) == ["morning + evening"]
+}
+
+test "editions with the same numbers, or their own, stay apart" {
+  expect series_in(["morning 1:1 2:2 3:3 4:4", "evening 1:1 2:2 3:3"]) == ["morning", "evening"]
+  expect series_in(["morning 1:1 2:2-3 4:4", "evening 2:2", "late 3:3"]).size == 3
+  expect series_in(["daily 5:305 6:306 8:307", "sunday 7:2"]) == ["daily", "sunday"]
+}
+
+test "it takes over half of the dated, numbered issues to join" {
+  daily = "daily 1:1 2:2 4:4 5:5 7:7 8:8 9:9 10:10"
+  expect series_in([daily, "other 3:3 20:20"]) == ["daily", "other"]
+  expect series_in([daily, "other 3:3 6:6 20:20 21 22 99:23"]) == ["daily + other"]
+}
+
+test "an edition joins the first that fits, and so that one's series" {
+  expect series_in(["a 1:1 3:3 4:4", "b 1:1 3:3", "c 2:2"]) == ["a + c", "b"]
+  expect series_in(["a 1:1 2:2 5:5 6:6", "b 3:3 4:4 9:9", "c 8:8", "d 1:50 2:51"])
+    == ["a + b + c", "d"]
+}
+
+test "an edition with no dated, numbered issue joins the first of all" {
+  expect series_in(["a 1:1 2:2 3:3", "b 1:1 2:2", "c 1 99:5"]) == ["a + c", "b"]
+}
+
+test "if the first has none, the first that has one joins it" {
+  expect series_in(["a 1 2 3 4", "b 1 2 3", "c 1:1 2:2", "d 1:1"]) == ["a + b + c", "d"]
+}
+
+// Few values, so that dates and numbers often tie.
+type Small = Int where 1 <= it <= 6
+data Drawn { edition: Small, day: Small, volume: Small, number: Small }
+
+// The ticket's words, with no search and no shortcut.
+fn plain_series(drawn: [Drawn]) -> List<List<Text>> {
+  var editions = Set.of(drawn).keys().group_by(it => it.edition).values()
+  editions.sort_by(own => (-own.size, own[0].edition))
+  var leaders = List<Int>()
+  for at, own in editions {
+    host = editions[..at].find_where(other => {
+      2 * own.count(it => is_plainly_within(it, other)) > own.size
+    })
+
+    leaders.push(host.map(it => leaders[it]) else at)
+  }
+
+  List
+    .filled_by(editions.size, at => at)
+    .group_by(at => leaders[at])
+    .map((_, members) => members.map(at => "e{editions[at][0].edition}"))
+}
+
+fn is_plainly_within(issue: Drawn, other: [Drawn]) -> Bool {
+  sorted = other.sorted_by(it => (it.day, it.number))
+  List.filled_by(sorted.size - 1, at => (sorted[at], sorted[at + 1])).any(((one, next)) => {
+    one.number < issue.number < next.number and one.day <= issue.day <= next.day
+  })
+}
+
+test "the series are those of a plain reading of the rule" (first: Drawn, others: List<Drawn>) {
+  drawn = others + [first]
+  rows = drawn.map(it => {
+    "{date_of(day("1900-01-01") + it.day)},{it.volume},{it.number},1,e{it.edition}"
+  })
+
+  expect join(listing.read("date,volume,issue,page,edition\n{rows.join("\n")}").issues)
+    == plain_series(drawn)
+}
