@@ -11,7 +11,7 @@ pub const main_edition = "main"
 pub type Page = Int where 1 <= it <= max_number
 
 pub data Issue {
-  edition: Text,                // the one that it's listed under
+  edition: Text,                // the one that it's listed under, or several with " + " between
   date: Text,                   // as it was typed
   day: Day?,                    // none if `date` isn't a real date
   label: Label?,                // none if the listing gives no issue number
@@ -90,6 +90,32 @@ pub fn read(text: Str) -> Listing {
   }
 
   Listing { issues, supplements, has_edition_column: sheet.has_edition_column }
+}
+
+// The issues that these ones' rows would make if they named no edition.
+pub fn merge_issues(issues: [Issue]) -> List<Issue> {
+  var merged = issues.group_by(it => (it.date, it.label)).map((_, parts) => Issue {
+    ..parts[0],
+    edition: parts.map(it => it.edition).join(" + "),
+    volume: parts.filter_map(it => it.volume).min(),
+    pages: distinct(parts.flat_map(it => it.pages)),
+    line: parts.map(it => it.line).min() else panic("a group isn't empty"),
+  })
+
+  sort_issues(edit merged)
+  merged
+}
+
+pub fn merge_supplements(supplements: [Supplement]) -> List<Supplement> {
+  var merged = supplements.group_by(it => (it.date, it.name)).map((_, parts) => Supplement {
+    ..parts[0],
+    volume: parts.filter_map(it => it.volume).min(),
+    pages: distinct(parts.flat_map(it => it.pages)),
+    line: parts.map(it => it.line).min() else panic("a group isn't empty"),
+  })
+
+  sort_supplements(edit merged)
+  merged
 }
 
 fn sort_issues(edit issues: List<Issue>) {
@@ -219,7 +245,12 @@ fn pages_of(rows: [Row]) -> List<Page> {
     any row in rows { row.page == page }
   }
 
-  var pages = rows.map(row => row.page).sorted()
+  distinct(rows.map(row => row.page))
+}
+
+fn distinct(take all: List<Page>) -> List<Page> {
+  var pages = all
+  pages.sort()
   pages.dedup()
   pages
 }

@@ -4,7 +4,7 @@ import io
 import system
 import ./listing
 import ./report
-import ./survey
+import ./series
 
 // Finds the lost issues, missing pages and doubtful dates in a scanned newspaper.
 data Options {
@@ -27,9 +27,9 @@ fn main() -> u8 {
 
   text = input.utf8() else return report_error(2, "the listing isn't UTF-8 text")
   scanned = listing.read(text) catch e { return report_error(2, "line {e.line}: {e.reason}") }
-  found = survey.of(scanned)
+  found = series.check(scanned)
   output = if options.csv {
-    report.as_csv(found, options.all)
+    report.as_csv(found, options.all, scanned.has_edition_column)
   } else {
     report.as_text(found, options.all)
   }

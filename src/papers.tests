@@ -123,7 +123,7 @@ pub fn survey_of(rows: [Text]) -> Survey {
 pub fn Paper.survey(self) -> Survey { survey_of(@rows()) }
 
 // The report, as --all prints it.
-pub fn Paper.report(self) -> Text { report.as_text(@survey(), true) }
+pub fn Paper.report(self) -> Text { report.of_survey(@survey(), true) }
 
 // The findings that call for action, with a question mark on those that are only possible.
 pub fn Paper.findings(self) -> List<Text> {

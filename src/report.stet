@@ -1,8 +1,9 @@
-// Lays a survey out for people to read, on a terminal or in a spreadsheet.
+// Lays the surveys out for people to read, on a terminal or in a spreadsheet.
 import csv
 import printf
 import ./days { date_of }
 import ./finding { Finding, Kind, total_lost }
+import ./series { Series }
 import ./steps { Turn }
 import ./survey { Survey }
 
@@ -10,28 +11,51 @@ spec fn counted(count: Int, noun: [u8]) -> [u8] {
   decimal_with_commas(count) + " ".bytes + noun + if count == 1 { [] } else { "s".bytes }
 }
 
-spec fn headline_of(survey: Survey) -> [u8] {
-  counted(survey.issue_count, "regular issue")
+spec fn headline_of(issues: Int, supplements: Int, lost: Int) -> [u8] {
+  counted(issues, "regular issue")
     + " and ".bytes
-    + counted(survey.supplement_count, "supplement")
+    + counted(supplements, "supplement")
     + " scanned, ".bytes
-    + counted(total_lost(survey.findings), "issue")
+    + counted(lost, "issue")
     + " lost.\n".bytes
 }
 
-fn headline(survey: Survey) -> Text {
-  claim result.bytes == headline_of(survey)
+fn headline(issues: Int, supplements: Int, lost: Int) -> Text {
+  claim result.bytes == headline_of(issues, supplements, lost)
 
-  var out = "{survey.issue_count.with_noun("regular issue")} and "
-  out += "{survey.supplement_count.with_noun("supplement")} scanned, "
-  out + "{survey.lost_count().with_noun("issue")} lost.\n"
+  var out = "{issues.with_noun("regular issue")} and "
+  out += "{supplements.with_noun("supplement")} scanned, "
+  out + "{lost.with_noun("issue")} lost.\n"
 }
 
-pub fn as_text(survey: Survey, shows_routine: Bool) -> Text {
-  // The total that's printed is the sum of what the findings count.
-  claim headline_of(survey).is_prefix_of(result.bytes)
+pub fn as_text(all: [Series], shows_routine: Bool) -> Text {
+  // The first line's totals are the sums of the series' own.
+  claim headline_of(
+    all.sum(it => it.survey.issue_count),
+    all.sum(it => it.survey.supplement_count),
+    all.sum(it => total_lost(it.survey.findings)),
+  ).is_prefix_of(result.bytes)
 
-  headline(survey) + details(survey, shows_routine)
+  if all is [only] { return of_survey(only.survey, shows_routine) }
+  totals = headline(
+    all.sum(it => it.survey.issue_count),
+    all.sum(it => it.survey.supplement_count),
+    all.sum(it => it.survey.lost_count()),
+  )
+  totals + all.map(it => section(it, shows_routine)).join("")
+}
+
+fn section(series: Series, shows_routine: Bool) -> Text {
+  "\n== {printf.replace_control_chars(series.name)} ==\n{of_survey(series.survey, shows_routine)}"
+}
+
+pub fn of_survey(survey: Survey, shows_routine: Bool) -> Text {
+  // The total that's printed is the sum of what the findings count.
+  claim headline_of(survey.issue_count, survey.supplement_count, total_lost(survey.findings))
+    .is_prefix_of(result.bytes)
+
+  headline(survey.issue_count, survey.supplement_count, survey.lost_count())
+    + details(survey, shows_routine)
 }
 
 fn details(survey: Survey, shows_routine: Bool) -> Text {
@@ -64,24 +88,26 @@ fn details(survey: Survey, shows_routine: Bool) -> Text {
 }
 
 // A row for each finding, for a spreadsheet.
-pub fn as_csv(survey: Survey, shows_routine: Bool) -> Text {
+pub fn as_csv(all: [Series], shows_routine: Bool, shows_edition: Bool) -> Text {
   var writer = csv.Writer.for_people(',', line_ending: :lf)
-  writer.write_row(["kind", "date", "confidence", "lost", "summary", "evidence"])
-  for found in survey.findings {
-    if found.kind.is_routine and not shows_routine { continue }
-    evidence = found.evidence.join("; ")
-    cells: List<Text> = [
-      found.kind.name,
-      found.date,
-      found.confidence.name,
-      "{found.lost}",
-      found.summary,
-      evidence,
-    ]
-    writer.write_row(cells.map(cell => printf.replace_control_chars(cell)))
+  var header: List<Text> = ["kind", "date", "confidence", "lost", "summary", "evidence"]
+  if shows_edition { header.push("edition") }
+  writer.write_row(header)
+  for series in all {
+    for found in series.survey.findings {
+      if found.kind.is_routine and not shows_routine { continue }
+      var cells = cells_of(found)
+      if shows_edition { cells.push(series.name) }
+      writer.write_row(cells.map(cell => printf.replace_control_chars(cell)))
+    }
   }
 
   writer.take_text()
+}
+
+fn cells_of(found: Finding) -> List<Text> {
+  evidence = found.evidence.join("; ")
+  [found.kind.name, found.date, found.confidence.name, "{found.lost}", found.summary, evidence]
 }
 
 table describe_turn(turn: Turn) -> Str {

@@ -1,9 +1,9 @@
-// The whole check, from a listing to what was learned and found.
+// The whole check of one series, from its listing to what was learned and found.
 import ./corrections
 import ./finding { Finding, total_lost }
 import ./fragments
 import ./gaps
-import ./listing { Listing, Supplement }
+import ./listing { Issue, Listing, Supplement }
 import ./numbering { Custom }
 import ./pages
 import ./placing { Placed }
@@ -20,9 +20,9 @@ pub data Survey {
   findings: List<Finding>,  // in order of kind, and then of date
 }
 
-pub fn of(listing: Listing) -> Survey {
-  of_placed(placing.place(fragments.rejoin(listing.issues)), listing.supplements)
-}
+pub fn of(listing: Listing) -> Survey { of_placed(place(listing.issues), listing.supplements) }
+
+pub fn place(issues: [Issue]) -> Placed { placing.place(fragments.rejoin(issues)) }
 
 // Supplements never advance the count of regular issues, or change what's found in their numbers.
 pub proof fn supplements_change_no_count(one: Listing, other: Listing) {
@@ -41,7 +41,7 @@ pub proof fn supplements_change_no_count(one: Listing, other: Listing) {
   }
 }
 
-fn of_placed(placed: Placed, scanned: [Supplement]) -> Survey {
+pub fn of_placed(placed: Placed, scanned: [Supplement]) -> Survey {
   spec run = placed.entries
   spec steps_of_run = sequence.steps(placed.calendar, run)
 

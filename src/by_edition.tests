@@ -1,0 +1,238 @@
+// The owner's cases for listings with an edition column, run through the real main.
+import server/scenarios { run_command }
+import ./main
+import ./days
+import ./papers
+
+fn output_for(listing: Str, flags: Str = "") -> Text {
+  var output: Text = ""
+  scenarios.run(main.main, autostart: false, () => {
+    ran = run_command(flags, input: listing)
+    expect ran.exit_code == 0
+    output = ran.stdout
+  })
+
+  output
+}
+
+test "a listing with 51 editions is refused" with scenarios {
+  rows =
+    List.filled_by(51, n => "{days.date_of(papers.day("1900-01-06") + 7 * n)},1,{n + 1},1,e{n + 1}")
+  scenarios.run(main.main, autostart: false, () => {
+    ran = run_command("", input: "date,volume,issue,page,edition\n{rows.join("\n")}")
+    expect ran.exit_code == 2 and ran.stdout == "" and ran.stderr.contains("editions")
+  })
+}
+
+test "an edition's name can't drive a terminal or run as a formula" with scenarios {
+  rows = ["01,1,1,1,a", "01,1,1,2,=\u{1b}b"].map(it => "1900-01-{it}")
+  listing = "date,volume,issue,page,edition\n{rows.join("\n")}"
+  expect output_for(listing).contains("\n== =\u{fffd}b ==\n")
+  expect output_for(listing, "--csv").ends_with(",\"'=\u{fffd}b\"\n")
+}
+
+test "--csv has the column even with one series" with scenarios {
+  expect output_for("date,volume,issue,page,edition\n1900-01-01,1,1,2,", "--csv") == """
+    kind,date,confidence,lost,summary,evidence,edition
+    missing_pages,1900-01-01,likely,0,vol. 1 no. 1 lacks page 1,the listing has page 2 (from line 2),main
+
+    """
+}
+
+test "a Sunday edition with its own numbers is checked apart" with scenarios {
+  listing = """
+    date,volume,issue,page,edition
+    1900-03-04,2,11,1,Sunday
+    1900-03-05,20,301,1,Daily
+    1900-03-06,20,302,1,Daily
+    1900-03-07,20,303,1,Daily
+    1900-03-08,20,304,1,Daily
+    1900-03-09,20,305,1,Daily
+    1900-03-10,20,306,1,Daily
+    1900-03-11,2,12,1,Sunday
+    1900-03-12,20,307,1,Daily
+    1900-03-13,20,308,1,Daily
+    1900-03-15,20,310,1,Daily
+    1900-03-16,20,311,1,Daily
+    1900-03-17,20,312,1,Daily
+    1900-03-19,20,313,1,Daily
+    1900-03-20,20,314,1,Daily
+    1900-03-21,20,315,1,Daily
+    1900-03-22,20,316,1,Daily
+    1900-03-23,20,317,1,Daily
+    1900-03-24,20,318,1,Daily
+    1900-03-25,2,14,1,Sunday
+    1900-03-26,20,319,1,Daily
+    1900-03-27,20,320,1,Daily
+    1900-03-28,20,321,1,Daily
+    1900-03-29,20,322,1,Daily
+    1900-03-30,20,323,1,Daily
+    1900-03-31,20,324,1,Daily
+    1900-04-01,2,15,1,Sunday
+    1900-04-08,2,16,1,Sunday
+    1900-04-15,2,17,1,Sunday
+    """
+  expect output_for(listing) == """
+    29 regular issues and 0 supplements scanned, 2 issues lost.
+
+    == daily ==
+    23 regular issues and 0 supplements scanned, 1 issue lost.
+
+    Publishing days
+      1900-03-05 to 1900-03-31  Mon Tue Wed Thu Fri Sat
+
+    Numbering
+      no regular new volume or restart was seen
+
+    Gaps (1)
+      1900-03-14  1 issue lost: vol. 20 no. 309 [likely]
+          - vol. 20 no. 308 of Tue 1900-03-13 (line 11) is followed by vol. 20 no. 310 of Thu 1900-03-15 (line 12)
+          - the paper (Mon Tue Wed Thu Fri Sat) was due on Wed 1900-03-14
+
+    == sunday ==
+    6 regular issues and 0 supplements scanned, 1 issue lost.
+
+    Publishing days
+      1900-03-04 to 1900-04-15  Sun
+
+    Numbering
+      no regular new volume or restart was seen
+
+    Gaps (1)
+      1900-03-18  1 issue lost: vol. 2 no. 13 [likely]
+          - vol. 2 no. 12 of Sun 1900-03-11 (line 9) is followed by vol. 2 no. 14 of Sun 1900-03-25 (line 21)
+          - the paper (Sun) was due on Sun 1900-03-18
+
+    """
+}
+
+test "each series has its own days off and slips" with scenarios {
+  listing = """
+    date,volume,issue,page,edition
+    1900-03-05,,901,1,morning
+    1900-03-05,,201,1,evening
+    1900-03-06,,902,1,morning
+    1900-03-06,,202,1,evening
+    1900-03-07,,903,1,morning
+    1900-03-07,,203,1,evening
+    1900-03-08,,904,1,morning
+    1900-03-08,,204,1,evening
+    1900-03-09,,905,1,morning
+    1900-03-09,,205,1,evening
+    1900-03-10,,906,1,morning
+    1900-03-10,,206,1,evening
+    1900-03-12,,907,1,morning
+    1900-03-12,,207,1,evening
+    1900-03-13,,908,1,morning
+    1900-03-13,,208,1,evening
+    1900-03-14,,909,1,morning
+    1900-03-15,,910,1,morning
+    1900-03-15,,209,1,evening
+    1900-03-16,,921,1,morning
+    1900-03-16,,210,1,evening
+    1900-03-17,,922,1,morning
+    1900-03-17,,211,1,evening
+    1900-03-19,,923,1,morning
+    1900-03-19,,212,1,evening
+    1900-03-20,,924,1,morning
+    1900-03-20,,213,1,evening
+    1900-03-21,,925,1,morning
+    1900-03-21,,214,1,evening
+    1900-03-22,,926,1,morning
+    1900-03-22,,215,1,evening
+    1900-03-23,,927,1,morning
+    1900-03-23,,216,1,evening
+    1900-03-24,,928,1,morning
+    1900-03-24,,217,1,evening
+    1900-03-26,,218,1,evening
+    """
+  expect output_for(listing, "--all") == """
+    36 regular issues and 0 supplements scanned, 0 issues lost.
+
+    == evening ==
+    18 regular issues and 0 supplements scanned, 0 issues lost.
+
+    Publishing days
+      1900-03-05 to 1900-03-26  Mon Tue Wed Thu Fri Sat
+
+    Numbering
+      no regular new volume or restart was seen
+
+    Skipped dates (1)
+      1900-03-14  1 day off [likely]
+          - no. 208 of Tue 1900-03-13 (line 17) is followed by no. 209 of Thu 1900-03-15 (line 20)
+          - the paper (Mon Tue Wed Thu Fri Sat) was due on Wed 1900-03-14
+          - the numbers are unbroken
+
+    == morning ==
+    18 regular issues and 0 supplements scanned, 0 issues lost.
+
+    Publishing days
+      1900-03-05 to 1900-03-24  Mon Tue Wed Thu Fri Sat
+
+    Numbering
+      no regular new volume or restart was seen
+
+    Numbering slips (1)
+      1900-03-16  no. 921: the number is 10 too high, carried through 8 issues [likely]
+          - no. 910 of Thu 1900-03-15 (line 19) is followed by no. 921 of Fri 1900-03-16 (line 21)
+          - 0 issues could have appeared between them, holidays aside
+          - nothing later in the listing puts it right
+
+    """
+}
+
+test "editions that share one count get one report" with scenarios {
+  listing = """
+    date,volume,issue,page,edition
+    1900-03-05,7,1,1,daily
+    1900-03-06,7,2,1,daily
+    1900-03-07,7,3,1,daily
+    1900-03-08,7,4,1,daily
+    1900-03-09,7,5,1,daily
+    1900-03-10,7,6,1,daily
+    1900-03-11,7,7,1,sunday
+    1900-03-12,7,8,1,daily
+    1900-03-13,7,9,1,daily
+    1900-03-15,7,11,1,daily
+    1900-03-16,7,12,1,daily
+    1900-03-17,7,13,1,daily
+    1900-03-18,7,14,1,sunday
+    1900-03-19,7,15,1,daily
+    1900-03-20,7,16,1,daily
+    1900-03-22,7,17,1,daily
+    1900-03-23,7,18,1,daily
+    1900-03-24,7,19,1,daily
+    1900-03-25,7,20,1,sunday
+    1900-03-26,7,21,1,daily
+    1900-03-27,7,22,1,daily
+    1900-03-28,7,23,1,daily
+    1900-03-29,7,24,1,daily
+    1900-03-30,7,25,1,daily
+    1900-03-31,7,26,1,daily
+    1900-04-01,7,27,1,sunday
+    1900-04-02,7,28,1,daily
+    1900-04-03,7,29,1,daily
+    """
+  expect output_for(listing, "--all") == """
+    28 regular issues and 0 supplements scanned, 1 issue lost.
+
+    Publishing days
+      1900-03-05 to 1900-04-03  Mon Tue Wed Thu Fri Sat Sun
+
+    Numbering
+      no regular new volume or restart was seen
+
+    Gaps (1)
+      1900-03-14  1 issue lost: vol. 7 no. 10 [likely]
+          - vol. 7 no. 9 of Tue 1900-03-13 (line 10) is followed by vol. 7 no. 11 of Thu 1900-03-15 (line 11)
+          - the paper (Mon Tue Wed Thu Fri Sat Sun) was due on Wed 1900-03-14
+
+    Skipped dates (1)
+      1900-03-21  1 day off [likely]
+          - vol. 7 no. 16 of Tue 1900-03-20 (line 16) is followed by vol. 7 no. 17 of Thu 1900-03-22 (line 17)
+          - the paper (Mon Tue Wed Thu Fri Sat Sun) was due on Wed 1900-03-21
+          - the numbers are unbroken
+
+    """
+}

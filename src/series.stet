@@ -1,0 +1,50 @@
+// Divides a listing into series, each with its own count, and checks each as if it stood alone.
+import ./editions
+import ./listing { Issue, Listing, Supplement, main_edition, merge_issues, merge_supplements }
+import ./placing { Placed }
+import ./survey { Survey }
+
+pub data Series { name: Text, survey: Survey }
+
+// All of a series that's decided before any supplement is looked at.
+data Settled { editions: List<Text>, issues: List<Issue>, placed: Placed }
+
+// The series are in order of rank.
+pub fn check(listing: Listing) -> List<Series> {
+  if not listing.has_edition_column {
+    return [Series { name: main_edition, survey: survey.of(listing) }]
+  }
+
+  settled = settle(listing.issues)
+  supplements = share_out(listing.supplements, settled)
+  List.filled_by(settled.size, at => Series {
+    name: settled[at].editions.join(" + "),
+    survey: survey.of_placed(settled[at].placed, merge_supplements(supplements[at])),
+  })
+}
+
+fn settle(listed: [Issue]) -> List<Settled> {
+  editions.join(listed).map(names => Settled(names, listed.filter(it => names.has(it.edition))))
+}
+
+fn Settled.new(editions: [Text], listed: [Issue]) -> Settled {
+  issues = merge_issues(listed)
+  Settled { editions, issues, placed: survey.place(issues) }
+}
+
+// The supplements of each series.
+fn share_out(supplements: [Supplement], settled: [Settled]) -> List<List<Supplement>> {
+  var shares = List.filled(settled.size, List<Supplement>())
+  for supplement in supplements { shares[home_of(supplement, settled)].push(supplement) }
+  shares
+}
+
+fn home_of(supplement: Supplement, settled: [Settled]) -> Int {
+  settled.find_where(it => it.editions.has(supplement.edition))
+    else settled.find_where(it => it.lists_issue_under(supplement.date))
+    else 0
+}
+
+fn Settled.lists_issue_under(self, date: Str) -> Bool {
+  @issues.get(@issues.partition_point(issue => issue.date < date))?.date == date
+}
