@@ -236,3 +236,266 @@ test "editions that share one count get one report" with scenarios {
 
     """
 }
+
+test "morning and evening bear the same numbers, and neither hides the other's losses"
+    with scenarios {
+  listing = """
+    date,volume,issue,page,edition
+    1090-03-22,5,56,1,morning
+    1090-03-22,5,56,2,morning
+    1900-03-05,5,41,1,morning
+    1900-03-05,5,41,2,morning
+    1900-03-05,5,41,1,evening
+    1900-03-05,5,41,2,evening
+    1900-03-06,5,42,1,morning
+    1900-03-06,5,42,2,morning
+    1900-03-06,5,42,1, EVENING{" "}
+    1900-03-06,5,42,2, EVENING{" "}
+    1900-03-07,5,43,1,morning
+    1900-03-07,5,43,2,morning
+    1900-03-07,5,43,1,evening
+    1900-03-07,5,43,2,evening
+    1900-03-08,5,44,2,morning
+    1900-03-08,5,44,1,evening
+    1900-03-08,5,44,2,evening
+    1900-03-09,5,45,1,morning
+    1900-03-09,5,45,2,morning
+    1900-03-09,5,45,1,evening
+    1900-03-09,5,45,2,evening
+    1900-03-10,5,46,1,morning
+    1900-03-10,5,46,2,morning
+    1900-03-10,5,46,1,evening
+    1900-03-10,5,46,2,evening
+    1900-03-12,5,47,1,morning
+    1900-03-12,5,47,2,morning
+    1900-03-12,5,47,1,evening
+    1900-03-12,5,47,2,evening
+    1900-03-13,5,48,1,morning
+    1900-03-13,5,48,2,morning
+    1900-03-15,5,50,1,morning
+    1900-03-15,5,50,2,morning
+    1900-03-15,5,50,1,evening
+    1900-03-15,5,50,2,evening
+    1900-03-16,5,51,1,morning
+    1900-03-16,5,51,2,morning
+    1900-03-16,5,51,1,evening
+    1900-03-16,5,51,2,evening
+    1900-03-17,5,52,1,morning
+    1900-03-17,5,52,2,morning
+    1900-03-17,5,52,1,evening
+    1900-03-17,5,52,2,evening
+    1900-03-19,5,53,1,morning
+    1900-03-19,5,53,2,morning
+    1900-03-19,5,53,1,evening
+    1900-03-19,5,53,2,evening
+    1900-03-20,5,54,1,morning
+    1900-03-20,5,54,2,morning
+    1900-03-20,5,54,1,evening
+    1900-03-20,5,54,2,evening
+    1900-03-21,5,55,1,morning
+    1900-03-21,5,55,2,morning
+    1900-03-21,5,55,1,evening
+    1900-03-21,5,55,2,evening
+    1900-03-23,5,57,1,morning
+    1900-03-23,5,57,2,morning
+    1900-03-23,5,57,1,evening
+    1900-03-23,5,57,2,evening
+    1900-03-24,5,58,1,morning
+    1900-03-24,5,58,2,morning
+    1900-03-24,5,58,1,evening
+    1900-03-24,5,58,2,evening
+    """
+  expect output_for(listing) == """
+    32 regular issues and 0 supplements scanned, 4 issues lost.
+
+    == morning ==
+    17 regular issues and 0 supplements scanned, 1 issue lost.
+
+    Publishing days
+      1900-03-05 to 1900-03-24  Mon Tue Wed Thu Fri Sat
+
+    Numbering
+      no regular new volume or restart was seen
+
+    Gaps (1)
+      1900-03-14  1 issue lost: vol. 5 no. 49 [likely]
+          - vol. 5 no. 48 of Tue 1900-03-13 (line 31) is followed by vol. 5 no. 50 of Thu 1900-03-15 (line 33)
+          - the paper (Mon Tue Wed Thu Fri Sat) was due on Wed 1900-03-14
+
+    Missing pages (1)
+      1900-03-08  vol. 5 no. 44 lacks page 1 [likely]
+          - the listing has page 2 (from line 16)
+
+    Doubtful dates (1)
+      1090-03-22  vol. 5 no. 56 should be dated 1900-03-22 [likely]
+          - the numbering doesn't point to Sat 1090-03-22 (line 2)
+          - by its number it comes after vol. 5 no. 55 of Wed 1900-03-21 (line 53)
+          - by its number it comes before vol. 5 no. 57 of Fri 1900-03-23 (line 57)
+          - Thu 1900-03-22 is a publishing day with no other issue
+          - the two dates are one keystroke apart
+
+    == evening ==
+    15 regular issues and 0 supplements scanned, 3 issues lost.
+
+    Publishing days
+      1900-03-05 to 1900-03-24  Mon Tue Wed Thu Fri Sat
+
+    Numbering
+      no regular new volume or restart was seen
+
+    Gaps (2)
+      1900-03-13  2 issues lost: vol. 5 no. 48 to 49 [likely]
+          - vol. 5 no. 47 of Mon 1900-03-12 (line 29) is followed by vol. 5 no. 50 of Thu 1900-03-15 (line 35)
+          - the paper (Mon Tue Wed Thu Fri Sat) was due on Tue 1900-03-13, Wed 1900-03-14
+          - morning was scanned on 1 of those days
+      1900-03-22  1 issue lost: vol. 5 no. 56 [likely]
+          - vol. 5 no. 55 of Wed 1900-03-21 (line 55) is followed by vol. 5 no. 57 of Fri 1900-03-23 (line 59)
+          - the paper (Mon Tue Wed Thu Fri Sat) was due on Thu 1900-03-22
+          - morning was scanned on 1 of those days
+
+    """
+}
+
+test "an issue that two other series lack stays where it is" with scenarios {
+  listing = """
+    date,volume,issue,page,edition
+    1900-03-04,2,11,1,sunday
+    1900-03-05,5,141,1,city
+    1900-03-05,5,141,1,country
+    1900-03-06,5,142,1,city
+    1900-03-06,5,142,1,country
+    1900-03-07,5,143,1,city
+    1900-03-07,5,143,1,country
+    1900-03-08,5,144,1,city
+    1900-03-08,5,144,1,country
+    1900-03-09,5,145,1,city
+    1900-03-09,5,145,1,country
+    1900-03-10,5,146,1,city
+    1900-03-10,5,146,1,country
+    1900-03-11,2,12,1,sunday
+    1900-03-12,5,147,1,city
+    1900-03-12,5,147,1,country
+    1900-03-13,5,148,1,city
+    1900-03-13,5,148,1,country
+    1900-03-14,5,149,1,sunday
+    1900-03-15,5,150,1,city
+    1900-03-15,5,150,1,country
+    1900-03-16,5,151,1,city
+    1900-03-16,5,151,1,country
+    1900-03-17,5,152,1,city
+    1900-03-17,5,152,1,country
+    1900-03-18,2,13,1,sunday
+    1900-03-19,5,153,1,city
+    1900-03-19,5,153,1,country
+    1900-03-20,5,154,1,city
+    1900-03-20,5,154,1,country
+    1900-03-21,5,155,1,city
+    1900-03-21,5,155,1,country
+    1900-03-22,5,156,1,city
+    1900-03-22,5,156,1,country
+    1900-03-23,5,157,1,city
+    1900-03-23,5,157,1,country
+    1900-03-24,5,158,1,city
+    1900-03-24,5,158,1,country
+    1900-03-25,2,14,1,sunday
+    1900-04-01,2,15,1,sunday
+    1900-04-08,2,16,1,sunday
+    """
+  expect output_for(listing) == """
+    41 regular issues and 0 supplements scanned, 2 issues lost.
+
+    == city ==
+    17 regular issues and 0 supplements scanned, 1 issue lost.
+
+    Publishing days
+      1900-03-05 to 1900-03-24  Mon Tue Wed Thu Fri Sat
+
+    Numbering
+      no regular new volume or restart was seen
+
+    Gaps (1)
+      1900-03-14  1 issue lost: vol. 5 no. 149 [likely]
+          - vol. 5 no. 148 of Tue 1900-03-13 (line 18) is followed by vol. 5 no. 150 of Thu 1900-03-15 (line 21)
+          - the paper (Mon Tue Wed Thu Fri Sat) was due on Wed 1900-03-14
+          - sunday was scanned on 1 of those days
+
+    == country ==
+    17 regular issues and 0 supplements scanned, 1 issue lost.
+
+    Publishing days
+      1900-03-05 to 1900-03-24  Mon Tue Wed Thu Fri Sat
+
+    Numbering
+      no regular new volume or restart was seen
+
+    Gaps (1)
+      1900-03-14  1 issue lost: vol. 5 no. 149 [likely]
+          - vol. 5 no. 148 of Tue 1900-03-13 (line 19) is followed by vol. 5 no. 150 of Thu 1900-03-15 (line 22)
+          - the paper (Mon Tue Wed Thu Fri Sat) was due on Wed 1900-03-14
+          - sunday was scanned on 1 of those days
+
+    == sunday ==
+    7 regular issues and 0 supplements scanned, 0 issues lost.
+
+    Publishing days
+      1900-03-04 to 1900-04-08  Sun
+
+    Numbering
+      no regular new volume or restart was seen
+
+    Issues that fit nowhere (1)
+      1900-03-14  vol. 5 no. 149 fits nowhere in the sequence [possible]
+          - Wed 1900-03-14 (line 20) isn't a publishing day
+          - by its date it comes after vol. 2 no. 12 of Sun 1900-03-11 (line 15)
+          - by its date it comes before vol. 2 no. 13 of Sun 1900-03-18 (line 27)
+
+    """
+}
+
+test "--csv names each row's series, and supplements go with theirs" with scenarios {
+  listing = """
+    date,volume,issue,page,kind,edition
+    1900-03-01,3,61,1,,weekly
+    1900-03-05,7,1,1,,daily
+    1900-03-06,7,2,1,,daily
+    1900-03-07,7,3,1,,daily
+    1900-03-08,7,4,1,,daily
+    1900-03-08,3,62,1,,weekly
+    1900-03-08,,Farm,1,supplement,weekly
+    1900-03-08,,Farm,3,supplement,weekly
+    1900-03-09,7,5,1,,daily
+    1900-03-10,7,6,1,,daily
+    1900-03-11,7,7,1,,sunday
+    1900-03-12,7,8,1,,daily
+    1900-03-13,7,9,1,,daily
+    1900-03-15,7,11,1,,daily
+    1900-03-15,3,63,1,,weekly
+    1900-03-15,,Art,1,supplement,
+    1900-03-15,,Art,3,supplement,
+    1900-03-16,7,12,1,,daily
+    1900-03-17,7,13,1,,daily
+    1900-03-18,7,14,1,,sunday
+    1900-03-19,7,15,1,,daily
+    1900-03-20,7,16,1,,daily
+    1900-03-21,7,17,1,,daily
+    1900-03-22,7,18,1,,daily
+    1900-03-23,7,19,1,,daily
+    1900-03-24,7,20,1,,daily
+    1900-03-25,7,21,1,,sunday
+    1900-03-26,7,22,1,,daily
+    1900-03-29,3,65,1,,weekly
+    1900-04-05,3,66,1,,weekly
+    1900-04-05,,Books,1,supplement,literary
+    1900-04-05,,Books,3,supplement,literary
+    1900-04-12,3,67,1,,weekly
+    """
+  expect output_for(listing, "--csv") == """
+    kind,date,confidence,lost,summary,evidence,edition
+    gap,1900-03-14,likely,1,1 issue lost: vol. 7 no. 10,vol. 7 no. 9 of Tue 1900-03-13 (line 14) is followed by vol. 7 no. 11 of Thu 1900-03-15 (line 15); the paper (Mon Tue Wed Thu Fri Sat Sun) was due on Wed 1900-03-14,daily + sunday
+    missing_pages,1900-03-15,likely,0,supplement Art lacks page 2,"the listing has pages 1, 3 (from line 17)",daily + sunday
+    gap,1900-03-22,likely,1,1 issue lost: vol. 3 no. 64,vol. 3 no. 63 of Thu 1900-03-15 (line 16) is followed by vol. 3 no. 65 of Thu 1900-03-29 (line 30); the paper (Thu) was due on Thu 1900-03-22; daily + sunday was scanned on 1 of those days,weekly
+    missing_pages,1900-03-08,likely,0,supplement Farm lacks page 2,"the listing has pages 1, 3 (from line 8)",weekly
+    missing_pages,1900-04-05,likely,0,supplement Books lacks page 2,"the listing has pages 1, 3 (from line 32)",weekly
+
+    """
+}

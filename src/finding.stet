@@ -1,4 +1,5 @@
 // One thing for the preservation team to look at.
+import ./days { Day }
 
 // A routine finding needs no action, and is listed only on request.
 pub table Kind  | heading: Str              | is_routine: Bool {
@@ -23,7 +24,8 @@ pub data Finding {
   confidence: Confidence,
   summary: Text,
   evidence: Evidence,
-  lost: Size = 0,  // the number of issues that it counts as lost
+  lost: Size = 0,            // the number of issues that it counts as lost
+  days_due: List<Day> = [],  // of a gap: the days that its issues may have appeared on
 }
 
 pub spec fn total_lost(findings: [Finding]) -> Int { findings.sum(found => found.lost) }

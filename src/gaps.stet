@@ -137,6 +137,7 @@ fn Stretch.loss(self, calendar: Calendar) -> Finding {
     summary: "{@step.lost.with_noun("issue")} lost: {@lost_labels()}",
     evidence,
     lost: @step.lost,
+    days_due: days,
   }
 }
 
@@ -180,6 +181,7 @@ fn Stretch.doubtful(self, calendar: Calendar) -> Finding? {
       "up to {days.size.with_noun("issue")} may be lost after {@before.mark.label}"
     },
     evidence,
+    days_due: days,
   }
 }
 

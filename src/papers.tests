@@ -4,6 +4,7 @@ import ./finding { Finding, Kind }
 import ./label { Label, Mark }
 import ./listing
 import ./report
+import ./series { Series }
 import ./survey { Survey }
 
 pub const six_days = "Mon Tue Wed Thu Fri Sat"
@@ -118,6 +119,18 @@ pub fn survey_of(rows: [Text]) -> Survey {
   }
 
   survey.of(scanned)
+}
+
+// The rows that this paper would have as one edition of a listing.
+pub fn Paper.rows_as(self, edition: Str) -> List<Text> { @rows().map(row => "{row},{edition}") }
+
+// Each row ends with its kind and its edition.
+pub fn series_of(rows: [Text]) -> List<Series> {
+  scanned = listing.read("date,volume,issue,page,kind,edition\n{rows.join("\n")}") catch e {
+    panic("{e.reason}")
+  }
+
+  series.check(scanned)
 }
 
 pub fn Paper.survey(self) -> Survey { survey_of(@rows()) }

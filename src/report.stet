@@ -89,20 +89,39 @@ fn details(survey: Survey, shows_routine: Bool) -> Text {
 
 // A row for each finding, for a spreadsheet.
 pub fn as_csv(all: [Series], shows_routine: Bool, shows_edition: Bool) -> Text {
-  var writer = csv.Writer.for_people(',', line_ending: :lf)
-  var header: List<Text> = ["kind", "date", "confidence", "lost", "summary", "evidence"]
-  if shows_edition { header.push("edition") }
-  writer.write_row(header)
+  var out: Text = "kind,date,confidence,lost,summary,evidence"
+  out += if shows_edition { ",edition\n" } else { "\n" }
   for series in all {
     for found in series.survey.findings {
       if found.kind.is_routine and not shows_routine { continue }
       var cells = cells_of(found)
       if shows_edition { cells.push(series.name) }
-      writer.write_row(cells.map(cell => printf.replace_control_chars(cell)))
+      out += csv_row(cells.map(cell => printf.replace_control_chars(cell)), shows_edition)
     }
   }
 
+  out
+}
+
+// The writer that defuses formulas also quotes a whole row for a "; " or a " + ". Rows that show an
+// edition are to have no needless quotes, so they only go through it if they could hold a formula.
+fn csv_row(cells: [Text], shows_edition: Bool) -> Text {
+  var writer = if shows_edition and not cells.any(cell => could_hold_formula(cell)) {
+    csv.Writer.for_programs(',', line_ending: :lf)
+  } else {
+    csv.Writer.for_people(',', line_ending: :lf)
+  }
+
+  writer.write_row(cells)
   writer.take_text()
+}
+
+const cell_breaks = ascii_set(" ,;\"")
+
+// A spreadsheet may be set to split cells at other marks. The + between two editions starts none.
+fn could_hold_formula(cell: Str) -> Bool {
+  closed_up = cell.replace(" + ", "+ ")
+  closed_up.split_in(cell_breaks).any(word => word.get(0) is some('=' | '@' | '+' | '-'))
 }
 
 fn cells_of(found: Finding) -> List<Text> {
@@ -122,3 +141,6 @@ fn describe(found: Finding) -> Text {
   for reason in found.evidence { lines.push("      - {reason}") }
   lines.map(line => printf.replace_control_chars(line)).join("\n") + "\n"
 }
+
+expect not could_hold_formula(each("daily + sunday", "a.m. + p.m.", "19??-02-16; no. 1, 2"))
+expect could_hold_formula(each("=1", "+ a", "a + -b", "a; + b", "a, + b", "a; @b", "a;-b", `"=1`))

@@ -3,6 +3,7 @@ import ./editions
 import ./listing { Issue, Listing, Supplement, main_edition, merge_issues, merge_supplements }
 import ./placing { Placed }
 import ./survey { Survey }
+import ./survivors { Holding }
 
 pub data Series { name: Text, survey: Survey }
 
@@ -17,9 +18,11 @@ pub fn check(listing: Listing) -> List<Series> {
 
   settled = settle(listing.issues)
   supplements = share_out(listing.supplements, settled)
-  List.filled_by(settled.size, at => Series {
-    name: settled[at].editions.join(" + "),
-    survey: survey.of_placed(settled[at].placed, merge_supplements(supplements[at])),
+  holdings = settled.map(it => Holding(it.name(), it.placed))
+  List.filled_by(settled.size, at => {
+    alone = survey.of_placed(settled[at].placed, merge_supplements(supplements[at]))
+    findings = alone.findings.map(found => survivors.noted(found, holdings, at))
+    Series { name: settled[at].name(), survey: Survey { ..alone, findings } }
   })
 }
 
@@ -31,6 +34,8 @@ fn Settled.new(editions: [Text], listed: [Issue]) -> Settled {
   issues = merge_issues(listed)
   Settled { editions, issues, placed: survey.place(issues) }
 }
+
+fn Settled.name(self) -> Text { @editions.join(" + ") }
 
 // The supplements of each series.
 fn share_out(supplements: [Supplement], settled: [Settled]) -> List<List<Supplement>> {

@@ -1,10 +1,4 @@
-import ./papers
-
-const header = "date,volume,issue,page,kind,edition"
-
-fn checked(rows: [Text]) -> List<Series> {
-  check(listing.read("{header}\n{rows.join("\n")}") catch e { panic("{e.reason}") })
-}
+import ./papers { series_of }
 
 const two_series: List<Text> = [
   "1900-01-01,1,1,1,,daily",
@@ -17,7 +11,8 @@ const two_series: List<Text> = [
 ]
 
 fn supplement_counts(date: Str, edition: Str) -> List<Size> {
-  checked(two_series + ["{date},,Art,1,supplement,{edition}"]).map(it => it.survey.supplement_count)
+  series_of(two_series + ["{date},,Art,1,supplement,{edition}"])
+    .map(it => it.survey.supplement_count)
 }
 
 test "a supplement goes with the edition that it names, whatever its date" {
@@ -34,7 +29,8 @@ test "any other goes with the first series that lists its date, or the first of 
 test "one series' pages don't fill another's issue" {
   rows = two_series
     + ["1900-01-02,1,2,4,,daily", "1900-01-02,1,2,2,,weekly", "1900-01-02,,Art,3,supplement,weekly"]
-  expect checked(rows)[0].survey.findings.map(it => it.summary) == ["vol. 1 no. 2 lacks pages 2-3"]
+  expect series_of(rows)[0].survey.findings.map(it => it.summary)
+    == ["vol. 1 no. 2 lacks pages 2-3"]
 }
 
 test "within a series, an issue or a supplement is one, whatever editions its rows name" {
@@ -50,7 +46,7 @@ test "within a series, an issue or a supplement is one, whatever editions its ro
     "1900-01-01,,Art,4,supplement,sunday",
     "1900-01-01,1,Art,1,supplement,",
   ]
-  [only] = checked(rows) else panic("there's one series")
+  [only] = series_of(rows) else panic("there's one series")
   expect only.name == "daily + sunday"
   expect only.survey == papers.survey_of(rows.map(row => row.cut_last(',').0))
 }
