@@ -499,3 +499,66 @@ test "--csv names each row's series, and supplements go with theirs" with scenar
 
     """
 }
+
+test "an issue under the wrong edition moves to the series that lacks it" with scenarios {
+  listing = """
+    date,volume,issue,page,edition
+    1900-03-04,2,11,1,sunday
+    1900-03-05,20,301,1,
+    1900-03-06,20,302,1,
+    1900-03-07,20,303,1,
+    1900-03-08,20,304,1,
+    1900-03-09,20,305,1,
+    1900-03-10,20,306,1,
+    1900-03-11,2,12,1,sunday
+    1900-03-12,20,307,1,
+    1900-03-13,20,308,1,
+    1900-03-14,20,309,1,
+    1900-03-15,20,310,1,
+    1900-03-16,20,311,1,
+    1900-03-17,20,312,1,
+    1900-03-18,2,13,1,
+    1900-03-19,20,313,1,
+    1900-03-20,20,314,1,
+    1900-03-21,20,315,1,
+    1900-03-22,20,316,1,
+    1900-03-23,20,317,1,
+    1900-03-24,20,318,1,
+    1900-03-25,2,14,1,sunday
+    1900-03-26,20,319,1,
+    1900-03-27,20,320,1,
+    1900-03-28,20,321,1,
+    1900-03-29,20,322,1,
+    1900-03-30,20,323,1,
+    1900-03-31,20,324,1,
+    1900-04-01,2,15,1,sunday
+    1900-04-08,2,16,1,sunday
+    1900-04-15,2,17,1,sunday
+    """
+  expect output_for(listing) == """
+    31 regular issues and 0 supplements scanned, 0 issues lost.
+
+    == main ==
+    24 regular issues and 0 supplements scanned, 0 issues lost.
+
+    Publishing days
+      1900-03-05 to 1900-03-31  Mon Tue Wed Thu Fri Sat
+
+    Numbering
+      no regular new volume or restart was seen
+
+    == sunday ==
+    7 regular issues and 0 supplements scanned, 0 issues lost.
+
+    Publishing days
+      1900-03-04 to 1900-04-15  Sun
+
+    Numbering
+      no regular new volume or restart was seen
+
+    Doubtful editions (1)
+      1900-03-18  vol. 2 no. 13 is listed under main [likely]
+          - it fits nowhere there, and fills a gap here on Sun 1900-03-18 (line 16)
+
+    """
+}

@@ -2,16 +2,17 @@
 import ./days { Day }
 
 // A routine finding needs no action, and is listed only on request.
-pub table Kind  | heading: Str              | is_routine: Bool {
-  gap           | "Gaps"                    | false
-  missing_pages | "Missing pages"           | false
-  doubtful_date | "Doubtful dates"          | false
-  slip          | "Numbering slips"         | false
-  misprint      | "Misprinted numbers"      | false
-  unplaced      | "Issues that fit nowhere" | false
-  unnumbered    | "Unnumbered issues"       | true
-  extra         | "Extra issues"            | true
-  skipped_date  | "Skipped dates"           | true
+pub table Kind     | heading: Str              | is_routine: Bool {
+  gap              | "Gaps"                    | false
+  missing_pages    | "Missing pages"           | false
+  doubtful_date    | "Doubtful dates"          | false
+  doubtful_edition | "Doubtful editions"       | false
+  slip             | "Numbering slips"         | false
+  misprint         | "Misprinted numbers"      | false
+  unplaced         | "Issues that fit nowhere" | false
+  unnumbered       | "Unnumbered issues"       | true
+  extra            | "Extra issues"            | true
+  skipped_date     | "Skipped dates"           | true
 }
 
 pub type Confidence = likely | possible

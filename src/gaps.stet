@@ -2,9 +2,10 @@
 import ./calendar { Calendar }
 import ./days { Day, date_of, show_day }
 import ./finding { Finding, total_lost }
-import ./label { Label }
+import ./label { Label, Mark }
 import ./listing { Supplement }
 import ./sequence { Entry, is_plain_loss, may_hide_restart, missing_between }
+import ./slots
 import ./steps { Step }
 import ./supplements
 
@@ -91,11 +92,9 @@ fn between(calendar: Calendar, before: Entry, after: Entry) -> List<Finding> {
     step.lost == missing_between(before, after) and step.is_conclusive
   }
 
-  empty = calendar.schedule.days_between(before.mark.day, after.mark.day)
-  open = empty.filter(day => not calendar.is_holiday(day))
-  stretch = Stretch { before, after, step, empty, open }
-  if step.lost == 0 and (step.is_conclusive or open.is_empty()) {
-    days = empty.filter(day => calendar.has_fixed_days(day))
+  stretch = Stretch(calendar, before, after, step)
+  if step.lost == 0 and (step.is_conclusive or stretch.open.is_empty()) {
+    days = stretch.empty.filter(day => calendar.has_fixed_days(day))
     return if days.is_empty() { [] } else { [stretch.skipped(calendar, days)] }
   }
 
@@ -103,6 +102,35 @@ fn between(calendar: Calendar, before: Entry, after: Entry) -> List<Finding> {
   if stretch.doubtful(calendar) is some(doubt) { found.push(doubt) }
   if step.lost > 0 { found.push(stretch.loss(calendar)) }
   found
+}
+
+// Whether a counted loss includes this volume and number, and has this day among its days due.
+pub fn has_lost(calendar: Calendar, entries: [Entry], mark: Mark) -> Bool {
+  at = slots.around(entries, mark.day).at
+  if not (0 < at < entries.size) { return false }
+  (before, after) = (entries[at - 1], entries[at])
+  step = sequence.step(calendar, before, after)
+  is_among_lost(mark.label, before.mark.label, after.mark.label, step)
+    and Stretch(calendar, before, after, step).loss_days(calendar).has(mark.day)
+}
+
+fn is_among_lost(label: Label, before: Label, after: Label, step: Step) -> Bool {
+  first = first_lost(before, step)
+  is_earlier_volume =
+    label.volume == before.volume or (before.volumes_to(label) > 0 and label.volumes_to(after) > 0)
+  first <= label.number
+    and label.last < first + step.lost
+    and (label.volume == after.volume or (is_earlier_volume and not step.restarts()))
+}
+
+fn first_lost(before: Label, step: Step) -> Int {
+  if step.restarts() { 1 } else { before.last + 1 }
+}
+
+fn Stretch.new(calendar: Calendar, before: Entry, after: Entry, step: Step) -> Stretch {
+  empty = calendar.schedule.days_between(before.mark.day, after.mark.day)
+  open = empty.filter(day => not calendar.is_holiday(day))
+  Stretch { before, after, step, empty, open }
 }
 
 fn Stretch.neighbors(self) -> Text { "{@before} is followed by {@after}" }
@@ -143,7 +171,7 @@ fn Stretch.loss(self, calendar: Calendar) -> Finding {
 
 fn Stretch.lost_labels(self) -> Text {
   (before, after) = (@before.mark.label, @after.mark.label)
-  first = if @step.restarts() { 1 } else { before.last + 1 }
+  first = first_lost(before, @step)
 
   // If the numbers carry on into a new volume, the lost ones could be in either.
   volume = if @step.restarts() or before.volume == after.volume { after.volume } else { none }

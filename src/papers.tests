@@ -154,7 +154,7 @@ pub fn Paper.details(self, kind: Kind) -> List<Text> {
   lines
 }
 
-fn headline(found: Finding) -> Text {
+pub fn headline(found: Finding) -> Text {
   "{found.date} {found.summary}{if found.confidence is :possible { "?" } else { "" }}"
 }
 
