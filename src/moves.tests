@@ -113,3 +113,11 @@ test "a moved issue survives in its new series" {
   expect series_of(rows)[2].survey.findings.flat_map(it => copy it.evidence[2..])
     == ["sunday was scanned on 1 of those days"]
 }
+
+test "strays that make a slip at the end of their series have a place, so they stay" {
+  rows = lacking(daily(), "1900-12-01", "1901-12-31").rows_as("daily")
+    + lacking(sunday(), "1900-12-02", "1900-12-09").rows_as("sunday")
+    + Paper { scans: sunday().scans[8..10] }.rows_as("daily")
+  expect series_of(rows).map(it => it.survey.findings.map(found => (found.kind, Int(found.lost))))
+    == [[(:slip, 0)], [(:gap, 2)]]
+}

@@ -1,4 +1,6 @@
-import ./papers { series_of }
+import random
+import ./finding { Finding }
+import ./papers { Paper, Scan, run_of, series_of, six_days }
 
 const two_series: List<Text> = [
   "1900-01-01,1,1,1,,daily",
@@ -49,4 +51,137 @@ test "within a series, an issue or a supplement is one, whatever editions its ro
   [only] = series_of(rows) else panic("there's one series")
   expect only.name == "daily + sunday"
   expect only.survey == papers.survey_of(rows.map(row => row.cut_last(',').0))
+}
+
+// A spring of a paper whose morning and evening bear the same numbers. Saturday shares the
+// morning's count, and Sunday has its own. The table gives the position of each one's series.
+table Title | home: Int {
+  morning   | 0
+  saturday  | 0
+  evening   | 1
+  sunday    | 2
+}
+
+const series_names: List<Text> = ["morning + saturday", "evening", "sunday"]
+
+data Filed { scan: Scan, title: Title }
+
+fn whole_paper() -> List<Filed> {
+  var daily = Paper(run_of(six_days, "1900-03-05", "1900-06-09"))
+  daily.slip("1900", "1901", numbers: 700, volumes: 40)
+  var filed = List<Filed>()
+  for at, scan in daily.scans {
+    filed.push(Filed { scan, title: if at % 6 == 5 { :saturday } else { :morning } })
+    if at < 61 { filed.push(Filed { scan, title: :evening }) }
+  }
+
+  filed + Paper(run_of("Sun", "1900-03-04", "1900-05-13")).scans
+    .map(scan => Filed { scan, title: :sunday })
+}
+
+type Damage = lost | lost_page | misdated | undated | misprinted | unnumbered | filed_under(Title)
+type Place = Int where 0 <= it < 156
+type Damages = List<(Place, Damage)> where it.size <= 8
+
+fn damaged(damages: Damages) -> List<Filed> {
+  var filed = whole_paper()
+  for (place, damage) in damages {
+    edit it = filed[place]
+    match damage {
+      :lost => it.scan.pages = []
+      :lost_page => it.scan.pages.retain(page => page != 2)
+      :misdated => it.scan.date = "1090{it.scan.date[4..]}"
+      :undated => it.scan.date = "????{it.scan.date[4..]}"
+      :misprinted => it.scan.number = it.scan.number.map(number => number + 100)
+      :unnumbered => it.scan.number = none
+      :filed_under(title) => it.title = title
+    }
+  }
+
+  filed
+}
+
+fn rows_of(filed: [Filed]) -> List<Text> {
+  filed.flat_map(it => Paper { scans: [it.scan] }.rows_as(it.title.name))
+}
+
+fn without_other_series(findings: [Finding]) -> List<Finding> {
+  findings.filter(found => found.kind is not :doubtful_edition).map(found => {
+    Finding { ..found, evidence: found.evidence.filter(line => not line.contains(" scanned on ")) }
+  })
+}
+
+// The series that reports a move of the issue that begins at this line.
+fn mover(all: [Series], line: Int) -> Int? {
+  all.find_where(it => it.survey.findings.any(found => {
+    found.kind is :doubtful_edition and found.evidence[0].ends_with("(line {line})")
+  }))
+}
+
+// Every row goes to just one of the listings that are compared, so none is dropped or counted
+// twice.
+test "each series gets the report of its own rows, but for the moves that it lists" (
+  damages: Damages,
+  supplements: List<(Place, Title)>,
+) {
+  var filed = damaged(damages)
+  for (place, title) in supplements {
+    filed.push(Filed { scan: Scan { ..filed[place].scan, kind: "supplement" }, title })
+  }
+
+  all = series_of(rows_of(filed))
+  expect all.map(it => it.name) == series_names
+  for at, series in all {
+    // Blank rows keep the line numbers.
+    var own = List<Text>()
+    for it in filed {
+      is_own = (mover(all, own.size + 2) else it.title.home) == at
+      own.append(Paper { scans: [it.scan] }.rows().map(row => if is_own { row } else { ",,,," }))
+    }
+
+    expect Survey { ..series.survey, findings: without_other_series(series.survey.findings) }
+      == papers.survey_of(own)
+  }
+}
+
+type Week = Int where 1 <= it <= 9
+
+test "Sundays that are filed under another edition come back, and lost ones are still told" (
+  misfiled: (Week, Week),
+  lost: Week,
+  title: Title,
+) {
+  var filed = whole_paper()
+  sundays = filed.size - 11
+  for week in [misfiled.0, misfiled.1] { filed[sundays + week].title = title }
+  filed[sundays + lost].scan.pages = []
+  all = series_of(rows_of(filed))
+  expect all.map(it => (it.survey.issue_count, it.survey.lost_count()))
+    == [(84, 0), (61, 0), (10, 1)]
+}
+
+fn verdicts(all: [Series]) -> List<Text> {
+  all.flat_map(series => {
+    series.survey.findings.map(found => "{series.name}: {papers.headline(found)}")
+  })
+}
+
+test "the order of the rows changes no series" (damages: Damages, seed: u16) {
+  rows = rows_of(damaged(damages))
+  var shuffled = copy rows, rng = random.new(seed)
+  rng.shuffle(edit shuffled)
+  expect verdicts(series_of(shuffled)) == verdicts(series_of(rows))
+}
+
+test "supplements change no rank, join or move" (damages: Damages, title: Title) {
+  filed = damaged(damages)
+  supplements =
+    whole_paper().map(it => Filed { scan: Scan { ..it.scan, kind: "supplement" }, title })
+  expect series_of(rows_of(filed + supplements)).map(it => counts_and_moves(it))
+    == series_of(rows_of(filed)).map(it => counts_and_moves(it))
+}
+
+fn counts_and_moves(series: Series) -> (Text, Int, Int, List<Finding>) {
+  moved = series.survey.findings.filter(found => found.kind is :doubtful_edition)
+  (series.name, series.survey.issue_count, series.survey.lost_count(), moved)
 }
