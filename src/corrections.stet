@@ -9,7 +9,9 @@ import ./slots
 import ./typos
 
 pub fn find(placed: Placed) -> List<Finding> {
-  claim every found in result { found.lost == 0 and found.kind is not :gap | :slip }
+  claim every found in result {
+    found.lost == 0 and found.kind is not :gap | :slip | :doubtful_edition
+  }
 
   var findings = placed.unplaced.map(issue => unplaced(placed, issue))
   for at, entry in placed.entries {

@@ -5,6 +5,25 @@ import ./listing { Issue }
 // `marks` are those of its dated, numbered issues, in order of date and then of number.
 data Edition { name: Text, issue_count: Size, marks: List<Mark> }
 
+spec fn are_by_date(marks: [Mark]) -> Bool {
+  every at in 0..marks.size {
+    every later in at..marks.size { marks[at].day <= marks[later].day }
+  }
+}
+
+// Two neighbors have a lower number on or before its date, and a higher one on or after it.
+spec fn is_within(mark: Mark, marks: [Mark]) -> Bool {
+  any at in 1..marks.size {
+    marks[at - 1].day <= mark.day <= marks[at].day
+      and marks[at - 1].label.last < mark.label.number
+      and mark.label.last < marks[at].label.number
+  }
+}
+
+spec fn is_mostly_within(edition: Edition, other: Edition) -> Bool {
+  2 * edition.marks.count(mark => is_within(mark, other.marks)) > edition.marks.size
+}
+
 // The editions of each series. Both the series and their editions are in order of rank.
 pub fn join(issues: [Issue]) -> List<List<Text>> {
   ranked = rank(issues)
@@ -23,6 +42,8 @@ pub fn join(issues: [Issue]) -> List<List<Text>> {
 }
 
 fn rank(issues: [Issue]) -> List<Edition> {
+  claim every edition in result { are_by_date(edition.marks) }
+
   var editions = issues.group_by(issue => issue.edition).map((name, own) => {
     var marks = own.filter_map(issue => issue.mark())
     marks.sort_by(mark => (mark.day, mark.label.number, mark.label.last))
@@ -35,16 +56,31 @@ fn rank(issues: [Issue]) -> List<Edition> {
 
 // The position of the one that an edition joins, among those that are ranked above it.
 fn host_of(edition: Edition, above: [Edition]) -> Int? {
+  proved require every other in above { are_by_date(other.marks) }
+  claim if not edition.marks.is_empty() and any other in above { not other.marks.is_empty() } {
+    (if result is some(host) {
+      0 <= host < above.size and is_mostly_within(edition, above[host])
+    }) and every at in 0..(result else above.size) { not is_mostly_within(edition, above[at]) }
+  }
+
   if above.is_empty() { return none }
 
   // A series needs a mark to learn from, so if the first has none, it takes the first that has.
   if edition.marks.is_empty() or above.all(other => other.marks.is_empty()) { return 0 }
-  above.find_where(other => {
-    2 * edition.marks.count(mark => falls_within(mark, other.marks)) > edition.marks.size
-  })
+  above.find_where(other => shares_count(edition, other))
+}
+
+fn shares_count(edition: Edition, other: Edition) -> Bool {
+  proved require are_by_date(other.marks)
+  claim result == is_mostly_within(edition, other)
+
+  2 * edition.marks.count(mark => falls_within(mark, other.marks)) > edition.marks.size
 }
 
 fn falls_within(mark: Mark, marks: [Mark]) -> Bool {
+  proved require are_by_date(marks)
+  claim result == is_within(mark, marks)
+
   first = marks.partition_point(it => it.day < mark.day)
   last = marks.partition_point(it => it.day <= mark.day)
   for at in max(first, 1)..min(last + 1, marks.size) {

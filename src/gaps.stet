@@ -106,6 +106,15 @@ fn between(calendar: Calendar, before: Entry, after: Entry) -> List<Finding> {
 
 // Whether a counted loss includes this volume and number, and has this day among its days due.
 pub fn has_lost(calendar: Calendar, entries: [Entry], mark: Mark) -> Bool {
+  // Nothing is taken for a day off, or for a day on which the paper wasn't due.
+  claim if result {
+    calendar.schedule.is_publishing_day(mark.day) and any at in 1..entries.size {
+      entries[at - 1].mark.day < mark.day < entries[at].mark.day
+        and not sequence.are_unbroken(entries[at - 1], entries[at])
+        and sequence.step(calendar, entries[at - 1], entries[at]).lost > 0
+    }
+  }
+
   at = slots.around(entries, mark.day).at
   if not (0 < at < entries.size) { return false }
   (before, after) = (entries[at - 1], entries[at])

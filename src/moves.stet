@@ -11,6 +11,14 @@ pub data Move { issue: Issue, mark: Mark, from: Int, to: Int }
 
 // Every move is decided from the series as they were listed, so none depends on another.
 pub fn find(series: [Placed]) -> List<Move> {
+  // Only an issue that fits nowhere moves, and never by a guess between two series.
+  claim every move in result {
+    0 <= move.from < series.size
+      and series[move.from].unplaced.has(move.issue)
+      and move.issue.mark() == move.mark
+      and destination(move.mark, move.from, series) == move.to
+  }
+
   var moves = List<Move>()
   for from, placed in series {
     for issue in placed.unplaced {
@@ -23,14 +31,29 @@ pub fn find(series: [Placed]) -> List<Move> {
 }
 
 fn destination(mark: Mark, from: Int, series: [Placed]) -> Int? {
-  var found: Int? = none
-  for at, other in series {
-    if at == from or not gaps.has_lost(other.calendar, other.entries, mark) { continue }
-    if found is not none { return none }
-    found = at
+  claim if result is some(to) {
+    0 <= to < series.size
+      and to != from
+      and lacks(series[to], mark)
+      and every at in 0..series.size {
+        if at != from and at != to { not lacks(series[at], mark) }
+      }
   }
 
-  found
+  // It only stays if no other series lacks it, or if several do.
+  claim every to in 0..series.size {
+    if result is none and to != from and lacks(series[to], mark) {
+      any at in 0..series.size { at != from and at != to and lacks(series[at], mark) }
+    }
+  }
+
+  is_lacking = List.filled_by(series.size, at => at != from and lacks(series[at], mark))
+  first = try is_lacking.find(true)
+  if is_lacking.find_last_where(it => it) == first { first } else { none }
+}
+
+fn lacks(placed: Placed, mark: Mark) -> Bool {
+  gaps.has_lost(placed.calendar, placed.entries, mark)
 }
 
 // The series that each moved issue goes to, by its line. Its fragments go with it.

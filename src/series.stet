@@ -1,5 +1,6 @@
 // Divides a listing into series, each with its own count, and checks each as if it stood alone.
 import ./editions
+import ./finding { total_lost }
 import ./listing { Issue, Listing, Supplement, main_edition, merge_issues, merge_supplements }
 import ./moves { Move }
 import ./placing { Placed }
@@ -27,11 +28,49 @@ pub fn check(listing: Listing) -> List<Series> {
   holdings = settled.map(it => Holding(it.name(), it.placed))
   List.filled_by(settled.size, at => {
     alone = survey.of_placed(settled[at].placed, merge_supplements(supplements[at]))
-    var findings = alone.findings.map(found => survivors.noted(found, holdings, at))
-    findings.append(settled[at].arrivals.map(move => move.finding()))
-    findings.sort_by(found => (Int(found.kind), found.date[..]))
-    Series { name: settled[at].name(), survey: Survey { ..alone, findings } }
+    Series {
+      name: settled[at].name(),
+      survey: among_others(alone, settled[at].arrivals, holdings, at),
+    }
   })
+}
+
+// Supplements never change a rank, a join or a move.
+pub proof fn supplements_change_no_series(one: Listing, other: Listing) {
+  require one.issues == other.issues and one.has_edition_column and other.has_edition_column
+
+  claim if check(one) returns first and check(other) returns second {
+    first.size == second.size and every at in 0..first.size {
+      first[at].name == second[at].name
+        and first[at].survey.issue_count == second[at].survey.issue_count
+        and total_lost(first[at].survey.findings) == total_lost(second[at].survey.findings)
+        and every found in first[at].survey.findings {
+          if found.kind is :doubtful_edition { second[at].survey.findings.has(found) }
+        }
+    }
+  }
+}
+
+// Adds what the other series have to say to the survey of the one at position `own`.
+fn among_others(alone: Survey, arrivals: [Move], holdings: [Holding], own: Int) -> Survey {
+  // What another series holds hides no finding, and changes only its evidence.
+  claim result == Survey { ..alone, findings: result.findings }
+  claim result.findings.size == alone.findings.size + arrivals.size
+  claim total_lost(result.findings) == total_lost(alone.findings)
+  claim every found in alone.findings { result.findings.has(survivors.noted(found, holdings, own)) }
+  claim every move in arrivals { result.findings.has(move.finding()) }
+  claim if every found in alone.findings { found.kind is not :doubtful_edition } {
+    every found in result.findings {
+      if found.kind is :doubtful_edition {
+        any move in arrivals { found == move.finding() }
+      }
+    }
+  }
+
+  var findings = alone.findings.map(found => survivors.noted(found, holdings, own))
+  findings.append(arrivals.map(move => move.finding()))
+  findings.sort_by(found => (Int(found.kind), found.date[..]))
+  Survey { ..alone, findings }
 }
 
 fn settle(listed: [Issue]) -> List<Settled> {
@@ -52,10 +91,18 @@ fn settle(listed: [Issue]) -> List<Settled> {
 
 // The issues of each series.
 fn after_moves(settled: [Settled], all_moves: [Move]) -> List<List<Issue>> {
+  claim result.sum(share => share.size) == settled.sum(series => series.issues.size)
+
   destinations = moves.by_line(all_moves)
   var shares = List.filled(settled.size, List<Issue>())
   for from, series in settled {
-    for issue in series.issues { shares[destinations.get(issue.line) else from].push(issue) }
+    invariant shares.sum(it => it.size) == settled[..from].sum(it => it.issues.size)
+
+    for at, issue in series.issues {
+      invariant shares.sum(it => it.size) == settled[..from].sum(it => it.issues.size) + at
+
+      shares[destinations.get(issue.line) else from].push(issue)
+    }
   }
 
   shares
@@ -70,6 +117,9 @@ fn Settled.name(self) -> Text { @editions.join(" + ") }
 
 // The supplements of each series.
 fn share_out(supplements: [Supplement], settled: [Settled]) -> List<List<Supplement>> {
+  claim result.sum(share => share.size) == supplements.size
+  claim every supplement in supplements { result.any(share => share.has(supplement)) }
+
   var shares = List.filled(settled.size, List<Supplement>())
   for supplement in supplements { shares[home_of(supplement, settled)].push(supplement) }
   shares

@@ -57,6 +57,8 @@ pub fn of_placed(placed: Placed, scanned: [Supplement]) -> Survey {
     numbered.has(found) or found.kind is :gap | :skipped_date | :missing_pages | :doubtful_date
   }
 
+  claim every found in result.findings { found.kind is not :doubtful_edition }
+
   // Each slip is listed once, and never at an issue that only carries it forward.
   claim result.findings.count(it => it.kind is :slip) == slipped.count(it => it.kind is :slip)
   claim every found in result.findings {

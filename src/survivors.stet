@@ -14,6 +14,9 @@ pub fn Holding.new(name: Str, placed: Placed) -> Holding {
 
 // `found` is of the series at position `own`. Only a gap has days due.
 pub fn noted(found: Finding, holdings: [Holding], own: Int) -> Finding {
+  claim result == Finding { ..found, evidence: result.evidence }
+  claim found.evidence.is_prefix_of(result.evidence)
+
   var evidence = found.evidence
   for at, other in holdings {
     if at == own { continue }
