@@ -41,6 +41,8 @@
 - A move names the edition that the issue is listed under, and not that edition's series. Pages that were
   joined to the issue from another date or number move with it.
 - A supplement that names no edition of the listing is placed after the moves, by its date as typed.
+- With an edition column, `--csv` quotes only the cells that need it, unless the row could hold a formula.
+  Without one, a row with several reasons has all its cells quoted.
 - When numbers restart with a new volume, they can't show whether the old volume's last issues were
   lost. Empty publishing days there are listed as a possible gap, and aren't counted as lost.
 - Numbers that count on by one may hide a restart if the paper restarts nearby, the later issue has a
