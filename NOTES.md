@@ -1,10 +1,10 @@
 # Notes
 
 ## Open questions
-- What if the first edition of all has no dated, numbered issue? It can't join itself, and alone it gives
-  nothing to learn from. For now, the first edition that has one joins it, so the listing isn't refused.
-- Should a supplement follow an issue that moves, if both are listed under the same wrong edition? For now
-  it stays with the edition that it names, so its pages can be called missing from the moved issue.
+- With `--sunday`, should an issue whose date is mistyped onto or off a Sunday, or isn't real, be put back
+  in its own series? For now it goes by the date as typed, like one that's listed under the wrong edition,
+  and a move needs the right date. So if Sunday has its own numbers, its series can report it as lost while
+  the other lists it as fitting nowhere. Rules 5 and 6 only hold within a series (rule 13).
 
 ## Rules that must always hold
 1. A skipped date with unbroken issue numbers is never counted as a lost issue.
@@ -26,8 +26,12 @@
 12. An issue or page that one series lacks is never hidden by what another holds, except by a move that's
     reported.
 13. Rules 1 to 10 hold within each series, and supplements never change a rank, a join or a move.
+14. `--sunday` never overrides an edition that a row names.
 
 ## Other rules
+- With `--sunday`, a row that names no edition is read as naming `sunday` if its date, as typed, is a real
+  Sunday. Otherwise it's `main`. Each row goes by its own cell, even if others of its issue name an edition.
+- If the first edition of all has no dated, numbered issue, the first that has one joins it.
 - An edition's rank counts each date, volume and number once, however many pages it has.
 - Volumes play no part in whether an issue falls within an edition. A double issue is lower or higher only
   if both its numbers are, and it moves only if one loss includes both.
@@ -41,8 +45,8 @@
 - A move names the edition that the issue is listed under, and not that edition's series. Pages that were
   joined to the issue from another date or number move with it.
 - A supplement that names no edition of the listing is placed after the moves, by its date as typed.
-- With an edition column, `--csv` quotes only the cells that need it, unless the row could hold a formula.
-  Without one, a row with several reasons has all its cells quoted.
+- With an edition column or `--sunday`, `--csv` quotes only the cells that need it, unless the row could
+  hold a formula. With neither, a row with several reasons has all its cells quoted.
 - When numbers restart with a new volume, they can't show whether the old volume's last issues were
   lost. Empty publishing days there are listed as a possible gap, and aren't counted as lost.
 - Numbers that count on by one may hide a restart if the paper restarts nearby, the later issue has a
