@@ -1,12 +1,13 @@
 // Reads the library's listing, which has a row for each scanned page, and gathers it into issues.
 import csv
-import ./days { Day, read_day }
+import ./days { Day, is_sunday, read_day }
 import ./label { Label, Mark, Number, max_number, read_number }
 
 const most_editions = 50
 
-// The edition of a row that names none.
+// The editions of rows that name none.
 pub const main_edition = "main"
+const sunday_edition = "sunday"
 
 pub type Page = Int where 1 <= it <= max_number
 
@@ -36,7 +37,7 @@ pub data Supplement {
 pub data Listing {
   issues: List<Issue>,
   supplements: List<Supplement>,
-  has_edition_column: Bool = false,
+  has_editions: Bool = false,  // it has the column, or its Sundays were told by their dates
 }
 
 pub data Invalid { line: Int, reason: Text }
@@ -49,7 +50,7 @@ data Row { date: Text, part: Part, volume: u32?, page: Page, line: Int }
 
 data Gathered { issues: List<Issue>, supplements: List<Supplement> }
 
-data Sheet { rows_by_edition: Map<Text, List<Row>>, has_edition_column: Bool }
+data Sheet { rows_by_edition: Map<Text, List<Row>>, has_editions: Bool }
 
 pub fn Issue.mark(self) -> Mark? { Mark { day: try @day, label: try @label } }
 
@@ -63,8 +64,8 @@ pub fn last_page(pages: [Page]) -> Page { pages.max() else panic("an issue has a
 pub fn page_span(pages: [Page]) -> Int { last_page(pages) - pages[0] + 1 }
 
 // Each edition's rows make their own issues and supplements.
-pub fn read(text: Str) -> Listing {
-  sheet = read_rows(text) catch csv.ParseError(e) {
+pub fn read(text: Str, tells_sundays: Bool = false) -> Listing {
+  sheet = read_rows(text, tells_sundays) catch csv.ParseError(e) {
     fail Invalid { line: e.line, reason: "{e.kind.message()}" }
   }
 
@@ -89,7 +90,7 @@ pub fn read(text: Str) -> Listing {
     }
   }
 
-  Listing { issues, supplements, has_edition_column: sheet.has_edition_column }
+  Listing { issues, supplements, has_editions: sheet.has_editions }
 }
 
 // The issues that these ones' rows would make if they named no edition.
@@ -126,22 +127,30 @@ fn sort_supplements(edit supplements: List<Supplement>) {
   supplements.sort_by(it => (it.date[..], it.name[..], it.edition[..]))
 }
 
-fn read_rows(text: Str) -> Sheet {
+fn read_rows(text: Str, tells_sundays: Bool) -> Sheet {
   var reader = csv.named_reader(text, csv.guess_separator(text))
   reader.rename_columns(name => name.trim().lower_ascii())
   for name in ["date", "volume", "issue", "page"] {
     if not reader.names.has(name) { fail Invalid { line: 1, reason: "there's no {name} column" } }
   }
 
-  var sheet = Sheet { rows_by_edition: Map(), has_edition_column: reader.names.has("edition") }
+  has_column = reader.names.has("edition")
+  var sheet = Sheet { rows_by_edition: Map(), has_editions: has_column or tells_sundays }
   while reader.next() {
     if reader.row.all(cell => cell.is_blank()) { continue }
-    named: Text = if sheet.has_edition_column { cell(reader, "edition").lower_ascii() } else { "" }
-    edition = if named == "" { main_edition } else { named[..] }
-    sheet.rows_by_edition.get_or_insert(edition, []).push(read_row(reader))
+    named: Text = if has_column { cell(reader, "edition").lower_ascii() } else { "" }
+    row = read_row(reader)
+    edition = edition_of(named, row.date, tells_sundays)
+    sheet.rows_by_edition.get_or_insert(edition, []).push(row)
   }
 
   sheet
+}
+
+// `named` is empty if the row names no edition.
+fn edition_of(named: Str, date: Str, tells_sundays: Bool) -> Str {
+  if named != "" { return named }
+  if tells_sundays and is_sunday(date) { sunday_edition } else { main_edition }
 }
 
 // The `kind` column is the only one that can be absent here, and then it reads as blank.

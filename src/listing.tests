@@ -50,7 +50,7 @@ test "an edition's name is trimmed and put in lower case, and blank means main" 
   listing = read(edition_header + rows.join("\n"))
   expect listing.issues.map(issue => (issue.edition, issue.line))
     == [("main", 4), ("sunday", 2), ("ÉtÉ", 6)]
-  expect listing.has_edition_column and not read("{header}1900-01-01,1,1,1,").has_edition_column
+  expect listing.has_editions and not read("{header}1900-01-01,1,1,1,").has_editions
 }
 
 test "over 50 editions are refused, and only regular issues make one" {
@@ -60,4 +60,19 @@ test "over 50 editions are refused, and only regular issues make one" {
     line: 53,
     reason: "there are over 50 editions",
   }
+}
+
+test "a Sunday's row that names no edition is sunday's, if Sundays are told" {
+  rows = ["03,2,11,1,,", "03,2,11,2,,Sunday", "03,2,11,3,,Main", "04,9,1,1,, ", "3?,2,12,1,,"]
+  text = edition_header + rows.map(row => " 1895-03-{row}").join("\n")
+  expect read(text, tells_sundays: true).issues.map(it => (it.edition, it.line))
+    == [("main", 4), ("sunday", 2), ("main", 5), ("main", 6)]
+  expect read(text).issues.map(it => (it.edition, it.line))
+    == [("main", 2), ("sunday", 3), ("main", 5), ("main", 6)]
+}
+
+test "the Sunday edition counts toward the 50, but a supplement alone makes none" {
+  fifty = edition_header + List.filled_by(50, n => "1900-01-01,1,1,1,,e{n}\n").join("")
+  expect read("{fifty}1900-01-07,1,A,1,supplement,", tells_sundays: true).issues.size == 50
+  expect read("{fifty}1900-01-07,1,1,1,,", tells_sundays: true) fails Invalid { line: 52, .. }
 }

@@ -11,6 +11,7 @@ data Options {
   file: cli.FileOrDash?,  // a CSV listing with the columns date, volume, issue and page
   all: Bool,              // also list what needs no action, such as skipped dates
   csv: Bool,              // print only the findings, as CSV
+  sunday: Bool,           // put a Sunday's rows that name no edition in the edition sunday
 }
 
 Options is cli.Cli { file as "FILE" }
@@ -26,10 +27,13 @@ fn main() -> u8 {
   }
 
   text = input.utf8() else return report_error(2, "the listing isn't UTF-8 text")
-  scanned = listing.read(text) catch e { return report_error(2, "line {e.line}: {e.reason}") }
+  scanned = listing.read(text, options.sunday) catch e {
+    return report_error(2, "line {e.line}: {e.reason}")
+  }
+
   found = series.check(scanned)
   output = if options.csv {
-    report.as_csv(found, options.all, scanned.has_edition_column)
+    report.as_csv(found, options.all, scanned.has_editions)
   } else {
     report.as_text(found, options.all)
   }

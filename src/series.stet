@@ -19,7 +19,7 @@ data Settled {
 
 // The series are in order of rank.
 pub fn check(listing: Listing) -> List<Series> {
-  if not listing.has_edition_column {
+  if not listing.has_editions {
     return [Series { name: main_edition, survey: survey.of(listing) }]
   }
 
@@ -37,7 +37,7 @@ pub fn check(listing: Listing) -> List<Series> {
 
 // Supplements never change a rank, a join or a move.
 pub proof fn supplements_change_no_series(one: Listing, other: Listing) {
-  require one.issues == other.issues and one.has_edition_column and other.has_edition_column
+  require one.issues == other.issues and one.has_editions and other.has_editions
 
   claim if check(one) returns first and check(other) returns second {
     first.size == second.size and every at in 0..first.size {

@@ -27,6 +27,7 @@ expect_text err 'no such file or folder'
 
 expect_exit 0 "$PROGRAM" --help
 expect_text out usage
+expect_text out --sunday
 
 # The README's example has one of each main finding.
 example="$(dirname "$0")/../examples/courier.csv"
