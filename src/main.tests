@@ -86,3 +86,14 @@ test "a cell of the listing can't drive a terminal or run as a formula" with sce
     expect run_command("--csv", input: input).stdout.contains("'=\u{fffd}[2J")
   })
 }
+
+test "--sunday works with --all and standard input" with scenarios {
+  input = "{week}\n1900-01-07,9,1,1\n1900-01-14,9,2,1\n1900-01-28,9,3,1\n1900-02-04,9,4,1"
+  with_tool(() => {
+    expect run_command("--sunday", input: input).stdout.contains("use --all to list them")
+    expect run_command("--sunday --all --csv -", input: input).stdout
+      .lines()[1]
+      .starts_with("skipped_date,1900-01-21,")
+    expect run_command("--sunday --all", input: input).stdout.contains("1900-01-21  1 day off")
+  })
+}

@@ -125,11 +125,9 @@ pub fn survey_of(rows: [Text]) -> Survey {
 pub fn Paper.rows_as(self, edition: Str) -> List<Text> { @rows().map(row => "{row},{edition}") }
 
 // Each row ends with its kind and its edition.
-pub fn series_of(rows: [Text]) -> List<Series> {
-  scanned = listing.read("date,volume,issue,page,kind,edition\n{rows.join("\n")}") catch e {
-    panic("{e.reason}")
-  }
-
+pub fn series_of(rows: [Text], tells_sundays: Bool = false) -> List<Series> {
+  text = "date,volume,issue,page,kind,edition\n{rows.join("\n")}"
+  scanned = listing.read(text, tells_sundays) catch e { panic("{e.reason}") }
   series.check(scanned)
 }
 
