@@ -12,7 +12,11 @@ pub fn date_of(day: Day) -> time.Date { time.Date.from_day_number(day) }
 // Monday is 0. Day 0 was a Thursday.
 pub fn weekday(day: Int) -> Int { (day + 3).floor_mod(7) }
 
-pub fn is_sunday(date: Str) -> Bool { read_day(date) is some(day) and weekday(day) == 6 }
+pub fn is_sunday(date: Str) -> Bool {
+  claim result == (time.Date.parse(date) is some(real) and real.weekday() == 7)
+
+  read_day(date) is some(day) and weekday(day) == 6
+}
 
 pub fn show_day(day: Day) -> Text { "{weekday_names[weekday(day)]} {date_of(day)}" }
 

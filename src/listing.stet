@@ -149,6 +149,12 @@ fn read_rows(text: Str, tells_sundays: Bool) -> Sheet {
 
 // `named` is empty if the row names no edition.
 fn edition_of(named: Str, date: Str, tells_sundays: Bool) -> Str {
+  // The option never overrides an edition that a row names.
+  claim if named != "" { result == named }
+  claim if named == "" {
+    result == if tells_sundays and is_sunday(date) { "sunday" } else { "main" }
+  }
+
   if named != "" { return named }
   if tells_sundays and is_sunday(date) { sunday_edition } else { main_edition }
 }
