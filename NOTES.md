@@ -4,7 +4,8 @@
 - With `--sunday`, should an issue whose date is mistyped onto or off a Sunday, or isn't real, be put back
   in its own series? For now it goes by the date as typed, like one that's listed under the wrong edition,
   and a move needs the right date. So if Sunday has its own numbers, its series can report it as lost while
-  the other lists it as fitting nowhere. Rules 5 and 6 only hold within a series (rule 13).
+  the other lists it as fitting nowhere. In a paper with no Sunday issues, such dates can make a `sunday`
+  series with many false losses. Rules 5 and 6 only hold within a series (rule 13).
 
 ## Rules that must always hold
 1. A skipped date with unbroken issue numbers is never counted as a lost issue.
