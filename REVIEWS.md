@@ -1,0 +1,77 @@
+# Reviews
+
+## 2027-01-09, at 0fba228
+I ran the built program on about 20,000 drawn papers with one or two known mishaps, 4,000 garbled listings
+(again with their rows shuffled and repeated), odd CSV, 100-year papers, editions, `--sunday`, and most of
+README.md's limits. I saw no panic, and the order of the rows changed nothing. The 126 garbled listings that
+took over 0.7 s were stopped, and not checked. Single mishaps were nearly always read rightly, apart from
+mistyped years.
+
+Below, a *daily* is Monday to Saturday with no days off. Unless it says otherwise, a paper covers whole
+years, has a volume for each from vol. 1, restarts at no. 1 each January, and has pages 1-4 in every issue.
+
+### Bugs, worst first
+1. **A few issues in a row under the wrong month or year are reported as lost, though they're held.**
+   - Input: a Saturday weekly for 1903, with May's five issues (nos. 18-22) typed as `1903-04-…`.
+   - Right: nothing lost, and five doubtful dates (rule 5). Each has a unique number, is listed on a
+     Thursday, and is one keystroke from its empty Saturday.
+   - Got: "4 issues lost: vol. 1 no. 18 to 21 [likely]", and those same four "fit nowhere". Over 1900-1909,
+     12 of the 220 ways to type one month as its neighbor give false losses.
+   - Likewise a daily for 1941-1945, with January 1945 typed as 1944: "6 issues lost: vol. 5 no. 1 to 6
+     [likely]". In one for 1932-1936, with 2-6 January 1933 typed as 1932, three are "lost", and the true
+     vol. 1 nos. 3-5 "fit nowhere".
+2. **An edition with its own numbers can hide a long loss in another.**
+   - Input: edition `daily` for 1900-1901, without 1900-01-04 to 1900-11-30. Edition `weekly` has the
+     Saturdays of 1900, as vol. 1 nos. 1-52.
+   - Right: two series, and "284 issues lost: vol. 1 no. 4 to 287", as the daily gets alone (rules 4 and 12).
+     The two share no count: on 1900-12-01 one is no. 288 and the other no. 48.
+   - Got: one series, "0 issues lost", no gap, and two `likely` slips. A Sunday paper does the same with
+     `--sunday`. This follows README.md's rule for joining, but its limit only warns of the *same* numbers.
+3. **With no volumes, one date beyond the listing's end makes many false losses, and can take minutes.**
+   - Input: a daily for 1900-1902 with blank volumes, and no. 48 of 1902-02-25 typed as `1903-02-25`.
+   - Right: nothing lost, and one doubtful date (rule 5). It's one keystroke from the only gap, which lacks
+     just no. 48.
+   - Got: "48 issues lost": no. 48 itself and nos. 1 to 47 of 1903, all `likely`. No date is doubted.
+   - It happens if the numbers never restart, too. Take a daily for 1900-1919 with blank volumes, nos. 1-6261.
+     Date nos. 100, 200, … `9999-12-31`, a usual stand-in for "unknown": 100 issues are "lost". Also leave
+     the dates of nos. 50, 150, … blank: 163 are "lost", and it takes **132 s**. With volumes, or with all those
+     dates blank, it takes 0.1 s and nothing is lost.
+4. **A mistyped year on the second or the last but one issue is believed, and its sound neighbor is blamed.**
+   - Input: a daily for 1900-1902, with vol. 3 no. 312 of 1902-12-30 typed as `1992-12-30`.
+   - Right: "vol. 3 no. 312 should be dated 1902-12-30". Both its neighbors and its volume say so.
+   - Got: only "vol. 3 no. 313 should be dated 1992-12-31", and publishing days that run to 1992.
+   - With `1900-01-02` typed as `1899-01-02` instead, that held issue is "1 issue lost [likely]" (rule 5), with
+     "up to 311 issues may be lost" and a slip. Of the 72 one-digit typos in these two years, 30 are misread.
+5. **A paper with no fixed weekday can lose months or years at a restart, with no finding.**
+   - Input: a monthly, dated the 1st, for 1900-1909, without April to December 1903. Or, with blank
+     volumes, without all of 1903 and 1904.
+   - Right: a possible gap. NOTES.md says that empty publishing days at a restart are listed as one, and
+     in such a paper any day could hold an issue. No limit says otherwise.
+   - Got: "0 issues lost" and no finding at all, even with `--all`.
+6. **Edition names are only "in either case" in ASCII.**
+   - Input: a Sunday weekly without January 1901, whose edition is `Édition` in 1900 and `édition` in 1901.
+   - Right: one series and 4 issues lost, as `Edition` and `edition` give (README.md, The listing).
+   - Got: two series, and "0 issues lost".
+
+### For the owner to decide
+These follow README.md or NOTES.md, but could hurt a user. I saw each of them.
+- **A supplement with its own running page numbers is taken as part of the paper,** since it starts after
+  page 2. Take an 8-page Saturday weekly from 1900, paged through each volume, with a 4-page supplement paged
+  1-4, 5-8 and so on. A lost leaf, pages 83-84, goes unreported. If the supplement's count runs on for six years,
+  an undamaged paper gets "vol. 4 no. 1 lacks pages 417-624 [likely]", and two more like it.
+- A supplement that has lost its first leaf is read the same way, so that leaf is never reported. If the
+  issue has lost pages 3-4 and the supplement has them, neither loss is. A supplement with an impossible date
+  can hide a leaf too.
+- With `--sunday`, three dates mistyped onto Sundays in one year of a six-day daily make 235 `likely` losses.
+  In a real Sunday paper, an issue that's mistyped onto a weekday is "lost" (NOTES.md's open question).
+- A month that's lost where an edition is renamed gives no finding. Nor does a month of `morning` that's lost,
+  if `evening` has the same numbers and survives only for that month.
+- If morning and evening share one count, a lost issue is a `likely` slip, and isn't counted.
+- One `evening` issue with no number, and no other of that edition, fills the main paper's loss on that day.
+  The report only shows "Unnumbered issues (1)".
+- A daily's last four months, typed as 1992 for 1902, give no finding that needs action.
+- In a monthly, a slip of ten is "10 issues lost [likely]" between two successive months.
+- A supplement with a mistyped real date, or one that stays behind when its issue moves, has its pages
+  called missing.
+- Two lone `"` (ditto marks) in an ignored column quote all the rows between them, even with tabs. That's
+  valid CSV, but those issues are then `likely` losses, with no warning.
