@@ -75,3 +75,77 @@ These follow README.md or NOTES.md, but could hurt a user. I saw each of them.
   called missing.
 - Two lone `"` (ditto marks) in an ignored column quote all the rows between them, even with tabs. That's
   valid CSV, but those issues are then `likely` losses, with no warning.
+
+## 2027-01-09, at a1a1b14
+A second review of the same code, in places that the first left. I tried blank numbers, volumes and dates
+(on one page, one issue or years of them), dates as a spreadsheet rewrites them, seasonal, twice-monthly and
+quarterly papers, runs of damaged issues, papers of which little survives, editions that change their ways,
+and listings that are cut short. I also ran 12,000 drawn papers with known mishaps, half of them beside a new
+volume. I saw no panic, and the slowest 100-year listing took 13 s. The six bugs above are still open.
+
+Papers are as described above, and a *weekly* is the Saturdays of 1900-1905. *Paged through* means that the
+page numbers run on through each volume.
+
+### Bugs, worst first
+1. **One unread number at the end of a volume turns months of lost issues into days off.**
+   - Input: a daily for 1900-1902, without 1901-10-01 to 1901-12-30, and with a blank `issue` on 1901-12-31.
+   - Right: a possible gap of up to 78 issues. No listed number spans those days, and NOTES.md makes empty
+     days at a restart a possible gap. With the number filled in, it's "78 issues lost".
+   - Got: "0 issues lost", and nothing that needs action. `--all` shows "should be vol. 2 no. 235 [likely]"
+     and "78 days off [likely]", since "the numbers are unbroken". That rests on the number that it made up.
+   - It's the same at the end of the listing, or if 1901 has no numbers and loses March. If that last
+     issue's no. 313 is misprinted as 813, the only finding is that it "should be" no. 235.
+2. **In a paper that's paged through, held issues are swallowed by no. 1 and reported as lost.**
+   - Input: a weekly, paged through, with vol. 3 no. 2 of 1902-01-11 typed as `1902-01-04`.
+   - Right: nothing lost, and one doubtful date (rule 5), as it gets if each issue is paged from 1.
+   - Got: "1 issue lost: vol. 3 no. 2 [likely]", and "pages 5-8 of vol. 3 no. 2 should be in vol. 3 no. 1
+     [likely]". It counts 312 issues scanned, of 313 (rule 11).
+   - Blank dates do it too, even years apart, as on vol. 3 no. 1 and vol. 5 no. 2. In a daily for 1900-1902,
+     paged through, with January 1901 dated just `1901-01`, 26 held issues are `likely` losses.
+   - So do two undated part-issues in a weekly that's paged from 1. With only pages 1-2 of vol. 2 no. 18 and
+     pages 3-4 of vol. 4 no. 31, the second is "lost", and neither is said to lack a page.
+3. **Scanned pages are called missing if two issues in a row are dated only on their front pages.**
+   - Input: a weekly in which pages 2-4 of vol. 3 nos. 9 and 10 (1902-03-01 and 03-08) have a blank date.
+     Every row has its volume and number.
+   - Right: two doubtful dates, and no page missing (rule 6). No. 9 is read that way.
+   - Got: "vol. 3 no. 10 lacks page 1" and "vol. 3 no. 10 lacks pages 2-4", both `likely`. No. 10 also "fits
+     nowhere", and 314 issues are counted, of 313. In a longer run, each issue but the first is split.
+4. **A paper of the first and third Saturdays gets false doubtful dates, and can lose an issue as a slip.**
+   - Input: such a paper for 1900-1905, undamaged, and then without vol. 2 no. 10 of 1901-05-18.
+   - Right: no findings, and then one issue lost, as a paper of the 1st and 15th gets (rule 4).
+   - Got: 13 periods of "every other Sat", and 17 sound dates doubted. Then no gap, but "the number is 1 too
+     high, carried through 14 issues". Five issues in mid-volume give a slip like that when they're lost.
+5. **Two undated volumes are shuffled into one year.**
+   - Input: a daily for 1900-1919, with blank dates, or ones like `1/10/1911`, all through 1910 and 1911.
+   - Right: vol. 11 in 1910 and vol. 12 in 1911, whose days hold them exactly, or else no date proposed.
+     One undated volume is placed rightly.
+   - Got, with blanks: 262 issues of vol. 12 "should be dated" in 1910, and 313 held issues "fit nowhere".
+     "Up to 313 issues may be lost", and a slip that never happened is "carried through 2,767 issues".
+6. **Six issues in a row that lack the same front pages are reported as one.**
+   - Input: an 8-page weekly, with only pages 7-8 of the six issues from 1902-03-01 to 1902-04-05.
+   - Right: each lacks pages 1-6 (rules 6 and 7). Five in a row get five findings.
+   - Got: only "vol. 3 no. 9 lacks pages 1-6". The other 30 missing pages aren't reported.
+7. **A quarterly is learned as a seven-day daily.**
+   - Input: an undamaged paper of 1 January, April, July and October, for 1900-1909.
+   - Right: "no fixed weekday" and no findings, as a monthly gets.
+   - Got: "Mon Tue Wed Thu Fri Sat Sun", and "up to 91 issues may be lost" at each of nine new volumes.
+
+### For the owner to decide
+These follow README.md or NOTES.md, but could hurt a user. I saw each of them.
+- **A Sunday paper that takes its own numbers partway is misread either way.** Take a seven-day daily for
+  1900-1909, whose Sundays share the count until 1902 and then have their own. With `--sunday`, 721 issues are
+  "lost", though all are held. If the change comes in 1906, there's one series, in which 208 Sundays "fit
+  nowhere" and a lost one isn't reported. No limit warns of this.
+- **An occasional edition that bears the day's own number becomes a series full of losses.** Add three
+  `extra` editions to a whole daily for 1900-1902, on 1900-02-10, 1901-09-14 and 1902-05-10: 321 are "lost".
+- With no volumes, a fall of under ten is never a restart. A monthly that loses January to March gets a slip
+  and no gap, and an undamaged paper of six issues a year gets a slip every year.
+- With no volumes, two undated issues that share a number are read as one, though they're years apart. Both
+  are then `likely` losses, and only one is counted as scanned.
+- Four weekly issues in a row that lose their last leaf give no finding, where three give three. That
+  follows the rule of three quarters, but goes against rule 7.
+- A supplement that's paged 5-8 after a 4-page issue can lose pages 5-6 with no finding. Nor is there one for
+  pages 9-12, between an 8-page issue and a supplement that starts at 13.
+- In a paper that's paged through, one issue that's paged 1-4 instead of 37-40 is read as a new start. The
+  next then "lacks pages 5-40 [likely]", though pages 5-36 were scanned (rule 6).
+- A paper that takes every summer off, just before its new volume, gets a possible gap each year.
