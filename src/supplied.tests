@@ -1,0 +1,61 @@
+// Empty days beside an issue whose number the program supplied, since it's blank or misprinted.
+import ./papers { Paper, daily, run_of }
+import ./report
+
+test "one unread number at the end of a volume doesn't turn lost issues into days off" {
+  var paper = Paper(run_of("Sat", "1900-01-01", "1902-12-31"))
+  for edit scan in paper.scans { scan.pages = [1] }
+  paper.lose("1901-10-01", "1901-12-27")
+  paper.on("1901-12-28").number = none
+  expect report.of_survey(paper.survey(), false) == """
+    144 regular issues and 0 supplements scanned, 0 issues lost.
+
+    Publishing days
+      1900-01-06 to 1902-12-27  Sat
+
+    Numbering
+      1901-01-05 to 1902-01-04  the numbers restart with each volume (2 times)
+
+    Gaps (1)
+      1901-10-05  up to 12 issues may be lost after vol. 2 no. 39 [possible]
+          - vol. 2 no. 39 of Sat 1901-09-28 (line 92) is followed by an unnumbered issue of Sat 1901-12-28 (line 93)
+          - the paper (Sat) was due on 12 days from Sat 1901-10-05 to Sat 1901-12-21
+          - no printed number shows whether the paper appeared
+
+    Unnumbered issues (1): use --all to list them
+
+    """
+}
+
+test "nor does a misprinted one, and usual holidays are left out" {
+  var paper = daily(["12-25"])
+  paper.lose("1901-10-01", "1901-12-30")
+  paper.on("1901-12-31").number = 813
+  expect paper.details(:gap) == [
+    "1901-10-01 up to 77 issues may be lost after vol. 2 no. 234?",
+    "vol. 2 no. 234 of Mon 1901-09-30 (line 2182) is followed by vol. 2 no. 813 of Tue 1901-12-31 (line 2186)",
+    "the paper (Mon Tue Wed Thu Fri Sat) was due on 77 days from Tue 1901-10-01 to Mon 1901-12-30",
+    "no printed number shows whether the paper appeared",
+  ]
+}
+
+test "nor does one at either end of the listing" {
+  var paper = daily()
+  paper.lose("1900-01-02", "1900-01-31")
+  paper.lose("1903-10-01", "1903-12-30")
+  for date in ["1900-01-01", "1903-12-31"] { paper.on(date).number = none }
+  expect paper.findings() == [
+    "1900-01-02 up to 26 issues may be lost after an unnumbered issue?",
+    "1903-10-01 up to 78 issues may be lost after vol. 4 no. 234?",
+  ]
+}
+
+test "nor does a whole volume of them" {
+  var paper = daily()
+  paper.lose("1901-03-01", "1901-03-31")
+  for edit scan in paper.scans {
+    if scan.volume == 2 { scan.number = none }
+  }
+
+  expect paper.findings() == ["1901-03-01 up to 26 issues may be lost after an unnumbered issue?"]
+}
