@@ -1,5 +1,6 @@
 // Empty days beside an issue whose number the program supplied, since it's blank or misprinted.
-import ./papers { Paper, daily, run_of }
+import ./days { Day }
+import ./papers { Numbering, Paper, daily, run_of }
 import ./report
 
 test "one unread number at the end of a volume doesn't turn lost issues into days off" {
@@ -58,4 +59,63 @@ test "nor does a whole volume of them" {
   }
 
   expect paper.findings() == ["1901-03-01 up to 26 issues may be lost after an unnumbered issue?"]
+}
+
+const saturdays: List<Day> = run_of("Sat", "1900-01-01", "1903-12-31")
+
+type Weeks = Int where 1 <= it <= 30
+type Few = Int where 0 <= it <= 3
+type Site = start_of_listing | end_of_volume | start_of_volume | mid_volume | end_of_listing
+
+// The position of the first of `length` issues in a row.
+fn Site.start(self, length: Int) -> Int {
+  match self {
+    :start_of_listing => 0
+    :end_of_volume => 104 - length
+    :start_of_volume => 104
+    :mid_volume => 60
+    :end_of_listing => saturdays.size - length
+  }
+}
+
+// Spoils the numbers from position `from` up to `to`. No two misprints agree with each other.
+fn Paper.spoil(edit self, from: Int, to: Int, is_misprint: Bool) {
+  for at in from..to {
+    @scans[at].number = if is_misprint { 9000 - 7 * at } else { none }
+  }
+}
+
+test "whichever numbers are spoiled beside a loss, its days are in a gap, and no page is missing" (
+  numbering: Numbering,
+  pages_run_on: Bool,
+  site: Site,
+  lost: Weeks,
+  spoiled: (Few, Few),
+  is_misprint: Bool,
+) {
+  var paper = Paper(saturdays, numbering)
+  if pages_run_on { paper.run_pages_on() }
+
+  // Nothing is reported before the first issue or after the last, so one is left on each side.
+  (before, after) = (max(spoiled.0, 1), max(spoiled.1, 1))
+  from = site.start(before + lost + after) + before
+  paper.spoil(from - spoiled.0, from + lost + spoiled.1, is_misprint)
+  paper.scans.remove_range(from, from + lost)
+
+  survey = paper.survey()
+  expect survey.findings.flat_map(it => it.days_due) == saturdays[from..from + lost]
+  expect papers.named_pages(survey) == []
+}
+
+test "days off beside spoiled numbers are still days off, where printed numbers span them" (
+  numbering: Numbering,
+  opens_volume: Bool,
+  off: Weeks,
+  spoiled: (Few, Few),
+  is_misprint: Bool,
+) {
+  from = if opens_volume { 52 + max(spoiled.0, 1) } else { 60 }
+  var paper = Paper(saturdays[..from] + saturdays[from + off..], numbering)
+  paper.spoil(from - spoiled.0, from + spoiled.1, is_misprint)
+  expect paper.survey().findings.all(it => it.kind is not :gap)
 }
