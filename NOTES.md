@@ -28,6 +28,7 @@
     reported.
 13. Rules 1 to 10 hold within each series, and supplements never change a rank, a join or a move.
 14. `--sunday` never overrides an edition that a row names.
+15. A number that the program supplied never hides a loss.
 
 ## Other rules
 - With `--sunday`, a row that names no edition is read as naming `sunday` if its date, as typed, is a real
@@ -50,6 +51,11 @@
   hold a formula. With neither, a row with several reasons has all its cells quoted.
 - When numbers restart with a new volume, they can't show whether the old volume's last issues were
   lost. Empty publishing days there are listed as a possible gap, and aren't counted as lost.
+- Empty publishing days beside a blank or misprinted number are only days off if printed numbers span them:
+  one on each side, with no restart or slip between, or a later one whose count goes back to before them.
+  Otherwise they're a possible gap, less usual holidays, which names both issues as they're listed.
+- An unnumbered issue is given a number up to a year beyond an end of the listing, and a misprinted one up
+  to 62 days. Further out, the first fits nowhere and the second keeps its number.
 - Numbers that count on by one may hide a restart if the paper restarts nearby, the later issue has a
   higher volume and comes over 62 days later, and the empty days could hold every number below its own.
   If either has no volume, it takes 300 days. Any other silence with unbroken numbers is days off.
@@ -115,7 +121,7 @@
 - Where page numbers start again, with no counted loss or hidden restart just before, the issue begins at
   page 1.
 - Pages between two neighbors are missing from one of them if their numbers are unbroken and hide no
-  restart, or slip with no empty publishing day between them but usual holidays. Any other end is open,
+  possible gap, or slip with no empty publishing day between them but usual holidays. Any other end is open,
   unless the page numbers go straight on across it.
 - A short issue's pages are named at its open end, or at the back if both are open. Pages that are
   reported at its other end count toward its length.

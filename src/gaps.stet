@@ -4,7 +4,7 @@ import ./days { Day, date_of, show_day }
 import ./finding { Finding, total_lost }
 import ./label { Label, Mark }
 import ./listing { Supplement }
-import ./sequence { Entry, is_plain_loss, may_hide_restart, missing_between }
+import ./sequence { Entry, is_plain_loss, may_hide_loss, missing_between }
 import ./slots
 import ./steps { Step }
 import ./supplements
@@ -38,7 +38,7 @@ pub fn find(
     every found in result { found.lost == 0 }
   }
 
-  claim if sequence.is_unbroken(entries) and sequence.hides_no_restart(calendar, entries) {
+  claim if sequence.is_unbroken(entries) and sequence.hides_no_loss(calendar, entries) {
     finding.count_no_loss(result)
   }
 
@@ -63,16 +63,17 @@ fn between(calendar: Calendar, before: Entry, after: Entry) -> List<Finding> {
   }
 
   // A skipped date with unbroken issue numbers is never counted as a lost issue. Nor is it called a
-  // gap, unless it may hide a restart.
+  // gap, unless it may hide a restart, or only a supplied number speaks for it.
   claim if sequence.are_unbroken(before, after) {
     every found in result {
-      found.lost == 0 and (found.kind is :skipped_date or may_hide_restart(calendar, before, after))
+      found.lost == 0 and (found.kind is :skipped_date or may_hide_loss(calendar, before, after))
     }
   }
 
-  // No ordinary publishing day is passed over as a day off where a restart may be hidden.
+  // No ordinary publishing day is passed over as a day off where a restart or a supplied number may
+  // hide a loss.
   claim every day: Day {
-    if may_hide_restart(calendar, before, after)
+    if may_hide_loss(calendar, before, after)
         and before.mark.day < day < after.mark.day
         and calendar.schedule.is_publishing_day(day)
         and not calendar.is_holiday(day) {
@@ -142,7 +143,14 @@ fn Stretch.new(calendar: Calendar, before: Entry, after: Entry, step: Step) -> S
   Stretch { before, after, step, empty, open }
 }
 
-fn Stretch.neighbors(self) -> Text { "{@before} is followed by {@after}" }
+fn Stretch.neighbors(self) -> Text {
+  "{@before.named(@name_of(@before))} is followed by {@after.named(@name_of(@after))}"
+}
+
+// A supplied number that nothing bears out is no evidence, so the listing's is given.
+fn Stretch.name_of(self, neighbor: Entry) -> Text {
+  if @step.is_unspanned { neighbor.issue.name() } else { "{neighbor.mark.label}" }
+}
 
 // The days that the lost issues may have appeared on. A volume's first issues come just before the
 // first one that survives.
@@ -201,6 +209,8 @@ fn Stretch.doubtful(self, calendar: Calendar) -> Finding? {
   evidence.push(
     if @step.hides_restart {
       "the numbers look unbroken, but a restart could be hidden in so long a silence"
+    } else if @step.is_unspanned {
+      "no printed number shows whether the paper appeared"
     } else if @step.restarts() {
       "the numbers restart, so they can't show how many issues came before"
     } else {
@@ -215,7 +225,7 @@ fn Stretch.doubtful(self, calendar: Calendar) -> Finding? {
     summary: if days.is_empty() {
       "a volume may be lost"
     } else {
-      "up to {days.size.with_noun("issue")} may be lost after {@before.mark.label}"
+      "up to {days.size.with_noun("issue")} may be lost after {@name_of(@before)}"
     },
     evidence,
     days_due: days,

@@ -7,6 +7,7 @@ import ./listing { Issue }
 import ./redating { Home }
 import ./sequence { Entry }
 import ./slots { Slot }
+import ./supplied
 import ./typos
 
 pub data Placed {
@@ -51,6 +52,7 @@ pub fn place(issues: [Issue]) -> Placed {
     if placed.as_correction(at) is some(mark) { placed.entries[at].mark = mark }
   }
 
+  supplied.flag_unspanned(placed.calendar, edit placed.entries)
   placed
 }
 
@@ -68,7 +70,10 @@ fn Placed.better_date(self, at: Int) -> Mark? {
   slot = slots.of_entry(@entries, at)
   if slot.neighbors().is_empty() { return none }
   day = entry.mark.day
-  if slot.is_free(@calendar, day) and not slot.is_remote(day) { return none }
+
+  // A number that was supplied for this day is no reason to doubt it.
+  is_remote = slot.is_remote(day) and entry.issue.label is not none
+  if slot.is_free(@calendar, day) and not is_remote { return none }
 
   home = try redating.home_in(@calendar, slot, entry.issue.date, entry.mark.label)
   if home.is_holiday or (slot.is_at_an_end() and home.likeness is :unlike) { return none }
@@ -78,7 +83,7 @@ fn Placed.better_date(self, at: Int) -> Mark? {
 // The last issue before a restart, or of the listing, has no later one to agree with it. So if it
 // puts a slip right, it looks like a misprint. This gives it back the number that was printed.
 fn Placed.as_correction(self, at: Int) -> Mark? {
-  Entry { issue, mark } = @entries[at]
+  Entry { issue, mark, .. } = @entries[at]
   printed = try issue.label
   if printed == mark.label or printed.volume != mark.label.volume { return none }
   if @entries.get(at + 1) is some(next) and not @calendar.step(mark, next.mark).restarts() {
@@ -187,7 +192,11 @@ fn Placed.agree(self, slot: Slot, stray: Mark, other: Mark) -> Bool {
 
 // The label that an issue of this day should have had, if its neighbors leave one for it.
 fn Placed.renumbered(self, slot: Slot, day: Day, stray: Issue) -> Mark? {
-  if slot.is_remote(day) { return none }
+  // Months beyond an end, a printed number is left to speak for itself. A blank one can't.
+  if slot.is_remote(day) and (stray.label is not none or not slot.is_within_a_year(day)) {
+    return none
+  }
+
   expected =
     (@labels_in(stray.volume, slot, day) + @expected_labels(slot, day)).filter_map(it => it)
   var labels = List<Label>()

@@ -6,27 +6,36 @@ import ./listing { Issue }
 import ./steps { Step }
 
 // `mark` is where the issue is taken to belong, which may not be where the listing puts it.
-pub data Entry { issue: Issue, mark: Mark }
+pub data Entry {
+  issue: Issue,
+  mark: Mark,
+  is_unspanned: Bool = false,  // only a supplied number speaks for the days just before it
+}
 
 pub fn as_listed(issue: Issue) -> Entry? { Entry { issue, mark: try issue.mark() } }
 
 // Names an issue in evidence.
 Entry is Shown {
-  fn text(self) -> Text {
-    "{@mark.label} of {show_day(@mark.day)} (line {@issue.line})"
-  }
+  fn text(self) -> Text { @named("{@mark.label}") }
+}
+
+pub fn Entry.named(self, name: Str) -> Text {
+  "{name} of {show_day(@mark.day)} (line {@issue.line})"
 }
 
 pub fn learn_calendar(entries: [Entry]) -> Calendar {
   calendar.learn(entries.map(entry => entry.mark))
 }
 
+spec fn are_printed_in_a_row(before: Entry, after: Entry) -> Bool {
+  before.issue.label is some(first)
+    and after.issue.label is some(second)
+    and second.number == first.last + 1
+}
+
 // The numbers count on by one, either as they were printed or as they were corrected.
 pub spec fn are_unbroken(before: Entry, after: Entry) -> Bool {
-  after.mark.label.number == before.mark.label.last + 1
-    or (before.issue.label is some(first)
-      and after.issue.label is some(second)
-      and second.number == first.last + 1)
+  after.mark.label.number == before.mark.label.last + 1 or are_printed_in_a_row(before, after)
 }
 
 // Unbroken numbers may hide a restart if the paper restarts nearby, the silence is long, and its
@@ -42,6 +51,14 @@ pub spec fn may_hide_restart(calendar: Calendar, before: Entry, after: Entry) ->
     and calendar.restarts.are_seen_near(after.mark.day)
     and is_long
     and after.mark.label.number - 1 <= calendar.room_between(before.mark.day, after.mark.day)
+}
+
+// Unbroken numbers may also hide a loss if they were supplied, and no printed ones bear them out.
+pub spec fn may_hide_loss(calendar: Calendar, before: Entry, after: Entry) -> Bool {
+  may_hide_restart(calendar, before, after)
+    or (are_unbroken(before, after)
+      and after.is_unspanned
+      and not are_printed_in_a_row(before, after))
 }
 
 pub spec fn counts_on(before: Entry, after: Entry) -> Bool {
@@ -86,7 +103,7 @@ pub spec fn most_lost(calendar: Calendar, before: Entry, after: Entry) -> Int {
 // The step from one entry to the next.
 pub fn step(calendar: Calendar, before: Entry, after: Entry) -> Step {
   claim if are_unbroken(before, after) {
-    result.lost == 0 and result.is_conclusive == not may_hide_restart(calendar, before, after)
+    result.lost == 0 and result.is_conclusive == not may_hide_loss(calendar, before, after)
   }
 
   claim if counts_on(before, after) { is_faultless(result, after) }
@@ -103,6 +120,10 @@ pub fn step(calendar: Calendar, before: Entry, after: Entry) -> Step {
     return Step { ..corrected, lost: 0, is_conclusive: not hides_restart, hides_restart }
   }
 
+  if after.is_unspanned and corrected.is_conclusive and corrected.lost == 0 {
+    return Step { ..corrected, is_conclusive: false, is_unspanned: true }
+  }
+
   corrected
 }
 
@@ -110,8 +131,8 @@ pub spec fn is_unbroken(entries: [Entry]) -> Bool {
   every at in 1..entries.size { are_unbroken(entries[at - 1], entries[at]) }
 }
 
-pub spec fn hides_no_restart(calendar: Calendar, entries: [Entry]) -> Bool {
-  every at in 1..entries.size { not may_hide_restart(calendar, entries[at - 1], entries[at]) }
+pub spec fn hides_no_loss(calendar: Calendar, entries: [Entry]) -> Bool {
+  every at in 1..entries.size { not may_hide_loss(calendar, entries[at - 1], entries[at]) }
 }
 
 pub spec fn most_lost_in(calendar: Calendar, entries: [Entry]) -> Int {

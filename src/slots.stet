@@ -148,6 +148,10 @@ pub fn Slot.is_near(self, day: Day) -> Bool {
   @neighbors().any(neighbor => (neighbor.day - day).abs() <= nearby_days)
 }
 
+pub fn Slot.is_within_a_year(self, day: Day) -> Bool {
+  @neighbors().any(neighbor => (neighbor.day - day).abs() <= 366)
+}
+
 // Whether this day is far out beyond an end of the sequence.
 pub fn Slot.is_remote(self, day: Day) -> Bool { @is_at_an_end() and not @is_near(day) }
 

@@ -42,6 +42,7 @@ pub data Step {
   turn: Turn?,
   slip: Slip?,
   hides_restart: Bool = false,  // the numbers look unbroken, but may have restarted in between
+  is_unspanned: Bool = false,   // they only look unbroken because one of them was supplied
 }
 
 pub fn Step.restarts(self) -> Bool { @turn is some(:restart | :restart_in_volume) }

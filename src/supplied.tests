@@ -81,7 +81,7 @@ fn Site.start(self, length: Int) -> Int {
 // Spoils the numbers from position `from` up to `to`. No two misprints agree with each other.
 fn Paper.spoil(edit self, from: Int, to: Int, is_misprint: Bool) {
   for at in from..to {
-    @scans[at].number = if is_misprint { 9000 - 7 * at } else { none }
+    @scans[at].number = if is_misprint { 1000 * (at + 1) } else { none }
   }
 }
 

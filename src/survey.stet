@@ -81,12 +81,12 @@ pub fn of_placed(placed: Placed, scanned: [Supplement]) -> Survey {
   claim total_lost(result.findings) <= sequence.most_lost_in(placed.calendar, run)
 
   // If the numbers are unbroken from end to end, nothing is lost. Nothing is called a gap either,
-  // unless a silence may hide a restart.
+  // unless a silence may hide a restart, or only a supplied number speaks for it.
   claim if sequence.is_unbroken(run) {
     every found in result.findings { found.lost == 0 }
   }
 
-  claim if sequence.is_unbroken(run) and sequence.hides_no_restart(placed.calendar, run) {
+  claim if sequence.is_unbroken(run) and sequence.hides_no_loss(placed.calendar, run) {
     finding.count_no_loss(result.findings)
   }
 
