@@ -562,3 +562,72 @@ test "an issue under the wrong edition moves to the series that lacks it" with s
 
     """
 }
+
+test "a weekly edition with its own count doesn't hide the daily's loss" with scenarios {
+  var daily = papers.Paper(papers.run_of(papers.six_days, "1900-01-01", "1901-12-31"))
+  daily.lose("1900-01-04", "1900-11-30")
+  weekly = papers.Paper(papers.run_of("Sat", "1900-01-01", "1900-12-31"))
+  rows = daily.front_pages().rows_as("daily") + weekly.front_pages().rows_as("weekly")
+  expect output_for("date,volume,issue,page,kind,edition\n{rows.join("\n")}") == """
+    394 regular issues and 0 supplements scanned, 284 issues lost.
+
+    == daily ==
+    342 regular issues and 0 supplements scanned, 284 issues lost.
+
+    Publishing days
+      1900-01-01 to 1901-12-31  Mon Tue Wed Thu Fri Sat
+
+    Numbering
+      1901-01-01 to 1901-01-01  the numbers restart with each volume (1 time)
+
+    Gaps (1)
+      1900-01-04  284 issues lost: vol. 1 no. 4 to 287 [likely]
+          - vol. 1 no. 3 of Wed 1900-01-03 (line 4) is followed by vol. 1 no. 288 of Sat 1900-12-01 (line 5)
+          - the paper (Mon Tue Wed Thu Fri Sat) was due on 284 days from Thu 1900-01-04 to Fri 1900-11-30
+          - weekly was scanned on 47 of those days
+
+    == weekly ==
+    52 regular issues and 0 supplements scanned, 0 issues lost.
+
+    Publishing days
+      1900-01-06 to 1900-12-29  Sat
+
+    Numbering
+      no regular new volume or restart was seen
+
+    """
+}
+
+test "editions that share a count still join across a long loss" with scenarios {
+  var paper = papers.Paper(papers.run_of("{papers.six_days} Sun", "1900-01-01", "1900-04-05"))
+  paper.lose("1900-01-01", "1900-02-21")
+  for (first, last) in [("05", "10"), ("12", "17"), ("19", "24")] {
+    paper.lose("1900-03-{first}", "1900-03-{last}")
+  }
+
+  rows = paper.front_pages().rows().map(row => {
+    "{row},{if days.is_sunday(row[..10]) { "sunday" } else { "daily" }}"
+  })
+
+  expect output_for("date,volume,issue,page,kind,edition\n{rows.join("\n")}") == """
+    25 regular issues and 0 supplements scanned, 18 issues lost.
+
+    Publishing days
+      1900-02-22 to 1900-04-05  Mon Tue Wed Thu Fri Sat Sun
+
+    Numbering
+      no regular new volume or restart was seen
+
+    Gaps (3)
+      1900-03-05  6 issues lost: vol. 1 no. 64 to 69 [likely]
+          - vol. 1 no. 63 of Sun 1900-03-04 (line 12) is followed by vol. 1 no. 70 of Sun 1900-03-11 (line 13)
+          - the paper (Mon Tue Wed Thu Fri Sat Sun) was due on 6 days from Mon 1900-03-05 to Sat 1900-03-10
+      1900-03-12  6 issues lost: vol. 1 no. 71 to 76 [likely]
+          - vol. 1 no. 70 of Sun 1900-03-11 (line 13) is followed by vol. 1 no. 77 of Sun 1900-03-18 (line 14)
+          - the paper (Mon Tue Wed Thu Fri Sat Sun) was due on 6 days from Mon 1900-03-12 to Sat 1900-03-17
+      1900-03-19  6 issues lost: vol. 1 no. 78 to 83 [likely]
+          - vol. 1 no. 77 of Sun 1900-03-18 (line 14) is followed by vol. 1 no. 84 of Sun 1900-03-25 (line 15)
+          - the paper (Mon Tue Wed Thu Fri Sat Sun) was due on 6 days from Mon 1900-03-19 to Sat 1900-03-24
+
+    """
+}

@@ -99,6 +99,10 @@ pub fn running_weekly(last: Str = "1901-12-31", numbering: Numbering = :restarti
   paper
 }
 
+pub fn Paper.front_pages(self) -> Paper {
+  Paper { scans: @scans.map(scan => Scan { ..scan, pages: scan.pages.first_items(1) }) }
+}
+
 pub fn Paper.rows(self) -> List<Text> {
   var rows = List<Text>()
   for scan in @scans {

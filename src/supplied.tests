@@ -4,8 +4,7 @@ import ./papers { Numbering, Paper, daily, run_of }
 import ./report
 
 test "one unread number at the end of a volume doesn't turn lost issues into days off" {
-  var paper = Paper(run_of("Sat", "1900-01-01", "1902-12-31"))
-  for edit scan in paper.scans { scan.pages = [1] }
+  var paper = Paper(run_of("Sat", "1900-01-01", "1902-12-31")).front_pages()
   paper.lose("1901-10-01", "1901-12-27")
   paper.on("1901-12-28").number = none
   expect report.of_survey(paper.survey(), false) == """
