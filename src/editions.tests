@@ -1,5 +1,5 @@
-import ./days { date_of }
-import ./papers { day }
+import ./days { date_of, is_sunday }
+import ./papers { Numbering, Paper, day, run_of, series_of, six_days }
 
 // Each edition is written as "name day:number …", with days of January 1900.
 fn series_in(editions: [Str]) -> List<Text> {
@@ -89,4 +89,48 @@ test "the series are those of a plain reading of the rule" (first: Drawn, others
 
   expect join(listing.read("date,volume,issue,page,edition\n{rows.join("\n")}").issues)
     == plain_series(drawn)
+}
+
+type Week = Int where 1 <= it <= 50
+type Loss { first: Week, weeks: Week }
+
+// Takes out the issues of some weeks of 1900, apart from any Sundays.
+fn Paper.suffer(edit self, loss: Loss) {
+  (first, end) = (day("1900-01-01") + 7 * loss.first, day("1900-12-24"))
+  @scans.retain(scan => {
+    is_sunday(scan.date) or not (first <= day(scan.date) < min(first + 7 * loss.weeks, end))
+  })
+}
+
+test "an edition with its own count changes nothing that the daily has lost" (
+  numbering: Numbering,
+  loss: Loss,
+  is_on_sundays: Bool,
+  head_start: u8,
+) {
+  var daily = Paper(run_of(six_days, "1900-01-01", "1901-12-31"), numbering).front_pages()
+  daily.suffer(loss)
+  due = run_of(if is_on_sundays { "Sun" } else { "Sat" }, "1900-01-01", "1900-12-31")
+  var weekly = Paper(due, numbering).front_pages()
+  weekly.slip("1900", "1901", numbers: head_start)
+  expect series_of(daily.rows_as("daily") + weekly.rows_as("weekly"))
+      .map(it => (it.name, it.survey.lost_count()))
+    == [("daily", 626 - daily.scans.size), ("weekly", 0)]
+}
+
+test "Sundays that share the count join, however many weekdays are lost around them" (
+  numbering: Numbering,
+  loss: Loss,
+  survive_only_there: Bool,
+) {
+  var paper = Paper(run_of("{six_days} Sun", "1900-01-01", "1901-12-31"), numbering).front_pages()
+  paper.suffer(loss)
+  if survive_only_there {
+    dates = Set.of(paper.scans.map(scan => day(scan.date)))
+    paper.scans.retain(scan => not (is_sunday(scan.date) and dates.has(day(scan.date) - 1)))
+  }
+
+  expect series_of(paper.rows_as(""), tells_sundays: true)
+      .map(it => (it.name, it.survey.lost_count()))
+    == [("main + sunday", 730 - paper.scans.size)]
 }
