@@ -28,7 +28,7 @@
     reported.
 13. Rules 1 to 10 hold within each series, and supplements never change a rank, a join or a move.
 14. `--sunday` never overrides an edition that a row names.
-15. A number that the program supplied never hides a loss.
+15. Neither a number that the program supplied nor an edition with its own count hides a loss.
 
 ## Other rules
 - With `--sunday`, a row that names no edition is read as naming `sunday` if its date, as typed, is a real
@@ -37,6 +37,8 @@
 - An edition's rank counts each date, volume and number once, however many pages it has.
 - Volumes play no part in whether an issue falls within an edition. A double issue is lower or higher only
   if both its numbers are, and it moves only if one loss includes both.
+- In keeping step, issues of one date are in order of number, and the days of both issues count. So two of
+  one date can be two numbers apart, and two of successive dates four.
 - An edition that joins one which has joined a third is in the series of both.
 - Within a series, rows with one date, volume and number are one issue, whatever editions they name. So
   are two such issues that move to it, though each move is listed.

@@ -2,6 +2,9 @@
 import ./label { Mark }
 import ./listing { Issue }
 
+// A shared count rises by no more than a morning and an evening issue each day.
+const most_numbers_a_day = 2
+
 // `marks` are those of its dated, numbered issues, in order of date and then of number.
 data Edition { name: Text, issue_count: Size, marks: List<Mark> }
 
@@ -22,6 +25,10 @@ spec fn is_within(mark: Mark, marks: [Mark]) -> Bool {
 
 spec fn is_mostly_within(edition: Edition, other: Edition) -> Bool {
   2 * edition.marks.count(mark => is_within(mark, other.marks)) > edition.marks.size
+}
+
+spec fn may_join(edition: Edition, other: Edition) -> Bool {
+  is_mostly_within(edition, other) and keeps_step(edition.marks, other.marks)
 }
 
 // The editions of each series. Both the series and their editions are in order of rank.
@@ -58,9 +65,8 @@ fn rank(issues: [Issue]) -> List<Edition> {
 fn host_of(edition: Edition, above: [Edition]) -> Int? {
   proved require every other in above { are_by_date(other.marks) }
   claim if not edition.marks.is_empty() and any other in above { not other.marks.is_empty() } {
-    (if result is some(host) {
-      0 <= host < above.size and is_mostly_within(edition, above[host])
-    }) and every at in 0..(result else above.size) { not is_mostly_within(edition, above[at]) }
+    (if result is some(host) { 0 <= host < above.size and may_join(edition, above[host]) })
+      and every at in 0..(result else above.size) { not may_join(edition, above[at]) }
   }
 
   if above.is_empty() { return none }
@@ -72,9 +78,34 @@ fn host_of(edition: Edition, above: [Edition]) -> Int? {
 
 fn shares_count(edition: Edition, other: Edition) -> Bool {
   proved require are_by_date(other.marks)
-  claim result == is_mostly_within(edition, other)
+  claim result == may_join(edition, other)
 
   2 * edition.marks.count(mark => falls_within(mark, other.marks)) > edition.marks.size
+    and keeps_step(edition.marks, other.marks)
+}
+
+// A long loss leaves a place for almost any number. So of the marks that come just before or after
+// one of the others, over half must also be in step with them.
+fn keeps_step(marks: [Mark], others: [Mark]) -> Bool {
+  places = marks.map(mark => {
+    others.partition_point(it => (it.day, it.label.number) <= (mark.day, mark.label.number))
+  })
+
+  var lead = 0
+  for at, mark in marks {
+    before = if places.get(at - 1) == places[at] { none } else { others.get(places[at] - 1) }
+    after = if places.get(at + 1) == places[at] { none } else { others.get(places[at]) }
+    if before is none and after is none { continue }
+    lead += if are_in_step(before, mark) and are_in_step(mark, after) { 1 } else { -1 }
+  }
+
+  lead > 0
+}
+
+// Whether the number rises, and by no more than the days allow. Both days count.
+fn are_in_step(before: Mark?, after: Mark?) -> Bool {
+  (some(first), some(second)) = (before, after) else return true
+  0 < second.label.number - first.label.last <= most_numbers_a_day * (second.day - first.day + 1)
 }
 
 fn falls_within(mark: Mark, marks: [Mark]) -> Bool {

@@ -37,6 +37,12 @@ test "it takes over half of the dated, numbered issues to join" {
   expect series_in([daily, "other 3:3 6:6 20:20 21 22 99:23"]) == ["daily + other"]
 }
 
+test "and over half of those beside the other's must be in step with them" {
+  expect series_in(["a 1:1 2:2 3:3 20:20 21:21", "b 6:6 13:13 19:19"]) == ["a + b"]
+  expect series_in(["a 1:1 2:2 3:3 20:20 21:21", "b 6:4 13:5 19:6"]) == ["a", "b"]
+  expect series_in(["a 1:1 2:2 3:3 20:20 21:21", "b 4:4 5:5 6:6"]) == ["a + b"]
+}
+
 test "an edition joins the first that fits, and so that one's series" {
   expect series_in(["a 1:1 3:3 4:4", "b 1:1 3:3", "c 2:2"]) == ["a + c", "b"]
   expect series_in(["a 1:1 2:2 5:5 6:6", "b 3:3 4:4 9:9", "c 8:8", "d 1:50 2:51"])
@@ -63,6 +69,7 @@ fn plain_series(drawn: [Drawn]) -> List<List<Text>> {
   for at, own in editions {
     host = editions[..at].find_where(other => {
       2 * own.count(it => is_plainly_within(it, other)) > own.size
+        and plainly_keeps_step(own, other)
     })
 
     leaders.push(host.map(it => leaders[it]) else at)
@@ -79,6 +86,22 @@ fn is_plainly_within(issue: Drawn, other: [Drawn]) -> Bool {
   List.filled_by(sorted.size - 1, at => (sorted[at], sorted[at + 1])).any(((one, next)) => {
     one.number < issue.number < next.number and one.day <= issue.day <= next.day
   })
+}
+
+fn plainly_keeps_step(own: [Drawn], other: [Drawn]) -> Bool {
+  all = (other + own).sorted_by(it => (it.day, it.number))
+  meetings = List
+    .filled_by(all.size - 1, at => (all[at], all[at + 1]))
+    .filter(((one, next)) => one.edition != next.edition)
+  clashes = meetings.filter(((one, next)) => {
+    not (one.number < next.number <= one.number + 2 * (next.day - one.day + 1))
+  })
+
+  2 * count_among(own, clashes) < count_among(own, meetings)
+}
+
+fn count_among(own: [Drawn], pairs: [(Drawn, Drawn)]) -> Int {
+  own.count(it => pairs.any(((one, next)) => it == one or it == next))
 }
 
 test "the series are those of a plain reading of the rule" (first: Drawn, others: List<Drawn>) {
