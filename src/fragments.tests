@@ -135,3 +135,62 @@ test "a thin issue that repeats a number isn't a part of the one before" {
   paper.on("1900-03-10").number = 9
   expect paper.findings() == ["1900-03-10 vol. 1 no. 9 should be vol. 1 no. 10"]
 }
+
+test "no. 1 doesn't swallow a whole issue that's typed under its date" {
+  var paper = papers.running_weekly("1902-12-31")
+  paper.on("1902-01-11").date = "1902-01-04"
+  expect paper.report() == """
+    156 regular issues and 0 supplements scanned, 0 issues lost.
+
+    Publishing days
+      1900-01-06 to 1902-12-27  Sat
+
+    Numbering
+      1901-01-05 to 1902-01-04  the numbers restart with each volume (2 times)
+
+    Doubtful dates (1)
+      1902-01-04  vol. 3 no. 2 should be dated 1902-01-11 [likely]
+          - Sat 1902-01-04 (line 422) is also the date of vol. 3 no. 1
+          - by its number it comes after vol. 3 no. 1 of Sat 1902-01-04 (line 418)
+          - by its number it comes before vol. 3 no. 3 of Sat 1902-01-18 (line 426)
+          - Sat 1902-01-11 is a publishing day with no other issue
+          - the two dates differ in only the year, the month or the day
+
+    """
+}
+
+test "nor a month of them that give no day" {
+  var paged_from_one = daily(), paged_through = daily()
+  paged_through.run_pages_on()
+  for at, scan in daily().scans {
+    if not scan.date.starts_with("1901-01") { continue }
+    paged_from_one.scans[at].date = "1901-01"
+    paged_through.scans[at].date = "1901-01"
+  }
+
+  expect paged_through.survey().lost_count() == 0
+  expect paged_through.report() == paged_from_one.report()
+}
+
+test "blank dates don't make two numbers one issue" {
+  var paper = Paper(papers.run_of("Sat", "1900-01-01", "1905-12-31"))
+  date = each("", "unknown")
+  paper.on("1901-05-04").pages = [1, 2]
+  paper.on("1903-08-01").pages = [3, 4]
+  for true_date in ["1901-05-04", "1903-08-01"] { paper.on(true_date).date = date }
+  expect paper.findings() == [
+    "{date} vol. 2 no. 18 lacks pages 3-4?",
+    "{date} vol. 4 no. 31 lacks pages 1-2",
+    "{date} vol. 2 no. 18 should be dated 1901-05-04?",
+    "{date} vol. 4 no. 31 should be dated 1903-08-01?",
+  ]
+}
+
+test "half of a thick issue is still a part of it, if its wrong number fills no gap" {
+  var paper = Paper(papers.run_of("Sat", "1900-01-01", "1902-12-31"))
+  (number, is_front) = (each(7, 10, 777), each(false, true))
+  paper.on("1901-03-02").pages = if is_front { [5, 6, 7, 8] } else { [1, 2, 3, 4] }
+  pages: List<Int> = if is_front { [1, 2, 3, 4] } else { [5, 6, 7, 8] }
+  paper.scans.push(Scan { ..paper.on("1901-03-02"), number, pages })
+  expect paper.survey().issue_count == 156 and paper.missing_pages() == []
+}
