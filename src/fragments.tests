@@ -194,3 +194,35 @@ test "half of a thick issue is still a part of it, if its wrong number fills no 
   paper.scans.push(Scan { ..paper.on("1901-03-02"), number, pages })
   expect paper.survey().issue_count == 156 and paper.missing_pages() == []
 }
+
+type Early = Int where 0 <= it <= 3
+type Shared = of_the_other | blank | month_only
+
+test "two issues that share a date are still two, however they're paged" (
+  numbering: Numbering,
+  pages_run_on: Bool,
+  leaves: [Leaves; 4],
+  usual: Leaves,
+  places: (Early, Early),
+  shared: Shared,
+) {
+  var paper = Paper(papers.run_of("Sat", "1900-01-01", "1902-12-31"), numbering)
+  for at, edit scan in paper.scans {
+    scan.pages = List.filled_by(2 * (leaves.get(at - 52) else usual), n => n + 1)
+  }
+
+  if pages_run_on { paper.run_pages_on() }
+  (one, other) = (52 + places.0, 52 + places.1)
+  date: Text = match shared {
+    :of_the_other => paper.scans[other].date
+    :blank => ""
+    :month_only => "1901-01"
+  }
+
+  // Its thin issues may be called short, but by the same amount.
+  thin = paper.missing_pages()
+  for at in [one, other] { paper.scans[at].date = date }
+  survey = paper.survey()
+  expect survey.issue_count == paper.scans.size and survey.lost_count() == 0
+  expect papers.named_pages(survey) == thin
+}
