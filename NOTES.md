@@ -115,6 +115,11 @@
   But they're a whole issue if they run straight on from an earlier date's, into an issue that's no
   longer, or if both parts are in sequence under their own dates. A different date must look like the
   issue's, unless it's impossible and just one issue of that number could take them.
+- A part with another issue's date and its own number is an issue itself, if it looks whole and both can be
+  placed or are lacked by a gap. It looks whole if it's as long as most of the seven to each side, or if the
+  next number's pages go straight on from it and it isn't just that issue's front.
+- Under a blank date, two numbers are always two issues. Under any other that isn't real, they're only one
+  if the lesser part doesn't look whole, and one of them has no place.
 - Where page numbers run on, pages that adjoin an issue's belong to it if they have its date and no
   number. With a number, they must be a lone page, or make it as long as most of the seven to each side.
 - An issue is short if three quarters of the eight nearest on its weekday end at one later page, or

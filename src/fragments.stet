@@ -7,19 +7,24 @@ import ./typos { Likeness }
 // This many issues on each side show an issue's usual length. It's a week of a daily.
 const nearby_issues = 7
 
-// Keeps the issues in order.
-pub fn rejoin(listed: [Issue]) -> List<Issue> {
+// The lines of two parts with one date and two numbers, which may each be an issue.
+pub data Doubt { fragment: Int, host: Int }
+
+pub data Rejoined { issues: List<Issue>, doubts: List<Doubt> }
+
+// Keeps the issues in order. Parts that are in doubt are left apart, unless they're `settled`.
+pub fn rejoin(listed: [Issue], settled: [Doubt] = []) -> Rejoined {
   var issues = copy listed
   positions = List.filled_by(listed.size, at => at)
   by_label = positions.group_by(at => listed[at].label)
   by_date = positions.group_by(at => listed[at].date)
-  var joined = Set<Int>()
+  var joined = Set<Int>(), doubts = List<Doubt>()
 
   // The fullest go first, so that an issue that has taken in a fragment never becomes one.
   for at in positions.sorted_by(it => weight(listed[it])).reversed() {
     fragment = listed[at]
     same_label: List<Int> = if fragment.label is none { [] } else { by_label[fragment.label] }
-    fitting = (same_label + by_date[fragment.date]).filter(other => {
+    var fitting = (same_label + by_date[fragment.date]).filter(other => {
       weight(listed[other]) > weight(fragment)
         and not joined.has(other)
         and if completes(fragment, issues[other]) {
@@ -30,6 +35,8 @@ pub fn rejoin(listed: [Issue]) -> List<Issue> {
         }
     })
 
+    fitting.retain(other => bond(listed, by_label, at, other) is not :chance)
+
     // An impossible date says nothing against a host, so it's enough that no other would fit.
     hosts = fitting.filter(other => {
       listed[other].date == fragment.date
@@ -38,13 +45,53 @@ pub fn rejoin(listed: [Issue]) -> List<Issue> {
     })
 
     host = hosts.max_by(other => Int(likeness(fragment, listed[other]))) else continue
+    doubt = Doubt { fragment: fragment.line, host: listed[host].line }
+    if bond(listed, by_label, at, host) is :doubtful and not settled.has(doubt) {
+      doubts.push(doubt)
+      continue
+    }
+
     issues[host].pages.extend(fragment.pages)
     issues[host].pages.sort()
     issues[host].fragments.push(fragment)
     joined.add(at)
   }
 
-  positions.filter(at => not joined.has(at)).map(at => issues[at])
+  Rejoined { issues: positions.filter(at => not joined.has(at)).map(at => issues[at]), doubts }
+}
+
+// What it shows that a fragment's pages fit a host's.
+type Bond = sure | doubtful | chance
+
+fn bond(listed: [Issue], by_label: Map<Label?, List<Int>>, at: Int, host: Int) -> Bond {
+  (fragment, label) = (listed[at], listed[host].label)
+  if fragment.label is none or label is none or fragment.label == label { return :sure }
+  is_whole = looks_whole(listed, by_label, at, host)
+  if fragment.day is not none {
+    return if is_whole { :doubtful } else { :sure }
+  }
+
+  // Any number of issues can share a date that isn't real, and a blank one says nothing at all.
+  if is_whole or fragment.date == "" { :chance } else { :doubtful }
+}
+
+// Whether a part is as long as most issues around its host, or the next number's pages go straight
+// on from it. If that's the host, it could be the host's front, unless it opens the volume.
+fn looks_whole(listed: [Issue], by_label: Map<Label?, List<Int>>, at: Int, host: Int) -> Bool {
+  (part, around) = (listed[at], nearby(listed, host))
+  if 2 * around.count(it => page_span(it.pages) <= page_span(part.pages)) > around.size {
+    return true
+  }
+
+  leads_on(listed, by_label, at)
+    and (listed[host].label != part.label?.next()
+      or (part.pages[0] == 1 and leads_on(listed, by_label, host)))
+}
+
+fn leads_on(listed: [Issue], by_label: Map<Label?, List<Int>>, at: Int) -> Bool {
+  next = listed[at].label?.next() else return false
+  later = by_label.get(next) else return false
+  later.any(it => listed[it].pages[0] == last_page(listed[at].pages) + 1)
 }
 
 // Of two parts of an issue, the one that weighs more is believed.

@@ -56,6 +56,12 @@ pub fn place(issues: [Issue]) -> Placed {
   placed
 }
 
+// Whether the issue that begins at this line fits nowhere, and no gap lacks its number.
+pub fn Placed.is_spare(self, line: Int) -> Bool {
+  label = @unplaced.first_where(issue => issue.line == line)?.label else return false
+  slots.gaps_lacking(@calendar, @entries, label).is_empty()
+}
+
 fn Placed.put(edit self, stray: Issue, place: Mark?) {
   match place {
     some(mark) => @entries.insert(slots.around(@entries, mark.day).at, Entry { issue: stray, mark })

@@ -22,7 +22,13 @@ pub data Survey {
 
 pub fn of(listing: Listing) -> Survey { of_placed(place(listing.issues), listing.supplements) }
 
-pub fn place(issues: [Issue]) -> Placed { placing.place(fragments.rejoin(issues)) }
+// Parts that may be two issues are tried as two, and only joined if one of them has no place.
+pub fn place(issues: [Issue]) -> Placed {
+  rejoined = fragments.rejoin(issues)
+  placed = placing.place(rejoined.issues)
+  settled = rejoined.doubts.filter(it => placed.is_spare(it.fragment) or placed.is_spare(it.host))
+  if settled.is_empty() { placed } else { placing.place(fragments.rejoin(issues, settled).issues) }
+}
 
 // Supplements never advance the count of regular issues, or change what's found in their numbers.
 pub proof fn supplements_change_no_count(one: Listing, other: Listing) {

@@ -146,7 +146,7 @@ test "joining and placing issues neither drops a scanned page nor counts it twic
   junk: List<Junk>,
 ) {
   listed = listing.read("date,volume,issue,page,kind\n{junk_rows(junk).join("\n")}").issues
-  placed = placing.place(fragments.rejoin(listed))
+  placed = place(listed)
   issues = placed.entries.map(entry => entry.issue) + placed.unplaced
   parts = issues + issues.flat_map(issue => issue.fragments)
   expect parts.map(it => it.line).sorted() == listed.map(it => it.line).sorted()
