@@ -1,0 +1,84 @@
+// Dates beyond an end of the listing, in a paper with no volumes to show that they're wrong.
+import ./days { date_of }
+import ./papers { Numbering, Paper, Scan, day, run_of, six_days }
+import ./report
+
+fn daily_to(last: Str, numbering: Numbering = :no_volumes) -> Paper {
+  Paper(run_of(six_days, "1900-01-01", last), numbering).front_pages()
+}
+
+fn Paper.without_volumes(self) -> Paper {
+  Paper { scans: @scans.map(scan => Scan { ..scan, volume: none }) }
+}
+
+test "a date in the year after the listing doesn't lose that year's first issues" {
+  var paper = daily_to("1902-12-31")
+  paper.on("1902-02-25").date = "1903-02-25"
+  expect paper.report() == """
+    939 regular issues and 0 supplements scanned, 0 issues lost.
+
+    Publishing days
+      1900-01-01 to 1902-12-31  Mon Tue Wed Thu Fri Sat
+
+    Numbering
+      1901-01-01 to 1902-01-01  the numbers restart on their own (2 times)
+
+    Doubtful dates (1)
+      1903-02-25  no. 48 should be dated 1902-02-25 [likely]
+          - the numbering doesn't point to Wed 1903-02-25 (line 675)
+          - by its number it comes after no. 47 of Mon 1902-02-24 (line 674)
+          - by its number it comes before no. 49 of Wed 1902-02-26 (line 676)
+          - Tue 1902-02-25 is a publishing day with no other issue
+          - the two dates are one keystroke apart
+
+    """
+}
+
+test "nor does a first issue that's dated after the last" {
+  var paper = Paper(run_of(six_days, "1932-01-01", "1932-03-30"), :no_volumes).front_pages()
+  paper.slip("1932", "1933", numbers: 3000)
+  paper.on("1932-01-01").date = "9932-01-01"
+  expect paper.report() == """
+    77 regular issues and 0 supplements scanned, 0 issues lost.
+
+    Publishing days
+      1932-01-01 to 1932-03-30  Mon Tue Wed Thu Fri Sat
+
+    Numbering
+      no regular new volume or restart was seen
+
+    Doubtful dates (1)
+      9932-01-01  no. 3001 should be dated 1932-01-01 [likely]
+          - the numbering doesn't point to Fri 9932-01-01 (line 2)
+          - by its number it comes before no. 3002 of Sat 1932-01-02 (line 3)
+          - Fri 1932-01-01 is a publishing day with no other issue
+          - the two dates are one keystroke apart
+
+    """
+}
+
+test "nor does a stand-in for an unknown date" {
+  var paper = daily_to("1904-12-31", :continuous).without_volumes()
+  for at, edit scan in paper.scans {
+    if (at + 1) % 100 == 0 { scan.date = "9999-12-31" }
+  }
+
+  expect paper.survey().findings.map(it => it.kind) == List.filled(15, :doubtful_date)
+}
+
+test "a later issue is believed if no gap lacks it, or if those that survive with it fit none" {
+  var paper = daily_to("1903-02-26")
+  paper.lose("1903-01-01", "1903-02-24")
+  var alone = copy paper
+  alone.lose("1903-02-26")
+  paper.lose("1902-02-25")
+  expect alone.findings() == ["1903-01-01 47 issues lost: no. 1 to 47"]
+  expect paper.findings()
+    == ["1902-02-25 1 issue lost: no. 48", "1903-01-01 47 issues lost: no. 1 to 47"]
+}
+
+test "so is a last issue that follows just one lost one" {
+  var paper = daily_to("1902-12-31")
+  for date in ["1901-12-31", "1902-12-30"] { paper.lose(date) }
+  expect paper.survey().findings.map(it => it.kind) == [:gap, :gap]
+}
