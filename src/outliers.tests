@@ -82,3 +82,38 @@ test "so is a last issue that follows just one lost one" {
   for date in ["1901-12-31", "1902-12-30"] { paper.lose(date) }
   expect paper.survey().findings.map(it => it.kind) == [:gap, :gap]
 }
+
+type Year = Int where 0 <= it <= 2
+type Place = Int where 0 <= it <= 14
+
+table Stray       | year: Str {
+  year_before     | "1899"
+  year_after      | "1903"
+  two_years_after | "1904"
+  decades_before  | "1852"
+  decades_after   | "1992"
+  ages_after      | "9902"
+  stand_in        | "9999"
+}
+
+test "whichever issues are dated beyond the listing, each is one doubtful date and no more" (
+  is_daily: Bool,
+  restarts: Bool,
+  strays: [(Year, Place, Stray); 3],
+) {
+  due = run_of(if is_daily { six_days } else { "Sat" }, "1900-01-01", "1902-12-31")
+  var paper = Paper(due, if restarts { :no_volumes } else { :continuous }).without_volumes()
+  var expected = List<Text>()
+
+  // Each has its own number. One from the turn of a year could be a true issue of the next.
+  for n, (year, place, stray) in strays {
+    start = due.partition_point(it => it < day("{1900 + year}-01-01"))
+    at = start + (4 + 15 * n + place) * if is_daily { 6 } else { 1 }
+    date = "{date_of(due[at])}"
+    paper.scans[at].date = "{stray.year}{if stray is :stand_in { "-12-31" } else { date[4..] }}"
+    expected.push("should be dated {date}")
+  }
+
+  expect paper.survey().findings.map(it => copy it.summary.last_bytes(26)).sorted()
+    == expected.sorted()
+}
