@@ -109,6 +109,11 @@
 - A run of issues that agree with each other is misdated if most of them fit a longer run, under dates
   like their own. That's in its gaps, or within two months of an end that faces a silence of over a year.
   An end only counts if one of their listed dates is off its weekdays.
+- With no volumes, the issues at an end are cut off if they're the lesser part, and more issues than that may
+  be missing between them and the rest, at a restart or over more than 62 days. If each fits a gap, or they
+  count straight on at the far end, they're misdated, unless another issue is listed on the day that they'd take.
+- With no volumes, an issue that's dated over 500 years from the rest takes a date like its own, or else is
+  placed as if it had none.
 - An issue on the wrong weekday has a doubtful date if an ordinary publishing day is free for it.
   Otherwise it's an extra.
 - Pages that have a different date or number, and just fill what an issue lacks, belong to that issue.

@@ -1,7 +1,6 @@
 // Dates beyond an end of the listing, in a paper with no volumes to show that they're wrong.
 import ./days { date_of }
 import ./papers { Numbering, Paper, Scan, day, run_of, six_days }
-import ./report
 
 fn daily_to(last: Str, numbering: Numbering = :no_volumes) -> Paper {
   Paper(run_of(six_days, "1900-01-01", last), numbering).front_pages()
@@ -77,10 +76,17 @@ test "a later issue is believed if no gap lacks it, or if those that survive wit
     == ["1902-02-25 1 issue lost: no. 48", "1903-01-01 47 issues lost: no. 1 to 47"]
 }
 
-test "so is a last issue that follows just one lost one" {
+test "so is a last issue that follows a short loss in its own year" {
   var paper = daily_to("1902-12-31")
-  for date in ["1901-12-31", "1902-12-30"] { paper.lose(date) }
+  paper.lose("1901-12-31")
+  paper.lose(each("1902-12-30", "1902-11-01"), "1902-12-30")
   expect paper.survey().findings.map(it => it.kind) == [:gap, :gap]
+}
+
+test "a date that's ages off makes no gap, even if its issue fills none" {
+  var paper = daily_to("1902-12-31")
+  paper.scans.push(Scan { ..paper.on("1901-03-01"), date: each("0001-01-01", "9999-12-31") })
+  expect paper.survey().findings.map(it => it.kind) == [:unplaced]
 }
 
 type Year = Int where 0 <= it <= 2

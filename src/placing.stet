@@ -4,6 +4,7 @@ import ./chain
 import ./days { Day, date_of }
 import ./label { Label, Mark, Number }
 import ./listing { Issue }
+import ./outliers
 import ./redating { Home }
 import ./sequence { Entry }
 import ./slots { Slot }
@@ -31,7 +32,11 @@ pub fn place(issues: [Issue]) -> Placed {
     index += 1
   }
 
-  strays.append(redating.take_misdated_runs(edit entries))
+  of_chain = sequence.learn_calendar(entries)
+  strays.append(redating.take_misdated_runs(of_chain, edit entries))
+  beyond = outliers.take_misdated(of_chain, edit entries)
+  false_days = Set.of(beyond.filter_map(issue => issue.day))
+  strays.append(beyond)
   strays.sort_by(stray => stray.date[..])
 
   // Strays before the chain are placed from the chain outward, so that each has a neighbor.
@@ -39,7 +44,9 @@ pub fn place(issues: [Issue]) -> Placed {
   strays[..early].reverse()
 
   var placed = Placed { calendar: sequence.learn_calendar(entries), entries, unplaced: [] }
-  for at, stray in strays { placed.put(stray, placed.find_mark(stray, strays[at + 1..])) }
+  for at, stray in strays {
+    placed.put(stray, placed.find_mark(stray, strays[at + 1..], false_days))
+  }
 
   // Only now are the gaps known, which is all that an undated issue may have to go by.
   for stray in replace(edit placed.unplaced, []) {
@@ -117,7 +124,8 @@ fn Placed.as_correction(self, at: Int) -> Mark? {
 
 // Tries the explanations of a stray, from the likeliest to the least. The strays that are
 // `waiting` have yet to be placed, so the days and numbers that look free may be theirs.
-fn Placed.find_mark(self, stray: Issue, waiting: [Issue]) -> Mark? {
+// `false_days` are those beyond the ends whose issues were found to belong among the rest.
+fn Placed.find_mark(self, stray: Issue, waiting: [Issue], false_days: Set<Day>) -> Mark? {
   day = stray.day else {
     // If other years have its number, the gap may be that of a stray that's still waiting.
     home = try @find_home(stray)
@@ -129,6 +137,13 @@ fn Placed.find_mark(self, stray: Issue, waiting: [Issue]) -> Mark? {
   is_free = slot.is_free(@calendar, day)
   listed = stray.mark() else {
     return if is_free { @renumbered(slot, day, stray) } else { none }
+  }
+
+  if listed.label.volume is none and slot.is_ages_from(day) { return @find_home(stray)?.mark }
+  if false_days.has(day)
+      and @find_home(stray) is some(home)
+      and not waiting.any(other => other.day == home.mark.day) {
+    return home.mark
   }
 
   added_faults = slot.added_faults(@calendar, listed)

@@ -37,7 +37,11 @@ fn Home.rank(self) -> (Bool, Bool, Int, Bool, Int, Bool) {
 
 pub fn find_home(calendar: Calendar, entries: [Entry], typed: Str, label: Label) -> Home? {
   homes = all_homes(calendar, entries, typed, label)
-  if read_day(typed) is not none { return homes.max_by(home => home.rank()) }
+  if read_day(typed) is some(day) {
+    is_stand_in =
+      homes.is_empty() and label.volume is none and slots.around(entries, day).is_ages_from(day)
+    if not is_stand_in { return homes.max_by(home => home.rank()) }
+  }
 
   // With no real date it goes by the gaps, and never by a guess between two that suit it equally.
   gaps = slots.gaps_lacking(calendar, entries, label)
@@ -109,8 +113,7 @@ data Run { start: Int, end: Int }
 // A run of misdated issues agrees with itself, so it can be part of the chain, between two breaks.
 // This takes out each run whose issues mostly fit a longer one, under dates that look like their
 // own.
-pub fn take_misdated_runs(edit entries: List<Entry>) -> List<Issue> {
-  calendar = sequence.learn_calendar(entries)
+pub fn take_misdated_runs(calendar: Calendar, edit entries: List<Entry>) -> List<Issue> {
   var runs = List<Run>()
   for end in 1..=entries.size {
     if slots.at(entries, end).is_break(calendar) {

@@ -11,6 +11,9 @@ const nearby_days = 62
 // A year's issues can span a little less than a year.
 const shortest_year_days = 360
 
+// No paper has been silent for five centuries, so a date that's so far from the rest is no date.
+const longest_silence_days = 500 * 365
+
 // `at` is the position that an issue in this slot would have. A slot at an end has one neighbor.
 pub data Slot { at: Int, before: Mark?, after: Mark? }
 
@@ -154,6 +157,22 @@ pub fn Slot.is_within_a_year(self, day: Day) -> Bool {
 
 // Whether this day is far out beyond an end of the sequence.
 pub fn Slot.is_remote(self, day: Day) -> Bool { @is_at_an_end() and not @is_near(day) }
+
+// Whether this day is too far beyond an end of the sequence to be true.
+pub fn Slot.is_ages_from(self, day: Day) -> Bool {
+  @neighbors() is [only] and (only.day - day).abs() > longest_silence_days
+}
+
+// Whether this many issues on one side of the slot are cut off from the rest: more than that may be
+// missing in it, or it lasts for ages. A short loss within one count is too common to cut any off.
+pub fn Slot.cuts_off(self, calendar: Calendar, count: Int) -> Bool {
+  (some(before), some(after)) = (@before, @after) else return false
+  step = calendar.step(before, after)
+  if not step.restarts() and @days() <= nearby_days { return false }
+  has_possible_gap = not step.is_conclusive and calendar.has_fixed_days(after.day)
+  missing = if has_possible_gap { calendar.room_between(before.day, after.day) } else { step.lost }
+  missing > count or @days() > longest_silence_days
+}
 
 // Whether the numbers would be unbroken between this label and one of the neighbors. They may carry
 // on into a new volume, so it can have the other neighbor's.
