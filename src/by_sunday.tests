@@ -1,6 +1,7 @@
 // The owner's cases for --sunday, run through the real main.
 import server/scenarios { run_command }
 import ./main
+import ./papers { Paper, run_of, six_days }
 
 // The listing is on standard input, unless the command names listing.csv.
 fn output_for(listing: Str, command: Str) -> Text {
@@ -355,6 +356,101 @@ test "without --sunday, the Sundays fit nowhere" with scenarios {
     "gap","1895-03-13","likely","1","1 issue lost: vol. 20 no. 309","vol. 20 no. 308 of Tue 1895-03-12 (line 10) is followed by vol. 20 no. 310 of Thu 1895-03-14 (line 11); the paper (Mon Tue Wed Thu Fri Sat) was due on Wed 1895-03-13"
     "unplaced","1895-03-10","possible","0","vol. 2 no. 12 fits nowhere in the sequence","Sun 1895-03-10 (line 8) isn't a publishing day; by its date it comes after vol. 20 no. 306 of Sat 1895-03-09 (line 7); by its date it comes before vol. 20 no. 307 of Mon 1895-03-11 (line 9)"
     "unplaced","1895-03-17","possible","0","vol. 2 no. 13 fits nowhere in the sequence","Sun 1895-03-17 (line 14) isn't a publishing day; by its date it comes after vol. 20 no. 312 of Sat 1895-03-16 (line 13); by its date it comes before vol. 20 no. 313 of Mon 1895-03-18 (line 15)"
+
+    """
+}
+
+fn listing_of(paper: Paper) -> Text {
+  "date,volume,issue,page,kind\n{paper.front_pages().rows().join("\n")}"
+}
+
+test "issues that are misdated onto or off a Sunday, or undated, are put back" with scenarios {
+  var paper = Paper(run_of(six_days, "1895-01-01", "1895-03-31"))
+  paper.slip("1895", "1896", numbers: 3000, volumes: 19)
+  paper.scans.append(Paper(run_of("Sun", "1895-01-01", "1895-03-31")).scans)
+  paper.scans.sort_by(scan => scan.date[..])
+  paper.on("1895-02-13").date = "1895-02-03"
+  paper.on("1895-02-17").date = "1895-02-??"
+  paper.on("1895-03-10").date = "1895-03-19"
+  expect output_for(listing_of(paper), "--sunday listing.csv") == """
+    90 regular issues and 0 supplements scanned, 0 issues lost.
+
+    == main ==
+    77 regular issues and 0 supplements scanned, 0 issues lost.
+
+    Publishing days
+      1895-01-01 to 1895-03-30  Mon Tue Wed Thu Fri Sat
+
+    Numbering
+      no regular new volume or restart was seen
+
+    Doubtful dates (1)
+      1895-02-03  vol. 20 no. 3038 should be dated 1895-02-13 [likely]
+          - Sun 1895-02-03 (line 45) isn't a publishing day
+          - by its number it comes after vol. 20 no. 3037 of Tue 1895-02-12 (line 44)
+          - by its number it comes before vol. 20 no. 3039 of Thu 1895-02-14 (line 46)
+          - Wed 1895-02-13 is a publishing day with no other issue
+          - the two dates are one keystroke apart
+
+    == sunday ==
+    13 regular issues and 0 supplements scanned, 0 issues lost.
+
+    Publishing days
+      1895-01-06 to 1895-03-31  Sun
+
+    Numbering
+      no regular new volume or restart was seen
+
+    Doubtful dates (2)
+      1895-02-??  vol. 1 no. 7 should be dated 1895-02-17 [likely]
+          - "1895-02-??" (line 49) isn't a date
+          - by its number it comes after vol. 1 no. 6 of Sun 1895-02-10 (line 42)
+          - by its number it comes before vol. 1 no. 8 of Sun 1895-02-24 (line 56)
+          - Sun 1895-02-17 is a publishing day with no other issue
+          - the two dates differ in only the year, the month or the day
+      1895-03-19  vol. 1 no. 10 should be dated 1895-03-10 [likely]
+          - Tue 1895-03-19 (line 70) isn't a publishing day
+          - by its number it comes after vol. 1 no. 9 of Sun 1895-03-03 (line 63)
+          - by its number it comes before vol. 1 no. 11 of Sun 1895-03-17 (line 77)
+          - Sun 1895-03-10 is a publishing day with no other issue
+          - the two dates are one keystroke apart
+
+    """
+}
+
+test "dates that are mistyped onto Sundays make no Sunday series" with scenarios {
+  var paper = Paper(run_of(six_days, "1900-01-01", "1900-12-31"))
+  paper.on("1900-02-14").date = "1900-02-04"
+  paper.on("1900-06-13").date = "1900-06-03"
+  paper.on("1900-10-17").date = "1900-10-07"
+  expect output_for(listing_of(paper), "--sunday listing.csv") == """
+    313 regular issues and 0 supplements scanned, 0 issues lost.
+
+    Publishing days
+      1900-01-01 to 1900-12-31  Mon Tue Wed Thu Fri Sat
+
+    Numbering
+      no regular new volume or restart was seen
+
+    Doubtful dates (3)
+      1900-02-04  vol. 1 no. 39 should be dated 1900-02-14 [likely]
+          - Sun 1900-02-04 (line 40) isn't a publishing day
+          - by its number it comes after vol. 1 no. 38 of Tue 1900-02-13 (line 39)
+          - by its number it comes before vol. 1 no. 40 of Thu 1900-02-15 (line 41)
+          - Wed 1900-02-14 is a publishing day with no other issue
+          - the two dates are one keystroke apart
+      1900-06-03  vol. 1 no. 141 should be dated 1900-06-13 [likely]
+          - Sun 1900-06-03 (line 142) isn't a publishing day
+          - by its number it comes after vol. 1 no. 140 of Tue 1900-06-12 (line 141)
+          - by its number it comes before vol. 1 no. 142 of Thu 1900-06-14 (line 143)
+          - Wed 1900-06-13 is a publishing day with no other issue
+          - the two dates are one keystroke apart
+      1900-10-07  vol. 1 no. 249 should be dated 1900-10-17 [likely]
+          - Sun 1900-10-07 (line 250) isn't a publishing day
+          - by its number it comes after vol. 1 no. 248 of Tue 1900-10-16 (line 249)
+          - by its number it comes before vol. 1 no. 250 of Thu 1900-10-18 (line 251)
+          - Wed 1900-10-17 is a publishing day with no other issue
+          - the two dates are one keystroke apart
 
     """
 }
