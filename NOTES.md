@@ -1,11 +1,7 @@
 # Notes
 
 ## Open questions
-- With `--sunday`, should an issue whose date is mistyped onto or off a Sunday, or isn't real, be put back
-  in its own series? For now it goes by the date as typed, like one that's listed under the wrong edition,
-  and a move needs the right date. So if Sunday has its own numbers, its series can report it as lost while
-  the other lists it as fitting nowhere. In a paper with no Sunday issues, such dates can make a `sunday`
-  series with many false losses. Rules 5 and 6 only hold within a series (rule 13).
+None.
 
 ## Rules that must always hold
 1. A skipped date with unbroken issue numbers is never counted as a lost issue.
@@ -29,10 +25,20 @@
 13. Rules 1 to 10 hold within each series, and supplements never change a rank, a join or a move.
 14. `--sunday` never overrides an edition that a row names.
 15. Neither a number that the program supplied nor an edition with its own count hides a loss.
+16. An issue or page that we hold isn't called missing for its date, if the listing can tell it from every other.
 
 ## Other rules
-- With `--sunday`, a row that names no edition is read as naming `sunday` if its date, as typed, is a real
-  Sunday. Otherwise it's `main`. Each row goes by its own cell, even if others of its issue name an edition.
+- With `--sunday`, a row that names no edition is first filed as `sunday` if its date, as typed, is a real
+  Sunday, and otherwise as `main`. Each row goes by its own cell, even if others of its issue name an edition.
+- It's only refiled between those two, and not if another row of its date and number names the edition that
+  it has, or if the two share a count. The limit of 50 editions is tested before that.
+- An issue or page that has no place by its own number is refiled if the other edition has one under a like
+  date. If only the other has one, any date will do, unless it's on a free day of its own volume.
+- Issues that agree with each other are refiled if most of them fit the other edition. Where they count on by
+  one, or by one a week, that takes like dates and a gap with at most seven days to spare. Successive numbers
+  within a week always stay.
+- A supplement that names no edition follows the issues under its date, or those of them with its volume, if
+  all were refiled. If its date isn't real, it also goes to the only one of the two that has its volume.
 - If the first edition of all has no dated, numbered issue, the first that has one joins it.
 - An edition's rank counts each date, volume and number once, however many pages it has.
 - Volumes play no part in whether an issue falls within an edition. A double issue is lower or higher only

@@ -5,6 +5,8 @@ pub type Day = time.DayNumber
 
 pub const weekday_names: List<Text> = ["Mon", "Tue", "Wed", "Thu", "Fri", "Sat", "Sun"]
 
+pub const sunday = 6
+
 pub fn read_day(text: Str) -> Day? { time.Date.parse(text).map(date => date.day_number()) }
 
 pub fn date_of(day: Day) -> time.Date { time.Date.from_day_number(day) }
@@ -15,7 +17,7 @@ pub fn weekday(day: Int) -> Int { (day + 3).floor_mod(7) }
 pub fn is_sunday(date: Str) -> Bool {
   claim result == (time.Date.parse(date) is some(real) and real.weekday() == 7)
 
-  read_day(date) is some(day) and weekday(day) == 6
+  read_day(date) is some(day) and weekday(day) == sunday
 }
 
 pub fn show_day(day: Day) -> Text { "{weekday_names[weekday(day)]} {date_of(day)}" }

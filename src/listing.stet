@@ -7,19 +7,20 @@ const most_editions = 50
 
 // The editions of rows that name none.
 pub const main_edition = "main"
-const sunday_edition = "sunday"
+pub const sunday_edition = "sunday"
 
 pub type Page = Int where 1 <= it <= max_number
 
 pub data Issue {
-  edition: Text,                // the one that it's listed under, or several with " + " between
-  date: Text,                   // as it was typed
-  day: Day?,                    // none if `date` isn't a real date
-  label: Label?,                // none if the listing gives no issue number
-  volume: Number?,              // the lowest that its rows give, even if they give no number
-  pages: List<Page>,            // in order, with no repeats
-  line: Int,                    // the first line of the listing that names it
-  fragments: List<Issue> = [],  // some of its pages, as listed under another date or number
+  edition: Text,                   // the one that it's listed under, or several with " + " between
+  date: Text,                      // as it was typed
+  day: Day?,                       // none if `date` isn't a real date
+  label: Label?,                   // none if the listing gives no issue number
+  volume: Number?,                 // the lowest that its rows give, even if they give no number
+  pages: List<Page>,               // in order, with no repeats
+  line: Int,                       // the first line of the listing that names it
+  fragments: List<Issue> = [],     // some of its pages, as listed under another date or number
+  is_filed_by_date: Bool = false,  // with --sunday, none of its rows names an edition
 }
 
 // A supplement has no Label, so it can't be mistaken for a step in the numbering.
@@ -31,6 +32,7 @@ pub data Supplement {
   name: Text,
   pages: List<Page>,
   line: Int,
+  is_filed_by_date: Bool = false,
 }
 
 // Both lists are in order of date, whatever the order of the rows was.
@@ -46,7 +48,7 @@ pub data Invalid { line: Int, reason: Text }
 type Part = regular(Label?) | supplement(name: Text)
 
 // Every row is kept in memory, and a u32 takes less of it.
-data Row { date: Text, part: Part, volume: u32?, page: Page, line: Int }
+data Row { date: Text, part: Part, volume: u32?, page: Page, line: Int, is_filed_by_date: Bool }
 
 data Gathered { issues: List<Issue>, supplements: List<Supplement> }
 
@@ -139,7 +141,7 @@ fn read_rows(text: Str, tells_sundays: Bool) -> Sheet {
   while reader.next() {
     if reader.row.all(cell => cell.is_blank()) { continue }
     named: Text = if has_column { cell(reader, "edition").lower_ascii() } else { "" }
-    row = read_row(reader)
+    row = read_row(reader, is_filed_by_date: tells_sundays and named == "")
     edition = edition_of(named, row.date, tells_sundays)
     sheet.rows_by_edition.get_or_insert(edition, []).push(row)
   }
@@ -166,7 +168,7 @@ fn bad_cell(reader: csv.Reader, column: Str, expected: Str) -> Invalid {
   Invalid { line: reader.line, reason: "{column} \"{cell(reader, column)}\" isn't {expected}" }
 }
 
-fn read_row(reader: csv.Reader) -> Row {
+fn read_row(reader: csv.Reader, is_filed_by_date: Bool) -> Row {
   part: Part = match cell(reader, "kind").lower_ascii() {
     "" | "regular" => :regular(read_label(reader))
     "supplement" => :supplement(cell(reader, "issue"))
@@ -176,7 +178,7 @@ fn read_row(reader: csv.Reader) -> Row {
   page = read_page(cell(reader, "page"))
     else fail bad_cell(reader, "page", "a number from 1 to {max_number.with_commas()}")
   volume = read_number(cell(reader, "volume")).map(it => u32(it))
-  Row { date: cell(reader, "date"), part, volume, page, line: reader.line }
+  Row { date: cell(reader, "date"), part, volume, page, line: reader.line, is_filed_by_date }
 }
 
 fn read_page(text: Str) -> Page? { Page.of(try read_number(text)) }
@@ -244,10 +246,20 @@ fn gather(edition: Str, rows: [Row]) -> Gathered {
     day = read_day(date)
     line = group[0].line
     volume = group.filter_map(row => Number.of(try row.volume)).min()
+    is_filed_by_date = group.all(row => row.is_filed_by_date)
     match part {
-      :regular(label) => issues.push(Issue { edition, date, day, label, volume, pages, line })
-      :supplement(name) =>
-        supplements.push(Supplement { edition, date, day, volume, name, pages, line })
+      :regular(label) =>
+        issues.push(Issue { edition, date, day, label, volume, pages, line, is_filed_by_date })
+      :supplement(name) => supplements.push(Supplement {
+        edition,
+        date,
+        day,
+        volume,
+        name,
+        pages,
+        line,
+        is_filed_by_date,
+      })
     }
   }
 

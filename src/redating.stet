@@ -12,7 +12,7 @@ const spare_days_at_an_end = 3
 
 // Each issue's search is of the whole sequence, so a run is believed as soon as those that fit
 // nowhere else are ahead by more than this.
-const most_misfits_ahead = 3
+pub const most_misfits_ahead = 3
 
 // A free publishing day on which an issue would fit the numbering.
 pub data Home {

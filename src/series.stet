@@ -4,6 +4,7 @@ import ./finding { total_lost }
 import ./listing { Issue, Listing, Supplement, main_edition, merge_issues, merge_supplements }
 import ./moves { Move }
 import ./placing { Placed }
+import ./sundays
 import ./survey { Survey }
 import ./survivors { Holding }
 
@@ -23,8 +24,9 @@ pub fn check(listing: Listing) -> List<Series> {
     return [Series { name: main_edition, survey: survey.of(listing) }]
   }
 
-  settled = settle(listing.issues)
-  supplements = share_out(listing.supplements, settled)
+  issues = sundays.refile(listing.issues)
+  settled = settle(issues)
+  supplements = share_out(sundays.refile_supplements(listing.supplements, issues), settled)
   holdings = settled.map(it => Holding(it.name(), it.placed))
   List.filled_by(settled.size, at => {
     alone = survey.of_placed(settled[at].placed, merge_supplements(supplements[at]))

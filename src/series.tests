@@ -192,6 +192,11 @@ fn filled_in(date: Str) -> Str {
   if time.Date.parse(date)?.weekday() == 7 { "sunday" } else { "main" }
 }
 
+// Whether a date is real, and is a Sunday just if the true one is.
+fn tells_weekday(date: Str) -> Bool {
+  time.Date.parse(date) is not none and filled_in(date) == filled_in("1900{date[4..]}")
+}
+
 test "telling Sundays is like filling in the blank cells by hand" (
   damages: Damages,
   supplements: List<(Place, Title)>,
@@ -205,7 +210,9 @@ test "telling Sundays is like filling in the blank cells by hand" (
 
   var listed = List<Text>(), by_hand = List<Text>()
   for at, it in filed {
-    is_blank = blanks.has(it.title) != exceptions.any(place => place == at)
+    // A date that misleads about Sunday can be overruled, which sundays.tests draws.
+    is_blank =
+      blanks.has(it.title) != exceptions.any(place => place == at) and tells_weekday(it.scan.date)
     paper = Paper { scans: [it.scan] }
     listed.append(paper.rows_as(if is_blank { "" } else { it.title.name }))
     by_hand.append(paper.rows_as(if is_blank { filled_in(it.scan.date) } else { it.title.name }))
@@ -242,15 +249,13 @@ test "with Sundays told, each scan is counted once, and each loss in its own ser
   expect counts(paper) == [("main", 83, on_weekdays.size, 1), ("sunday", 10, on_sundays.size, 1)]
 }
 
-test "an issue that's misdated onto or off a Sunday goes by the date as typed" {
+test "an issue that's misdated onto or off a Sunday is put back in its own series" {
   var paper = with_sundays()
   paper.on("1900-04-08").date = "1900-04-0?"
   paper.on("1900-04-02").date = "1900-04-22"
   expect verdicts(series_of(paper.rows_as(""), tells_sundays: true)) == [
-    "main: 1900-04-02 1 issue lost: vol. 41 no. 725",
-    "main: 1900-04-0? vol. 1 no. 6 fits nowhere in the sequence?",
-    "sunday: 1900-04-08 1 issue lost: vol. 1 no. 6",
-    "sunday: 1900-04-22 vol. 41 no. 725 fits nowhere in the sequence?",
+    "main: 1900-04-22 vol. 41 no. 725 should be dated 1900-04-02",
+    "sunday: 1900-04-0? vol. 1 no. 6 should be dated 1900-04-08",
   ]
 }
 

@@ -127,8 +127,10 @@ fn Slot.count_gaps_lacking(self, calendar: Calendar, step: Step, label: Label) -
   if leads_up or is_earlier { 1 } else { 0 }
 }
 
+pub fn Slot.is_fault(self, calendar: Calendar) -> Bool { faults(calendar, @before, @after) > 0 }
+
 pub fn Slot.is_plain_gap(self, calendar: Calendar) -> Bool {
-  not @is_at_an_end() and faults(calendar, @before, @after) == 0
+  not @is_at_an_end() and not @is_fault(calendar)
 }
 
 // Whether the numbers fail to tie the two sides together: the sequence ends here, has a fault, is
