@@ -118,6 +118,7 @@ None.
 - With no volumes, the issues at an end are cut off if they're the lesser part, and more issues than that may
   be missing between them and the rest, at a restart or over more than 62 days. If each fits a gap, or they
   count straight on at the far end, they're misdated, unless another issue is listed on the day that they'd take.
+  More than six, with successive numbers among them, are believed if all are on the paper's weekdays.
 - With no volumes, an issue that's dated over 500 years from the rest takes a date like its own, or else is
   placed as if it had none.
 - An issue on the wrong weekday has a doubtful date if an ordinary publishing day is free for it.

@@ -6,6 +6,9 @@ import ./redating
 import ./sequence { Entry }
 import ./slots
 
+// A week of a daily, under a wrong year, nearly always has an issue on a Sunday.
+const most_chance_fits = 6
+
 // Works inward from each end, and stops at the first issues that are believed.
 pub fn take_misdated(calendar: Calendar, edit entries: List<Entry>) -> List<Issue> {
   var taken = List<Issue>()
@@ -44,12 +47,21 @@ fn last_cut(calendar: Calendar, entries: [Entry]) -> Int? {
 // Whether each of them is impossibly far off, or has a home among the rest. One beyond the far end
 // only counts if their numbers go straight on there, since many would fit after a loss.
 fn are_misdated(calendar: Calendar, outliers: [Entry], rest: [Entry]) -> Bool {
-  outliers.all(entry => {
-    listed = slots.around(rest, entry.mark.day)
-    if listed.is_ages_from(entry.mark.day) { return true }
+  listed = slots.around(rest, outliers[0].mark.day)
+  if outliers.all(entry => listed.is_ages_from(entry.mark.day)) { return true }
+  not look_true(calendar, outliers, rest) and outliers.all(entry => {
     home = redating.find_home(calendar, rest, entry.issue.date, entry.mark.label) else return false
     slot = slots.around(rest, home.mark.day)
     if not slot.is_at_an_end() { return true }
     slot != listed and outliers.any(it => slot.continues(it.mark.label))
   })
+}
+
+// Whether they're a run that keeps to the paper's weekdays for too long to be chance.
+fn look_true(calendar: Calendar, outliers: [Entry], rest: [Entry]) -> Bool {
+  // Near the end, the rhythm was partly learned from them.
+  usual = calendar.schedule.rhythm_on(rest[rest.size / 2].mark.day)
+  outliers.size > most_chance_fits
+    and outliers.all(entry => usual.has(entry.mark.day))
+    and outliers.chunks(2).any(it => it is [one, next] and one.mark.label.next() == next.mark.label)
 }

@@ -123,3 +123,16 @@ test "whichever issues are dated beyond the listing, each is one doubtful date a
   expect paper.survey().findings.map(it => copy it.summary.last_bytes(26)).sorted()
     == expected.sorted()
 }
+
+test "months of true issues are believed, though another year has lost the same months" {
+  var paper = Paper(run_of("{six_days} Sun", "1900-01-01", "1902-12-31"), :no_volumes).front_pages()
+  paper.lose("1900-03-01", "1900-08-31")
+  paper.lose("1901-01-01", "1901-06-30")
+  expect paper.survey().findings.all(it => it.kind is :gap)
+}
+
+test "but a month under the wrong year isn't, since some of it falls on Sundays" {
+  var paper = daily_to("1902-12-31")
+  for edit scan in paper.scans { scan.date = scan.date.replace("1902-02", "1903-02") }
+  expect paper.survey().findings.map(it => it.kind) == List.filled(24, :doubtful_date)
+}
