@@ -4,7 +4,7 @@ import ./days { Day, date_of, show_day }
 import ./finding { Finding, total_lost }
 import ./label { Label, Mark }
 import ./listing { Supplement }
-import ./sequence { Entry, is_plain_loss, may_hide_loss, missing_between }
+import ./sequence { Entry, is_plain_loss, may_hide_loss, may_hide_restart, missing_between }
 import ./slots
 import ./steps { Step }
 import ./supplements
@@ -70,10 +70,11 @@ fn between(calendar: Calendar, before: Entry, after: Entry) -> List<Finding> {
     }
   }
 
-  // No ordinary publishing day is passed over as a day off where a restart or a supplied number may
-  // hide a loss.
+  // No ordinary publishing day is passed over as a day off where a restart may be hidden. Nor is
+  // one of a fixed weekday where only a supplied number speaks for it.
   claim every day: Day {
-    if may_hide_loss(calendar, before, after)
+    if (may_hide_restart(calendar, before, after)
+          or (may_hide_loss(calendar, before, after) and calendar.has_fixed_days(day)))
         and before.mark.day < day < after.mark.day
         and calendar.schedule.is_publishing_day(day)
         and not calendar.is_holiday(day) {
