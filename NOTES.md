@@ -1,7 +1,11 @@
 # Notes
 
 ## Open questions
-None.
+- Is the rule for joining strict enough for rule 15? An edition with its own count that survives only inside
+  another's loss still joins, and hides it, if its numbers happen to count on at both ends. It then looks like one
+  that shares the count, which must join.
+- Should "an unnumbered issue should be vol. 2 no. 235" be only `possible` beside a possible gap? For now it stays
+  `likely`, though the number is only the lowest that would fit.
 
 ## Rules that must always hold
 1. A skipped date with unbroken issue numbers is never counted as a lost issue.

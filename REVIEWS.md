@@ -1,4 +1,6 @@
 # Reviews
+Each review is left as it was written. Since then, bugs 2 and 3 of the first and bugs 1 and 2 of the second have
+been fixed, and so have dates that are mistyped onto or off a Sunday. README.md's limits warn of the rest.
 
 ## 2027-01-09, at 0fba228
 I ran the built program on about 20,000 drawn papers with one or two known mishaps, 4,000 garbled listings
