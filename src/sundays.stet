@@ -254,7 +254,8 @@ fn fit_together(one: Issue, other: Issue) -> Bool {
 pub fn refile_supplements(supplements: [Supplement], issues: [Issue]) -> List<Supplement> {
   claim result.size == supplements.size
   claim every at in 0..supplements.size {
-    supplements[at].is_filed_by_date or result[at] == supplements[at]
+    result[at] == Supplement { ..supplements[at], edition: result[at].edition }
+      and (supplements[at].is_filed_by_date or result[at].edition == supplements[at].edition)
   }
 
   supplements.map(it => {
