@@ -124,7 +124,7 @@
   count straight on at the far end, they're misdated, unless another issue is listed on the day that they'd take.
   More than six, with successive numbers among them, are believed if all are on the paper's weekdays.
 - With no volumes, an issue that's dated over 500 years from the rest takes a date like its own, or else is
-  placed as if it had none.
+  placed as if it had none. With volumes, no undated issue is put more than a year into so long a silence.
 - An issue on the wrong weekday has a doubtful date if an ordinary publishing day is free for it.
   Otherwise it's an extra.
 - Pages that have a different date or number, and just fill what an issue lacks, belong to that issue.

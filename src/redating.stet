@@ -97,6 +97,13 @@ fn days_to_try(calendar: Calendar, slot: Slot, typed: Str) -> List<Day> {
     return typos.lookalikes(day, first, last).filter(it => slot.is_free(calendar, it))
   }
 
+  // A silence of ages has a wrong date at one end, so only the year beside each end is tried.
+  if last - first > slots.longest_silence_days {
+    return [first + 1, last - 366]
+      .flat_map(start => List.filled_by(366, n => Day(start + n)))
+      .filter(it => slot.is_free(calendar, it))
+  }
+
   slot.free_days(calendar)
 }
 

@@ -12,7 +12,7 @@ const nearby_days = 62
 const shortest_year_days = 360
 
 // No paper has been silent for five centuries, so a date that's so far from the rest is no date.
-const longest_silence_days = 500 * 365
+pub const longest_silence_days = 500 * 365
 
 // `at` is the position that an issue in this slot would have. A slot at an end has one neighbor.
 pub data Slot { at: Int, before: Mark?, after: Mark? }
