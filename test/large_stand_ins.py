@@ -26,7 +26,7 @@ assert found == expected, sorted(found ^ expected)[:10]
 with open("listing.csv", "w") as listing:
     listing.write("date,volume,issue,page\n9999-12-31,99,1,1\n")
     listing.writelines(f"1900-01-0{number},1,{number},1\n" for number in range(1, 7))
-    listing.writelines(f",{volume},1,1\n" for volume in range(2, 60))
+    listing.writelines(f",{volume},999999999,1\n" for volume in range(2, 60))
 
 report = subprocess.check_output([os.environ["PROGRAM"], "listing.csv"], text=True, timeout=20)
 assert report.startswith("65 regular issues"), report[:80]
