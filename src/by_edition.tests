@@ -1,38 +1,27 @@
-// The owner's cases for listings with an edition column, run through the real main.
-import server/scenarios { run_command }
-import ./main
+// Whole reports for listings with an edition column, through the real main.
+import server/scenarios
+import ./commands { output_for, result_for }
 import ./days
-import ./papers
-
-fn output_for(listing: Str, flags: Str = "") -> Text {
-  var output: Text = ""
-  scenarios.run(main.main, autostart: false, () => {
-    ran = run_command(flags, input: listing)
-    expect ran.exit_code == 0
-    output = ran.stdout
-  })
-
-  output
-}
+import ./papers { csv_of, edition_columns }
 
 test "a listing with 51 editions is refused" with scenarios {
-  rows =
-    List.filled_by(51, n => "{days.date_of(papers.day("1900-01-06") + 7 * n)},1,{n + 1},1,e{n + 1}")
-  scenarios.run(main.main, autostart: false, () => {
-    ran = run_command("", input: "date,volume,issue,page,edition\n{rows.join("\n")}")
-    expect ran.exit_code == 2 and ran.stdout == "" and ran.stderr.contains("editions")
+  rows = List.filled_by(51, n => {
+    "{days.date_of(papers.day("1900-01-06") + 7 * n)},1,{n + 1},1,,e{n + 1}"
   })
+
+  ran = result_for(csv_of(rows, edition_columns))
+  expect ran.exit_code == 2 and ran.stdout == "" and ran.stderr.contains("editions")
 }
 
 test "an edition's name can't drive a terminal or run as a formula" with scenarios {
-  rows = ["01,1,1,1,a", "01,1,1,2,=\u{1b}b"].map(it => "1900-01-{it}")
-  listing = "date,volume,issue,page,edition\n{rows.join("\n")}"
+  rows = ["01,1,1,1,,a", "01,1,1,2,,=\u{1b}b"].map(it => "1900-01-{it}")
+  listing = csv_of(rows, edition_columns)
   expect output_for(listing).contains("\n== =\u{fffd}b ==\n")
   expect output_for(listing, "--csv").ends_with(",\"'=\u{fffd}b\"\n")
 }
 
 test "--csv has the column even with one series" with scenarios {
-  expect output_for("date,volume,issue,page,edition\n1900-01-01,1,1,2,", "--csv") == """
+  expect output_for(csv_of(["1900-01-01,1,1,2,,"], edition_columns), "--csv") == """
     kind,date,confidence,lost,summary,evidence,edition
     missing_pages,1900-01-01,likely,0,vol. 1 no. 1 lacks page 1,the listing has page 2 (from line 2),main
 
@@ -568,7 +557,7 @@ test "a weekly edition with its own count doesn't hide the daily's loss" with sc
   daily.lose("1900-01-04", "1900-11-30")
   weekly = papers.Paper(papers.run_of("Sat", "1900-01-01", "1900-12-31"))
   rows = daily.front_pages().rows_as("daily") + weekly.front_pages().rows_as("weekly")
-  expect output_for("date,volume,issue,page,kind,edition\n{rows.join("\n")}") == """
+  expect output_for(csv_of(rows, edition_columns)) == """
     394 regular issues and 0 supplements scanned, 284 issues lost.
 
     == daily ==
@@ -609,7 +598,7 @@ test "editions that share a count still join across a long loss" with scenarios 
     "{row},{if days.is_sunday(row[..10]) { "sunday" } else { "daily" }}"
   })
 
-  expect output_for("date,volume,issue,page,kind,edition\n{rows.join("\n")}") == """
+  expect output_for(csv_of(rows, edition_columns)) == """
     25 regular issues and 0 supplements scanned, 18 issues lost.
 
     Publishing days

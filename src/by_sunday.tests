@@ -1,19 +1,7 @@
-// The owner's cases for --sunday, run through the real main.
-import server/scenarios { run_command }
-import ./main
-import ./papers { Paper, run_of, six_days }
-
-// The listing is on standard input, unless the command names listing.csv.
-fn output_for(listing: Str, command: Str) -> Text {
-  var output: Text = ""
-  scenarios.run(main.main, autostart: false, files: [("listing.csv", listing)], () => {
-    ran = run_command(command, input: if command.ends_with("listing.csv") { "" } else { listing })
-    expect ran.exit_code == 0
-    output = ran.stdout
-  })
-
-  output
-}
+// Whole reports for --sunday, through the real main.
+import server/scenarios
+import ./commands { output_for, result_for }
+import ./papers { Paper, csv_of, edition_columns, run_of, six_days }
 
 test "a Sunday paper with its own numbers is checked apart" with scenarios {
   listing = """
@@ -313,13 +301,11 @@ test "a Sunday supplement alone makes no edition" with scenarios {
 }
 
 test "a Sunday that makes a 51st edition is refused" with scenarios {
-  rows = List.filled_by(49, n => "1895-03-04,1,1,1,e{n + 1}\n").join("")
-  listing = "date,volume,issue,page,edition\n{rows}1895-03-04,1,1,1,\n1895-03-10,1,1,1,\n"
-  scenarios.run(main.main, autostart: false, files: [("listing.csv", listing)], () => {
-    ran = run_command("--sunday listing.csv")
-    expect ran.exit_code == 2 and ran.stdout == "" and ran.stderr.contains("editions")
-    expect run_command("listing.csv").exit_code == 0
-  })
+  named: List<Text> = List.filled_by(49, n => "1895-03-04,1,1,1,,e{n + 1}")
+  listing = csv_of(named + ["1895-03-04,1,1,1,,", "1895-03-10,1,1,1,,"], edition_columns)
+  ran = result_for(listing, "--sunday listing.csv")
+  expect ran.exit_code == 2 and ran.stdout == "" and ran.stderr.contains("editions")
+  expect result_for(listing, "listing.csv").exit_code == 0
 }
 
 test "without --sunday, the Sundays fit nowhere" with scenarios {
@@ -360,10 +346,6 @@ test "without --sunday, the Sundays fit nowhere" with scenarios {
     """
 }
 
-fn listing_of(paper: Paper) -> Text {
-  "date,volume,issue,page,kind\n{paper.front_pages().rows().join("\n")}"
-}
-
 test "issues that are misdated onto or off a Sunday, or undated, are put back" with scenarios {
   var paper = Paper(run_of(six_days, "1895-01-01", "1895-03-31"))
   paper.slip("1895", "1896", numbers: 3000, volumes: 19)
@@ -372,7 +354,7 @@ test "issues that are misdated onto or off a Sunday, or undated, are put back" w
   paper.on("1895-02-13").date = "1895-02-03"
   paper.on("1895-02-17").date = "1895-02-??"
   paper.on("1895-03-10").date = "1895-03-19"
-  expect output_for(listing_of(paper), "--sunday listing.csv") == """
+  expect output_for(paper.front_pages().csv(), "--sunday listing.csv") == """
     90 regular issues and 0 supplements scanned, 0 issues lost.
 
     == main ==
@@ -423,7 +405,7 @@ test "dates that are mistyped onto Sundays make no Sunday series" with scenarios
   paper.on("1900-02-14").date = "1900-02-04"
   paper.on("1900-06-13").date = "1900-06-03"
   paper.on("1900-10-17").date = "1900-10-07"
-  expect output_for(listing_of(paper), "--sunday listing.csv") == """
+  expect output_for(paper.front_pages().csv(), "--sunday listing.csv") == """
     313 regular issues and 0 supplements scanned, 0 issues lost.
 
     Publishing days

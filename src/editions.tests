@@ -1,19 +1,18 @@
 import ./days { date_of, is_sunday }
-import ./papers { Numbering, Paper, day, run_of, series_of, six_days }
+import ./papers { Numbering, Paper, day, edition_columns, listing_of, run_of, series_of, six_days }
 
 // Each edition is written as "name day:number …", with days of January 1900.
 fn series_in(editions: [Str]) -> List<Text> {
-  var text: Text = "date,volume,issue,page,edition\n"
+  var rows = List<Text>()
   for edition in editions {
     words = edition.words().list()
     for word in words[1..] {
       (day_of_month, number) = word.cut(':')
-      text += "1900-01-{day_of_month.pad_start(2, '0')},,{number else ""},1,{words[0]}\n"
+      rows.push("1900-01-{day_of_month.pad_start(2, '0')},,{number else ""},1,,{words[0]}")
     }
   }
 
-  scanned = listing.read(text) catch e { panic("{e.reason}") }
-  join(scanned.issues).map(names => names.join(" + "))
+  join(listing_of(rows, edition_columns).issues).map(names => names.join(" + "))
 }
 
 test "editions are ranked by their issues, and then by name" {
@@ -107,11 +106,10 @@ fn count_among(own: [Drawn], pairs: [(Drawn, Drawn)]) -> Int {
 test "the series are those of a plain reading of the rule" (first: Drawn, others: List<Drawn>) {
   drawn = others + [first]
   rows = drawn.map(it => {
-    "{date_of(day("1900-01-01") + it.day)},{it.volume},{it.number},1,e{it.edition}"
+    "{date_of(day("1900-01-01") + it.day)},{it.volume},{it.number},1,,e{it.edition}"
   })
 
-  expect join(listing.read("date,volume,issue,page,edition\n{rows.join("\n")}").issues)
-    == plain_series(drawn)
+  expect join(listing_of(rows, edition_columns).issues) == plain_series(drawn)
 }
 
 type Week = Int where 1 <= it <= 50

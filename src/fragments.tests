@@ -1,4 +1,4 @@
-import ./papers { Numbering, Paper, Scan, daily }
+import ./papers { Numbering, Paper, Scan, daily, pages_to }
 
 test "one misdated page is neither missing nor an issue" {
   var paper = daily(numbering: each(Numbering.all))
@@ -20,7 +20,7 @@ test "nor is a page with the wrong number" {
 test "the number may be given on the front page alone" {
   var paper = daily()
   inner = paper.scans.map(scan => Scan { ..scan, number: none, pages: [2, 3, 4] })
-  for edit scan in paper.scans { scan.pages = [1] }
+  paper = paper.front_pages()
   paper.scans.append(inner)
   expect paper.survey().findings == []
 }
@@ -77,7 +77,7 @@ test "a page that's misdated into another year's gap is still a part of its issu
 test "where page numbers run on, the number may be given on the front page alone too" {
   var paper = papers.running_weekly()
   inner = paper.scans.map(scan => Scan { ..scan, number: none, pages: scan.pages[1..] })
-  for edit scan in paper.scans { scan.pages.truncate(1) }
+  paper = paper.front_pages()
   paper.scans.append(inner)
   expect paper.survey().issue_count == 104 and paper.survey().findings == []
 }
@@ -115,7 +115,7 @@ test "wherever a page is in its issue, and however it's misfiled, nothing is mis
   choice: u8,
 ) {
   var paper = Paper(papers.run_of("Sat", "1900-01-01", "1902-12-31"), numbering)
-  for edit scan in paper.scans { scan.pages = List.filled_by(2 * leaves, n => n + 1) }
+  for edit scan in paper.scans { scan.pages = pages_to(2 * leaves) }
   if pages_run_on { paper.run_pages_on() }
   page = paper.on("1901-03-02").pages.remove(choice % (2 * leaves))
   host = copy paper.on("1901-03-02")
@@ -207,9 +207,7 @@ test "two issues that share a date are still two, however they're paged" (
   shared: Shared,
 ) {
   var paper = Paper(papers.run_of("Sat", "1900-01-01", "1902-12-31"), numbering)
-  for at, edit scan in paper.scans {
-    scan.pages = List.filled_by(2 * (leaves.get(at - 52) else usual), n => n + 1)
-  }
+  for at, edit scan in paper.scans { scan.pages = pages_to(2 * (leaves.get(at - 52) else usual)) }
 
   if pages_run_on { paper.run_pages_on() }
   (one, other) = (52 + places.0, 52 + places.1)

@@ -105,10 +105,7 @@ test "where numbers carry on, those that are missing are what's lost, however lo
   all = List.filled_by(3650 / pace.days, n => Day(day("1900-01-06") + n * pace.days))
   at = all.partition_point(it => it < day("{1901 + year}-01-01"))
   var paper = Paper(all[..at] + all[at..].map(it => Day(it + 14 * (suspension / 2))), :continuous)
-  for edit scan in paper.scans {
-    if not has_volumes { scan.volume = none }
-  }
-
+  if not has_volumes { paper = paper.without_volumes() }
   paper.scans.remove_range(at - lost / 2, at - lost / 2 + lost)
   found = paper.survey().findings.filter(it => not it.kind.is_routine)
   expect found.map(it => (it.kind, Int(it.lost))) == [(:gap, lost)]

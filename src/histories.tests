@@ -2,7 +2,7 @@
 // where they're hardest to read. The test knows what was done, and so what must be found.
 import ./days { Day, date_of }
 import ./finding { Kind }
-import ./papers { Numbering, Paper, Scan, day, named_pages, run_of }
+import ./papers { Numbering, Paper, Scan, day, named_pages, pages_to, run_of }
 
 table Frequency | weekdays: Str {
   weekly        | "Fri"
@@ -107,7 +107,7 @@ fn History.new(title: Title, events: [Event]) -> History {
   days_off = events.filter(it => it.strike.mishap is :day_off).map(it => it.day_in(due))
   printed = due.filter(it => not days_off.has(it))
   var history = History { title, paper: Paper(printed, title.numbering) }
-  for edit scan in history.paper.scans { scan.pages = List.filled_by(2 * title.leaves, n => n + 1) }
+  for edit scan in history.paper.scans { scan.pages = pages_to(2 * title.leaves) }
   if title.pages_run_on { history.paper.run_pages_on() }
   for event in events {
     struck = event.day_in(due)

@@ -6,10 +6,6 @@ fn daily_to(last: Str, numbering: Numbering = :no_volumes) -> Paper {
   Paper(run_of(six_days, "1900-01-01", last), numbering).front_pages()
 }
 
-fn Paper.without_volumes(self) -> Paper {
-  Paper { scans: @scans.map(scan => Scan { ..scan, volume: none }) }
-}
-
 test "a date in the year after the listing doesn't lose that year's first issues" {
   var paper = daily_to("1902-12-31")
   paper.on("1902-02-25").date = "1903-02-25"

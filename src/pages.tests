@@ -1,7 +1,5 @@
 import ./days { date_of, read_day, weekday }
-import ./papers { Numbering, Paper, Scan, daily, day, run_of, running_weekly }
-
-fn pages_to(last: Int) -> List<Int> { List.filled_by(last, index => index + 1) }
+import ./papers { Numbering, Paper, Scan, daily, day, pages_to, run_of, running_weekly }
 
 test "holes are likely, and a short issue is possible unless it ends on a leaf's front" {
   var paper = daily()
@@ -33,19 +31,11 @@ test "a wild page number is called a possible typo" {
   expect paper.findings() == ["1900-03-01 vol. 1 no. 52 lacks pages 4-999999998?"]
 }
 
-test "a listing of only front pages lacks nothing" {
-  var paper = daily()
-  for edit scan in paper.scans { scan.pages = [1] }
-  expect paper.findings() == []
-}
+test "a listing of only front pages lacks nothing" { expect daily().front_pages().findings() == [] }
 
 test "page numbers may run on through the volume" {
   var paper = Paper(run_of("Thu", "1900-01-01", "1901-12-31"))
-  for edit scan in paper.scans {
-    start = ((scan.number else 1) - 1) * 4
-    scan.pages = scan.pages.map(page => start + page)
-  }
-
+  paper.run_pages_on()
   paper.lose("1900-02-01")
   paper.on("1900-03-01").pages = [33, 36]
   paper.on("1900-04-05").pages = [53, 54]

@@ -2,12 +2,16 @@
 import ./days { Day, date_of, read_day, weekday, weekday_names }
 import ./finding { Finding, Kind }
 import ./label { Label, Mark }
-import ./listing
+import ./listing { Listing }
 import ./report
 import ./series { Series }
 import ./survey { Survey }
 
 pub const six_days = "Mon Tue Wed Thu Fri Sat"
+
+// The columns that `Paper.rows` fills, and those that `Paper.rows_as` does.
+pub const columns = "date,volume,issue,page,kind"
+pub const edition_columns = "date,volume,issue,page,kind,edition"
 
 pub fn day(date: Str) -> Day { read_day(date) else panic("a test's date is real") }
 
@@ -99,6 +103,12 @@ pub fn running_weekly(last: Str = "1901-12-31", numbering: Numbering = :restarti
   paper
 }
 
+pub fn pages_to(last: Int) -> List<Int> { List.filled_by(last, index => index + 1) }
+
+pub fn Paper.without_volumes(self) -> Paper {
+  Paper { scans: @scans.map(scan => Scan { ..scan, volume: none }) }
+}
+
 pub fn Paper.front_pages(self) -> Paper {
   Paper { scans: @scans.map(scan => Scan { ..scan, pages: scan.pages.first_items(1) }) }
 }
@@ -117,22 +127,22 @@ fn blank_or(number: Int?) -> Text {
   if number is some(it) { "{it}" } else { "" }
 }
 
-pub fn survey_of(rows: [Text]) -> Survey {
-  scanned = listing.read("date,volume,issue,page,kind\n{rows.join("\n")}") catch e {
-    panic("{e.reason}")
-  }
+pub fn csv_of(rows: [Text], header: Str = columns) -> Text { "{header}\n{rows.join("\n")}" }
 
-  survey.of(scanned)
+pub fn Paper.csv(self) -> Text { csv_of(@rows()) }
+
+pub fn listing_of(rows: [Text], header: Str = columns, tells_sundays: Bool = false) -> Listing {
+  listing.read(csv_of(rows, header), tells_sundays) catch e { panic("{e.reason}") }
 }
+
+pub fn survey_of(rows: [Text]) -> Survey { survey.of(listing_of(rows)) }
 
 // The rows that this paper would have as one edition of a listing.
 pub fn Paper.rows_as(self, edition: Str) -> List<Text> { @rows().map(row => "{row},{edition}") }
 
 // Each row ends with its kind and its edition.
 pub fn series_of(rows: [Text], tells_sundays: Bool = false) -> List<Series> {
-  text = "date,volume,issue,page,kind,edition\n{rows.join("\n")}"
-  scanned = listing.read(text, tells_sundays) catch e { panic("{e.reason}") }
-  series.check(scanned)
+  series.check(listing_of(rows, edition_columns, tells_sundays))
 }
 
 pub fn Paper.survey(self) -> Survey { survey_of(@rows()) }

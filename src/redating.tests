@@ -259,9 +259,7 @@ test "a few issues that survive from beyond lost years aren't moved up to the ot
 
 // Saturdays with no volumes, whose numbers restart each January, listed by front pages.
 fn yearly_weekly(last: Str) -> Paper {
-  var paper = Paper(run_of("Sat", "1900-01-01", last), :no_volumes)
-  for edit scan in paper.scans { scan.pages = [1] }
-  paper
+  Paper(run_of("Sat", "1900-01-01", last), :no_volumes).front_pages()
 }
 
 test "an undated issue fills the one gap that lacks its number, though other years hold it" {

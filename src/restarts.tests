@@ -2,9 +2,8 @@
 import ./days { Day, date_of }
 import ./finding { Finding, Kind }
 import ./label { Label, Mark }
-import ./papers { Numbering, Paper, Scan, day, run_of }
+import ./papers { Numbering, Paper, Scan, day, listing_of, pages_to, run_of }
 import ./placing
-import ./listing
 import ./sequence
 
 // A weekly whose year turns in October, listed by front pages from September 1900 to March `last`.
@@ -13,8 +12,7 @@ fn october_weekly(numbering: Numbering = :restarting, last: Int = 1902) -> Paper
   paper.postpone(39)
   paper.lose("1899", "1900-09-01")
   paper.lose("{last}-04", "9999")
-  for edit scan in paper.scans { scan.pages = [1] }
-  paper
+  paper.front_pages()
 }
 
 test "a lost year is a possible gap, though a restart makes its numbers look unbroken" {
@@ -172,8 +170,7 @@ test "a misprint beside a lost year doesn't hide it" {
 test "nor do numbers that are unbroken only as they were printed" {
   var paper = october_weekly()
   paper.lose("1901-01-01", "1901-12-31")
-  placed =
-    placing.place(listing.read("date,volume,issue,page,kind\n{paper.rows().join("\n")}").issues)
+  placed = placing.place(listing_of(paper.rows()).issues)
   var before = copy placed.entries[16]
   before.mark.label = Label(2, 12)
   step = sequence.step(placed.calendar, before, placed.entries[17])
@@ -225,7 +222,7 @@ test "whatever week a paper's year turns in, lost calendar years are gaps, and n
   due = run_of(if is_weekly { "Sat" } else { "Tue Fri" }, "1899-01-01", "1903-12-31")
   var paper = Paper(due, numbering)
   for edit scan in paper.scans {
-    scan.pages = List.filled_by(2 * leaves[if scan.date < "1901" { 0 } else { 1 }], n => n + 1)
+    scan.pages = pages_to(2 * leaves[if scan.date < "1901" { 0 } else { 1 }])
   }
 
   if pages_run_on { paper.run_pages_on() }

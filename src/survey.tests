@@ -2,7 +2,7 @@
 import random
 import ./days { Day, date_of }
 import ./finding { Kind }
-import ./papers { Numbering, Paper, Scan, day, run_of, six_days, survey_of }
+import ./papers { Numbering, Paper, Scan, day, listing_of, run_of, six_days, survey_of }
 
 table Frequency | weekdays: Str             | last_year: Int {
   weekly        | "Sat"                     | 1907
@@ -145,7 +145,7 @@ test "the order of the rows changes nothing" (
 test "joining and placing issues neither drops a scanned page nor counts it twice" (
   junk: List<Junk>,
 ) {
-  listed = listing.read("date,volume,issue,page,kind\n{junk_rows(junk).join("\n")}").issues
+  listed = listing_of(junk_rows(junk)).issues
   placed = place(listed)
   issues = placed.entries.map(entry => entry.issue) + placed.unplaced
   parts = issues + issues.flat_map(issue => issue.fragments)
