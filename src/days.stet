@@ -7,6 +7,8 @@ pub const weekday_names: List<Text> = ["Mon", "Tue", "Wed", "Thu", "Fri", "Sat",
 
 pub const sunday = 6
 
+pub const longest_year_days = 366
+
 pub fn read_day(text: Str) -> Day? { time.Date.parse(text).map(date => date.day_number()) }
 
 pub fn date_of(day: Day) -> time.Date { time.Date.from_day_number(day) }

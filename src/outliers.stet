@@ -44,11 +44,11 @@ fn last_cut(calendar: Calendar, entries: [Entry]) -> Int? {
   none
 }
 
-// Whether each of them is impossibly far off, or has a home among the rest. One beyond the far end
+// Whether each of them has a stand-in date, or has a home among the rest. One beyond the far end
 // only counts if their numbers go straight on there, since many would fit after a loss.
 fn are_misdated(calendar: Calendar, outliers: [Entry], rest: [Entry]) -> Bool {
+  if outliers.all(entry => slots.has_stand_in_date(rest, entry.mark)) { return true }
   listed = slots.around(rest, outliers[0].mark.day)
-  if outliers.all(entry => listed.is_ages_from(entry.mark.day)) { return true }
   not look_true(calendar, outliers, rest) and outliers.all(entry => {
     home = redating.find_home(calendar, rest, entry.issue.date, entry.mark.label) else return false
     slot = slots.around(rest, home.mark.day)

@@ -139,7 +139,7 @@ fn Placed.find_mark(self, stray: Issue, waiting: [Issue], false_days: Set<Day>) 
     return if is_free { @renumbered(slot, day, stray) } else { none }
   }
 
-  if listed.label.volume is none and slot.is_ages_from(day) { return @find_home(stray)?.mark }
+  if slots.has_stand_in_date(@entries, listed) { return @find_home(stray)?.mark }
   if false_days.has(day)
       and @find_home(stray) is some(home)
       and not waiting.any(other => other.day == home.mark.day) {

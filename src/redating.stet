@@ -1,6 +1,6 @@
 // Finds the date that an issue's number points to, for one whose own date can't be believed.
 import ./calendar { Calendar }
-import ./days { Day, read_day }
+import ./days { Day, longest_year_days, read_day }
 import ./label { Label, Mark }
 import ./listing { Issue }
 import ./sequence { Entry }
@@ -37,13 +37,13 @@ fn Home.rank(self) -> (Bool, Bool, Int, Bool, Int, Bool) {
 
 pub fn find_home(calendar: Calendar, entries: [Entry], typed: Str, label: Label) -> Home? {
   homes = all_homes(calendar, entries, typed, label)
-  if read_day(typed) is some(day) {
-    is_stand_in =
-      homes.is_empty() and label.volume is none and slots.around(entries, day).is_ages_from(day)
-    if not is_stand_in { return homes.max_by(home => home.rank()) }
-  }
 
-  // With no real date it goes by the gaps, and never by a guess between two that suit it equally.
+  // A stand-in date that points to no home is as good as none.
+  is_dated = read_day(typed) is some(day)
+    and not (homes.is_empty() and slots.has_stand_in_date(entries, Mark { day, label }))
+  if is_dated { return homes.max_by(home => home.rank()) }
+
+  // With no date it goes by the gaps, and never by a guess between two that suit it equally.
   gaps = slots.gaps_lacking(calendar, entries, label)
   in_gaps = gaps.filter_map(gap => home_in(calendar, gap, typed, label))
   all = homes + in_gaps
@@ -93,14 +93,14 @@ pub fn home_in(calendar: Calendar, slot: Slot, typed: Str, label: Label) -> Home
 // Centuries can lie between two issues, so in a slot of over a year only lookalikes are tried.
 fn days_to_try(calendar: Calendar, slot: Slot, typed: Str) -> List<Day> {
   (first, last) = slot.bounds()
-  if last - first > 366 and read_day(typed) is some(day) {
+  if last - first > longest_year_days and read_day(typed) is some(day) {
     return typos.lookalikes(day, first, last).filter(it => slot.is_free(calendar, it))
   }
 
-  // A silence of ages has a wrong date at one end, so only the year beside each end is tried.
-  if last - first > slots.longest_silence_days {
-    return [first + 1, last - 366]
-      .flat_map(start => List.filled_by(366, n => Day(start + n)))
+  // With no real date to go by, only the year beside each end of a silence of ages is tried.
+  if slot.lasts_for_ages() {
+    return [first + 1, last - longest_year_days]
+      .flat_map(start => List.filled_by(longest_year_days, n => Day(start + n)))
       .filter(it => slot.is_free(calendar, it))
   }
 

@@ -1,6 +1,6 @@
 // The space between two neighboring entries, and whether an issue would fit there.
 import ./calendar { Calendar }
-import ./days { Day }
+import ./days { Day, longest_year_days }
 import ./label { Label, Mark }
 import ./sequence { Entry }
 import ./steps { Step }
@@ -11,8 +11,8 @@ const nearby_days = 62
 // A year's issues can span a little less than a year.
 const shortest_year_days = 360
 
-// No paper has been silent for five centuries, so a date that's so far from the rest is no date.
-pub const longest_silence_days = 500 * 365
+// No paper has been silent for five centuries.
+const longest_silence_days = 500 * 365
 
 // `at` is the position that an issue in this slot would have. A slot at an end has one neighbor.
 pub data Slot { at: Int, before: Mark?, after: Mark? }
@@ -28,6 +28,14 @@ pub fn of_entry(entries: [Entry], position: Int) -> Slot {
 
 pub fn around(entries: [Entry], day: Day) -> Slot {
   at(entries, entries.partition_point(entry => entry.mark.day <= day))
+}
+
+// Whether this mark's date is no date at all, but a stand-in such as 9999-12-31. That's so if it's
+// ages beyond an end of the sequence, and has no volume to speak for it.
+pub fn has_stand_in_date(entries: [Entry], mark: Mark) -> Bool {
+  mark.label.volume is none
+    and around(entries, mark.day).neighbors() is [only]
+    and (only.day - mark.day).abs() > longest_silence_days
 }
 
 pub fn Slot.neighbors(self) -> List<Mark> { [@before, @after].filter_map(mark => mark) }
@@ -102,12 +110,18 @@ fn Slot.days(self) -> Int {
   last - first
 }
 
+// Whether issues may be missing here that the numbers can't show. `step` leads across the slot.
+// With no fixed weekday, no day was due, so none counts as empty.
+fn Slot.has_possible_gap(self, calendar: Calendar, step: Step) -> Bool {
+  not step.is_conclusive and @after is some(after) and calendar.has_fixed_days(after.day)
+}
+
 // `step` leads across the slot. At a restart it can have two gaps: the new count's first issues,
 // which are lost, and the days before those.
 fn Slot.count_gaps_lacking(self, calendar: Calendar, step: Step, label: Label) -> Size {
   (some(before), some(after)) = (@before, @after) else return 0
   room = calendar.room_between(before.day, after.day)
-  is_gap = step.skips_issues() or (not step.is_conclusive and calendar.has_fixed_days(after.day))
+  is_gap = step.skips_issues() or @has_possible_gap(calendar, step)
   leads_up = is_gap and label.is_within(room, after.label)
   if not step.restarts() {
     is_between = before.label.last < label.number and label.last < after.label.number
@@ -146,7 +160,7 @@ pub fn Slot.is_break(self, calendar: Calendar) -> Bool {
 // Whether the sequence ends here, or is silent for over a year.
 pub fn Slot.is_silence(self) -> Bool {
   (some(before), some(after)) = (@before, @after) else return true
-  after.day - before.day > 366
+  after.day - before.day > longest_year_days
 }
 
 pub fn Slot.is_near(self, day: Day) -> Bool {
@@ -154,16 +168,14 @@ pub fn Slot.is_near(self, day: Day) -> Bool {
 }
 
 pub fn Slot.is_within_a_year(self, day: Day) -> Bool {
-  @neighbors().any(neighbor => (neighbor.day - day).abs() <= 366)
+  @neighbors().any(neighbor => (neighbor.day - day).abs() <= longest_year_days)
 }
 
 // Whether this day is far out beyond an end of the sequence.
 pub fn Slot.is_remote(self, day: Day) -> Bool { @is_at_an_end() and not @is_near(day) }
 
-// Whether this day is too far beyond an end of the sequence to be true.
-pub fn Slot.is_ages_from(self, day: Day) -> Bool {
-  @neighbors() is [only] and (only.day - day).abs() > longest_silence_days
-}
+// Whether it's too long to be a true silence, so that one of its ends has a wrong date.
+pub fn Slot.lasts_for_ages(self) -> Bool { @days() > longest_silence_days }
 
 // Whether this many issues on one side of the slot are cut off from the rest: more than that may be
 // missing in it, or it lasts for ages. A short loss within one count is too common to cut any off.
@@ -171,9 +183,13 @@ pub fn Slot.cuts_off(self, calendar: Calendar, count: Int) -> Bool {
   (some(before), some(after)) = (@before, @after) else return false
   step = calendar.step(before, after)
   if not step.restarts() and @days() <= nearby_days { return false }
-  has_possible_gap = not step.is_conclusive and calendar.has_fixed_days(after.day)
-  missing = if has_possible_gap { calendar.room_between(before.day, after.day) } else { step.lost }
-  missing > count or @days() > longest_silence_days
+  missing = if @has_possible_gap(calendar, step) {
+    calendar.room_between(before.day, after.day)
+  } else {
+    step.lost
+  }
+
+  missing > count or @lasts_for_ages()
 }
 
 // Whether the numbers would be unbroken between this label and one of the neighbors. They may carry

@@ -1,6 +1,6 @@
 // How easily one date or label could have been written for another.
 import time
-import ./days { Day, date_of }
+import ./days { Day, date_of, longest_year_days }
 import ./label { Label }
 
 // In rising order of likeness.
@@ -25,7 +25,10 @@ pub fn of_dates(typed: Str, day: Day) -> Likeness {
 pub fn lookalikes(typed: Day, first: Day, last: Day) -> List<Day> {
   date = date_of(typed)
   var found = List<Day>()
-  for day in max(first, typed - 366)..=min(last, typed + 366) { found.push(day) }
+  for day in max(first, typed - longest_year_days)..=min(last, typed + longest_year_days) {
+    found.push(day)
+  }
+
   for year in date_of(first).year..=date_of(last).year {
     if time.Date.of(year, date.month, date.day) is some(other) { found.push(other.day_number()) }
   }
