@@ -1,11 +1,12 @@
 // Finds each issue's place in the sequence, deciding whether to believe its date or its number.
 import ./calendar { Calendar }
 import ./chain
-import ./days { Day, date_of }
-import ./label { Label, Mark, Number }
+import ./days { Day }
+import ./label { Mark }
 import ./listing { Issue }
 import ./outliers
 import ./redating { Home }
+import ./renumbering
 import ./sequence { Entry }
 import ./slots { Slot }
 import ./supplied
@@ -136,7 +137,7 @@ fn Placed.find_mark(self, stray: Issue, waiting: [Issue], false_days: Set<Day>) 
   slot = slots.around(@entries, day)
   is_free = slot.is_free(@calendar, day)
   listed = stray.mark() else {
-    return if is_free { @renumbered(slot, day, stray) } else { none }
+    return if is_free { renumbering.find_mark(@calendar, slot, day, stray) } else { none }
   }
 
   if slots.has_stand_in_date(@entries, listed) { return @find_home(stray)?.mark }
@@ -158,7 +159,7 @@ fn Placed.find_mark(self, stray: Issue, waiting: [Issue], false_days: Set<Day>) 
   if slot.opens_volume(@calendar, listed) { return listed }
 
   // A double issue can count on from one neighbor, and have its other number misprinted.
-  renumbered = @renumbered(slot, day, stray)
+  renumbered = renumbering.find_mark(@calendar, slot, day, stray)
   if renumbered is some(mark)
       and mark.label.is_double()
       and (mark.label.number == listed.label.number or mark.label.last == listed.label.last)
@@ -209,76 +210,4 @@ fn Placed.agree(self, slot: Slot, stray: Mark, other: Mark) -> Bool {
   (first, second) = if stray.day < other.day { (stray, other) } else { (other, stray) }
   step = @calendar.step(first, second)
   step.slip is none and not step.restarts()
-}
-
-// The label that an issue of this day should have had, if its neighbors leave one for it.
-fn Placed.renumbered(self, slot: Slot, day: Day, stray: Issue) -> Mark? {
-  // Months beyond an end, a printed number is left to speak for itself. A blank one can't.
-  if slot.is_remote(day) and (stray.label is not none or not slot.is_within_a_year(day)) {
-    return none
-  }
-
-  expected =
-    (@labels_in(stray.volume, slot, day) + @expected_labels(slot, day)).filter_map(it => it)
-  var labels = List<Label>()
-  if stray.label is some(label) {
-    for neighbor in slot.neighbors() {
-      labels.push(Label { ..label, volume: neighbor.label.volume })
-    }
-
-    if label.is_double() {
-      for more in [label.last - label.number, 1] {
-        labels.append(expected.flat_map(it => it.doubles(more)))
-      }
-    }
-  }
-
-  (labels + expected)
-    .map(label => Mark { day, label })
-    .first_where(mark => slot.added_faults(@calendar, mark) <= 0)
-}
-
-// The labels that it could have had in the volume that it's listed under, where a new one begins.
-fn Placed.labels_in(self, volume: Number?, slot: Slot, day: Day) -> List<Label?> {
-  (some(listed), some(before)) = (volume, slot.before) else return []
-  ahead = listed - (before.label.volume else return [])
-  counted_on = Label.checked(volume, before.label.last + 1)
-  after = slot.after else {
-    return if ahead != 1 {
-      []
-    } else if @calendar.restarts.carry_on_near(day) {
-      [counted_on]
-    } else {
-      [Label(volume, 1)]
-    }
-  }
-
-  volumes = before.label.volumes_to(after.label)
-  if volumes == 0 or not (0 <= ahead <= volumes) { return [] }
-  counted_back = @counted_back(day, after)
-  if not @calendar.step(before, after).restarts() {
-    return [counted_on, Label.checked(volume, counted_back)]
-  }
-
-  if ahead == 0 { return [counted_on] }
-  [Label.checked(volume, if volume == after.label.volume { max(counted_back, 1) } else { 1 })]
-}
-
-// The number for this day, if the paper appeared on every publishing day up to a later issue.
-fn Placed.counted_back(self, day: Day, later: Mark) -> Int {
-  later.label.number - 1 - @calendar.room_between(day, later.day)
-}
-
-// The lowest number that fits comes first, which leaves the most for the strays that follow.
-fn Placed.expected_labels(self, slot: Slot, day: Day) -> List<Label?> {
-  after = slot.after else return [slot.before?.label.next()]
-  before = slot.before else return [Label.checked(after.label.volume, after.label.number - 1)]
-  counted_back = @counted_back(day, after)
-  year = date_of(day).year
-  is_in_new_year = date_of(before.day).year < year and year == date_of(after.day).year
-  if @calendar.step(before, after).restarts() and (counted_back >= 1 or is_in_new_year) {
-    return [Label.checked(after.label.volume, max(counted_back, 1)), before.label.next()]
-  }
-
-  [before.label.next(), Label.checked(after.label.volume, counted_back)]
 }
