@@ -1,16 +1,14 @@
-// Finds each issue's place in the sequence, deciding whether to believe its date or its number.
+// Puts a series' issues in sequence: first those whose dates and numbers agree, and then the rest.
 import ./calendar { Calendar }
 import ./chain
-import ./days { Day }
 import ./label { Mark }
 import ./listing { Issue }
 import ./outliers
-import ./redating { Home }
-import ./renumbering
+import ./redating
 import ./sequence { Entry }
-import ./slots { Slot }
+import ./slots
+import ./strays { Stray }
 import ./supplied
-import ./typos
 
 pub data Placed {
   calendar: Calendar,
@@ -20,48 +18,88 @@ pub data Placed {
 
 // `issues` are in order of date, and at least one has a mark.
 pub fn place(issues: [Issue]) -> Placed {
+  var entries = List<Entry>()
+  unchained = build_chain(issues, edit entries)
+  waiting = gather_strays(unchained, edit entries)
+
+  var placed = Placed { calendar: sequence.learn_calendar(entries), entries, unplaced: [] }
+  placed.put_strays(waiting)
+  placed.put_undated_in_gaps()
+
+  placed.calendar = sequence.learn_calendar(placed.entries)
+  placed.revise_marks()
+  supplied.flag_unspanned(placed.calendar, edit placed.entries)
+  placed
+}
+
+// Adds the issues that agree with each other to `entries`, and returns the rest.
+fn build_chain(issues: [Issue], edit entries: List<Entry>) -> List<Issue> {
   marks = issues.filter_map(issue => issue.mark())
   is_chained = chain.select(calendar.without_holidays(marks), marks)
-  var entries = List<Entry>(), strays = List<Issue>(), index = 0
+  var unchained = List<Issue>(), index = 0
   for issue in issues {
     entry = sequence.as_listed(issue) else {
-      strays.push(issue)
+      unchained.push(issue)
       continue
     }
 
-    if is_chained[index] { entries.push(entry) } else { strays.push(issue) }
+    if is_chained[index] { entries.push(entry) } else { unchained.push(issue) }
     index += 1
   }
 
+  unchained
+}
+
+// Misdated issues can agree well enough to be chained, so this takes those out. It returns them
+// with the unchained, in the order in which they're to be placed.
+fn gather_strays(take unchained: List<Issue>, edit entries: List<Entry>) -> List<Stray> {
   of_chain = sequence.learn_calendar(entries)
-  strays.append(redating.take_misdated_runs(of_chain, edit entries))
+  var issues = unchained
+  issues.append(redating.take_misdated_runs(of_chain, edit entries))
   beyond = outliers.take_misdated(of_chain, edit entries)
-  false_days = Set.of(beyond.filter_map(issue => issue.day))
-  strays.append(beyond)
-  strays.sort_by(stray => stray.date[..])
+  outlying_days = Set.of(beyond.filter_map(issue => issue.day))
+  issues.append(beyond)
+  issues.sort_by(issue => issue.date[..])
 
   // Strays before the chain are placed from the chain outward, so that each has a neighbor.
-  early = strays.find_where(stray => stray.date >= entries[0].issue.date) else strays.size
-  strays[..early].reverse()
+  early = issues.find_where(issue => issue.date >= entries[0].issue.date) else issues.size
+  issues[..early].reverse()
 
-  var placed = Placed { calendar: sequence.learn_calendar(entries), entries, unplaced: [] }
-  for at, stray in strays {
-    placed.put(stray, placed.find_mark(stray, strays[at + 1..], false_days))
+  var waiting = List<Stray>()
+  for issue in take issues {
+    is_outlier = issue.day is some(day) and outlying_days.has(day)
+    waiting.push(Stray { issue, is_outlier })
   }
 
-  // Only now are the gaps known, which is all that an undated issue may have to go by.
-  for stray in replace(edit placed.unplaced, []) {
-    placed.put(stray, if stray.day is none { placed.find_home(stray)?.mark } else { none })
-  }
+  waiting
+}
 
-  placed.calendar = sequence.learn_calendar(placed.entries)
-  for at in 0..placed.entries.size {
-    if placed.better_date(at) is some(mark) { placed.entries[at].mark = mark }
-    if placed.as_correction(at) is some(mark) { placed.entries[at].mark = mark }
+fn Placed.put_strays(edit self, waiting: [Stray]) {
+  for at, stray in waiting {
+    @put(stray.issue, strays.find_mark(@calendar, @entries, stray, waiting[at + 1..]))
   }
+}
 
-  supplied.flag_unspanned(placed.calendar, edit placed.entries)
-  placed
+// The gaps are only known once the strays are in, and they're all that an undated issue may have to
+// go by.
+fn Placed.put_undated_in_gaps(edit self) {
+  for issue in replace(edit @unplaced, []) {
+    home = if issue.day is none and issue.label is some(label) {
+      redating.find_home(@calendar, @entries, issue.date, label)
+    } else {
+      none
+    }
+
+    @put(issue, home?.mark)
+  }
+}
+
+// Looks again at each entry, now that its neighbors are known.
+fn Placed.revise_marks(edit self) {
+  for at in 0..@entries.size {
+    if @better_date(at) is some(mark) { @entries[at].mark = mark }
+    if @as_correction(at) is some(mark) { @entries[at].mark = mark }
+  }
 }
 
 // Whether the issue that begins at this line fits nowhere, and no gap lacks its number.
@@ -70,10 +108,10 @@ pub fn Placed.is_spare(self, line: Int) -> Bool {
   slots.gaps_lacking(@calendar, @entries, label).is_empty()
 }
 
-fn Placed.put(edit self, stray: Issue, place: Mark?) {
+fn Placed.put(edit self, issue: Issue, place: Mark?) {
   match place {
-    some(mark) => @entries.insert(slots.around(@entries, mark.day).at, Entry { issue: stray, mark })
-    none => @unplaced.push(stray)
+    some(mark) => @entries.insert(slots.around(@entries, mark.day).at, Entry { issue, mark })
+    none => @unplaced.push(issue)
   }
 }
 
@@ -90,7 +128,7 @@ fn Placed.better_date(self, at: Int) -> Mark? {
   if slot.is_free(@calendar, day) and not is_remote { return none }
 
   home = try redating.home_in(@calendar, slot, entry.issue.date, entry.mark.label)
-  if home.is_holiday or (slot.is_at_an_end() and home.likeness is :unlike) { return none }
+  if home.is_holiday or (slot.is_at_an_end() and not home.has_like_date()) { return none }
   home.mark
 }
 
@@ -121,93 +159,4 @@ fn Placed.as_correction(self, at: Int) -> Mark? {
   }
 
   none
-}
-
-// Tries the explanations of a stray, from the likeliest to the least. The strays that are
-// `waiting` have yet to be placed, so the days and numbers that look free may be theirs.
-// `false_days` are those beyond the ends whose issues were found to belong among the rest.
-fn Placed.find_mark(self, stray: Issue, waiting: [Issue], false_days: Set<Day>) -> Mark? {
-  day = stray.day else {
-    // If other years have its number, the gap may be that of a stray that's still waiting.
-    home = try @find_home(stray)
-    is_reused = home.likeness is :unlike and @entries.any(entry => entry.mark.label == stray.label)
-    return if is_reused { none } else { home.mark }
-  }
-
-  slot = slots.around(@entries, day)
-  is_free = slot.is_free(@calendar, day)
-  listed = stray.mark() else {
-    return if is_free { renumbering.find_mark(@calendar, slot, day, stray) } else { none }
-  }
-
-  if slots.has_stand_in_date(@entries, listed) { return @find_home(stray)?.mark }
-  if false_days.has(day)
-      and @find_home(stray) is some(home)
-      and not waiting.any(other => other.day == home.mark.day) {
-    return home.mark
-  }
-
-  added_faults = slot.added_faults(@calendar, listed)
-  if added_faults <= 0 {
-    // Far from any other issue, almost any number fits, so that's no reason to believe the date.
-    home = if slot.is_near(day) { none } else { @find_home(stray) }
-    return if home is some(it) and it.likeness is not :unlike { it.mark } else { listed }
-  }
-
-  if not is_free { return @find_home(stray)?.mark }
-
-  if slot.opens_volume(@calendar, listed) { return listed }
-
-  // A double issue can count on from one neighbor, and have its other number misprinted.
-  renumbered = renumbering.find_mark(@calendar, slot, day, stray)
-  if renumbered is some(mark)
-      and mark.label.is_double()
-      and (mark.label.number == listed.label.number or mark.label.last == listed.label.last)
-      and mark.label.volume == listed.label.volume {
-    return mark
-  }
-
-  // Strays that agree with each other are one slip, carried forward.
-  is_carried = waiting.first()?.mark() is some(next) and @agree(slot, listed, next)
-
-  // Renumbering an issue that counts on from its neighbor could turn a skipped date into a loss.
-  if slot.continues(listed.label)
-      and (is_carried or not waiting.any(other => @comes_between(other, listed, slot))) {
-    return listed
-  }
-
-  // Either the number or the date is wrong. The one that looks like a typo takes the blame.
-  is_misprint = renumbered is some(mark) and typos.labels_look_alike(listed.label, mark.label)
-  home = if is_misprint { none } else { @find_home(stray) }
-  if home is some(it) and it.likeness is not :unlike {
-    // The stray that's listed on that day only leaves it if the two have each other's dates.
-    is_taken = renumbered is some(mark)
-      and waiting.any(other => other.day == it.mark.day and other.label != mark.label)
-    if not is_taken { return it.mark }
-  }
-
-  if is_carried { return listed }
-  renumbered else home?.mark else if added_faults == 1 { listed } else { none }
-}
-
-fn Placed.find_home(self, stray: Issue) -> Home? {
-  redating.find_home(@calendar, @entries, stray.date, try stray.label)
-}
-
-// Whether another stray belongs between this one and its neighbor, by its date or by its number.
-fn Placed.comes_between(self, other: Issue, stray: Mark, slot: Slot) -> Bool {
-  if other.day is some(day) and (Slot { ..slot, before: stray }).is_free(@calendar, day) {
-    return not slot.is_at_an_end()
-  }
-
-  other.label == stray.label
-    and redating.home_in(@calendar, slot, other.date, stray.label) is some(home)
-    and home.likeness is not :unlike
-}
-
-fn Placed.agree(self, slot: Slot, stray: Mark, other: Mark) -> Bool {
-  if not slot.is_free(@calendar, other.day) or other.day == stray.day { return false }
-  (first, second) = if stray.day < other.day { (stray, other) } else { (other, stray) }
-  step = @calendar.step(first, second)
-  step.slip is none and not step.restarts()
 }

@@ -24,15 +24,10 @@ pub data Home {
   hides_restart: Bool,
 }
 
+pub fn Home.has_like_date(self) -> Bool { @likeness is not :unlike }
+
 fn Home.rank(self) -> (Bool, Bool, Int, Bool, Int, Bool) {
-  (
-    @likeness is not :unlike,
-    @is_in_gap,
-    Int(@likeness),
-    not @is_holiday,
-    -@skipped,
-    not @hides_restart,
-  )
+  (@has_like_date(), @is_in_gap, Int(@likeness), not @is_holiday, -@skipped, not @hides_restart)
 }
 
 pub fn find_home(calendar: Calendar, entries: [Entry], typed: Str, label: Label) -> Home? {
@@ -48,7 +43,7 @@ pub fn find_home(calendar: Calendar, entries: [Entry], typed: Str, label: Label)
   in_gaps = gaps.filter_map(gap => home_in(calendar, gap, typed, label))
   all = homes + in_gaps
   best = try all.max_by(home => home.rank())
-  if best.likeness is :unlike and not gaps.is_empty() {
+  if not best.has_like_date() and not gaps.is_empty() {
     return if gaps.size == 1 { in_gaps.first() } else { none }
   }
 
@@ -64,7 +59,7 @@ fn all_homes(calendar: Calendar, entries: [Entry], typed: Str, label: Label) -> 
     slot = slots.at(entries, position)
     if not slot.could_hold(label) { continue }
     home = home_in(calendar, slot, typed, label) else continue
-    if home.likeness is not :unlike
+    if home.has_like_date()
         or (slot.is_plain_gap(calendar) and not entries.any(entry => entry.mark.label == label)) {
       homes.push(home)
     }
@@ -163,14 +158,14 @@ fn Run.size(self) -> Int { @end - @start }
 // The position of each gap that this entry would fill, under a date like its own.
 fn gaps_for(calendar: Calendar, entries: [Entry], entry: Entry) -> List<Int> {
   all_homes(calendar, entries, entry.issue.date, entry.mark.label)
-    .filter(home => home.likeness is not :unlike and home.is_in_gap)
+    .filter(home => home.has_like_date() and home.is_in_gap)
     .map(home => slots.around(entries, home.mark.day).at)
 }
 
 fn fits_at(calendar: Calendar, slot: Slot, entry: Entry) -> Bool {
   slot.could_hold(entry.mark.label)
     and home_in(calendar, slot, entry.issue.date, entry.mark.label) is some(home)
-    and home.likeness is not :unlike
+    and home.has_like_date()
 }
 
 // Whether any of these is off the weekdays that the paper had at an end. If none is, they're as

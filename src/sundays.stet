@@ -225,7 +225,7 @@ fn Side.could_take(self, issue: Issue, fit: Fit) -> Bool {
   if is_part { return true }
   if redating.find_home(calendar, @entries, issue.date, label) is some(home) {
     return edition_on(home.mark.day) == @edition
-      and not (needs_like_date and home.likeness is :unlike)
+      and (home.has_like_date() or not needs_like_date)
       and not (fit is :tight and @spare_days(calendar, home) > most_spare_days)
   }
 
