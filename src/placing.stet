@@ -1,6 +1,7 @@
 // Puts a series' issues in sequence: first those whose dates and numbers agree, and then the rest.
 import ./calendar { Calendar }
 import ./chain
+import ./fragments
 import ./label { Mark }
 import ./listing { Issue }
 import ./outliers
@@ -16,8 +17,17 @@ pub data Placed {
   unplaced: List<Issue>,
 }
 
-// `issues` are in order of date, and at least one has a mark.
-pub fn place(issues: [Issue]) -> Placed {
+// Joins the parts of each issue, and places the issues. `listed` are in order of date, and at least
+// one has a mark. Parts that may be two issues are tried as two, and only joined if one of them has
+// no place.
+pub fn rejoin_and_place(listed: [Issue]) -> Placed {
+  rejoined = fragments.rejoin(listed)
+  placed = place(rejoined.issues)
+  to_join = rejoined.doubts.filter(it => placed.is_spare(it.fragment) or placed.is_spare(it.host))
+  if to_join.is_empty() { placed } else { place(fragments.rejoin(listed, to_join).issues) }
+}
+
+fn place(issues: [Issue]) -> Placed {
   var entries = List<Entry>()
   unchained = build_chain(issues, edit entries)
   waiting = gather_strays(unchained, edit entries)
@@ -103,7 +113,7 @@ fn Placed.revise_marks(edit self) {
 }
 
 // Whether the issue that begins at this line fits nowhere, and no gap lacks its number.
-pub fn Placed.is_spare(self, line: Int) -> Bool {
+fn Placed.is_spare(self, line: Int) -> Bool {
   label = @unplaced.first_where(issue => issue.line == line)?.label else return false
   slots.gaps_lacking(@calendar, @entries, label).is_empty()
 }

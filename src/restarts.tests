@@ -170,7 +170,7 @@ test "a misprint beside a lost year doesn't hide it" {
 test "nor do numbers that are unbroken only as they were printed" {
   var paper = october_weekly()
   paper.lose("1901-01-01", "1901-12-31")
-  placed = placing.place(listing_of(paper.rows()).issues)
+  placed = placing.rejoin_and_place(listing_of(paper.rows()).issues)
   var before = copy placed.entries[16]
   before.mark.label = Label(2, 12)
   step = sequence.step(placed.calendar, before, placed.entries[17])

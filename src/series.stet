@@ -112,7 +112,7 @@ fn after_moves(settled: [Settled], all_moves: [Move]) -> List<List<Issue>> {
 
 fn Settled.new(editions: [Text], listed: [Issue]) -> Settled {
   issues = merge_issues(listed)
-  Settled { editions, issues, placed: survey.place(issues) }
+  Settled { editions, issues, placed: placing.rejoin_and_place(issues) }
 }
 
 fn Settled.name(self) -> Text { @editions.join(" + ") }

@@ -9,7 +9,6 @@ import ./placing { Placed }
 import ./redating { Home, most_misfits_ahead }
 import ./sequence { Entry }
 import ./slots
-import ./survey
 import ./typos
 
 // A gap with more days to spare has a like date for almost any number, even a true count's.
@@ -69,7 +68,8 @@ fn find_misfiled(issues: [Issue]) -> Set<Int> {
 fn are_apart(both: [Issue]) -> Bool {
   if not both.any(issue => issue.mark() is not none) { return false }
   [names] = editions.join(both) else return true
-  names.size == 2 and Set.of(survey.place(both).entries.map(it => edition_on(it.mark.day))).size < 2
+  if names.size != 2 { return false }
+  Set.of(placing.rejoin_and_place(both).entries.map(it => edition_on(it.mark.day))).size < 2
 }
 
 fn edition_on(day: Day) -> Text {
@@ -89,7 +89,7 @@ fn Side.new(edition: Str, issues: [Issue]) -> Side {
   own = issues.filter(issue => issue.edition == edition)
   var side = Side { edition, listed: own, calendar: none, entries: [], loose: [] }
   if own.any(issue => issue.mark() is not none) {
-    Placed { calendar, entries, unplaced } = take survey.place(own)
+    Placed { calendar, entries, unplaced } = take placing.rejoin_and_place(own)
     side = Side { ..side, calendar, entries, loose: unplaced }
   } else {
     side.loose = fragments.rejoin(own).issues

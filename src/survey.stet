@@ -1,9 +1,8 @@
 // The whole check of one series, from its listing to what was learned and found.
 import ./corrections
 import ./finding { Finding, total_lost }
-import ./fragments
 import ./gaps
-import ./listing { Issue, Listing, Supplement }
+import ./listing { Listing, Supplement }
 import ./numbering { Custom }
 import ./pages
 import ./placing { Placed }
@@ -20,14 +19,8 @@ pub data Survey {
   findings: List<Finding>,  // in order of kind, and then of date
 }
 
-pub fn of(listing: Listing) -> Survey { of_placed(place(listing.issues), listing.supplements) }
-
-// Parts that may be two issues are tried as two, and only joined if one of them has no place.
-pub fn place(issues: [Issue]) -> Placed {
-  rejoined = fragments.rejoin(issues)
-  placed = placing.place(rejoined.issues)
-  settled = rejoined.doubts.filter(it => placed.is_spare(it.fragment) or placed.is_spare(it.host))
-  if settled.is_empty() { placed } else { placing.place(fragments.rejoin(issues, settled).issues) }
+pub fn of(listing: Listing) -> Survey {
+  of_placed(placing.rejoin_and_place(listing.issues), listing.supplements)
 }
 
 // Supplements never advance the count of regular issues, or change what's found in their numbers.

@@ -146,7 +146,7 @@ test "joining and placing issues neither drops a scanned page nor counts it twic
   junk: List<Junk>,
 ) {
   listed = listing_of(junk_rows(junk)).issues
-  placed = place(listed)
+  placed = placing.rejoin_and_place(listed)
   issues = placed.entries.map(entry => entry.issue) + placed.unplaced
   parts = issues + issues.flat_map(issue => issue.fragments)
   expect parts.map(it => it.line).sorted() == listed.map(it => it.line).sorted()
