@@ -3,16 +3,13 @@ import ./calendar { Calendar }
 import ./days { Day, longest_year_days, read_day }
 import ./label { Label, Mark }
 import ./listing { Issue }
+import ./runs { Run }
 import ./sequence { Entry }
 import ./slots { Slot }
 import ./typos { Likeness }
 
 // Beyond an end of the sequence, this many days off are allowed for.
 const spare_days_at_an_end = 3
-
-// Each issue's search is of the whole sequence, so a run is believed as soon as those that fit
-// nowhere else are ahead by more than this.
-pub const most_misfits_ahead = 3
 
 // A free publishing day on which an issue would fit the numbering.
 pub data Home {
@@ -109,51 +106,42 @@ fn days_off(calendar: Calendar, before: Mark?, after: Mark?) -> Int {
   if step.restarts() { 0 } else { calendar.room_between(first.day, second.day) - step.lost }
 }
 
-// The entries from `start` up to `end`, with no break among them.
-data Run { start: Int, end: Int }
-
 // A run of misdated issues agrees with itself, so it can be part of the chain, between two breaks.
 // This takes out each run whose issues mostly fit a longer one, under dates that look like their
 // own.
 pub fn take_misdated_runs(calendar: Calendar, edit entries: List<Entry>) -> List<Issue> {
-  var runs = List<Run>()
-  for end in 1..=entries.size {
-    if slots.at(entries, end).is_break(calendar) {
-      runs.push(Run { start: runs.last()?.end else 0, end })
-    }
-  }
+  all = runs.cut(entries, slot => slot.is_break(calendar))
 
   // The longest are judged first, since a run that's misdated itself can't be a host.
   var misdated = Set<Int>()
-  for run in runs.sorted_by(it => -it.size()) {
-    members = entries[run.start..run.end]
-    hosts = runs.filter(it => it.size() > run.size() and not misdated.has(it.start))
-    ends = hosts
-      .flat_map(host => host.open_ends(entries))
-      .filter(end => break_rhythm(calendar, members, end))
-    var lead = 0
-    for entry in members {
-      fits = ends.any(end => fits_at(calendar, end, entry))
-        or gaps_for(calendar, entries, entry)
-          .any(at => hosts.any(host => host.start < at < host.end))
-      lead += if fits { 1 } else { -1 }
-      if lead < -most_misfits_ahead { break }
-    }
-
-    if lead > 0 { misdated.add(run.start) }
+  for run in all.sorted_by(it => -it.size()) {
+    hosts = all.filter(it => it.size() > run.size() and not misdated.has(it.start))
+    if fits_among(calendar, entries, run, hosts) { misdated.add(run.start) }
   }
 
   var taken = List<Issue>()
-  for run in reverse runs {
+  for run in reverse all {
     if not misdated.has(run.start) { continue }
-    taken.append(entries[run.start..run.end].map(entry => entry.issue))
+    taken.append(run.members(entries).map(entry => entry.issue))
     entries.remove_range(run.start, run.end)
   }
 
   taken
 }
 
-fn Run.size(self) -> Int { @end - @start }
+// Whether most of a run would fit in the gaps of its hosts, or at their open ends.
+fn fits_among(calendar: Calendar, entries: [Entry], run: Run, hosts: [Run]) -> Bool {
+  members = run.members(entries)
+  ends = hosts
+    .flat_map(host => open_ends(entries, host))
+    .filter(end => break_rhythm(calendar, members, end))
+  fitting = runs.majority(members, entry => {
+    ends.any(end => fits_at(calendar, end, entry))
+      or gaps_for(calendar, entries, entry).any(at => hosts.any(host => host.start < at < host.end))
+  })
+
+  not fitting.is_empty()
+}
 
 // The position of each gap that this entry would fill, under a date like its own.
 fn gaps_for(calendar: Calendar, entries: [Entry], entry: Entry) -> List<Int> {
@@ -176,9 +164,9 @@ fn break_rhythm(calendar: Calendar, members: [Entry], end: Slot) -> Bool {
   })
 }
 
-// The space beyond each of its ends that has no other issue within a year.
-fn Run.open_ends(self, entries: [Entry]) -> List<Slot> {
-  (front, back) = (slots.at(entries, @start), slots.at(entries, @end))
+// The space beyond each end of a run that has no other issue within a year.
+fn open_ends(entries: [Entry], run: Run) -> List<Slot> {
+  (front, back) = run.ends(entries)
   var ends = List<Slot>()
   if front.is_silence() { ends.push(Slot { ..front, before: none }) }
   if back.is_silence() { ends.push(Slot { ..back, after: none }) }

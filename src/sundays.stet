@@ -6,9 +6,10 @@ import ./editions
 import ./fragments
 import ./listing { Issue, Supplement, last_page, main_edition, sunday_edition }
 import ./placing { Placed }
-import ./redating { Home, most_misfits_ahead }
+import ./redating { Home }
+import ./runs
 import ./sequence { Entry }
-import ./slots
+import ./slots { Slot }
 import ./typos
 
 // A gap with more days to spare has a like date for almost any number, even a true count's.
@@ -132,19 +133,14 @@ fn Side.take_misfiled(edit self, other: Side) -> Set<Int> {
 fn Side.misfiled_entries(self, other: Side) -> List<Issue> {
   calendar = @calendar else return []
   is_real = shows_count(@entries)
-  var misfiled = List<Issue>(), start = 0
-  for end in 1..=@entries.size {
-    (front, back) = (slots.at(@entries, start), slots.at(@entries, end))
-    is_cut_off = @entries[end - 1].mark.label.volume is none
-      and back.cuts_off(calendar, min(end, @entries.size - end))
-    if not back.is_break(calendar) and not is_cut_off { continue }
-
-    run = @entries[start..end]
-    start = end
+  var misfiled = List<Issue>()
+  for run in runs.cut(@entries, slot => @ends_run(calendar, slot)) {
+    members = run.members(@entries)
 
     // Successive numbers within a week are true weekdays, whatever else they would fit.
-    if any_step(run, (rise, days) => rise == 1 and 0 < days < 7) { continue }
-    fit: Fit = if shows_count(run) {
+    if any_step(members, (rise, days) => rise == 1 and 0 < days < 7) { continue }
+    (front, back) = run.ends(@entries)
+    fit: Fit = if shows_count(members) {
       :tight
     } else if is_real and not front.is_fault(calendar) and not back.is_fault(calendar) {
       :like_date
@@ -152,10 +148,19 @@ fn Side.misfiled_entries(self, other: Side) -> List<Issue> {
       :any_date
     }
 
-    misfiled.append(other.takes_from(run, fit))
+    misfiled.append(runs.majority(members, entry => {
+      entry.issue.is_filed_by_date and other.could_take(entry.issue, fit)
+    }))
   }
 
   misfiled
+}
+
+// A run ends at a break. With no volumes, it also ends where the lesser part is cut off.
+fn Side.ends_run(self, calendar: Calendar, slot: Slot) -> Bool {
+  slot.is_break(calendar)
+    or (@entries[slot.at - 1].mark.label.volume is none
+      and slot.cuts_off(calendar, min(slot.at, @entries.size - slot.at)))
 }
 
 // Whether any two neighbors count on by one, or by one a week, as strays seldom would.
@@ -173,18 +178,6 @@ fn any_step(entries: [Entry], is_wanted: fn(Int, Int) -> Bool) -> Bool {
   }
 
   false
-}
-
-fn Side.takes_from(self, run: [Entry], fit: Fit) -> List<Issue> {
-  var taken = List<Issue>(), lead = 0
-  for entry in run {
-    fits = entry.issue.is_filed_by_date and @could_take(entry.issue, fit)
-    if fits { taken.push(entry.issue) }
-    lead += if fits { 1 } else { -1 }
-    if lead < -most_misfits_ahead { break }
-  }
-
-  if lead > 0 { taken } else { [] }
 }
 
 // Whether a loose issue belongs to the other side. This one found no like date for it, so that
