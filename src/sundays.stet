@@ -257,28 +257,47 @@ pub fn refile_supplements(supplements: [Supplement], issues: [Issue]) -> List<Su
   })
 }
 
-// The issues under its date have the say, and of those the ones with its volume. A date that isn't
-// real may have none of that volume, and then any issue of the volume will do.
-fn is_misfiled(supplement: Supplement, issues: [Issue]) -> Bool {
-  later = issues[issues.partition_point(it => it.date < supplement.date)..]
-  of_date = later[..later.partition_point(it => it.date == supplement.date)]
-  of_volume = if supplement.day is none { issues } else { of_date }
-  are_opposite(supplement, of_date, it => it.volume == supplement.volume)
-    else are_opposite(supplement, of_volume, it => it.volume == supplement.volume)
-    else are_opposite(supplement, of_date, _ => true)
-    else false
+// The issues that can show a supplement's edition, from the closest to the furthest.
+table Kin            | shares_date: Bool | shares_volume: Bool {
+  by_date_and_volume | true              | true
+  by_volume          | false             | true
+  by_date            | true              | false
 }
 
-// Whether the issues that have a say are of the opposite edition, and none of its own. It's none if
-// there are neither.
-fn are_opposite(supplement: Supplement, issues: [Issue], has_say: fn(Issue) -> Bool) -> Bool? {
-  if issues.any(it => it.edition == supplement.edition and has_say(it)) { return false }
+// The closest kin with anything to say decide. It stays if one of them is of its own edition.
+fn is_misfiled(supplement: Supplement, issues: [Issue]) -> Bool {
   other = opposite(supplement.edition)
+  for kin in Kin.all {
+    // A real date is never overruled by the volume alone.
+    if not kin.shares_date and supplement.day is not none { continue }
+    near = if kin.shares_date { listed_under(supplement.date, issues) } else { issues }
+    if near.any(it => it.edition == supplement.edition and kin.allows_volume(it, supplement)) {
+      return false
+    }
 
-  // A named issue under a real date casts no doubt on it.
-  is_found = issues.any(it => {
-    it.edition == other and has_say(it) and (it.is_filed_by_date or supplement.day is none)
-  })
+    is_doubted = near.any(it => {
+      it.edition == other and kin.allows_volume(it, supplement) and casts_doubt(it, supplement)
+    })
 
-  if is_found { true } else { none }
+    if is_doubted { return true }
+  }
+
+  false
+}
+
+fn Kin.allows_volume(self, issue: Issue, supplement: Supplement) -> Bool {
+  not @shares_volume or issue.volume == supplement.volume
+}
+
+// An issue that names its edition says nothing against a supplement with a real date.
+fn casts_doubt(issue: Issue, supplement: Supplement) -> Bool {
+  issue.is_filed_by_date or supplement.day is none
+}
+
+// `issues` are in order of date.
+fn listed_under(date: Str, issues: [Issue]) -> [Issue] {
+  from issues
+
+  later = issues[issues.partition_point(it => it.date < date)..]
+  later[..later.partition_point(it => it.date == date)]
 }
