@@ -12,86 +12,120 @@ pub data Doubt { fragment: Int, host: Int }
 
 pub data Rejoined { issues: List<Issue>, doubts: List<Doubt> }
 
-// Keeps the issues in order. Parts that are in doubt are left apart, unless they're `settled`.
-pub fn rejoin(listed: [Issue], settled: [Doubt] = []) -> Rejoined {
-  var issues = copy listed
-  positions = List.filled_by(listed.size, at => at)
-  by_label = positions.group_by(at => listed[at].label)
-  by_date = positions.group_by(at => listed[at].date)
-  var joined = Set<Int>(), doubts = List<Doubt>()
+// What it shows that a fragment's pages fit a host's.
+type Bond =
+  | sure      // the two are one issue
+  | doubtful  // they have two numbers, and are only one issue if one of them has no place
+  | chance    // they're two issues, whose pages happen to fit
 
-  // The fullest go first, so that an issue that has taken in a fragment never becomes one.
-  for at in positions.sorted_by(it => weight(listed[it])).reversed() {
-    fragment = listed[at]
-    same_label: List<Int> = if fragment.label is none { [] } else { by_label[fragment.label] }
-    var fitting = (same_label + by_date[fragment.date]).filter(other => {
-      weight(listed[other]) > weight(fragment)
-        and not joined.has(other)
-        and if completes(fragment, issues[other]) {
-          listed[other].date == fragment.date or not are_two_issues(listed, at, other)
-        } else {
-          extends(fragment, issues[other], nearby(listed, other))
-            and not are_two_issues(listed, at, other)
-        }
-    })
+data Host { at: Int, bond: Bond }
 
-    fitting.retain(other => bond(listed, by_label, at, other) is not :chance)
-
-    // An impossible date says nothing against a host, so it's enough that no other would fit.
-    hosts = fitting.filter(other => {
-      listed[other].date == fragment.date
-        or likeness(fragment, listed[other]) is not :unlike
-        or (fragment.day is none and fitting.size == 1)
-    })
-
-    host = hosts.max_by(other => Int(likeness(fragment, listed[other]))) else continue
-    doubt = Doubt { fragment: fragment.line, host: listed[host].line }
-    if bond(listed, by_label, at, host) is :doubtful and not settled.has(doubt) {
-      doubts.push(doubt)
-      continue
-    }
-
-    issues[host].pages.extend(fragment.pages)
-    issues[host].pages.sort()
-    issues[host].fragments.push(fragment)
-    joined.add(at)
-  }
-
-  Rejoined { issues: positions.filter(at => not joined.has(at)).map(at => issues[at]), doubts }
+// The parts as they're listed, and what has been made of them so far, by position.
+data Parts {
+  listed: [Issue],
+  by_label: Map<Label?, List<Int>>,
+  by_date: Map<Text, List<Int>>,
+  grown: List<Issue>,        // each with the fragments that it has taken in
+  joined: Set<Int> = Set(),  // those fragments
 }
 
-// What it shows that a fragment's pages fit a host's.
-type Bond = sure | doubtful | chance
+// Keeps the issues in order. Parts that are in doubt are left apart, unless they're in
+// `join_anyway`.
+pub fn rejoin(listed: [Issue], join_anyway: [Doubt] = []) -> Rejoined {
+  positions = List.filled_by(listed.size, at => at)
+  var parts = Parts {
+    listed,
+    by_label: positions.group_by(at => listed[at].label),
+    by_date: positions.group_by(at => listed[at].date),
+    grown: listed,
+  }
 
-fn bond(listed: [Issue], by_label: Map<Label?, List<Int>>, at: Int, host: Int) -> Bond {
-  (fragment, label) = (listed[at], listed[host].label)
+  // The fullest go first, so that an issue that has taken in a fragment never becomes one.
+  var doubts = List<Doubt>()
+  for at in positions.sorted_by(it => weight(listed[it])).reversed() {
+    host = parts.best_host(at) else continue
+    doubt = Doubt { fragment: listed[at].line, host: listed[host.at].line }
+    if host.bond is :sure or join_anyway.has(doubt) {
+      parts.join(at, host.at)
+    } else {
+      doubts.push(doubt)
+    }
+  }
+
+  issues = positions.filter(at => not parts.joined.has(at)).map(at => parts.grown[at])
+  Rejoined { issues, doubts }
+}
+
+fn Parts.join(edit self, at: Int, host: Int) {
+  @grown[host].pages.extend(@listed[at].pages)
+  @grown[host].pages.sort()
+  @grown[host].fragments.push(@listed[at])
+  @joined.add(at)
+}
+
+// Of the hosts that a part fits, the one whose date is its own or most like it.
+fn Parts.best_host(self, at: Int) -> Host? {
+  fragment = @listed[at]
+  fitting = @hosts(at)
+
+  // An impossible date says nothing against a host, so it's enough that no other would fit.
+  believable = fitting.filter(host => {
+    @listed[host.at].date == fragment.date
+      or likeness(fragment, @listed[host.at]) is not :unlike
+      or (fragment.day is none and fitting.size == 1)
+  })
+
+  believable.max_by(host => Int(likeness(fragment, @listed[host.at])))
+}
+
+// The parts with its number or its date that a part fits by more than chance.
+fn Parts.hosts(self, at: Int) -> List<Host> {
+  fragment = @listed[at]
+  same_label: List<Int> = if fragment.label is none { [] } else { @by_label[fragment.label] }
+  (same_label + @by_date[fragment.date])
+    .filter(other => @fits(at, other))
+    .map(other => Host { at: other, bond: @bond(at, other) })
+    .filter(host => host.bond is not :chance)
+}
+
+// Whether a part's pages could be those that a fuller one lacks.
+fn Parts.fits(self, at: Int, host: Int) -> Bool {
+  fragment = @listed[at]
+  if weight(@listed[host]) <= weight(fragment) or @joined.has(host) { return false }
+  if completes(fragment, @grown[host]) {
+    return @listed[host].date == fragment.date or not are_two_issues(@listed, at, host)
+  }
+
+  extends(fragment, @grown[host], nearby(@listed, host)) and not are_two_issues(@listed, at, host)
+}
+
+fn Parts.bond(self, at: Int, host: Int) -> Bond {
+  (fragment, label) = (@listed[at], @listed[host].label)
   if fragment.label is none or label is none or fragment.label == label { return :sure }
-  is_whole = looks_whole(listed, by_label, at, host)
   if fragment.day is not none {
-    return if is_whole { :doubtful } else { :sure }
+    return if @looks_whole(at, host) { :doubtful } else { :sure }
   }
 
   // Any number of issues can share a date that isn't real, and a blank one says nothing at all.
-  if is_whole or fragment.date == "" { :chance } else { :doubtful }
+  if fragment.date == "" or @looks_whole(at, host) { :chance } else { :doubtful }
 }
 
 // Whether a part is as long as most issues around its host, or the next number's pages go straight
 // on from it. If that's the host, it could be the host's front, unless it opens the volume.
-fn looks_whole(listed: [Issue], by_label: Map<Label?, List<Int>>, at: Int, host: Int) -> Bool {
-  (part, around) = (listed[at], nearby(listed, host))
+fn Parts.looks_whole(self, at: Int, host: Int) -> Bool {
+  (part, around) = (@listed[at], nearby(@listed, host))
   if 2 * around.count(it => page_span(it.pages) <= page_span(part.pages)) > around.size {
     return true
   }
 
-  leads_on(listed, by_label, at)
-    and (listed[host].label != part.label?.next()
-      or (part.pages[0] == 1 and leads_on(listed, by_label, host)))
+  @leads_on(at)
+    and (@listed[host].label != part.label?.next() or (part.pages[0] == 1 and @leads_on(host)))
 }
 
-fn leads_on(listed: [Issue], by_label: Map<Label?, List<Int>>, at: Int) -> Bool {
-  next = listed[at].label?.next() else return false
-  later = by_label.get(next) else return false
-  later.any(it => listed[it].pages[0] == last_page(listed[at].pages) + 1)
+fn Parts.leads_on(self, at: Int) -> Bool {
+  next = @listed[at].label?.next() else return false
+  later = @by_label.get(next) else return false
+  later.any(it => @listed[it].pages[0] == last_page(@listed[at].pages) + 1)
 }
 
 // Of two parts of an issue, the one that weighs more is believed.
@@ -134,8 +168,9 @@ fn nearby(listed: [Issue], at: Int) -> [Issue] {
 // Whether two parts with one number have their own places in the listing. They can when the printer
 // repeats a number, or when a paper with no volumes uses it each year.
 fn are_two_issues(listed: [Issue], one: Int, other: Int) -> Bool {
+  higher = if listed[one].pages[0] > listed[other].pages[0] { one } else { other }
   (is_in_sequence(listed, one) and is_in_sequence(listed, other))
-    or is_whole(listed, if listed[one].pages[0] > listed[other].pages[0] { one } else { other })
+    or runs_on_between_neighbors(listed, higher)
 }
 
 // Whether the numbers count on, or restart, both to an issue and from it.
@@ -152,7 +187,7 @@ fn follows(before: Label, after: Label) -> Bool {
 
 // Where page numbers run on, a volume's second issue would complete a first one. It's told from a
 // part of that by going straight on from an earlier date's pages, to an issue that's no longer.
-fn is_whole(listed: [Issue], at: Int) -> Bool {
+fn runs_on_between_neighbors(listed: [Issue], at: Int) -> Bool {
   before = listed.get(at - 1) else return false
   after = listed.get(at + 1) else return false
   issue = listed[at]
