@@ -1,5 +1,5 @@
 // The page numbers that a list leaves out.
-import ./listing { Page }
+import ./rows { Page }
 
 // A run of consecutive pages.
 pub data Span { first: Int, last: Int }

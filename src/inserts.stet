@@ -1,6 +1,7 @@
 // The supplements that are paged as a part of an issue, and which issues those may be.
 import ./days { Day, read_day }
-import ./listing { Page, Supplement }
+import ./listing { Supplement }
+import ./rows { Page }
 import ./sequence { Entry }
 import ./typos
 

@@ -1,7 +1,7 @@
 // The pages that could still be reported missing, in one run of page numbers.
 import ./holes { Span }
 import ./label { max_number }
-import ./listing { Page }
+import ./rows { Page }
 
 pub type Ledger { unaccounted: List<Span> }
   claim every span in @unaccounted { span.first <= span.last }

@@ -1,15 +1,9 @@
-// Reads the library's listing, which has a row for each scanned page, and gathers it into issues.
-import csv
-import ./days { Day, is_sunday, read_day }
-import ./label { Label, Mark, Number, max_number, read_number }
+// Gathers the rows of the library's listing into issues and supplements.
+import ./days { Day, read_day }
+import ./label { Label, Mark, Number }
+import ./rows { Invalid, Page, Row, read_sheet }
 
 const most_editions = 50
-
-// The editions of rows that name none.
-pub const main_edition = "main"
-pub const sunday_edition = "sunday"
-
-pub type Page = Int where 1 <= it <= max_number
 
 pub data Issue {
   edition: Text,                   // the one that it's listed under, or several with " + " between
@@ -42,17 +36,7 @@ pub data Listing {
   has_editions: Bool = false,  // it has the column, or its Sundays were told by their dates
 }
 
-pub data Invalid { line: Int, reason: Text }
-
-// The rows of one date and part belong together. Without a label, they needn't all give the volume.
-type Part = regular(Label?) | supplement(name: Text)
-
-// Every row is kept in memory, and a u32 takes less of it.
-data Row { date: Text, part: Part, volume: u32?, page: Page, line: Int, is_filed_by_date: Bool }
-
 data Gathered { issues: List<Issue>, supplements: List<Supplement> }
-
-data Sheet { rows_by_edition: Map<Text, List<Row>>, has_editions: Bool }
 
 pub fn Issue.mark(self) -> Mark? { Mark { day: try @day, label: try @label } }
 
@@ -67,10 +51,7 @@ pub fn page_span(pages: [Page]) -> Int { last_page(pages) - pages[0] + 1 }
 
 // Each edition's rows make their own issues and supplements.
 pub fn read(text: Str, tells_sundays: Bool = false) -> Listing {
-  sheet = read_rows(text, tells_sundays) catch csv.ParseError(e) {
-    fail Invalid { line: e.line, reason: "{e.kind.message()}" }
-  }
-
+  sheet = read_sheet(text, tells_sundays)
   var issues = List<Issue>(), supplements = List<Supplement>(), first_lines = List<Int>()
   for edition, rows in sheet.rows_by_edition {
     if rows.first_where(row => row.part is :regular(_)) is some(row) { first_lines.push(row.line) }
@@ -129,74 +110,8 @@ fn sort_supplements(edit supplements: List<Supplement>) {
   supplements.sort_by(it => (it.date[..], it.name[..], it.edition[..]))
 }
 
-fn read_rows(text: Str, tells_sundays: Bool) -> Sheet {
-  var reader = csv.named_reader(text, csv.guess_separator(text))
-  reader.rename_columns(name => name.trim().lower_ascii())
-  for name in ["date", "volume", "issue", "page"] {
-    if not reader.names.has(name) { fail Invalid { line: 1, reason: "there's no {name} column" } }
-  }
-
-  has_column = reader.names.has("edition")
-  var sheet = Sheet { rows_by_edition: Map(), has_editions: has_column or tells_sundays }
-  while reader.next() {
-    if reader.row.all(cell => cell.is_blank()) { continue }
-    named: Text = if has_column { cell(reader, "edition").lower_ascii() } else { "" }
-    row = read_row(reader, is_filed_by_date: tells_sundays and named == "")
-    edition = edition_of(named, row.date, tells_sundays)
-    sheet.rows_by_edition.get_or_insert(edition, []).push(row)
-  }
-
-  sheet
-}
-
-// `named` is empty if the row names no edition.
-fn edition_of(named: Str, date: Str, tells_sundays: Bool) -> Str {
-  // The option never overrides an edition that a row names.
-  claim if named != "" { result == named }
-  claim if named == "" {
-    result == if tells_sundays and is_sunday(date) { "sunday" } else { "main" }
-  }
-
-  if named != "" { return named }
-  if tells_sundays and is_sunday(date) { sunday_edition } else { main_edition }
-}
-
-// The `kind` column is the only one that can be absent here, and then it reads as blank.
-fn cell(reader: csv.Reader, column: Str) -> Text { (reader.get(column) else "").trim() }
-
-fn bad_cell(reader: csv.Reader, column: Str, expected: Str) -> Invalid {
-  Invalid { line: reader.line, reason: "{column} \"{cell(reader, column)}\" isn't {expected}" }
-}
-
-fn read_row(reader: csv.Reader, is_filed_by_date: Bool) -> Row {
-  part: Part = match cell(reader, "kind").lower_ascii() {
-    "" | "regular" => :regular(read_label(reader))
-    "supplement" => :supplement(cell(reader, "issue"))
-    else => fail bad_cell(reader, "kind", "regular, supplement or blank")
-  }
-
-  page = read_page(cell(reader, "page"))
-    else fail bad_cell(reader, "page", "a number from 1 to {max_number.with_commas()}")
-  volume = read_number(cell(reader, "volume")).map(it => u32(it))
-  Row { date: cell(reader, "date"), part, volume, page, line: reader.line, is_filed_by_date }
-}
-
-fn read_page(text: Str) -> Page? { Page.of(try read_number(text)) }
-
-fn read_label(reader: csv.Reader) -> Label? {
-  expected = "a number from 0 to {max_number.with_commas()}"
-  var volume: Number? = none
-  if cell(reader, "volume") != "" {
-    volume = read_number(cell(reader, "volume")) else fail bad_cell(reader, "volume", expected)
-  }
-
-  if cell(reader, "issue") == "" { return none }
-  Label.read(volume, cell(reader, "issue"))
-    else fail bad_cell(reader, "issue", "{expected}, or a range such as 51-52")
-}
-
-spec fn Row.is_of(self, issue: Issue) -> Bool {
-  @date == issue.date and @part == :regular(issue.label)
+spec fn is_of(row: Row, issue: Issue) -> Bool {
+  row.date == issue.date and row.part == :regular(issue.label)
 }
 
 // `rows` are those of one edition.
@@ -204,13 +119,13 @@ fn gather(edition: Str, rows: [Row]) -> Gathered {
   // The regular issues are made from the regular rows, and from no supplement's.
   claim every issue in result.issues {
     not issue.pages.is_empty() and every page in issue.pages {
-      any row in rows { row.is_of(issue) and row.page == page }
+      any row in rows { is_of(row, issue) and row.page == page }
     }
   }
 
   claim every row in rows {
     if row.part is :regular(_) {
-      any issue in result.issues { row.is_of(issue) and issue.pages.has(row.page) }
+      any issue in result.issues { is_of(row, issue) and issue.pages.has(row.page) }
     }
   }
 
@@ -223,14 +138,14 @@ fn gather(edition: Str, rows: [Row]) -> Gathered {
   for (date, part), group in groups {
     invariant every issue in issues {
       not issue.pages.is_empty() and every page in issue.pages {
-        any row in rows { row.is_of(issue) and row.page == page }
+        any row in rows { is_of(row, issue) and row.page == page }
       }
     }
 
     invariant every issue in issues { not _rest.has((issue.date, :regular(issue.label))) }
     invariant every row in rows {
       if row.part is :regular(_) and not _rest.has((row.date, row.part)) {
-        any issue in issues { row.is_of(issue) and issue.pages.has(row.page) }
+        any issue in issues { is_of(row, issue) and issue.pages.has(row.page) }
       }
     }
 

@@ -7,9 +7,10 @@ import ./finding { Confidence, Finding }
 import ./holes { Span }
 import ./inserts { Inserts, is_inserted }
 import ./ledger { Ledger, covers }
-import ./listing { Issue, Page, Supplement, last_page, page_span }
+import ./listing { Issue, Supplement, last_page, page_span }
 import ./peers { Paging, peers_each_side }
 import ./placing { Placed }
+import ./rows { Page }
 import ./sequence { Entry }
 import ./slots
 import ./steps { Step }

@@ -1,7 +1,8 @@
 // How long an issue should be, going by the nearest similar ones.
 import ./days { weekday }
 import ./finding { Confidence }
-import ./listing { Page, last_page, page_span }
+import ./listing { last_page, page_span }
+import ./rows { Page }
 import ./sequence { Entry }
 
 // An issue is compared with this many on each side, from among the nearest `peer_reach`.

@@ -1,9 +1,10 @@
 // Divides a listing into series, each with its own count, and checks each as if it stood alone.
 import ./editions
 import ./finding { total_lost }
-import ./listing { Issue, Listing, Supplement, main_edition, merge_issues, merge_supplements }
+import ./listing { Issue, Listing, Supplement, merge_issues, merge_supplements }
 import ./moves { Move }
 import ./placing { Placed }
+import ./rows { main_edition }
 import ./sundays
 import ./survey { Survey }
 import ./survivors { Holding }

@@ -4,9 +4,10 @@ import ./calendar { Calendar }
 import ./days { Day, sunday, weekday }
 import ./editions
 import ./fragments
-import ./listing { Issue, Supplement, last_page, main_edition, sunday_edition }
+import ./listing { Issue, Supplement, last_page }
 import ./placing { Placed }
 import ./redating { Home }
+import ./rows { main_edition, sunday_edition }
 import ./runs
 import ./sequence { Entry }
 import ./slots { Slot }
