@@ -6,7 +6,7 @@ import ./rows { Invalid, Page, Row, read_sheet }
 const most_editions = 50
 
 pub data Issue {
-  edition: Text,                   // the one that it's listed under, or several with " + " between
+  edition: Text,                   // the one that it's listed under
   date: Text,                      // as it was typed
   day: Day?,                       // none if `date` isn't a real date
   label: Label?,                   // none if the listing gives no issue number
@@ -49,6 +49,14 @@ pub fn last_page(pages: [Page]) -> Page { pages.max() else panic("an issue has a
 // The length from the first page to the last, holes included. `pages` are in order.
 pub fn page_span(pages: [Page]) -> Int { last_page(pages) - pages[0] + 1 }
 
+// `issues` are in order of date.
+pub fn listed_under(date: Str, issues: [Issue]) -> [Issue] {
+  from issues
+
+  later = issues[issues.partition_point(it => it.date < date)..]
+  later[..later.partition_point(it => it.date == date)]
+}
+
 // Each edition's rows make their own issues and supplements.
 pub fn read(text: Str, tells_sundays: Bool = false) -> Listing {
   sheet = read_sheet(text, tells_sundays)
@@ -76,37 +84,11 @@ pub fn read(text: Str, tells_sundays: Bool = false) -> Listing {
   Listing { issues, supplements, has_editions: sheet.has_editions }
 }
 
-// The issues that these ones' rows would make if they named no edition.
-pub fn merge_issues(issues: [Issue]) -> List<Issue> {
-  var merged = issues.group_by(it => (it.date, it.label)).map((_, parts) => Issue {
-    ..parts[0],
-    edition: parts.map(it => it.edition).join(" + "),
-    volume: parts.filter_map(it => it.volume).min(),
-    pages: distinct(parts.flat_map(it => it.pages)),
-    line: parts.map(it => it.line).min() else panic("a group isn't empty"),
-  })
-
-  sort_issues(edit merged)
-  merged
-}
-
-pub fn merge_supplements(supplements: [Supplement]) -> List<Supplement> {
-  var merged = supplements.group_by(it => (it.date, it.name)).map((_, parts) => Supplement {
-    ..parts[0],
-    volume: parts.filter_map(it => it.volume).min(),
-    pages: distinct(parts.flat_map(it => it.pages)),
-    line: parts.map(it => it.line).min() else panic("a group isn't empty"),
-  })
-
-  sort_supplements(edit merged)
-  merged
-}
-
-fn sort_issues(edit issues: List<Issue>) {
+pub fn sort_issues(edit issues: List<Issue>) {
   issues.sort_by(it => (it.date[..], it.label?.sort_key() else (-1, -1, -1), it.edition[..]))
 }
 
-fn sort_supplements(edit supplements: List<Supplement>) {
+pub fn sort_supplements(edit supplements: List<Supplement>) {
   supplements.sort_by(it => (it.date[..], it.name[..], it.edition[..]))
 }
 
@@ -190,7 +172,7 @@ fn pages_of(rows: [Row]) -> List<Page> {
   distinct(rows.map(row => row.page))
 }
 
-fn distinct(take all: List<Page>) -> List<Page> {
+pub fn distinct(take all: List<Page>) -> List<Page> {
   var pages = all
   pages.sort()
   pages.dedup()

@@ -7,10 +7,17 @@ import ./listing { Issue }
 import ./placing { Placed }
 
 // `from` and `to` are positions of series.
-pub data Move { issue: Issue, mark: Mark, from: Int, to: Int }
+pub data Move {
+  issue: Issue,
+  mark: Mark,
+  from: Int,
+  to: Int,
+  editions: List<Text>,  // those that list its pages
+}
 
 // Every move is decided from the series as they were listed, so none depends on another.
-pub fn find(series: [Placed]) -> List<Move> {
+// `editions_of` is given an issue and the position of its series.
+pub fn find(series: [Placed], editions_of: fn(Issue, Int) -> List<Text>) -> List<Move> {
   // Only an issue that fits nowhere moves, and never by a guess between two series.
   claim every move in result {
     0 <= move.from < series.size
@@ -23,7 +30,8 @@ pub fn find(series: [Placed]) -> List<Move> {
   for from, placed in series {
     for issue in placed.unplaced {
       mark = issue.mark() else continue
-      if destination(mark, from, series) is some(to) { moves.push(Move { issue, mark, from, to }) }
+      to = destination(mark, from, series) else continue
+      moves.push(Move { issue, mark, from, to, editions: editions_of(issue, from) })
     }
   }
 
@@ -72,7 +80,7 @@ pub fn Move.finding(self) -> Finding {
     kind: :doubtful_edition,
     date: @issue.date,
     confidence: :likely,
-    summary: "{@mark.label} is listed under {@issue.edition}",
+    summary: "{@mark.label} is listed under {@editions.join(" + ")}",
     evidence: [
       "it fits nowhere there, and fills a gap here on {show_day(@mark.day)} (line {@issue.line})",
     ],

@@ -79,10 +79,12 @@ test "two series can each hold an issue of the other" {
   ]
 }
 
+fn is_of_saturday(scan: Scan) -> Bool { days.weekday(papers.day(scan.date)) == 5 }
+
 test "a move names the edition, and changes no rank" {
   var weekdays = daily(), saturdays = daily()
-  weekdays.scans.retain(scan => days.weekday(papers.day(scan.date)) != 5)
-  saturdays.scans.retain(scan => days.weekday(papers.day(scan.date)) == 5)
+  weekdays.scans.retain(scan => not is_of_saturday(scan))
+  saturdays.scans.retain(scan => is_of_saturday(scan))
   saturdays.scans.push(sunday().on("1900-12-02"))
   var thursdays = Paper(run_of("Thu", "1900-10-01", "1901-03-21"), :no_volumes)
   thursdays.slip("1900", "1900-12-31", numbers: 100)
@@ -93,6 +95,18 @@ test "a move names the edition, and changes no rank" {
   expect series_of(rows).map(it => (it.name, Int(it.survey.issue_count)))
     == [("daily + saturday", 156), ("farm", 25), ("sunday", 26)]
   expect findings_of(rows) == ["sunday: 1900-12-02 vol. 1 no. 9 is listed under saturday"]
+}
+
+test "a move names each edition that lists some pages of the issue" {
+  var weekdays = daily(), saturdays = daily()
+  weekdays.scans.retain(scan => not is_of_saturday(scan))
+  saturdays.scans.retain(scan => is_of_saturday(scan))
+  weekdays.scans.push(Scan { ..sunday().on("1900-12-02"), pages: [1, 2] })
+  saturdays.scans.push(Scan { ..sunday().on("1900-12-02"), pages: [3, 4] })
+  rows = weekdays.rows_as("daily")
+    + saturdays.rows_as("saturday")
+    + lacking(sunday(), "1900-12-02").rows_as("sunday")
+  expect findings_of(rows) == ["sunday: 1900-12-02 vol. 1 no. 9 is listed under daily + saturday"]
 }
 
 test "a supplement of no edition follows a moved issue, and one of the old edition stays" {

@@ -1,7 +1,8 @@
 // Divides a listing into series, each with its own count, and checks each as if it stood alone.
 import ./editions
 import ./finding { total_lost }
-import ./listing { Issue, Listing, Supplement, merge_issues, merge_supplements }
+import ./listing { Issue, Listing, Supplement, listed_under }
+import ./merging
 import ./moves { Move }
 import ./placing { Placed }
 import ./rows { main_edition }
@@ -30,7 +31,7 @@ pub fn check(listing: Listing) -> List<Series> {
   supplements = share_out(sundays.refile_supplements(listing.supplements, issues), settled)
   holdings = settled.map(it => Holding(it.name(), it.placed))
   List.filled_by(settled.size, at => {
-    alone = survey.of_placed(settled[at].placed, merge_supplements(supplements[at]))
+    alone = survey.of_placed(settled[at].placed, merging.supplements(supplements[at]))
     Series {
       name: settled[at].name(),
       survey: among_others(alone, settled[at].arrivals, holdings, at),
@@ -81,7 +82,8 @@ fn settle(listed: [Issue]) -> List<Settled> {
     Settled(names, listed.filter(issue => names.has(issue.edition)))
   })
 
-  all_moves = moves.find(settled.map(it => it.placed))
+  all_moves =
+    moves.find(settled.map(it => it.placed), (issue, at) => settled[at].editions_of(issue, listed))
   issues = after_moves(settled, all_moves)
   for at in 0..settled.size {
     if not all_moves.any(move => move.from == at or move.to == at) { continue }
@@ -112,11 +114,18 @@ fn after_moves(settled: [Settled], all_moves: [Move]) -> List<List<Issue>> {
 }
 
 fn Settled.new(editions: [Text], listed: [Issue]) -> Settled {
-  issues = merge_issues(listed)
+  issues = merging.issues(listed)
   Settled { editions, issues, placed: placing.rejoin_and_place(issues) }
 }
 
 fn Settled.name(self) -> Text { @editions.join(" + ") }
+
+// Those of its editions that list one of its issues. `listed` are all the issues, before merging.
+fn Settled.editions_of(self, issue: Issue, listed: [Issue]) -> List<Text> {
+  listed_under(issue.date, listed)
+    .filter(it => it.label == issue.label and @editions.has(it.edition))
+    .map(it => it.edition)
+}
 
 // The supplements of each series.
 fn share_out(supplements: [Supplement], settled: [Settled]) -> List<List<Supplement>> {
@@ -130,10 +139,6 @@ fn share_out(supplements: [Supplement], settled: [Settled]) -> List<List<Supplem
 
 fn home_of(supplement: Supplement, settled: [Settled]) -> Int {
   settled.find_where(it => it.editions.has(supplement.edition))
-    else settled.find_where(it => it.lists_issue_under(supplement.date))
+    else settled.find_where(it => not listed_under(supplement.date, it.issues).is_empty())
     else 0
-}
-
-fn Settled.lists_issue_under(self, date: Str) -> Bool {
-  @issues.get(@issues.partition_point(issue => issue.date < date))?.date == date
 }

@@ -4,7 +4,7 @@ import ./calendar { Calendar }
 import ./days { Day, sunday, weekday }
 import ./editions
 import ./fragments
-import ./listing { Issue, Supplement, last_page }
+import ./listing { Issue, Supplement, last_page, listed_under }
 import ./placing { Placed }
 import ./redating { Home }
 import ./rows { main_edition, sunday_edition }
@@ -293,12 +293,4 @@ fn Kin.allows_volume(self, issue: Issue, supplement: Supplement) -> Bool {
 // An issue that names its edition says nothing against a supplement with a real date.
 fn casts_doubt(issue: Issue, supplement: Supplement) -> Bool {
   issue.is_filed_by_date or supplement.day is none
-}
-
-// `issues` are in order of date.
-fn listed_under(date: Str, issues: [Issue]) -> [Issue] {
-  from issues
-
-  later = issues[issues.partition_point(it => it.date < date)..]
-  later[..later.partition_point(it => it.date == date)]
 }
