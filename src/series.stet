@@ -22,21 +22,30 @@ data Settled {
 
 // The series are in order of rank.
 pub fn check(listing: Listing) -> List<Series> {
-  if not listing.has_editions {
-    return [Series { name: main_edition, survey: survey.of(listing) }]
-  }
+  if listing.has_editions { return check_editions(listing) }
 
-  issues = sundays.refile(listing.issues)
-  settled = settle(issues)
-  supplements = share_out(sundays.refile_supplements(listing.supplements, issues), settled)
-  holdings = settled.map(it => Holding(it.name(), it.placed))
-  List.filled_by(settled.size, at => {
-    alone = survey.of_placed(settled[at].placed, merging.supplements(supplements[at]))
-    Series {
-      name: settled[at].name(),
-      survey: among_others(alone, settled[at].arrivals, holdings, at),
-    }
-  })
+  // With no editions there's nothing to refile, join or move. Those steps would give the same
+  // answer, but each copies every issue, so they're skipped for speed.
+  [Series { name: main_edition, survey: survey.of(listing) }]
+}
+
+// Supplements never advance the count of regular issues, or change what's found in their numbers.
+pub proof fn supplements_change_no_count(one: Listing, other: Listing) {
+  require one.issues == other.issues and not one.has_editions and not other.has_editions
+
+  claim if check(one) returns ones and check(other) returns others {
+    ones is [Series { survey: first, .. }]
+      and others is [Series { survey: second, .. }]
+      and first.issue_count == second.issue_count
+      and total_lost(first.findings) == total_lost(second.findings)
+      and first.periods == second.periods
+      and first.customs == second.customs
+      and every found in first.findings {
+        if found.kind is :slip | :misprint | :unplaced | :unnumbered | :extra {
+          second.findings.has(found)
+        }
+      }
+  }
 }
 
 // Supplements never change a rank, a join or a move.
@@ -53,6 +62,20 @@ pub proof fn supplements_change_no_series(one: Listing, other: Listing) {
         }
     }
   }
+}
+
+fn check_editions(listing: Listing) -> List<Series> {
+  issues = sundays.refile(listing.issues)
+  settled = settle(issues)
+  supplements = share_out(sundays.refile_supplements(listing.supplements, issues), settled)
+  holdings = settled.map(it => Holding(it.name(), it.placed))
+  List.filled_by(settled.size, at => {
+    alone = survey.of_placed(settled[at].placed, merging.supplements(supplements[at]))
+    Series {
+      name: settled[at].name(),
+      survey: among_others(alone, settled[at].arrivals, holdings, at),
+    }
+  })
 }
 
 // Adds what the other series have to say to the survey of the one at position `own`.

@@ -174,6 +174,19 @@ test "the order of the rows changes no series" (damages: Damages, seed: u16) {
   expect verdicts(series_of(shuffled)) == verdicts(series_of(rows))
 }
 
+test "a listing with no editions gets the same answer by either of check's paths" (
+  damages: Damages,
+  supplements: List<Place>,
+) {
+  var paper = Paper { scans: damaged(damages).filter(it => it.title.home == 0).map(it => it.scan) }
+  for place in supplements {
+    paper.scans.push(Scan { ..paper.scans[place % paper.scans.size], kind: "supplement" })
+  }
+
+  plain = papers.listing_of(paper.rows())
+  expect not plain.has_editions and check(plain) == check_editions(plain)
+}
+
 test "supplements change no rank, join or move" (damages: Damages, title: Title) {
   filed = damaged(damages)
   supplements =

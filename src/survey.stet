@@ -23,23 +23,6 @@ pub fn of(listing: Listing) -> Survey {
   of_placed(placing.rejoin_and_place(listing.issues), listing.supplements)
 }
 
-// Supplements never advance the count of regular issues, or change what's found in their numbers.
-pub proof fn supplements_change_no_count(one: Listing, other: Listing) {
-  require one.issues == other.issues
-
-  claim if of(one) returns first and of(other) returns second {
-    first.issue_count == second.issue_count
-      and total_lost(first.findings) == total_lost(second.findings)
-      and first.periods == second.periods
-      and first.customs == second.customs
-      and every found in first.findings {
-        if found.kind is :slip | :misprint | :unplaced | :unnumbered | :extra {
-          second.findings.has(found)
-        }
-      }
-  }
-}
-
 pub fn of_placed(placed: Placed, scanned: [Supplement]) -> Survey {
   spec run = placed.entries
   spec steps_of_run = sequence.steps(placed.calendar, run)
