@@ -3,7 +3,7 @@ import ./days { show_day }
 import ./finding { Finding }
 import ./gaps
 import ./label { Mark }
-import ./listing { Issue }
+import ./listing { Issue, listed_under }
 import ./placing { Placed }
 
 // `from` and `to` are positions of series.
@@ -16,8 +16,8 @@ pub data Move {
 }
 
 // Every move is decided from the series as they were listed, so none depends on another.
-// `editions_of` is given an issue and the position of its series.
-pub fn find(series: [Placed], editions_of: fn(Issue, Int) -> List<Text>) -> List<Move> {
+// `editions` has those of each series, and `listed` has every issue, before any were merged.
+pub fn find(series: [Placed], editions: [List<Text>], listed: [Issue]) -> List<Move> {
   // Only an issue that fits nowhere moves, and never by a guess between two series.
   claim every move in result {
     0 <= move.from < series.size
@@ -31,11 +31,16 @@ pub fn find(series: [Placed], editions_of: fn(Issue, Int) -> List<Text>) -> List
     for issue in placed.unplaced {
       mark = issue.mark() else continue
       to = destination(mark, from, series) else continue
-      moves.push(Move { issue, mark, from, to, editions: editions_of(issue, from) })
+      listed_by = editions_listing(issue, listed).filter(name => editions[from].has(name))
+      moves.push(Move { issue, mark, from, to, editions: listed_by })
     }
   }
 
   moves
+}
+
+fn editions_listing(issue: Issue, listed: [Issue]) -> List<Text> {
+  listed_under(issue.date, listed).filter(it => it.label == issue.label).map(it => it.edition)
 }
 
 fn destination(mark: Mark, from: Int, series: [Placed]) -> Int? {

@@ -105,8 +105,7 @@ fn settle(listed: [Issue]) -> List<Settled> {
     Settled(names, listed.filter(issue => names.has(issue.edition)))
   })
 
-  all_moves =
-    moves.find(settled.map(it => it.placed), (issue, at) => settled[at].editions_of(issue, listed))
+  all_moves = moves.find(settled.map(it => it.placed), settled.map(it => it.editions), listed)
   issues = after_moves(settled, all_moves)
   for at in 0..settled.size {
     if not all_moves.any(move => move.from == at or move.to == at) { continue }
@@ -142,13 +141,6 @@ fn Settled.new(editions: [Text], listed: [Issue]) -> Settled {
 }
 
 fn Settled.name(self) -> Text { @editions.join(" + ") }
-
-// Those of its editions that list one of its issues. `listed` are all the issues, before merging.
-fn Settled.editions_of(self, issue: Issue, listed: [Issue]) -> List<Text> {
-  listed_under(issue.date, listed)
-    .filter(it => it.label == issue.label and @editions.has(it.edition))
-    .map(it => it.edition)
-}
 
 // The supplements of each series.
 fn share_out(supplements: [Supplement], settled: [Settled]) -> List<List<Supplement>> {
