@@ -170,6 +170,11 @@ pub fn headline(found: Finding) -> Text {
   "{found.date} {found.summary}{if found.confidence is :possible { "?" } else { "" }}"
 }
 
+// Every finding of every series, after that series' name.
+pub fn headlines(all: [Series]) -> List<Text> {
+  all.flat_map(it => it.survey.findings.map(found => "{it.name}: {headline(found)}"))
+}
+
 pub fn Paper.missing_pages(self) -> List<Int> { named_pages(@survey()) }
 
 // Each page that the report calls missing, as often as it does.

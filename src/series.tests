@@ -1,7 +1,8 @@
 import random
 import time
+import ./filings { Damages, Place, Title, damaged, rows_of, series_names, spring }
 import ./finding { Finding }
-import ./papers { Paper, Scan, run_of, series_of, six_days }
+import ./papers { Paper, Scan, headlines, run_of, series_of, six_days }
 
 const two_series: List<Text> = [
   "1900-01-01,1,1,1,,daily",
@@ -54,58 +55,6 @@ test "within a series, an issue or a supplement is one, whatever editions its ro
   expect only.survey == papers.survey_of(rows.map(row => row.cut_last(',').0))
 }
 
-// A spring of a paper whose morning and evening bear the same numbers. Saturday shares the
-// morning's count, and Sunday has its own. The table gives the position of each one's series.
-table Title | home: Int {
-  morning   | 0
-  saturday  | 0
-  evening   | 1
-  sunday    | 2
-}
-
-const series_names: List<Text> = ["morning + saturday", "evening", "sunday"]
-
-data Filed { scan: Scan, title: Title }
-
-fn whole_paper() -> List<Filed> {
-  var daily = Paper(run_of(six_days, "1900-03-05", "1900-06-09"))
-  daily.slip("1900", "1901", numbers: 700, volumes: 40)
-  var filed = List<Filed>()
-  for at, scan in daily.scans {
-    filed.push(Filed { scan, title: if at % 6 == 5 { :saturday } else { :morning } })
-    if at < 61 { filed.push(Filed { scan, title: :evening }) }
-  }
-
-  filed + Paper(run_of("Sun", "1900-03-04", "1900-05-13")).scans
-    .map(scan => Filed { scan, title: :sunday })
-}
-
-type Damage = lost | lost_page | misdated | undated | misprinted | unnumbered | filed_under(Title)
-type Place = Int where 0 <= it < 156
-type Damages = List<(Place, Damage)> where it.size <= 8
-
-fn damaged(damages: Damages) -> List<Filed> {
-  var filed = whole_paper()
-  for (place, damage) in damages {
-    edit it = filed[place]
-    match damage {
-      :lost => it.scan.pages = []
-      :lost_page => it.scan.pages.retain(page => page != 2)
-      :misdated => it.scan.date = "1090{it.scan.date[4..]}"
-      :undated => it.scan.date = "????{it.scan.date[4..]}"
-      :misprinted => it.scan.number = it.scan.number.map(number => number + 100)
-      :unnumbered => it.scan.number = none
-      :filed_under(title) => it.title = title
-    }
-  }
-
-  filed
-}
-
-fn rows_of(filed: [Filed]) -> List<Text> {
-  filed.flat_map(it => Paper { scans: [it.scan] }.rows_as(it.title.name))
-}
-
 fn without_other_series(findings: [Finding]) -> List<Finding> {
   findings.filter(found => found.kind is not :doubtful_edition).map(found => {
     Finding { ..found, evidence: found.evidence.filter(line => not line.contains(" scanned on ")) }
@@ -125,18 +74,14 @@ test "each series gets the report of its own rows, but for the moves that it lis
   damages: Damages,
   supplements: List<(Place, Title)>,
 ) {
-  var filed = damaged(damages)
-  for (place, title) in supplements {
-    filed.push(Filed { scan: Scan { ..filed[place].scan, kind: "supplement" }, title })
-  }
-
+  filed = damaged(damages, supplements)
   all = series_of(rows_of(filed))
   expect all.map(it => it.name) == series_names
   for at, series in all {
     // Blank rows keep the line numbers.
     var own = List<Text>()
     for it in filed {
-      is_own = (mover(all, own.size + 2) else it.title.home) == at
+      is_own = (mover(all, own.size + 2) else it.title().home) == at
       own.append(Paper { scans: [it.scan] }.rows().map(row => if is_own { row } else { ",,,," }))
     }
 
@@ -152,33 +97,30 @@ test "Sundays that are filed under another edition come back, and lost ones are 
   lost: Week,
   title: Title,
 ) {
-  var filed = whole_paper()
+  var filed = spring()
   sundays = filed.size - 11
-  for week in [misfiled.0, misfiled.1] { filed[sundays + week].title = title }
+  for week in [misfiled.0, misfiled.1] { filed[sundays + week].edition = title.name }
   filed[sundays + lost].scan.pages = []
   all = series_of(rows_of(filed))
   expect all.map(it => (it.survey.issue_count, it.survey.lost_count()))
     == [(84, 0), (61, 0), (10, 1)]
 }
 
-fn verdicts(all: [Series]) -> List<Text> {
-  all.flat_map(series => {
-    series.survey.findings.map(found => "{series.name}: {papers.headline(found)}")
-  })
-}
-
 test "the order of the rows changes no series" (damages: Damages, seed: u16) {
   rows = rows_of(damaged(damages))
   var shuffled = copy rows, rng = random.new(seed)
   rng.shuffle(edit shuffled)
-  expect verdicts(series_of(shuffled)) == verdicts(series_of(rows))
+  expect headlines(series_of(shuffled)) == headlines(series_of(rows))
 }
 
 test "a listing with no editions gets the same answer by either of check's paths" (
   damages: Damages,
   supplements: List<Place>,
 ) {
-  var paper = Paper { scans: damaged(damages).filter(it => it.title.home == 0).map(it => it.scan) }
+  var paper = Paper {
+    scans: damaged(damages).filter(it => it.title().home == 0).map(it => it.scan),
+  }
+
   for place in supplements {
     paper.scans.push(Scan { ..paper.scans[place % paper.scans.size], kind: "supplement" })
   }
@@ -189,8 +131,7 @@ test "a listing with no editions gets the same answer by either of check's paths
 
 test "supplements change no rank, join or move" (damages: Damages, title: Title) {
   filed = damaged(damages)
-  supplements =
-    whole_paper().map(it => Filed { scan: Scan { ..it.scan, kind: "supplement" }, title })
+  supplements = spring().map(it => it.as_supplement_of(title))
   expect series_of(rows_of(filed + supplements)).map(it => counts_and_moves(it))
     == series_of(rows_of(filed)).map(it => counts_and_moves(it))
 }
@@ -216,19 +157,15 @@ test "telling Sundays is like filling in the blank cells by hand" (
   blanks: Set<Title>,
   exceptions: Set<Place>,
 ) {
-  var filed = damaged(damages)
-  for (place, title) in supplements {
-    filed.push(Filed { scan: Scan { ..filed[place].scan, kind: "supplement" }, title })
-  }
-
+  filed = damaged(damages, supplements)
   var listed = List<Text>(), by_hand = List<Text>()
   for at, it in filed {
     // A date that misleads about Sunday can be overruled, which sundays.tests draws.
     is_blank =
-      blanks.has(it.title) != exceptions.any(place => place == at) and tells_weekday(it.scan.date)
+      blanks.has(it.title()) != exceptions.any(place => place == at) and tells_weekday(it.scan.date)
     paper = Paper { scans: [it.scan] }
-    listed.append(paper.rows_as(if is_blank { "" } else { it.title.name }))
-    by_hand.append(paper.rows_as(if is_blank { filled_in(it.scan.date) } else { it.title.name }))
+    listed.append(paper.rows_as(if is_blank { "" } else { it.edition }))
+    by_hand.append(paper.rows_as(if is_blank { filled_in(it.scan.date) } else { it.edition }))
   }
 
   expect series_of(listed, tells_sundays: true) == series_of(by_hand)
@@ -236,7 +173,7 @@ test "telling Sundays is like filling in the blank cells by hand" (
 
 // Six days a week, and a Sunday paper with its own numbers.
 fn with_sundays() -> Paper {
-  Paper { scans: whole_paper().filter(it => it.title is not :evening).map(it => it.scan) }
+  Paper { scans: spring().filter(it => it.edition != "evening").map(it => it.scan) }
 }
 
 fn counts(paper: Paper) -> List<(Text, Int, Int, Int)> {
@@ -266,7 +203,7 @@ test "an issue that's misdated onto or off a Sunday is put back in its own serie
   var paper = with_sundays()
   paper.on("1900-04-08").date = "1900-04-0?"
   paper.on("1900-04-02").date = "1900-04-22"
-  expect verdicts(series_of(paper.rows_as(""), tells_sundays: true)) == [
+  expect headlines(series_of(paper.rows_as(""), tells_sundays: true)) == [
     "main: 1900-04-22 vol. 41 no. 725 should be dated 1900-04-02",
     "sunday: 1900-04-0? vol. 1 no. 6 should be dated 1900-04-08",
   ]

@@ -1,41 +1,29 @@
 // With --sunday, rows that name no edition must get the answer that their true one would give.
 import ./days { date_of, is_sunday }
+import ./filings { Filed, filed_under, rows_of }
 import ./papers { Numbering, Paper, Scan, day, run_of, series_of, six_days }
 import ./series { Series }
-
-// A scan, and the edition that it's truly of.
-data Owned { scan: Scan, edition: Text }
 
 type Editions = both | weekdays_only | sundays_only
 
 // Some months of weekdays and Sundays, with a count each. The weekdays' numbers are all the higher.
-fn whole_paper(editions: Editions = :both, numbering: Numbering = :restarting) -> List<Owned> {
+fn two_counts(editions: Editions = :both, numbering: Numbering = :restarting) -> List<Filed> {
   var weekdays = Paper(run_of(six_days, "1900-01-01", "1900-06-30"), :continuous)
   weekdays.slip("1900", "1901", numbers: 3000, volumes: 19)
   sundays = Paper(run_of("Sun", "1899-09-01", "1900-06-30"), numbering)
-  var all = List<Owned>()
-  if editions is not :sundays_only {
-    all.append(weekdays.scans.map(scan => Owned { scan, edition: "main" }))
+  if numbering is :no_volumes { weekdays = weekdays.without_volumes() }
+  match editions {
+    :both => filed_under("main", weekdays) + filed_under("sunday", sundays)
+    :weekdays_only => filed_under("main", weekdays)
+    :sundays_only => filed_under("sunday", sundays)
   }
-
-  if editions is not :weekdays_only {
-    all.append(sundays.scans.map(scan => Owned { scan, edition: "sunday" }))
-  }
-
-  for edit it in all {
-    if numbering is :no_volumes { it.scan.volume = none }
-  }
-
-  all
 }
 
-fn as_told(all: [Owned]) -> List<Series> {
+fn as_told(all: [Filed]) -> List<Series> {
   series_of(Paper { scans: all.map(it => it.scan) }.rows_as(""), tells_sundays: true)
 }
 
-fn as_named(all: [Owned]) -> List<Series> {
-  series_of(all.flat_map(it => Paper { scans: [it.scan] }.rows_as(it.edition)))
-}
+fn as_named(all: [Filed]) -> List<Series> { series_of(rows_of(all)) }
 
 type Mistake = in_month(choice: u8) | next_year | wrong_century | no_day | blank
 type Extent = whole_issue | one_page | with_supplement | with_unnumbered_pages
@@ -57,12 +45,12 @@ fn Mistake.typed_for(self, date: Str) -> Text? {
   if is_sunday(typed) == is_sunday(date) { none } else { typed }
 }
 
-fn misdate(edit all: List<Owned>, at: Int, date: Str, extent: Extent) {
-  Owned { scan, edition } = copy all[at]
+fn misdate(edit all: List<Filed>, at: Int, date: Str, extent: Extent) {
+  Filed { scan, edition } = copy all[at]
   if extent is not :one_page { all[at].scan.date = date }
   if extent is :whole_issue { return }
   all[at].scan.pages = [1, 2, 3]
-  all.push(Owned {
+  all.push(Filed {
     edition,
     scan: Scan {
       ..scan,
@@ -80,7 +68,7 @@ test "whichever dates are wrong, the answer is that of the rows under their true
   mistakes: [(u8, Mistake, Extent); 3],
   lost: u8,
 ) {
-  var all = whole_paper(editions, numbering)
+  var all = two_counts(editions, numbering)
   size = all.size
   var taken: List<Int> = [lost % size], typed = Set<Text>()
   all[lost % size].scan.pages = []
@@ -119,8 +107,7 @@ test "with true dates nothing is refiled, though the daily has lost the Sunday p
   var sundays = Paper(run_of("Sun", "1900-01-01", "1901-12-31"), numbering).front_pages()
   daily.lose("1900-{from.zero_pad(2)}-05", "1901-{months.zero_pad(2)}-20")
   sundays.lose("1900", "1900-{sundays_from.zero_pad(2)}")
-  all = daily.scans.map(scan => Owned { scan, edition: "main" })
-    + sundays.scans.map(scan => Owned { scan, edition: "sunday" })
+  all = filed_under("main", daily) + filed_under("sunday", sundays)
   expect as_told(all) == as_named(all)
 }
 
