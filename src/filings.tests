@@ -1,6 +1,17 @@
 // Made-up papers with several editions, for the other tests to damage.
 import ./papers { Paper, Scan, run_of, six_days }
 
+// A daily and a weekly with their own counts.
+pub const two_series: List<Text> = [
+  "1900-01-01,1,1,1,,daily",
+  "1900-01-02,1,2,1,,daily",
+  "1900-01-03,1,3,1,,daily",
+  "1900-01-04,1,4,1,,daily",
+  "1900-01-02,7,50,1,,weekly",
+  "1900-01-09,7,51,1,,weekly",
+  "undated,7,52,1,,weekly",
+]
+
 // A scan, and the edition that it's of.
 pub data Filed { scan: Scan, edition: Text }
 
@@ -54,6 +65,9 @@ pub type Damage =
 
 // A position in `spring`.
 pub type Place = Int where 0 <= it < 156
+
+// The position of a Sunday among the eleven of `spring`, but not the first or the last.
+pub type InnerSunday = Int where 1 <= it <= 9
 
 pub type Damages = List<(Place, Damage)> where it.size <= 8
 

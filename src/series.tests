@@ -1,18 +1,9 @@
 import random
-import time
-import ./filings { Damages, Place, Title, damaged, rows_of, series_names, spring }
+import ./filings {
+  Damages, InnerSunday, Place, Title, damaged, rows_of, series_names, spring, two_series,
+}
 import ./finding { Finding }
-import ./papers { Paper, Scan, headlines, run_of, series_of, six_days }
-
-const two_series: List<Text> = [
-  "1900-01-01,1,1,1,,daily",
-  "1900-01-02,1,2,1,,daily",
-  "1900-01-03,1,3,1,,daily",
-  "1900-01-04,1,4,1,,daily",
-  "1900-01-02,7,50,1,,weekly",
-  "1900-01-09,7,51,1,,weekly",
-  "undated,7,52,1,,weekly",
-]
+import ./papers { Paper, Scan, headlines, run_of, series_of }
 
 fn supplement_counts(date: Str, edition: Str) -> List<Size> {
   series_of(two_series + ["{date},,Art,1,supplement,{edition}"])
@@ -90,11 +81,9 @@ test "each series gets the report of its own rows, but for the moves that it lis
   }
 }
 
-type Week = Int where 1 <= it <= 9
-
 test "Sundays that are filed under another edition come back, and lost ones are still told" (
-  misfiled: (Week, Week),
-  lost: Week,
+  misfiled: (InnerSunday, InnerSunday),
+  lost: InnerSunday,
   title: Title,
 ) {
   var filed = spring()
@@ -139,87 +128,6 @@ test "supplements change no rank, join or move" (damages: Damages, title: Title)
 fn counts_and_moves(series: Series) -> (Text, Int, Int, List<Finding>) {
   moved = series.survey.findings.filter(found => found.kind is :doubtful_edition)
   (series.name, series.survey.issue_count, series.survey.lost_count(), moved)
-}
-
-// What a cataloger would fill a blank with, going by a calendar.
-fn filled_in(date: Str) -> Str {
-  if time.Date.parse(date)?.weekday() == 7 { "sunday" } else { "main" }
-}
-
-// Whether a date is real, and is a Sunday just if the true one is.
-fn tells_weekday(date: Str) -> Bool {
-  time.Date.parse(date) is not none and filled_in(date) == filled_in("1900{date[4..]}")
-}
-
-test "telling Sundays is like filling in the blank cells by hand" (
-  damages: Damages,
-  supplements: List<(Place, Title)>,
-  blanks: Set<Title>,
-  exceptions: Set<Place>,
-) {
-  filed = damaged(damages, supplements)
-  var listed = List<Text>(), by_hand = List<Text>()
-  for at, it in filed {
-    // A date that misleads about Sunday can be overruled, which sundays.tests draws.
-    is_blank =
-      blanks.has(it.title()) != exceptions.any(place => place == at) and tells_weekday(it.scan.date)
-    paper = Paper { scans: [it.scan] }
-    listed.append(paper.rows_as(if is_blank { "" } else { it.edition }))
-    by_hand.append(paper.rows_as(if is_blank { filled_in(it.scan.date) } else { it.edition }))
-  }
-
-  expect series_of(listed, tells_sundays: true) == series_of(by_hand)
-}
-
-// Six days a week, and a Sunday paper with its own numbers.
-fn with_sundays() -> Paper {
-  Paper { scans: spring().filter(it => it.edition != "evening").map(it => it.scan) }
-}
-
-fn counts(paper: Paper) -> List<(Text, Int, Int, Int)> {
-  series_of(paper.rows_as(""), tells_sundays: true).map(it => {
-    (it.name, it.survey.issue_count, it.survey.supplement_count, it.survey.lost_count())
-  })
-}
-
-type Weekday = Int where 1 <= it <= 82
-
-test "with Sundays told, each scan is counted once, and each loss in its own series" (
-  lost_weekday: Weekday,
-  lost_sunday: Week,
-  on_weekdays: Set<Weekday>,
-  on_sundays: Set<Week>,
-) {
-  var paper = with_sundays()
-  for place in on_weekdays.map(it => Int(it)) + on_sundays.map(week => 84 + week) {
-    paper.scans.push(Scan { ..paper.scans[place], kind: "supplement" })
-  }
-
-  for place in [lost_weekday, 84 + lost_sunday] { paper.scans[place].pages = [] }
-  expect counts(paper) == [("main", 83, on_weekdays.size, 1), ("sunday", 10, on_sundays.size, 1)]
-}
-
-test "an issue that's misdated onto or off a Sunday is put back in its own series" {
-  var paper = with_sundays()
-  paper.on("1900-04-08").date = "1900-04-0?"
-  paper.on("1900-04-02").date = "1900-04-22"
-  expect headlines(series_of(paper.rows_as(""), tells_sundays: true)) == [
-    "main: 1900-04-22 vol. 41 no. 725 should be dated 1900-04-02",
-    "sunday: 1900-04-0? vol. 1 no. 6 should be dated 1900-04-08",
-  ]
-}
-
-test "a misdated Sunday is put back if it shares the weekdays' count" {
-  var paper = Paper(run_of("{six_days} Sun", "1900-03-05", "1900-06-09"))
-  paper.on("1900-04-08").date = "1900-04-0?"
-  paper.on("1900-04-02").date = "1900-04-22"
-  expect counts(paper) == [("main + sunday", 97, 0, 0)]
-}
-
-test "a Sunday supplement with no Sunday edition goes with the first series that lists its date" {
-  rows = two_series + ["1900-01-07,7,49,1,,weekly", "1900-01-07,,Art,1,supplement,"]
-  expect series_of(rows, tells_sundays: true).map(it => (it.name, Int(it.survey.supplement_count)))
-    == [("daily", 0), ("weekly", 1)]
 }
 
 test "an edition that's renamed partway makes two series, and a loss at the change isn't seen" {
