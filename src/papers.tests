@@ -96,6 +96,12 @@ pub fn Paper.run_pages_on(edit self) {
   }
 }
 
+// Lists the last leaf of a day's issue as a supplement, under the date `typed`.
+pub fn Paper.split_off_supplement(edit self, date: Str, typed: Str, volume: Int?) {
+  pages = @on(date).pages.split_off(2)
+  @scans.push(Scan { date: typed, volume, number: none, pages, kind: "supplement" })
+}
+
 // Saturdays from 1900 to `last`, with four pages an issue, numbered through the volume.
 pub fn running_weekly(last: Str = "1901-12-31", numbering: Numbering = :restarting) -> Paper {
   var paper = Paper(run_of("Sat", "1900-01-01", last), numbering)
