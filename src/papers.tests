@@ -109,6 +109,11 @@ pub fn running_weekly(last: Str = "1901-12-31", numbering: Numbering = :restarti
   paper
 }
 
+// Saturdays with no volumes, whose numbers restart each January, listed by front pages.
+pub fn yearly_weekly(last: Str) -> Paper {
+  Paper(run_of("Sat", "1900-01-01", last), :no_volumes).front_pages()
+}
+
 pub fn pages_to(last: Int) -> List<Int> { List.filled_by(last, index => index + 1) }
 
 pub fn Paper.without_volumes(self) -> Paper {
