@@ -16,7 +16,7 @@ test "a date that's skipped every year is a holiday, and one skipped once isn't"
   expect calendar.holiday_name(each("1902-06-26", "1903-06-26", "1902-12-24")) is none
 }
 
-test "holidays that move are learned too" {
+test "holidays that move from year to year are learned" {
   good_fridays = ["1900-04-13", "1901-04-05", "1902-03-28", "1903-04-10", "1904-04-01"]
   expect skipping(good_fridays).holiday_name("1905-04-21") == "2 days before Easter"
   labor_days = ["1900-09-03", "1901-09-02", "1902-09-01", "1903-09-07", "1904-09-05"]

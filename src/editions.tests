@@ -30,19 +30,19 @@ test "editions with the same numbers, or their own, stay apart" {
   expect series_in(["daily 5:305 6:306 8:307", "sunday 7:2"]) == ["daily", "sunday"]
 }
 
-test "it takes over half of the dated, numbered issues to join" {
+test "an edition only joins another that has a place for over half of its dated, numbered issues" {
   daily = "daily 1:1 2:2 4:4 5:5 7:7 8:8 9:9 10:10"
   expect series_in([daily, "other 3:3 20:20"]) == ["daily", "other"]
   expect series_in([daily, "other 3:3 6:6 20:20 21 22 99:23"]) == ["daily + other"]
 }
 
-test "and over half of those beside the other's must be in step with them" {
+test "an edition only joins another if over half of its issues beside that one's are in step" {
   expect series_in(["a 1:1 2:2 3:3 20:20 21:21", "b 6:6 13:13 19:19"]) == ["a + b"]
   expect series_in(["a 1:1 2:2 3:3 20:20 21:21", "b 6:4 13:5 19:6"]) == ["a", "b"]
   expect series_in(["a 1:1 2:2 3:3 20:20 21:21", "b 4:4 5:5 6:6"]) == ["a + b"]
 }
 
-test "an edition joins the first that fits, and so that one's series" {
+test "an edition joins the series of the first edition that fits" {
   expect series_in(["a 1:1 3:3 4:4", "b 1:1 3:3", "c 2:2"]) == ["a + c", "b"]
   expect series_in(["a 1:1 2:2 5:5 6:6", "b 3:3 4:4 9:9", "c 8:8", "d 1:50 2:51"])
     == ["a + b + c", "d"]
@@ -52,7 +52,7 @@ test "an edition with no dated, numbered issue joins the first of all" {
   expect series_in(["a 1:1 2:2 3:3", "b 1:1 2:2", "c 1 99:5"]) == ["a + c", "b"]
 }
 
-test "if the first has none, the first that has one joins it" {
+test "if the first edition has no dated, numbered issue, the first that has one joins it" {
   expect series_in(["a 1 2 3 4", "b 1 2 3", "c 1:1 2:2", "d 1:1"]) == ["a + b + c", "d"]
 }
 
@@ -60,7 +60,8 @@ test "if the first has none, the first that has one joins it" {
 type Small = Int where 1 <= it <= 6
 data Drawn { edition: Small, day: Small, volume: Small, number: Small }
 
-// The ticket's words, with no search and no shortcut.
+// README.md's rule for joining editions, with no search and no shortcut. It has its own numbers, so
+// that one mistake can't change both it and the code.
 fn plain_series(drawn: [Drawn]) -> List<List<Text>> {
   var editions = Set.of(drawn).keys().group_by(it => it.edition).values()
   editions.sort_by(own => (-own.size, own[0].edition))
@@ -103,7 +104,10 @@ fn count_among(own: [Drawn], pairs: [(Drawn, Drawn)]) -> Int {
   own.count(it => pairs.any(((one, next)) => it == one or it == next))
 }
 
-test "the series are those of a plain reading of the rule" (first: Drawn, others: List<Drawn>) {
+test "the series are those of a plain reading of the rule for joining editions" (
+  first: Drawn,
+  others: List<Drawn>,
+) {
   drawn = others + [first]
   rows = drawn.map(it => {
     "{date_of(day("1900-01-01") + it.day)},{it.volume},{it.number},1,,e{it.edition}"

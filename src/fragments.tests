@@ -10,7 +10,7 @@ test "one misdated page is neither missing nor an issue" {
     and found.ends_with("52 should be dated 1900-03-01")
 }
 
-test "nor is a page with the wrong number" {
+test "a page with the wrong number is neither missing nor an issue" {
   var paper = daily()
   paper.on("1900-03-01").pages = [1, 2]
   paper.scans.push(Scan { ..paper.on("1900-03-01"), number: 51, pages: [3, 4] })
@@ -31,7 +31,7 @@ test "a volume's first two issues aren't one, though they have one number and th
   expect paper.findings() == ["1901-01-05 vol. 2 no. 2 should be vol. 2 no. 1"]
 }
 
-test "nor are a misprinted first issue and another year's second" {
+test "a misprinted first issue isn't joined to another year's second" {
   var paper = daily(numbering: :no_volumes)
   paper.run_pages_on()
   paper.on("1902-01-01").number = 2
@@ -82,7 +82,7 @@ test "where page numbers run on, the number may be given on the front page alone
   expect paper.survey().issue_count == 104 and paper.survey().findings == []
 }
 
-test "and an outer page under the wrong year isn't an issue of that year" {
+test "where page numbers run on, an outer page under the wrong year isn't an issue of that year" {
   var paper = papers.running_weekly(numbering: :no_volumes)
   paper.on("1901-12-21").pages = [201, 202, 203]
   paper.scans.push(Scan { ..paper.on("1901-12-21"), date: "1911-12-21", pages: [204] })
@@ -159,7 +159,7 @@ test "no. 1 doesn't swallow a whole issue that's typed under its date" {
     """
 }
 
-test "nor a month of them that give no day" {
+test "no. 1 doesn't swallow a month of issues whose dates give no day" {
   var paged_from_one = daily(), paged_through = daily()
   paged_through.run_pages_on()
   for at, scan in daily().scans {

@@ -24,7 +24,7 @@ test "a loss beside a holiday is dated to the other day" {
   expect paper.findings() == ["1901-12-26 1 issue lost: vol. 2 no. 308"]
 }
 
-test "a loss beside an odd day off could be on either" {
+test "a loss beside an odd day off could be on either day" {
   var paper = daily(["1900-01-10"])
   paper.lose("1900-01-11")
   expect paper.survey().findings[0].evidence == [
@@ -65,7 +65,7 @@ test "issues that are lost just before the paper slows down are all counted" {
   expect paper.findings() == ["1901-05-03 17 issues lost: vol. 2 no. 36 to 52"]
 }
 
-test "so are those after an issue that suits both rhythms" {
+test "issues that are lost after one that suits both rhythms are all counted" {
   thrice_weekly = papers.run_of("Tue Thu Sat", "1906-01-01", "1907-06-30")
   var paper = Paper(thrice_weekly + papers.run_of("Tue Fri", "1907-07-01", "1908-12-31"))
   paper.lose("1907-06-27", "1907-07-02")
@@ -80,7 +80,7 @@ test "one issue that's lost after a suspension isn't a whole volume's worth" {
   expect paper.findings() == ["1905-01-07 1 issue lost: no. 262"]
 }
 
-test "nor is a monthly's December" {
+test "a monthly's lost December is one issue, and not a whole volume's worth" {
   var paper = Paper(List.filled_by(60, n => Day(day("1900-01-15") + n * 30)), :continuous)
   paper.lose("1901-12-06")
   expect paper.survey().findings.map(found => found.summary) == ["1 issue lost: no. 24"]

@@ -29,7 +29,7 @@ test "a date in the year after the listing doesn't lose that year's first issues
     """
 }
 
-test "nor does a first issue that's dated after the last" {
+test "a first issue that's dated after the last makes no loss" {
   var paper = Paper(run_of(six_days, "1932-01-01", "1932-03-30"), :no_volumes).front_pages()
   paper.slip("1932", "1933", numbers: 3000)
   paper.on("1932-01-01").date = "9932-01-01"
@@ -52,7 +52,7 @@ test "nor does a first issue that's dated after the last" {
     """
 }
 
-test "nor does a stand-in for an unknown date" {
+test "a stand-in for an unknown date makes no loss" {
   var paper = daily_to("1904-12-31", :continuous).without_volumes()
   for at, edit scan in paper.scans {
     if (at + 1) % 100 == 0 { scan.date = "9999-12-31" }
@@ -72,7 +72,7 @@ test "a later issue is believed if no gap lacks it, or if those that survive wit
     == ["1902-02-25 1 issue lost: no. 48", "1903-01-01 47 issues lost: no. 1 to 47"]
 }
 
-test "so is a last issue that follows a short loss in its own year" {
+test "a last issue that follows a short loss in its own year is believed" {
   var paper = daily_to("1902-12-31")
   paper.lose("1901-12-31")
   paper.lose(each("1902-12-30", "1902-11-01"), "1902-12-30")
@@ -127,7 +127,7 @@ test "months of true issues are believed, though another year has lost the same 
   expect paper.survey().findings.all(it => it.kind is :gap)
 }
 
-test "but a month under the wrong year isn't, since some of it falls on Sundays" {
+test "a month under the year after the listing isn't believed, since some of it falls on Sundays" {
   var paper = daily_to("1902-12-31")
   for edit scan in paper.scans { scan.date = scan.date.replace("1902-02", "1903-02") }
   expect paper.survey().findings.map(it => it.kind) == List.filled(24, :doubtful_date)

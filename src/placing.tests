@@ -9,7 +9,7 @@ test "a misprinted number is neither a gap nor a slip" {
   expect paper.findings() == ["1900-03-01 vol. 1 no. {number} should be vol. 1 no. 52"]
 }
 
-test "so is a misprinted volume" {
+test "a misprinted volume is neither a gap nor a slip" {
   var paper = daily()
   volume = each(1, 3, 8)
   paper.on("1901-03-01").volume = volume

@@ -72,7 +72,7 @@ test "where either the date or the number could be wrong, one issue is lost, and
   ]
 }
 
-test "nor does a misprint hide the lost issue whose number it has" {
+test "a misprint doesn't hide the lost issue whose number it has" {
   var paper = daily()
   paper.lose("1900-01-29")
   paper.on("1900-03-01").number = 25
@@ -98,7 +98,7 @@ test "a numbered extra isn't misdated" {
   expect paper.survey().findings.map(found => (found.kind, found.date)) == [(:extra, extra)]
 }
 
-test "nor is an issue that was moved for a usual holiday" {
+test "an issue that was moved for a usual holiday isn't misdated" {
   due = run_of("Fri", "1900-01-01", "1903-12-31")
   good_fridays = ["1900-04-13", "1901-04-05", "1902-03-28", "1903-04-10"].map(date => day(date))
   expect Paper(due.map(it => if good_fridays.has(it) { Day(it - 1) } else { it })).findings() == []
@@ -130,7 +130,7 @@ test "two dates in the wrong century don't vouch for each other" {
   ]
 }
 
-test "nor is a long run moved into the gap between two of them" {
+test "a long run isn't moved into the gap between two dates in the wrong century" {
   days_off = [
     "1900-06-18", "1900-07-06", "1900-11-14", "1900-12-21", "1901-03-25", "1901-06-26",
     "1901-10-16",
@@ -146,7 +146,7 @@ test "nor is a long run moved into the gap between two of them" {
     == dates
 }
 
-test "nor is one of them moved in among the others" {
+test "an issue that's dated in the wrong century isn't moved in among others that are" {
   var paper = Paper(run_of(six_days, "1900-01-01", "1901-12-31"), :no_volumes)
   dates = ["1900-06-18", "1901-06-07", "1901-06-26", "1901-07-15"]
   for date in dates { paper.on(date).date = "10{date[2..]}" }
@@ -241,7 +241,7 @@ test "whichever issues are typed in the wrong century, each is put back, and non
   expect corrected_dates(paper) == dates
 }
 
-test "one of them that fits no gap doesn't vouch for the rest" {
+test "a date in the wrong century that fits no gap doesn't vouch for others like it" {
   var paper = Paper(run_of("Sat", "1900-01-01", "1904-12-31"))
   paper.slip("1900-10-27", "1900-12-31", 1)
   dates: List<Text> = ["1900-03-03", "1900-05-12", "1900-10-20", "1901-07-27", "1902-07-26"]

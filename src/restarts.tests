@@ -36,7 +36,7 @@ test "a lost year is a possible gap, though a restart makes its numbers look unb
     """
 }
 
-test "so is one in a paper with no volumes" {
+test "with no volumes, a lost year is a possible gap, though its numbers look unbroken" {
   var paper = october_weekly(:no_volumes)
   paper.lose("1901-01-01", "1901-12-31")
   expect paper.report() == """
@@ -110,7 +110,7 @@ test "it takes over 62 days and a higher volume, or else 300 days, to hide a res
   expect silent_after(20, 299, volumes).kinds() == [:skipped_date]
 }
 
-test "the empty days must hold every number below the later one's" {
+test "to hide a restart, the empty days must hold every number below the later issue's" {
   expect silent_after(70, 71, (2, 3)).kinds() == [:gap]
   expect silent_after(71, 71, (2, 3)).kinds() == [:slip, :skipped_date]
 }
@@ -167,7 +167,7 @@ test "a misprint beside a lost year doesn't hide it" {
   expect paper.findings()[0].starts_with("1901-01-05 up to 52 issues may be lost")
 }
 
-test "nor do numbers that are unbroken only as they were printed" {
+test "numbers that are unbroken only as they were printed don't hide a lost year" {
   var paper = october_weekly()
   paper.lose("1901-01-01", "1901-12-31")
   placed = placing.rejoin_and_place(listing_of(paper.rows()).issues)

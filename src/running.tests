@@ -43,7 +43,7 @@ test "a supplement with an impossible date holds its pages" {
   expect paper.findings() == ["{typed} supplement has an impossible date"]
 }
 
-test "its year or its volume keeps it from hiding the same leaf of another volume" {
+test "an undated supplement's year or volume keeps it from hiding a leaf of another volume" {
   var paper = running_weekly()
   (typed, volume): (Str, Int?) = each(("1900-02-30", none), ("unknown", 1))
   paper.split_off_supplement("1900-02-10", typed, volume)
@@ -225,7 +225,7 @@ fn new_year() -> Paper {
   paper
 }
 
-test "a listing of two or three issues can have a restart in it" {
+test "page numbers can start again in a listing of two or three issues" {
   var paper = new_year()
   (from, to) = each((5, 7), (4, 7), (5, 8))
   paper.scans = paper.scans[from..to]
@@ -235,7 +235,7 @@ test "a listing of two or three issues can have a restart in it" {
   expect paper.findings() == ["1901-01-05 vol. 2 no. 1 lacks pages 1-2"]
 }
 
-test "so can one whose volumes are very short, or whose pages start again on their own" {
+test "among three issues, page numbers can start again after a very short volume, or on their own" {
   rows = each(
     [(1, 1, 1), (2, 1, 1), (2, 2, 5)].list(),
     [(1, 1, 1), (1, 2, 5), (2, 1, 1)].list(),

@@ -39,7 +39,8 @@ pub spec fn are_unbroken(before: Entry, after: Entry) -> Bool {
 }
 
 // Unbroken numbers may hide a restart if the paper restarts nearby, the silence is long, and its
-// publishing days could hold every number from 1. The limits are the owner's, and not the code's.
+// publishing days could hold every number from 1. It has its own limits, as NOTES.md gives them, so
+// that one mistake can't change both it and the code.
 pub spec fn may_hide_restart(calendar: Calendar, before: Entry, after: Entry) -> Bool {
   days = after.mark.day - before.mark.day
   is_long = match (before.mark.label.volume, after.mark.label.volume) {

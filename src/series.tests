@@ -15,7 +15,7 @@ test "a supplement goes with the edition that it names, whatever its date" {
   expect supplement_counts("1900-01-09", "daily") == [1, 0]
 }
 
-test "any other goes with the first series that lists its date, or the first of all" {
+test "a supplement of no edition goes with the first series that lists its date, or else the first" {
   edition = each("", "literary")
   expect supplement_counts(each("1900-01-09", "undated"), edition) == [0, 1]
   expect supplement_counts(each("1900-01-02", "1900-01-08"), edition) == [1, 0]

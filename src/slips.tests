@@ -254,7 +254,7 @@ test "a paper that begins to number its volumes hasn't slipped" {
   expect paper.findings() == []
 }
 
-test "nor has one whose last issue of a volume was listed without it" {
+test "a volume's last issue that's listed without its volume isn't a slip" {
   var paper = daily()
   paper.on("1901-12-31").volume = none
   expect paper.findings() == []
@@ -267,7 +267,7 @@ fn turning_after(weeks: Int) -> Paper {
   paper
 }
 
-test "a paper with no volumes can slip at a yearly restart in July too" {
+test "a paper with no volumes can slip at a yearly restart in July" {
   var paper = turning_after(26)
   (start, by) = each(("1902-07-05", 1), ("1902-07-12", -1))
   paper.slip(start, "1902-08-02", by)

@@ -32,7 +32,7 @@ test "a new volume may restart the numbers or carry them on" {
     == Step { ..unsure, turn: :restart, slip: numbers_off(1) }
 }
 
-test "a paper without volumes may restart too" {
+test "a paper without volumes may restart its numbers" {
   restarted = Step { ..unsure, turn: :restart_in_volume }
   expect daily_step(Label(none, 310), Label(none, 1), 0) == restarted
   expect daily_step(Label(none, 20), Label(none, 100), 390) == Step { ..restarted, lost: 99 }

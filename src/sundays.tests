@@ -644,7 +644,7 @@ fn lost_counts(rows: [Text]) -> List<Int> {
   series_of(rows, tells_sundays: true).map(it => it.survey.lost_count())
 }
 
-test "an issue that both series could take stays where its date puts it" {
+test "a misdated issue that both series could take stays where its date puts it" {
   var undated = alike_papers()
   undated.lose("1900-01-08")
   var dated = copy undated

@@ -27,7 +27,7 @@ test "one unread number at the end of a volume doesn't turn lost issues into day
     """
 }
 
-test "nor does a misprinted one, and usual holidays are left out" {
+test "a misprint at the end of a volume leaves a possible gap before it, less usual holidays" {
   var paper = daily(["12-25"])
   paper.lose("1901-10-01", "1901-12-30")
   paper.on("1901-12-31").number = 813
@@ -39,7 +39,7 @@ test "nor does a misprinted one, and usual holidays are left out" {
   ]
 }
 
-test "nor does one at either end of the listing" {
+test "an unread number at either end of the listing doesn't turn lost issues into days off" {
   var paper = daily()
   paper.lose("1900-01-02", "1900-01-31")
   paper.lose("1903-10-01", "1903-12-30")
@@ -50,7 +50,7 @@ test "nor does one at either end of the listing" {
   ]
 }
 
-test "nor does a whole volume of them" {
+test "a whole volume of unread numbers doesn't turn lost issues into days off" {
   var paper = daily()
   paper.lose("1901-03-01", "1901-03-31")
   for edit scan in paper.scans {

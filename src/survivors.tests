@@ -25,7 +25,7 @@ test "the other series end a gap's evidence, in order of rank" {
   ]
 }
 
-test "a possible gap is told too, and a day off isn't" {
+test "another series' survivors are named at a possible gap, and not at a day off" {
   var own =
     Paper(run_of(six_days, "1900-11-01", "1901-02-28").filter(it => it != papers.day("1901-02-05")))
   own.lose("1900-12-31")
@@ -38,7 +38,7 @@ test "a possible gap is told too, and a day off isn't" {
   ]
 }
 
-test "a misdated issue counts on its corrected date, and not as listed" {
+test "another series' misdated issue survives on its corrected date, and not as listed" {
   var own = winter(), other = winter()
   own.lose("1900-11-06")
   own.lose("1900-11-16")
@@ -48,7 +48,7 @@ test "a misdated issue counts on its corrected date, and not as listed" {
     == [["other was scanned on 1 of those days"], []]
 }
 
-test "a day counts once, and only if it was due and has a regular issue" {
+test "a day survives in another series once, and only if it was due and has a regular issue" {
   var own = winter(), other = winter()
   own.lose("1900-11-10", "1900-11-12")
   other.on("1900-11-12").kind = "supplement"

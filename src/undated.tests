@@ -25,7 +25,7 @@ test "an undated issue fills the one gap that lacks its number, though other yea
     """
 }
 
-test "if two gaps lack its number, it fits nowhere and both stand" {
+test "if two gaps lack an undated issue's number, it fits nowhere and both stand" {
   var paper = yearly_weekly("1901-03-23")
   paper.on("1901-02-16").date = "unknown"
   paper.lose("1900-02-17")
