@@ -1,20 +1,14 @@
 #!/usr/bin/env python3
 """Runs the built program on 150 years of a 16-page daily, with one of each mishap in every year."""
 import collections
-import csv
-import datetime
-import os
-import subprocess
 
-YEARS = range(1850, 2000)
+from harness import YEARS, expect_same, findings, new_listing, weekdays_of
+
 expected = collections.defaultdict(list)
 
-with open("listing.csv", "w") as listing:
-    listing.write("date,volume,issue,page\n")
+with new_listing() as listing:
     for year in YEARS:
-        days = (datetime.date(year, 1, 1) + datetime.timedelta(n) for n in range(366))
-        due = [day for day in days if day.year == year and day.weekday() != 6]
-        due = [day for day in due if (day.month, day.day) not in [(1, 1), (12, 25)]]
+        due = [day for day in weekdays_of(year) if (day.month, day.day) not in [(1, 1), (12, 25)]]
         for count, day in enumerate(due, 1):
             date, number, pages = str(day), count + (count >= 250), list(range(1, 17))
             if count == 50:
@@ -35,10 +29,9 @@ with open("listing.csv", "w") as listing:
                 expected["slip"].append(date)
             listing.writelines(f"{date},{year - 1849},{number},{page}\n" for page in pages)
 
-output = subprocess.check_output([os.environ["PROGRAM"], "--csv", "listing.csv"], text=True)
 found = collections.defaultdict(list)
-for row in csv.DictReader(output.splitlines()):
+for row in findings():
     found[row["kind"]].append(row["date"])
 
 for kind in {*found, *expected}:
-    assert found[kind] == expected[kind], (kind, sorted({*found[kind]} ^ {*expected[kind]}))
+    expect_same([(kind, date) for date in found[kind]], [(kind, date) for date in expected[kind]])

@@ -1,29 +1,15 @@
 #!/usr/bin/env python3
 """Runs the built program on 150 years of three editions, and on as many editions as it allows."""
-import csv
-import datetime
-import os
-import subprocess
-
-
-def days_of(year):
-    days = (datetime.date(year, 1, 1) + datetime.timedelta(n) for n in range(366))
-    return [day for day in days if day.year == year]
-
-
-def findings():
-    output = subprocess.check_output([os.environ["PROGRAM"], "--csv", "listing.csv"], text=True)
-    return list(csv.DictReader(output.splitlines()))
+from harness import YEARS, days_of, expect_same, findings, is_sunday, new_listing, weekdays_of
 
 
 def check_three_editions():
     """Each year, morning and evening lose a different issue, and a Sunday is listed under evening."""
     expected = set()
-    with open("listing.csv", "w") as listing:
-        listing.write("date,volume,issue,page,edition\n")
-        for year in range(1850, 2000):
-            weekdays = [day for day in days_of(year) if day.weekday() != 6]
-            sundays = [day for day in days_of(year) if day.weekday() == 6]
+    with new_listing("edition") as listing:
+        for year in YEARS:
+            weekdays = weekdays_of(year)
+            sundays = [day for day in days_of(year) if is_sunday(day)]
             for edition, due, volume, lost in [
                 ("morning", weekdays, year - 1649, 50),
                 ("evening", weekdays, year - 1649, 90),
@@ -41,14 +27,12 @@ def check_three_editions():
                         f"{day},{volume},{number},{page},{listed}\n" for page in range(1, 9)
                     )
 
-    found = {(row["edition"], row["kind"], row["date"]) for row in findings()}
-    assert found == expected, sorted(found ^ expected)[:10]
+    expect_same({(row["edition"], row["kind"], row["date"]) for row in findings()}, expected)
 
 
 def check_fifty_editions():
     """They bear the same numbers for ten years, and each loses its own issue in every year."""
-    with open("listing.csv", "w") as listing:
-        listing.write("date,volume,issue,page,edition\n")
+    with new_listing("edition") as listing:
         for year in range(1900, 1910):
             for number, day in enumerate(days_of(year), 1):
                 listing.writelines(
