@@ -132,3 +132,11 @@ test "a month under the year after the listing isn't believed, since some of it 
   for edit scan in paper.scans { scan.date = scan.date.replace("1902-02", "1903-02") }
   expect paper.survey().findings.map(it => it.kind) == List.filled(24, :doubtful_date)
 }
+
+// This holds a limit in README.md to what the program does. The answer is wrong, so drop the test
+// and the limit if it's mended.
+test "limit: a second scan that's dated after the listing can be a later issue, with false losses" {
+  var paper = daily_to("1902-12-31")
+  paper.scans.push(Scan { ..paper.on("1902-02-25"), date: "1903-02-25" })
+  expect paper.findings() == ["1903-01-01 47 issues lost: no. 1 to 47"]
+}

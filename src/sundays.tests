@@ -662,3 +662,27 @@ test "a misdated issue keeps the edition that it names" {
   expect lost_counts(paper.rows_as("") + misdated.rows_as("")) == [0, 0]
   expect lost_counts(paper.rows_as("") + misdated.rows_as("sunday")) == [1, 0]
 }
+
+// The next two hold README.md's limits to what the program does. Both answers are wrong, so drop
+// the test and its limit if one is mended.
+fn yearly_papers() -> Paper {
+  weekdays = Paper(run_of(six_days, "1900-01-01", "1902-12-31"), :no_volumes)
+  sundays = Paper(run_of("Sun", "1900-01-01", "1902-12-31"), :no_volumes)
+  Paper { scans: weekdays.scans + sundays.scans }
+}
+
+test "limit: with no volumes, a truly dated Sunday can go to the daily, and hide nine losses" {
+  var paper = yearly_papers().front_pages()
+  paper.lose("1900-01-01")
+  paper.scans.retain(it => not (is_sunday(it.date) and "1900-01-14" <= it.date <= "1900-03-11"))
+  expect headlines(series_of(paper.rows_as(""), tells_sundays: true))
+    == ["main: 1900-01-07 no. 1 should be dated 1900-01-01"]
+}
+
+test "limit: with no volumes, a page mistyped onto a Sunday before the listing can be missing" {
+  var paper = yearly_papers()
+  paper.on("1900-12-31").pages = [1, 3, 4]
+  paper.scans.push(Scan { ..paper.on("1900-12-31"), date: "1899-12-31", pages: [2] })
+  expect headlines(series_of(paper.rows_as(""), tells_sundays: true))
+    .has("main: 1900-12-31 no. 313 lacks page 2")
+}
