@@ -58,7 +58,7 @@ Rules 1 to 7 hold within each series.
   of the anniversary of a nearby restart, unless the numbers have just restarted.
 - Numbers that count on by one may hide a restart if the paper restarts nearby, the later issue has a higher volume and
   comes over 62 days later, and the empty days could hold every number below its own. If either has no volume, it takes
-  300 days.
+  300 days. Any other silence between unbroken printed numbers is days off.
 - A hidden restart is one possible gap, less usual holidays, or with no fixed weekday "a volume may be lost". In every
   other way it's a restart. The next volume is believed, so if it falls back later, the fall is the slip. No pages are
   missing for lying between the two issues, even if the page numbers start again.

@@ -29,7 +29,7 @@ expect_exit 0 "$PROGRAM" --help
 expect_text out usage
 expect_text out --sunday
 
-# The README's example has one of each main finding.
+# The longer example that README.md names has one of each main finding.
 example="$(dirname "$0")/../examples/courier.csv"
 expect_exit 0 "$PROGRAM" --all "$example"
 for heading in Gaps 'Missing pages' 'Doubtful dates' 'Numbering slips' 'Misprinted numbers' 'Skipped dates'; do
